@@ -1,0 +1,3 @@
+// How a table is cut into slices.
+
+pub type Grain = daily | monthly

@@ -1,0 +1,11 @@
+// Why a request was refused. The client gets "ERR", the code for a script to test, and the message.
+
+pub type Code =
+  | unknown  // There's no such command.
+  | syntax   // An argument is missing or malformed.
+  | exists   // A table already has that name.
+  | limit    // One of the server's quotas would be exceeded.
+
+pub data Rejection { code: Code, message: Text }
+
+pub fn Rejection.new(code: Code, take message: Text) -> Rejection { Rejection { code, message } }

@@ -1,0 +1,64 @@
+// Handles one connection. A command gets its reply only once its change is on disk.
+import error
+import net
+import server/listener
+import server/rules
+import ./protocol
+import ./rejection { Rejection }
+import ./state { database }
+
+const max_line_size = 4_096
+
+pub const options: listener.Options = listener.Options {
+  idle_timeout: 1h,  // An analyst may wait a long time for a batch.
+  request_read_timeout: 1m,
+  shutdown_timeout: 4s,
+}
+
+pub fn handle_connection(edit connection: listener.Connection) {
+  var has_sent_command = false
+  loop {
+    connection.mark_idle()  // A shutdown doesn't wait for a connection that is between requests.
+    line = connection.read_line(max_line_size)
+    if line.trim().is_empty() { continue }
+    reply = respond(line) catch e {
+      match e {
+        // A stranger may be speaking another protocol, so its later lines mustn't run as commands.
+        Rejection(rejection) if rejection.code is :unknown and not has_sent_command =>
+          return connection.send("{refusal(rejection)}\n")
+        Rejection(rejection) => refusal(rejection)
+        error.Error(failure) => {
+          Log.line("can't save a change: {failure}")
+          return connection.send("ERR down the change may not have been saved\n")
+        }
+      }
+    }
+
+    has_sent_command = true
+    connection.send("{reply}\n")
+  }
+}
+
+fn refusal(rejection: Rejection) -> Text { "ERR {rejection.code.name} {rejection.message}" }
+
+fn respond(line: [u8]) -> Text {
+  match protocol.parse(line) {
+    :query(:tables) => {
+      tables = database.state().catalog()
+      listing = tables.map(table => "  {table.name} {table.grain.name}\n").join("")
+      "{listing}OK {tables.size.with_noun("table", "tables")}"
+    }
+    :command(:declare(table)) => {
+      database.change(rules.no_caller(), (state, _) => state.declare(table))
+      "OK declared {table.name}"
+    }
+  }
+}
+
+pub fn send_goodbye(socket: net.Conn, reason: listener.EndReason) {
+  match reason {
+    :full => _ = Net.write(socket, "ERR limit the server has too many connections\n")
+    :too_long => _ = Net.write(socket, "ERR limit a line can have {max_line_size} bytes\n")
+    :draining | :idle | :stopped(_) | :closed | :aborted => {}
+  }
+}
