@@ -1,3 +1,107 @@
-// How a table is cut into slices.
+// Days and months as numbers, and the slices that a table has.
+//
+// A *period* is a day, counted from 1970-01-01, or a month, counted from 0000-01. A table has a
+// slice for each period from its first, and a slice's *position* counts from there.
+import time
+
+pub const max_slices = 10_000  // in one table, which is 27 years of days
 
 pub type Grain = daily | monthly
+
+pub type Day = time.DayNumber
+
+// This leaves room for a window that reaches outside the years that can be written.
+pub type Period = Int where -10_000_000 <= it <= 10_000_000
+
+// ## Periods
+
+// Counting years from March puts the leap day last, and the months then follow a regular pattern.
+fn month_start(month: Period) -> Int {
+  year = (month - 2).floor_div(12)
+  months_since_march = (month - 2).floor_mod(12)
+  leap_days = year.floor_div(4) - year.floor_div(100) + year.floor_div(400)
+  365 * year + leap_days + (153 * months_since_march + 2) / 5 - 719_468
+}
+
+fn month_of(day: Period) -> Period {
+  claim month_start(result) <= day < month_start(result + 1)
+
+  // There are 4,800 months in 146,097 days. Starting mid-month makes this right, or one too late.
+  estimate = ((day + 719_528 + 15) * 4_800).floor_div(146_097)
+  if month_start(estimate) <= day { estimate } else { estimate - 1 }
+}
+
+pub fn Grain.first_day(self, period: Period) -> Int {
+  match self {
+    :daily => period
+    :monthly => month_start(period)
+  }
+}
+
+pub fn Grain.period_of(self, day: Period) -> Period {
+  match self {
+    :daily => day
+    :monthly => month_of(day)
+  }
+}
+
+// Writes a period as 2026-03-02 or 2026-03.
+pub fn Grain.format(self, period: Period) -> Text {
+  date = time.Date.from_day_number(@first_day(period))
+  match self {
+    :daily => "{date}"
+    :monthly => "{date.year_month()}"
+  }
+}
+
+// ## Dates
+
+// The days from `first` through `last`.
+pub data Dates { first: Day, last: Day } where first <= last
+
+// Reads a day, a month, or a range of them such as 2026-03-02..2026-04.
+pub fn Dates.parse(text: Str) -> Dates? {
+  (from, to) = text.cut_text("..")
+  first = (try parse_period(from)).first
+  last = (try parse_period(to else from)).last
+  if first <= last { Dates { first, last } } else { none }
+}
+
+fn parse_period(text: Str) -> Dates? {
+  if time.Date.parse(text) is some(date) {
+    return Dates { first: date.day_number(), last: date.day_number() }
+  }
+
+  month = try time.YearMonth.parse(text)
+  Dates { first: month.first_day().day_number(), last: month.last_day().day_number() }
+}
+
+// ## Timelines
+
+pub type SliceCount = Int where 1 <= it <= max_slices
+
+// The positions from `start` up to `end`, which isn't included.
+pub data Span { start: Size, end: Size } where start <= end
+
+pub fn Span.size(self) -> Size { @end - @start }
+
+// The periods that a table has slices for.
+pub data Timeline { grain: Grain, first: Int where -1_000_000 <= it <= 3_000_000, size: SliceCount }
+
+// Returns none if that would be too many slices. A month has a slice as soon as it has begun.
+pub fn Timeline.covering(grain: Grain, dates: Dates) -> Timeline? {
+  first = grain.period_of(dates.first)
+  Timeline { grain, first, size: try SliceCount.of(grain.period_of(dates.last) - first + 1) }
+}
+
+pub fn Timeline.first_day(self) -> Day { @grain.first_day(@first) }
+
+pub fn Timeline.whole(self) -> Span { Span { start: 0, end: @size } }
+
+// Writes a span as `Dates.parse` reads it.
+pub fn Timeline.format(self, span: Span) -> Text {
+  require span.start < span.end <= @size
+
+  first = @grain.format(@first + span.start)
+  if span.size() == 1 { first } else { "{first}..{@grain.format(@first + span.end - 1)}" }
+}
