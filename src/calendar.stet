@@ -4,7 +4,8 @@
 // slice for each period from its first, and a slice's *position* counts from there.
 import time
 
-pub const max_slices = 10_000  // in one table, which is 27 years of days
+// A table's history can be 54 years long. So a window of this many periods takes in all of it.
+pub const max_days = 20_000
 
 pub type Grain = daily | monthly
 
@@ -78,7 +79,7 @@ fn parse_period(text: Str) -> Dates? {
 
 // ## Timelines
 
-pub type SliceCount = Int where 1 <= it <= max_slices
+pub type SliceCount = Int where 1 <= it <= max_days
 
 // The positions from `start` up to `end`, which isn't included.
 pub data Span { start: Size, end: Size } where start <= end
@@ -88,10 +89,11 @@ pub fn Span.size(self) -> Size { @end - @start }
 // The periods that a table has slices for.
 pub data Timeline { grain: Grain, first: Int where -1_000_000 <= it <= 3_000_000, size: SliceCount }
 
-// Returns none if that would be too many slices. A month has a slice as soon as it has begun.
+// Returns none if that history is too long. A month has a slice as soon as it has begun.
 pub fn Timeline.covering(grain: Grain, dates: Dates) -> Timeline? {
   first = grain.period_of(dates.first)
-  Timeline { grain, first, size: try SliceCount.of(grain.period_of(dates.last) - first + 1) }
+  if dates.last - grain.first_day(first) >= max_days { return none }
+  Timeline { grain, first, size: grain.period_of(dates.last) - first + 1 }
 }
 
 pub fn Timeline.first_day(self) -> Day { @grain.first_day(@first) }

@@ -27,7 +27,8 @@ test "malformed or backward dates aren't read" {
   expect Dates.parse(text) is none
 }
 
-test "a timeline has at most 10,000 slices" {
-  expect covering(:daily, "2000-01-01..2027-05-18") == "10000: 2000-01-01..2027-05-18"
-  expect covering(:daily, "2000-01-01..2027-05-19") == "too long"
+test "a timeline covers at most 20,000 days" {
+  expect covering(:daily, "2000-01-01..2054-10-03") == "20000: 2000-01-01..2054-10-03"
+  expect covering(:monthly, "2000-01-09..2054-10-03") == "658: 2000-01..2054-10"
+  expect covering(each(Grain.all), "2000-01-01..2054-10-04") == "too long"
 }

@@ -1,7 +1,9 @@
-// What has been declared about each table.
-import ./calendar { Grain }
+// What has been declared about the tables: which slices each one has, and what they're built from.
+import ./calendar { Dates, Day, Grain, max_days, SliceCount, Timeline }
+import ./rejection { Rejection }
 
 pub const max_tables = 500
+const max_inputs = 16
 
 pub type Name = Text where is_name(it)
 
@@ -11,4 +13,85 @@ fn is_name(text: Str) -> Bool {
     and text.bytes.all(c => c is 'a'..='z' | 'A'..='Z' | '0'..='9' | '_' | '.' | '-')
 }
 
-pub data Table { name: Name, grain: Grain }
+// The cost of rebuilding one slice, in a unit of the team's choosing.
+pub type Cost = Int where 0 <= it <= 1_000_000_000
+
+// A slice reads an input for the `window` periods that end with its own. They're the reader's
+// periods, so a monthly summary of a daily table has a window of 1.
+pub data Input { table: Size, window: SliceCount }
+pub data NamedInput { name: Name, window: SliceCount }
+
+pub data Settings {
+  cost: Cost = 1,
+  is_running: Bool = false,  // Each slice also reads the one before it, as a running total does.
+}
+
+// A table with no inputs is a source.
+pub data Table { name: Name, timeline: Timeline, inputs: List<Input>, settings: Settings }
+
+pub data Declaration {
+  name: Name,
+  grain: Grain,
+  since: Day,
+  inputs: List<NamedInput>,
+  settings: Settings,
+}
+
+// A table only reads those that come before it, so there are no cycles.
+pub data Catalog {
+  tables: List<Table> = [],
+  loaded: Day? = none,  // the last day that the warehouse has data for
+}
+  where every at, table in tables {
+    every input in table.inputs { input.table < at }
+  }
+
+pub fn Catalog.find(self, name: Name) -> Size {
+  @tables.find_where(table => table.name == name)
+    else fail Rejection(:missing, "there's no table named {name}")
+}
+
+pub fn Catalog.declare(edit self, declaration: Declaration) {
+  Declaration { name, grain, since, inputs, settings } = declaration
+  if @tables.any(table => table.name == name) {
+    fail Rejection(:exists, "there's already a table named {name}")
+  }
+
+  if @tables.size >= max_tables { fail Rejection(:limit, "there can be {max_tables} tables") }
+  if inputs.size > max_inputs {
+    fail Rejection(:limit, "a table can have {max_inputs} inputs")
+  }
+
+  loaded = @loaded else fail Rejection(:dates, "first give the warehouse's last day, with LOADED")
+  table = Table {
+    name,
+    timeline: timeline_for(name, grain, since, loaded),
+    inputs: inputs.map(input => Input { table: @find(input.name), window: input.window }),
+    settings,
+  }
+
+  @tables.push(table)
+}
+
+// Gives every table its slices through this day.
+pub fn Catalog.load_through(edit self, day: Day) {
+  if @loaded is some(loaded) and day < loaded and not @tables.is_empty() {
+    fail Rejection(:dates, "the warehouse is already loaded through {Grain.daily.format(loaded)}")
+  }
+
+  @tables = @tables.map(table => Table {
+    ..table,
+    timeline: timeline_for(table.name, table.timeline.grain, table.timeline.first_day(), day),
+  })
+
+  @loaded = day
+}
+
+fn timeline_for(name: Name, grain: Grain, first: Day, last: Day) -> Timeline {
+  if first > last {
+    fail Rejection(:dates, "{name} would start after the last loaded day")
+  }
+
+  Timeline.covering(grain, Dates { first, last })
+    else fail Rejection(:limit, "{name} would have over {max_days} days of history")
+}

@@ -12,17 +12,18 @@ fn send(connection: Str, request: Str) -> Text {
 
 test "a declared table survives a power failure" {
   with_server(() => {
-    expect send("before", "SOURCE orders daily") == "OK declared orders"
+    expect send("before", "LOADED 2026-04-30") == "OK loaded through 2026-04-30"
+    expect send("before", "SOURCE orders daily 2026-01") == "OK declared orders"
     power_loss()
     start([])
-    expect send("after", "TABLES") == "  orders daily\nOK 1 table"
-    expect send("after", "SOURCE orders monthly").starts_with("ERR exists ")
+    expect send("after", "TABLES") == "  orders daily 2026-01-01..2026-04-30\nOK 1 table"
+    expect send("after", "SOURCE orders monthly 2026-01").starts_with("ERR exists ")
   })
 }
 
 test "a stranger's first line closes the connection, but an analyst's typo doesn't" {
   with_server(() => {
-    reply = write_bytes("stranger", "EHLO there\nSOURCE orders daily\n", 1s)
+    reply = write_bytes("stranger", "EHLO there\nLOADED 2026-04-30\n", 1s)
     expect reply.bytes().starts_with("ERR unknown ")
     expect reply.is_closed()
 

@@ -1,6 +1,6 @@
 // Parses a line into a request.
-import ./calendar { Grain }
-import ./catalog { Name, Table }
+import ./calendar { Dates, Day, Grain, max_days, SliceCount }
+import ./catalog { Cost, Declaration, Name, NamedInput, Settings }
 import ./rejection { Rejection }
 
 pub type Request = query(Query) | command(Command)
@@ -8,10 +8,12 @@ pub type Request = query(Query) | command(Command)
 // A query only reads.
 pub type Query = tables
 
-pub type Command = declare(Table)
+pub type Command = loaded(Day) | declare(Declaration)
 
 table Verb | usage: Str {
-  source   | "SOURCE name daily|monthly"
+  loaded   | "LOADED day"
+  source   | "SOURCE name daily|monthly since"
+  table    | "TABLE name daily|monthly since input[:window],... [running] [cost=N]"
   tables   | "TABLES"
 }
 
@@ -20,20 +22,69 @@ pub fn parse(line: [u8]) -> Request {
   first_word = words.first() else fail unknown_command()
   verb = Verb.from_name(first_word.lower_ascii()) else fail unknown_command()
   match (verb, words[1..]) {
-    (:source, [name, grain]) =>
-      :command(:declare(Table { name: parse_name(name), grain: parse_grain(grain) }))
+    (:loaded, [day]) => :command(:loaded(parse_dates(day).last))
+    (:source, [name, grain, since]) => parse_declaration(name, grain, since, [], [])
+    (:table, [name, grain, since, inputs, ..]) =>
+      parse_declaration(name, grain, since, inputs.split(',').list(), words[5..])
     (:tables, []) => :query(:tables)
-    else => fail Rejection(:syntax, "usage: {verb.usage}")
+    else => fail malformed("usage: {verb.usage}")
   }
 }
 
 fn unknown_command() -> Rejection { Rejection(:unknown, "there's no such command") }
 
-fn parse_name(word: Str) -> Name {
-  Name.of(word)
-    else fail Rejection(:syntax, "a name is a letter, and up to 127 letters, digits, _, . or -")
+fn malformed(message: Str) -> Rejection { Rejection(:syntax, message) }
+
+fn parse_declaration(name: Str, grain: Str, since: Str, inputs: [Str], settings: [Str]) -> Request {
+  :command(:declare(Declaration {
+    name: parse_name(name),
+    grain: Grain.from_name(grain) else fail malformed("a table is daily or monthly"),
+    since: parse_dates(since).first,
+    inputs: inputs.map(input => parse_input(input)),
+    settings: parse_settings(settings),
+  }))
 }
 
-fn parse_grain(word: Str) -> Grain {
-  Grain.from_name(word) else fail Rejection(:syntax, "a table is daily or monthly")
+fn parse_input(word: Str) -> NamedInput {
+  (name, length) = word.cut(':')
+  window = match length {
+    none => 1
+    some("all") => max_days
+    some(digits) => parse_count(digits)
+  }
+
+  NamedInput { name: parse_name(name), window }
+}
+
+fn parse_settings(words: [Str]) -> Settings {
+  var settings = Settings {}
+  for word in words {
+    match word.cut('=') {
+      ("running", none) => settings.is_running = true
+      ("cost", some(digits)) => settings.cost = parse_cost(digits)
+      else => fail malformed("a table's settings are running and cost=N")
+    }
+  }
+
+  settings
+}
+
+fn parse_name(word: Str) -> Name {
+  Name.of(word) else fail malformed("a name is a letter, and up to 127 letters, digits, _, . or -")
+}
+
+fn parse_dates(word: Str) -> Dates {
+  Dates.parse(word) else fail malformed("dates look like 2026-03-02, 2026-03 or first..last")
+}
+
+fn parse_number(word: Str) -> Int {
+  word.parse_digits(10) else fail malformed("a whole number was expected")
+}
+
+fn parse_count(word: Str) -> SliceCount {
+  SliceCount.of(parse_number(word)) else fail malformed("a count is from 1 to {max_days}")
+}
+
+fn parse_cost(word: Str) -> Cost {
+  Cost.of(parse_number(word)) else fail malformed("a cost is at most a billion")
 }

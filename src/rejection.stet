@@ -4,6 +4,8 @@ pub type Code =
   | unknown  // There's no such command.
   | syntax   // An argument is missing or malformed.
   | exists   // A table already has that name.
+  | missing  // There's no such table.
+  | dates    // The dates aren't ones that have been loaded.
   | limit    // One of the server's quotas would be exceeded.
 
 pub data Rejection { code: Code, message: Text }

@@ -1,11 +1,13 @@
-// The saved data.
+// The saved data. A command loads it as a plain value, changes that, and saves what differs.
 import server/saved_state
 import server/store
-import ./catalog { max_tables, Table }
-import ./rejection { Rejection }
+import ./calendar { Day }
+import ./catalog { Catalog, max_tables, Table }
 
-// Tables are numbered from 0, in the order that they were declared.
-pub type State { tables: store.Table<Int, Table> = store.Table(max_rows: max_tables) }
+pub type State {
+  tables: store.Table<Int, Table> = store.Table(max_rows: max_tables),  // by place in the catalog
+  loaded: Day? = none,
+}
 
 pub State is store.Tables
 
@@ -15,13 +17,12 @@ pub State is saved_state.Stored {
 
 pub const database = saved_state.Database<State>.new()
 
-pub fn State.catalog(self) -> List<Table> { @tables.all().values() }
+pub fn State.load(self) -> Catalog { Catalog { tables: @tables.all().values(), loaded: @loaded } }
 
-pub fn State.declare(edit self, take table: Table) {
-  if @catalog().any(other => other.name == table.name) {
-    fail Rejection(:exists, "there's already a table named {table.name}")
+pub fn State.save(edit self, catalog: Catalog) {
+  for at, table in catalog.tables {
+    if @tables.get(at) != table { @tables.put(at, table) }
   }
 
-  if @tables.size() >= max_tables { fail Rejection(:limit, "there can be {max_tables} tables") }
-  @tables.insert(@tables.size(), table)
+  @loaded = catalog.loaded
 }

@@ -3,8 +3,10 @@ import error
 import net
 import server/listener
 import server/rules
+import ./commands
 import ./protocol
 import ./rejection { Rejection }
+import ./reports
 import ./state { database }
 
 const max_line_size = 4_096
@@ -43,15 +45,13 @@ fn refusal(rejection: Rejection) -> Text { "ERR {rejection.code.name} {rejection
 
 fn respond(line: [u8]) -> Text {
   match protocol.parse(line) {
-    :query(:tables) => {
-      tables = database.state().catalog()
-      listing = tables.map(table => "  {table.name} {table.grain.name}\n").join("")
-      "{listing}OK {tables.size.with_noun("table", "tables")}"
-    }
-    :command(:declare(table)) => {
-      database.change(rules.no_caller(), (state, _) => state.declare(table))
-      "OK declared {table.name}"
-    }
+    :query(query) => reports.answer(database.state().load(), query)
+    :command(command) => database.change(rules.no_caller(), (state, _) => {
+      var catalog = state.load()
+      reply = commands.run(edit catalog, command)
+      state.save(catalog)
+      reply
+    })
   }
 }
 

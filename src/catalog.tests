@@ -1,0 +1,52 @@
+import ./console { Session, shop }
+
+test "tables are listed as they were declared, and grow as days are loaded" {
+  var session = shop()
+  session.run(["TABLE share daily 2026-02-15 sales,revenue:all cost=0", "LOADED 2026-05-01"])
+  expect session.send("TABLES") == """
+      orders daily 2026-01-01..2026-05-01
+      sales daily 2026-01-01..2026-05-01 orders cost=4
+      weekly daily 2026-01-01..2026-05-01 sales:7 cost=2
+      revenue monthly 2026-01..2026-05 sales cost=30
+      lifetime monthly 2026-01..2026-05 revenue running cost=1
+      share daily 2026-02-15..2026-05-01 sales,revenue:all cost=0
+    OK 6 tables
+    """
+}
+
+test "a bad declaration is told why" {
+  var session = shop()
+  for (request, code) in [
+    ("SOURCE orders daily 2026-01", "exists"),
+    ("SOURCE 9lives daily 2026-01", "syntax"),
+    ("SOURCE a hourly 2026-01", "syntax"),
+    ("SOURCE a daily 2026-01 running", "syntax"),
+    ("SOURCE a daily 2026-04-11", "dates"),
+    ("SOURCE a daily 1970-01", "limit"),
+    ("TABLE a daily 2026-01", "syntax"),
+    ("TABLE a daily 2026-01 a", "missing"),
+    ("TABLE a daily 2026-01 orders,", "syntax"),
+    ("TABLE a daily 2026-01 orders:0", "syntax"),
+    ("TABLE a daily 2026-01 orders:20001", "syntax"),
+    ("TABLE a daily 2026-01 orders cost=-1", "syntax"),
+    ("TABLE a daily 2026-01 orders cost=1000000001", "syntax"),
+    ("TABLE a daily 2026-01 orders fast", "syntax"),
+    ("LOADED 2026-04-09", "dates"),
+    ("LOADED 2126-04-10", "limit"),
+  ] {
+    expect session.send(request) == "ERR {code}"
+  }
+}
+
+test "nothing can be declared until a day is loaded" {
+  var session = Session([])
+  expect session.send("SOURCE orders daily 2026-01") == "ERR dates"
+}
+
+test "there are quotas on tables and inputs" {
+  var session = shop()
+  expect session.send("TABLE a daily 2026-04 {"orders,".repeat(16)}sales") == "ERR limit"
+  session.run(["TABLE a daily 2026-04 {"orders,".repeat(15)}sales"])
+  for number in 6..max_tables { session.run(["SOURCE s{number} monthly 2026-04"]) }
+  expect session.send("SOURCE extra monthly 2026-04") == "ERR limit"
+}

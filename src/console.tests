@@ -1,0 +1,47 @@
+// A console with no network or disk, for the tests of other modules.
+import ./catalog { Catalog }
+import ./commands
+import ./protocol
+import ./reports
+
+pub type Session { catalog: Catalog = Catalog {} }
+
+pub fn Session.new(requests: [Str]) -> Session {
+  var session = Session {}
+  session.run(requests)
+  session
+}
+
+// Returns the reply, or just "ERR" and the code if the request is refused.
+pub fn Session.send(edit self, request: Str) -> Text {
+  @respond(request) catch e { "ERR {e.code.name}" }
+}
+
+// Sends requests that all have to succeed.
+pub fn Session.run(edit self, requests: [Str]) {
+  for request in requests { expect not @send(request).starts_with("ERR") }
+}
+
+fn Session.respond(edit self, request: Str) -> Text {
+  match protocol.parse(request) {
+    :query(query) => reports.answer(@catalog, query)
+    :command(command) => {
+      var draft = copy @catalog
+      reply = commands.run(edit draft, command)
+      @catalog = draft
+      reply
+    }
+  }
+}
+
+// A source, a rolling window, a monthly summary and a running total.
+pub fn shop() -> Session {
+  Session([
+    "LOADED 2026-04-10",
+    "SOURCE orders daily 2026-01-01",
+    "TABLE sales daily 2026-01-01 orders cost=4",
+    "TABLE weekly daily 2026-01-01 sales:7 cost=2",
+    "TABLE revenue monthly 2026-01 sales cost=30",
+    "TABLE lifetime monthly 2026-01 revenue running",
+  ])
+}
