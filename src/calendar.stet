@@ -80,6 +80,7 @@ fn parse_period(text: Str) -> Dates? {
 // ## Timelines
 
 pub type SliceCount = Int where 1 <= it <= max_days
+pub type Position = Int where 0 <= it < max_days
 
 // The positions from `start` up to `end`, which isn't included.
 pub data Span { start: Size, end: Size } where start <= end
@@ -100,10 +101,69 @@ pub fn Timeline.first_day(self) -> Day { @grain.first_day(@first) }
 
 pub fn Timeline.whole(self) -> Span { Span { start: 0, end: @size } }
 
+// The longest spans of flagged slices, in order.
+pub fn flagged_spans(flags: [Bool]) -> List<Span> { runs(flags).filter(span => flags[span.start]) }
+
+// Splits the positions into the longest spans whose items are equal.
+pub fn runs<T: Equal>(items: [T]) -> List<Span> {
+  var spans = List<Span>(), start = 0
+  for end in 1..=items.size {
+    if end == items.size or items[end] != items[start] {
+      spans.push(Span { start, end })
+      start = end
+    }
+  }
+
+  spans
+}
+
 // Writes a span as `Dates.parse` reads it.
 pub fn Timeline.format(self, span: Span) -> Text {
   require span.start < span.end <= @size
 
   first = @grain.format(@first + span.start)
   if span.size() == 1 { first } else { "{first}..{@grain.format(@first + span.end - 1)}" }
+}
+
+// ## Windows
+
+// Whether the input's slice has a day in the `window` periods that end with the reader's slice.
+pub spec fn is_in_window(
+  reader: Timeline,
+  position: Position,
+  window: SliceCount,
+  input: Timeline,
+  input_position: Position,
+) -> Bool {
+  opaque
+  window_start = reader.grain.first_day(reader.first + position - window + 1)
+  window_end = reader.grain.first_day(reader.first + position + 1)
+  slice_start = input.grain.first_day(input.first + input_position)
+  slice_end = input.grain.first_day(input.first + input_position + 1)
+  slice_start < window_end and window_start < slice_end
+}
+
+// The input's slices that are in the window of the slice at `position`.
+pub fn Timeline.window_on(self, position: Position, window: SliceCount, input: Timeline) -> Span {
+  claim result.end <= input.size
+  claim every other in 0..input.size {
+    (result.start <= other < result.end) == is_in_window(self, position, window, input, other)
+  }
+
+  newest = @first + position
+  oldest = newest - window + 1
+  (first, last) = match (@grain, input.grain) {
+    (:daily, :daily) | (:monthly, :monthly) => (oldest, newest)
+    (:daily, :monthly) => (month_of(oldest), month_of(newest))
+    (:monthly, :daily) => (month_start(oldest), month_start(newest + 1) - 1)
+  }
+
+  input.span_of_periods(first, last)
+}
+
+// Leaves out the periods that the table has no slices for.
+fn Timeline.span_of_periods(self, first: Int, last: Int) -> Span {
+  require first <= last
+
+  Span { start: (first - @first).clamp(0, @size), end: (last + 1 - @first).clamp(0, @size) }
 }

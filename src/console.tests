@@ -4,7 +4,7 @@ import ./commands
 import ./protocol
 import ./reports
 
-pub type Session { catalog: Catalog = Catalog {} }
+pub type Session { pub catalog: Catalog = Catalog {} }
 
 pub fn Session.new(requests: [Str]) -> Session {
   var session = Session {}

@@ -1,0 +1,178 @@
+// Follows the declared inputs, to find the slices that a change reaches.
+import ./calendar { is_in_window, Position, SliceCount, Timeline }
+import ./catalog { Catalog }
+
+// A flag for each slice of each table.
+pub type Flags = List<List<Bool>>
+
+pub fn fits<T>(catalog: Catalog, grid: [List<T>]) -> Bool {
+  grid.size == catalog.tables.size
+    and every at, table in catalog.tables { grid[at].size == table.timeline.size }
+}
+
+// Whether slice `i` of table `t` is declared to read slice `j` of table `u`.
+pub spec fn reads(catalog: Catalog, t: Int, i: Int, u: Int, j: Int) -> Bool {
+  if not (0 <= u <= t < catalog.tables.size) { return false }
+  (reader, read) = (catalog.tables[t], catalog.tables[u])
+  if not (0 <= i < reader.timeline.size and 0 <= j < read.timeline.size) { return false }
+  if u == t { return reader.settings.is_running and j == i - 1 }
+  any input in reader.inputs {
+    input.table == u and is_in_window(reader.timeline, i, input.window, read.timeline, j)
+  }
+}
+
+// Returns the slices that are affected when the `changed` ones change.
+pub fn affected_by(catalog: Catalog, changed: Flags) -> Flags {
+  require fits(catalog, changed)
+  claim fits(catalog, result)
+
+  // **Exactness.** A slice is affected just when one that it reads is changed or affected.
+  claim every t, row in result {
+    every i in 0..row.size {
+      row[i] == any u in 0..=t {
+        any j in 0..result[u].size {
+          reads(catalog, t, i, u, j) and (changed[u][j] or result[u][j])
+        }
+      }
+    }
+  }
+
+  var affected = Flags(), tainted = Flags()
+  for t, table in catalog.tables {
+    invariant affected.size == t and tainted.size == t
+    invariant every u in 0..t {
+      affected[u].size == changed[u].size and tainted[u].size == changed[u].size
+    }
+
+    invariant every u in 0..t {
+      every j in 0..changed[u].size { tainted[u][j] == (changed[u][j] or affected[u][j]) }
+    }
+
+    invariant every s in 0..t {
+      every i in 0..affected[s].size {
+        affected[s][i] == any u in 0..=s {
+          any j in 0..changed[u].size { reads(catalog, s, i, u, j) and tainted[u][j] }
+        }
+      }
+    }
+
+    var row = reads_upstream(catalog, t, tainted)
+    if table.settings.is_running { row = carry_forward(row, changed[t]) }
+    tainted.push(List.filled_by(row.size, i => row[i] or changed[t][i]))
+    affected.push(row)
+  }
+
+  affected
+}
+
+// In a running total, a slice is also affected by the one before it.
+fn carry_forward(direct: [Bool], changed: [Bool]) -> List<Bool> {
+  require direct.size == changed.size
+  claim result.size == direct.size
+  claim every i in 0..direct.size {
+    result[i] == (direct[i] or (i > 0 and (changed[i - 1] or result[i - 1])))
+  }
+
+  var affected = List<Bool>()
+  for i in 0..direct.size {
+    affected.push(direct[i] or (i > 0 and (changed[i - 1] or affected[i - 1])))
+  }
+
+  affected
+}
+
+// For each slice of table `t`, whether it reads a flagged slice of another table.
+fn reads_upstream(catalog: Catalog, t: Size, flags: Flags) -> List<Bool> {
+  require t < catalog.tables.size and t <= flags.size
+  require every u in 0..t { flags[u].size == catalog.tables[u].timeline.size }
+  claim result.size == catalog.tables[t].timeline.size
+  claim every i in 0..result.size {
+    result[i] == any u in 0..t {
+      any j in 0..flags[u].size { reads(catalog, t, i, u, j) and flags[u][j] }
+    }
+  }
+
+  table = catalog.tables[t]
+  var found = List.filled(table.timeline.size, false)
+  for at, input in table.inputs {
+    invariant found.size == table.timeline.size
+    invariant every i in 0..found.size {
+      found[i] == any done in table.inputs[..at] {
+        window_has(
+          table.timeline,
+          i,
+          done.window,
+          catalog.tables[done.table].timeline,
+          flags[done.table],
+        )
+      }
+    }
+
+    input_timeline = catalog.tables[input.table].timeline
+    flag_windows(edit found, table.timeline, input.window, input_timeline, flags[input.table])
+  }
+
+  found
+}
+
+spec fn window_has(
+  reader: Timeline,
+  i: Position,
+  window: SliceCount,
+  input: Timeline,
+  flags: [Bool],
+) -> Bool {
+  any j in 0..input.size {
+    j < flags.size and flags[j] and is_in_window(reader, i, window, input, j)
+  }
+}
+
+// Flags each slice whose window has a flagged slice. The time doesn't depend on the window's
+// length.
+fn flag_windows(
+  edit found: List<Bool>,
+  reader: Timeline,
+  window: SliceCount,
+  input: Timeline,
+  flags: [Bool],
+) {
+  require found.size == reader.size and flags.size == input.size
+  claim found.size == reader.size
+  claim every i in 0..reader.size {
+    found[i] == ((old found)[i] or window_has(reader, i, window, input, flags))
+  }
+
+  if not flags.has(true) { return }
+  latest = latest_flags(flags)
+  for i in 0..reader.size {
+    invariant found.size == reader.size
+    invariant every k in 0..reader.size {
+      found[k] == ((old found)[k] or (k < i and window_has(reader, k, window, input, flags)))
+    }
+
+    span = reader.window_on(i, window, input)
+    if latest[span.end] >= span.start { found[i] = true }
+  }
+}
+
+// For each position and for the end, the last flagged position before it, or -1.
+fn latest_flags(flags: [Bool]) -> List<Int> {
+  claim result.size == flags.size + 1
+  claim every end, last in result { is_latest_flag(flags, end, last) }
+
+  var latest: List<Int> = [-1]
+  for at, is_flagged in flags {
+    invariant latest.size == at + 1
+    invariant every end, last in latest { is_latest_flag(flags, end, last) }
+
+    latest.push(if is_flagged { at } else { latest[at] })
+  }
+
+  latest
+}
+
+spec fn is_latest_flag(flags: [Bool], end: Int, last: Int) -> Bool {
+  -1 <= last < end <= flags.size
+    and (last == -1 or flags[last])
+    and every j in last + 1..end { not flags[j] }
+}
