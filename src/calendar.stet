@@ -101,6 +101,13 @@ pub fn Timeline.first_day(self) -> Day { @grain.first_day(@first) }
 
 pub fn Timeline.whole(self) -> Span { Span { start: 0, end: @size } }
 
+// The slices that have any of these days. Returns none unless the table has a slice for each day.
+pub fn Timeline.span_of(self, dates: Dates) -> Span? {
+  start = @grain.period_of(dates.first) - @first
+  end = @grain.period_of(dates.last) - @first + 1
+  if start >= 0 and end <= @size { Span { start, end } } else { none }
+}
+
 // The longest spans of flagged slices, in order.
 pub fn flagged_spans(flags: [Bool]) -> List<Span> { runs(flags).filter(span => flags[span.start]) }
 

@@ -1,5 +1,5 @@
 // What has been declared about the tables: which slices each one has, and what they're built from.
-import ./calendar { Dates, Day, Grain, max_days, SliceCount, Timeline }
+import ./calendar { Dates, Day, Grain, max_days, SliceCount, Span, Timeline }
 import ./rejection { Rejection }
 
 pub const max_tables = 500
@@ -29,6 +29,9 @@ pub data Settings {
 // A table with no inputs is a source.
 pub data Table { name: Name, timeline: Timeline, inputs: List<Input>, settings: Settings }
 
+// Some of a table's slices, as a request names them. With no dates, it means all of them.
+pub data Selection { name: Name, dates: Dates? }
+
 pub data Declaration {
   name: Name,
   grain: Grain,
@@ -49,6 +52,20 @@ pub data Catalog {
 pub fn Catalog.find(self, name: Name) -> Size {
   @tables.find_where(table => table.name == name)
     else fail Rejection(:missing, "there's no table named {name}")
+}
+
+pub fn Catalog.select(self, selection: Selection) -> (Size, Span) {
+  t = @find(selection.name)
+  timeline = @tables[t].timeline
+  dates = selection.dates else return (t, timeline.whole())
+  span = timeline.span_of(dates)
+    else fail Rejection(:dates, "{selection.name} only has {timeline.format(timeline.whole())}")
+  (t, span)
+}
+
+// Writes some slices as a request would name them.
+pub fn Catalog.format(self, t: Size, span: Span) -> Text {
+  "{@tables[t].name} {@tables[t].timeline.format(span)}"
 }
 
 pub fn Catalog.declare(edit self, declaration: Declaration) {

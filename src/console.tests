@@ -1,10 +1,10 @@
 // A console with no network or disk, for the tests of other modules.
-import ./catalog { Catalog }
 import ./commands
 import ./protocol
 import ./reports
+import ./state { State }
 
-pub type Session { pub catalog: Catalog = Catalog {} }
+pub type Session { pub state: State = State.new() }
 
 pub fn Session.new(requests: [Str]) -> Session {
   var session = Session {}
@@ -24,11 +24,11 @@ pub fn Session.run(edit self, requests: [Str]) {
 
 fn Session.respond(edit self, request: Str) -> Text {
   match protocol.parse(request) {
-    :query(query) => reports.answer(@catalog, query)
+    :query(query) => reports.answer(@state.load(), query)
     :command(command) => {
-      var draft = copy @catalog
+      var draft = @state.load()
       reply = commands.run(edit draft, command)
-      @catalog = draft
+      @state.save(draft)
       reply
     }
   }

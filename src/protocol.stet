@@ -1,20 +1,23 @@
 // Parses a line into a request.
 import ./calendar { Dates, Day, Grain, max_days, SliceCount }
-import ./catalog { Cost, Declaration, Name, NamedInput, Settings }
+import ./catalog { Cost, Declaration, Name, NamedInput, Selection, Settings }
 import ./rejection { Rejection }
 
 pub type Request = query(Query) | command(Command)
 
 // A query only reads.
-pub type Query = tables
+pub type Query = tables | trust(Selection)
 
-pub type Command = loaded(Day) | declare(Declaration)
+pub type Command = loaded(Day) | declare(Declaration) | mark(Selection) | unmark(Selection)
 
 table Verb | usage: Str {
   loaded   | "LOADED day"
   source   | "SOURCE name daily|monthly since"
   table    | "TABLE name daily|monthly since input[:window],... [running] [cost=N]"
   tables   | "TABLES"
+  mark     | "MARK source dates"
+  unmark   | "UNMARK source [dates]"
+  trust    | "TRUST table [dates]"
 }
 
 pub fn parse(line: [u8]) -> Request {
@@ -27,6 +30,9 @@ pub fn parse(line: [u8]) -> Request {
     (:table, [name, grain, since, inputs, ..]) =>
       parse_declaration(name, grain, since, inputs.split(',').list(), words[5..])
     (:tables, []) => :query(:tables)
+    (:mark, [name, dates]) => :command(:mark(parse_selection(name, dates)))
+    (:unmark, [name] | [name, _]) => :command(:unmark(parse_selection(name, words.get(2))))
+    (:trust, [name] | [name, _]) => :query(:trust(parse_selection(name, words.get(2))))
     else => fail malformed("usage: {verb.usage}")
   }
 }
@@ -67,6 +73,10 @@ fn parse_settings(words: [Str]) -> Settings {
   }
 
   settings
+}
+
+fn parse_selection(name: Str, dates: Str?) -> Selection {
+  Selection { name: parse_name(name), dates: dates.map(word => parse_dates(word)) }
 }
 
 fn parse_name(word: Str) -> Name {

@@ -6,6 +6,7 @@ pub type Code =
   | exists   // A table already has that name.
   | missing  // There's no such table.
   | dates    // The dates aren't ones that have been loaded.
+  | derived  // Only a source can be marked.
   | limit    // One of the server's quotas would be exceeded.
 
 pub data Rejection { code: Code, message: Text }

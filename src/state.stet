@@ -3,9 +3,12 @@ import server/saved_state
 import server/store
 import ./calendar { Day }
 import ./catalog { Catalog, max_tables, Table }
+import ./warehouse { Slice, Warehouse }
+
+data Row { table: Table, slices: List<Slice> }
 
 pub type State {
-  tables: store.Table<Int, Table> = store.Table(max_rows: max_tables),  // by place in the catalog
+  tables: store.Table<Int, Row> = store.Table(max_rows: max_tables),  // by place in the catalog
   loaded: Day? = none,
 }
 
@@ -17,12 +20,24 @@ pub State is saved_state.Stored {
 
 pub const database = saved_state.Database<State>.new()
 
-pub fn State.load(self) -> Catalog { Catalog { tables: @tables.all().values(), loaded: @loaded } }
+pub fn State.new() -> State { State {} }
 
-pub fn State.save(edit self, catalog: Catalog) {
-  for at, table in catalog.tables {
-    if @tables.get(at) != table { @tables.put(at, table) }
+pub fn State.load(self) -> Warehouse {
+  var tables = List<Table>(), slices = List<List<Slice>>()
+  for entry in @tables.all() {
+    row = entry.value()
+    tables.push(row.table)
+    slices.push(row.slices)
   }
 
-  @loaded = catalog.loaded
+  Warehouse(Catalog { tables, loaded: @loaded }, slices)
+}
+
+pub fn State.save(edit self, warehouse: Warehouse) {
+  for t, table in warehouse.catalog.tables {
+    row = Row { table, slices: warehouse.slices[t] }
+    if @tables.get(t) != row { @tables.put(t, row) }
+  }
+
+  @loaded = warehouse.catalog.loaded
 }
