@@ -22,6 +22,18 @@ pub fn Session.run(edit self, requests: [Str]) {
   for request in requests { expect not @send(request).starts_with("ERR") }
 }
 
+// The number of the plan that PLAN shows.
+pub fn Session.plan_number(edit self) -> Text {
+  plan = @send("PLAN")
+  summary = plan.cut_text("OK plan ").1 else panic("PLAN always has a summary")
+  summary.cut(':').0
+}
+
+pub fn Session.confirm(edit self) {
+  number = @plan_number()
+  @run(["CONFIRM {number}"])
+}
+
 fn Session.respond(edit self, request: Str) -> Text {
   match protocol.parse(request) {
     :query(query) => reports.answer(@state.load(), query)

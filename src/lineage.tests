@@ -3,7 +3,7 @@ import ./console { Session, shop }
 
 // Lists what's affected when some days of the first table change.
 fn affected(session: Session, days: Str) -> List<Text> {
-  catalog = session.state.load().catalog
+  catalog = session.state.load().warehouse.catalog
   dates = Dates.parse(days) else panic("those aren't dates")
   var changed = catalog.tables.map(table => List.filled(table.timeline.size, false))
   for day in dates.first..=dates.last { changed[0][day - catalog.tables[0].timeline.first] = true }

@@ -6,9 +6,14 @@ import ./rejection { Rejection }
 pub type Request = query(Query) | command(Command)
 
 // A query only reads.
-pub type Query = tables | trust(Selection)
+pub type Query = tables | plan | trust(Selection)
 
-pub type Command = loaded(Day) | declare(Declaration) | mark(Selection) | unmark(Selection)
+pub type Command =
+  | loaded(Day)
+  | declare(Declaration)
+  | mark(Selection)
+  | unmark(Selection)
+  | confirm(revision: Int)
 
 table Verb | usage: Str {
   loaded   | "LOADED day"
@@ -17,6 +22,8 @@ table Verb | usage: Str {
   tables   | "TABLES"
   mark     | "MARK source dates"
   unmark   | "UNMARK source [dates]"
+  plan     | "PLAN"
+  confirm  | "CONFIRM plan-number"
   trust    | "TRUST table [dates]"
 }
 
@@ -32,6 +39,8 @@ pub fn parse(line: [u8]) -> Request {
     (:tables, []) => :query(:tables)
     (:mark, [name, dates]) => :command(:mark(parse_selection(name, dates)))
     (:unmark, [name] | [name, _]) => :command(:unmark(parse_selection(name, words.get(2))))
+    (:plan, []) => :query(:plan)
+    (:confirm, [revision]) => :command(:confirm(parse_number(revision)))
     (:trust, [name] | [name, _]) => :query(:trust(parse_selection(name, words.get(2))))
     else => fail malformed("usage: {verb.usage}")
   }

@@ -7,6 +7,8 @@ pub type Code =
   | missing  // There's no such table.
   | dates    // The dates aren't ones that have been loaded.
   | derived  // Only a source can be marked.
+  | mode     // The backfill isn't at a stage where that can be done.
+  | changed  // The plan has changed since it was shown.
   | limit    // One of the server's quotas would be exceeded.
 
 pub data Rejection { code: Code, message: Text }

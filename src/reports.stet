@@ -1,13 +1,20 @@
 // The replies to the requests that only read.
-import ./calendar { max_days, runs, Span }
+import ./backfill { Backfill }
+import ./calendar { flagged_spans, max_days, runs, Span }
 import ./catalog { Catalog, Input, Selection, Table }
+import ./lineage { Flags }
+import ./plan { Plan }
 import ./protocol { Query }
 import ./warehouse { Warehouse }
 
-pub fn answer(warehouse: Warehouse, query: Query) -> Text {
+// A line of a plan lists this many ranges of dates. TRUST shows them all.
+const max_spans_shown = 20
+
+pub fn answer(backfill: Backfill, query: Query) -> Text {
   match query {
-    :tables => list_tables(warehouse.catalog)
-    :trust(selection) => show_trust(warehouse, selection)
+    :tables => list_tables(backfill.catalog())
+    :plan => show_plan(backfill)
+    :trust(selection) => show_trust(backfill.warehouse, selection)
   }
 }
 
@@ -39,6 +46,40 @@ fn describe_input(catalog: Catalog, input: Input) -> Text {
   name = catalog.tables[input.table].name
   if input.window == 1 { return name }
   if input.window == max_days { "{name}:all" } else { "{name}:{input.window}" }
+}
+
+// ## PLAN
+
+fn show_plan(backfill: Backfill) -> Text {
+  warehouse = backfill.warehouse
+  catalog = warehouse.catalog
+  plan = Plan(warehouse)
+  var details = describe_flags("marked", catalog, warehouse.flags(slice => slice.is_marked))
+  for step in plan.steps {
+    dates = describe_spans(catalog.tables[step.table], step.spans)
+    details.push("rebuild {dates} ({slices(step.slices)}, cost {step.cost})")
+  }
+
+  reply(details, "plan {backfill.progress.revision}: {slices(plan.slices())}, cost {plan.cost()}")
+}
+
+// Returns a line for each table that has a flagged slice.
+fn describe_flags(label: Str, catalog: Catalog, flags: Flags) -> List<Text> {
+  var lines = List<Text>()
+  for t, row in flags {
+    if row.has(true) {
+      lines.push("{label} {describe_spans(catalog.tables[t], flagged_spans(row))}")
+    }
+  }
+
+  lines
+}
+
+fn describe_spans(table: Table, spans: [Span]) -> Text {
+  shown = spans.first_items(max_spans_shown).map(span => table.timeline.format(span))
+  hidden = spans.size - shown.size
+  line = "{table.name} {shown.join(",")}"
+  if hidden == 0 { line } else { "{line} and {hidden.with_noun("more range", "more ranges")}" }
 }
 
 // ## TRUST

@@ -47,9 +47,9 @@ fn respond(line: [u8]) -> Text {
   match protocol.parse(line) {
     :query(query) => reports.answer(database.state().load(), query)
     :command(command) => database.change(rules.no_caller(), (state, _) => {
-      var warehouse = state.load()
-      reply = commands.run(edit warehouse, command)
-      state.save(warehouse)
+      var backfill = state.load()
+      reply = commands.run(edit backfill, command)
+      state.save(backfill)
       reply
     })
   }
