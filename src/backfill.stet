@@ -1,16 +1,23 @@
 // The course of a backfill, from its marks and its plan to its last batch.
-import ./calendar { Day, Span }
-import ./catalog { Catalog, Declaration }
+import ./calendar { Day, SliceCount, Span }
+import ./catalog { Catalog, Declaration, Name, Part }
 import ./rejection { Rejection }
-import ./warehouse { Warehouse }
+import ./warehouse { Outcome, Warehouse }
+
+const max_open_batches = 1_000
 
 pub type Phase = closed | running
+
+// Slices that have been handed out, and whose outcome hasn't been reported yet.
+pub data Batch { number: Int, table: Name, span: Span }
 
 // What's saved besides the warehouse.
 pub data Progress {
   phase: Phase = :closed,
   revision: Int = 0,  // This goes up whenever a plan that has been shown may be out of date.
   has_unconfirmed_slices: Bool = false,  // Some slices are stale that no confirmation covers.
+  batches: List<Batch> = [],
+  last_batch_number: Int = 0,
 }
 
 pub type Backfill { pub readonly warehouse: Warehouse, pub readonly progress: Progress }
@@ -40,10 +47,10 @@ pub fn Backfill.is_planning(self) -> Bool {
   @progress.has_unconfirmed_slices or @warehouse.has_any(slice => slice.is_marked)
 }
 
-pub fn Backfill.set_marks(edit self, t: Size, span: Span, is_marked: Bool) {
-  require @warehouse.has_span(t, span)
+pub fn Backfill.set_marks(edit self, part: Part, is_marked: Bool) {
+  require @warehouse.has(part)
 
-  @warehouse.set_marks(t, span, is_marked)
+  @warehouse.set_marks(part, is_marked)
   @progress.revision += 1
 }
 
@@ -62,4 +69,41 @@ pub fn Backfill.confirm(edit self, revision: Int) {
   @warehouse.accept_marks()
   @progress.has_unconfirmed_slices = false
   if @progress.phase is :closed { @progress.phase = :running }
+}
+
+// ## Batches
+
+// Returns none if no slice is ready.
+pub fn Backfill.next_batch(edit self, only_table: Size?, limit: SliceCount) -> Batch? {
+  // **Consent.** Nothing is offered from a plan that hasn't been confirmed.
+  claim if succeeds { not old @is_planning() and old @progress.phase is :running }
+
+  if @is_planning() { fail Rejection(:mode, "the plan has to be confirmed first") }
+  if @progress.phase is :closed { fail Rejection(:mode, "there's no rebuild") }
+  if @progress.batches.size >= max_open_batches {
+    fail Rejection(:limit, "{max_open_batches} batches are out, so report some first")
+  }
+
+  part = try @warehouse.find_ready(only_table, limit)
+  @warehouse.offer(part)
+  @progress.last_batch_number += 1
+  table = @catalog().tables[part.table].name
+  batch = Batch { number: @progress.last_batch_number, table, span: part.span }
+  @progress.batches.push(batch)
+  batch
+}
+
+// Returns the batch's slices.
+pub fn Backfill.report(edit self, number: Int, outcome: Outcome) -> Part {
+  at = @progress.batches.find_where(batch => batch.number == number)
+    else fail Rejection(:missing, "batch {number} isn't out")
+  batch = @progress.batches.remove(at)
+  part = @part_of(batch)
+  @warehouse.report(part, outcome)
+  part
+}
+
+pub fn Backfill.part_of(self, batch: Batch) -> Part {
+  table = @catalog().find(batch.table) catch _ { panic("a batch's table is in the catalog") }
+  Part { table, span: batch.span }
 }

@@ -1,4 +1,4 @@
-import ./console { shop }
+import ./console { shop, shop_rebuilding }
 
 test "confirming takes the source as corrected, and leaves the rest stale" {
   var session = shop()
@@ -43,4 +43,89 @@ test "new days and tables join a confirmed plan, which then needs confirming aga
   session.run(["TABLE net daily 2026-01 orders,refunds"])
   expect session.send("TRUST net").contains("2026-04-09 stale")
   session.confirm()
+}
+
+test "nothing is offered before the plan is confirmed" {
+  var session = shop()
+  expect session.send("NEXT") == "ERR mode"
+  session.run(["MARK orders 2026-03-02"])
+  expect session.send("NEXT") == "ERR mode"
+}
+
+test "batches come in the order of their inputs, and a running total's come one at a time" {
+  var session = shop_rebuilding()
+  expect session.rebuild() == [
+    "sales 2026-03-02..2026-03-04",
+    "weekly 2026-03-02..2026-03-10",
+    "revenue 2026-03",
+    "lifetime 2026-03",
+    "lifetime 2026-04",
+  ]
+  expect session.send("TRUST lifetime")
+    == "  2026-01..2026-02 trusted\n  2026-03..2026-04 redone\nOK trusted"
+}
+
+test "a window's slice is ready as soon as its own days are" {
+  var session = shop_rebuilding()
+  expect session.send("NEXT 2") == "OK batch 1 sales 2026-03-02..2026-03-03 (2 slices, cost 8)"
+  expect session.send("NEXT weekly") == "OK nothing is ready"
+  expect session.send("TRUST sales").contains("2026-03-03 rebuilding\n  2026-03-04 stale\n")
+  expect session.send("DONE 1") == "OK batch 1 done: 2 trusted, 0 stale"
+  expect session.send("NEXT 9 weekly")
+    == "OK batch 2 weekly 2026-03-02..2026-03-03 (2 slices, cost 4)"
+  expect session.send("NEXT revenue") == "OK nothing is ready"
+}
+
+test "a failed batch is offered again, and a batch is reported only once" {
+  var session = shop_rebuilding()
+  session.run(["NEXT"])
+  expect session.send("BATCHES")
+    == "  batch 1 sales 2026-03-02..2026-03-04 (3 slices, cost 12)\nOK 1 batch out"
+  expect session.send("FAILED 1") == "OK batch 1 failed: 0 trusted, 3 stale"
+  expect session.send("NEXT").starts_with("OK batch 2 sales 2026-03-02..2026-03-04 ")
+  expect session.send("DONE 1") == "ERR missing"
+  expect session.send("NEXT") == "OK nothing is ready"
+}
+
+test "a new correction makes just the finished slices that it affects stale again" {
+  var session = shop_rebuilding()
+  _ = session.rebuild()
+  session.run(["MARK orders 2026-03-04"])
+  expect session.send("TRUST weekly").contains("03-03 redone\n  2026-03-04..2026-03-10 stale\n")
+  expect session.send("NEXT") == "ERR mode"
+  session.confirm()
+  expect session.rebuild()[..2] == ["sales 2026-03-04", "weekly 2026-03-04..2026-03-10"]
+}
+
+test "a batch that was out during a correction can't make its spoiled slices trusted" {
+  var session = shop_rebuilding()
+  session.run(["NEXT", "MARK orders 2026-03-04"])
+  is_reported_first = each(true, false)
+  if not is_reported_first {
+    session.confirm()
+    expect session.send("NEXT") == "OK nothing is ready"
+  }
+
+  expect session.send("DONE 1") == "OK batch 1 done: 2 trusted, 1 stale"
+  if is_reported_first { session.confirm() }
+  expect session.send("NEXT").starts_with("OK batch 2 sales 2026-03-04 ")
+}
+
+test "a finished summary is stale again when its month gains a stale day" {
+  var session = shop()
+  session.run(["TABLE peak monthly 2026-01 weekly", "MARK orders 2026-04-10"])
+  session.confirm()
+  _ = session.rebuild()
+  session.run(["LOADED 2026-04-11"])
+  session.confirm()
+  expect session.rebuild() == ["weekly 2026-04-11", "peak 2026-04"]
+}
+
+test "there's a quota on the batches that are out" {
+  var session = shop()
+  session.run(["LOADED 2028-12", "MARK orders 2026-01..2028-12"])
+  session.confirm()
+  for _ in 0..max_open_batches { session.run(["NEXT 1"]) }
+  expect session.send("NEXT 1") == "ERR limit"
+  session.run(["DONE 7", "NEXT 1"])
 }

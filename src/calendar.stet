@@ -87,6 +87,8 @@ pub data Span { start: Size, end: Size } where start <= end
 
 pub fn Span.size(self) -> Size { @end - @start }
 
+pub fn Span.has(self, position: Int) -> Bool { @start <= position < @end }
+
 // The periods that a table has slices for.
 pub data Timeline { grain: Grain, first: Int where -1_000_000 <= it <= 3_000_000, size: SliceCount }
 

@@ -32,6 +32,9 @@ pub data Table { name: Name, timeline: Timeline, inputs: List<Input>, settings: 
 // Some of a table's slices, as a request names them. With no dates, it means all of them.
 pub data Selection { name: Name, dates: Dates? }
 
+// Consecutive slices of the table at this place in the catalog.
+pub data Part { table: Size, span: Span }
+
 pub data Declaration {
   name: Name,
   grain: Grain,
@@ -54,18 +57,19 @@ pub fn Catalog.find(self, name: Name) -> Size {
     else fail Rejection(:missing, "there's no table named {name}")
 }
 
-pub fn Catalog.select(self, selection: Selection) -> (Size, Span) {
+pub fn Catalog.select(self, selection: Selection) -> Part {
   t = @find(selection.name)
   timeline = @tables[t].timeline
-  dates = selection.dates else return (t, timeline.whole())
+  dates = selection.dates else return Part { table: t, span: timeline.whole() }
   span = timeline.span_of(dates)
     else fail Rejection(:dates, "{selection.name} only has {timeline.format(timeline.whole())}")
-  (t, span)
+  Part { table: t, span }
 }
 
 // Writes some slices as a request would name them.
-pub fn Catalog.format(self, t: Size, span: Span) -> Text {
-  "{@tables[t].name} {@tables[t].timeline.format(span)}"
+pub fn Catalog.format(self, part: Part) -> Text {
+  table = @tables[part.table]
+  "{table.name} {table.timeline.format(part.span)}"
 }
 
 pub fn Catalog.declare(edit self, declaration: Declaration) {

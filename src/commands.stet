@@ -2,6 +2,7 @@
 import ./backfill { Backfill }
 import ./calendar { Grain }
 import ./protocol { Command }
+import ./reports
 
 // Returns the reply.
 pub fn run(edit backfill: Backfill, command: Command) -> Text {
@@ -15,18 +16,28 @@ pub fn run(edit backfill: Backfill, command: Command) -> Text {
       "OK declared {declaration.name}"
     }
     :mark(selection) => {
-      (t, span) = backfill.catalog().select(selection)
-      backfill.set_marks(t, span, true)
-      "OK marked {backfill.catalog().format(t, span)}"
+      part = backfill.catalog().select(selection)
+      backfill.set_marks(part, true)
+      "OK marked {backfill.catalog().format(part)}"
     }
     :unmark(selection) => {
-      (t, span) = backfill.catalog().select(selection)
-      backfill.set_marks(t, span, false)
-      "OK unmarked {backfill.catalog().format(t, span)}"
+      part = backfill.catalog().select(selection)
+      backfill.set_marks(part, false)
+      "OK unmarked {backfill.catalog().format(part)}"
     }
     :confirm(revision) => {
       backfill.confirm(revision)
       "OK confirmed plan {revision}"
+    }
+    :next(limit, name) => {
+      only_table = name.map(table => backfill.catalog().find(table))
+      batch = backfill.next_batch(only_table, limit) else return "OK nothing is ready"
+      "OK {reports.describe_batch(backfill, batch)}"
+    }
+    :report(number, outcome) => {
+      part = backfill.report(number, outcome)
+      trusted = backfill.warehouse.standings_of(part).count(standing => standing.is_trusted)
+      "OK batch {number} {outcome.name}: {trusted} trusted, {part.span.size() - trusted} stale"
     }
   }
 }

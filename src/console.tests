@@ -57,3 +57,22 @@ pub fn shop() -> Session {
     "TABLE lifetime monthly 2026-01 revenue running",
   ])
 }
+
+// The shop, with a confirmed plan for three wrong days.
+pub fn shop_rebuilding() -> Session {
+  var session = shop()
+  session.run(["MARK orders 2026-03-02..2026-03-04"])
+  session.confirm()
+  session
+}
+
+// Requests batches and reports them done until none is ready. Returns their tables and dates.
+pub fn Session.rebuild(edit self) -> List<Text> {
+  var parts = List<Text>()
+  loop {
+    reply = @send("NEXT")
+    ["OK", "batch", number, table, dates, ..] = reply.words().list()[..] else return parts
+    @run(["DONE {number}"])
+    parts.push("{table} {dates}")
+  }
+}

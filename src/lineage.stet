@@ -65,6 +65,21 @@ pub fn affected_by(catalog: Catalog, changed: Flags) -> Flags {
   affected
 }
 
+// For each slice of table `t`, whether it reads a flagged slice itself.
+pub fn reads_flagged(catalog: Catalog, t: Size, flags: Flags) -> List<Bool> {
+  require fits(catalog, flags) and t < flags.size
+  claim result.size == flags[t].size
+  claim every i in 0..result.size {
+    result[i] == any u in 0..=t {
+      any j in 0..flags[u].size { reads(catalog, t, i, u, j) and flags[u][j] }
+    }
+  }
+
+  upstream = reads_upstream(catalog, t, flags)
+  is_running = catalog.tables[t].settings.is_running
+  List.filled_by(upstream.size, i => upstream[i] or (is_running and i > 0 and flags[t][i - 1]))
+}
+
 // In a running total, a slice is also affected by the one before it.
 fn carry_forward(direct: [Bool], changed: [Bool]) -> List<Bool> {
   require direct.size == changed.size

@@ -2,11 +2,14 @@
 import ./calendar { Dates, Day, Grain, max_days, SliceCount }
 import ./catalog { Cost, Declaration, Name, NamedInput, Selection, Settings }
 import ./rejection { Rejection }
+import ./warehouse { Outcome }
+
+const default_batch_size = 31
 
 pub type Request = query(Query) | command(Command)
 
 // A query only reads.
-pub type Query = tables | plan | trust(Selection)
+pub type Query = tables | plan | batches | trust(Selection)
 
 pub type Command =
   | loaded(Day)
@@ -14,6 +17,8 @@ pub type Command =
   | mark(Selection)
   | unmark(Selection)
   | confirm(revision: Int)
+  | next(limit: SliceCount, table: Name?)
+  | report(batch: Int, outcome: Outcome)
 
 table Verb | usage: Str {
   loaded   | "LOADED day"
@@ -24,6 +29,10 @@ table Verb | usage: Str {
   unmark   | "UNMARK source [dates]"
   plan     | "PLAN"
   confirm  | "CONFIRM plan-number"
+  next     | "NEXT [count] [table]"
+  done     | "DONE batch"
+  failed   | "FAILED batch"
+  batches  | "BATCHES"
   trust    | "TRUST table [dates]"
 }
 
@@ -41,6 +50,13 @@ pub fn parse(line: [u8]) -> Request {
     (:unmark, [name] | [name, _]) => :command(:unmark(parse_selection(name, words.get(2))))
     (:plan, []) => :query(:plan)
     (:confirm, [revision]) => :command(:confirm(parse_number(revision)))
+    (:next, []) => :command(:next(default_batch_size, none))
+    (:next, [count]) if count[0].is_digit() => :command(:next(parse_count(count), none))
+    (:next, [name]) => :command(:next(default_batch_size, parse_name(name)))
+    (:next, [count, name]) => :command(:next(parse_count(count), parse_name(name)))
+    (:done, [batch]) => :command(:report(parse_number(batch), :done))
+    (:failed, [batch]) => :command(:report(parse_number(batch), :failed))
+    (:batches, []) => :query(:batches)
     (:trust, [name] | [name, _]) => :query(:trust(parse_selection(name, words.get(2))))
     else => fail malformed("usage: {verb.usage}")
   }

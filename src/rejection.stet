@@ -4,7 +4,7 @@ pub type Code =
   | unknown  // There's no such command.
   | syntax   // An argument is missing or malformed.
   | exists   // A table already has that name.
-  | missing  // There's no such table.
+  | missing  // There's no such table or batch.
   | dates    // The dates aren't ones that have been loaded.
   | derived  // Only a source can be marked.
   | mode     // The backfill isn't at a stage where that can be done.

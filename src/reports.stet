@@ -1,5 +1,5 @@
 // The replies to the requests that only read.
-import ./backfill { Backfill }
+import ./backfill { Backfill, Batch }
 import ./calendar { flagged_spans, max_days, runs, Span }
 import ./catalog { Catalog, Input, Selection, Table }
 import ./lineage { Flags }
@@ -14,6 +14,7 @@ pub fn answer(backfill: Backfill, query: Query) -> Text {
   match query {
     :tables => list_tables(backfill.catalog())
     :plan => show_plan(backfill)
+    :batches => list_batches(backfill)
     :trust(selection) => show_trust(backfill.warehouse, selection)
   }
 }
@@ -82,12 +83,27 @@ fn describe_spans(table: Table, spans: [Span]) -> Text {
   if hidden == 0 { line } else { "{line} and {hidden.with_noun("more range", "more ranges")}" }
 }
 
+// ## BATCHES
+
+fn list_batches(backfill: Backfill) -> Text {
+  details = backfill.progress.batches.map(batch => describe_batch(backfill, batch))
+  reply(details, "{details.size.with_noun("batch", "batches")} out")
+}
+
+pub fn describe_batch(backfill: Backfill, batch: Batch) -> Text {
+  part = backfill.part_of(batch)
+  size = part.span.size()
+  cost = size * backfill.catalog().tables[part.table].settings.cost
+  "batch {batch.number} {backfill.catalog().format(part)} ({slices(size)}, cost {cost})"
+}
+
 // ## TRUST
 
 fn show_trust(warehouse: Warehouse, selection: Selection) -> Text {
-  (t, span) = warehouse.catalog.select(selection)
-  timeline = warehouse.catalog.tables[t].timeline
-  standings = copy warehouse.standings()[t][span.start..span.end]
+  part = warehouse.catalog.select(selection)
+  span = part.span
+  timeline = warehouse.catalog.tables[part.table].timeline
+  standings = warehouse.standings_of(part)
   details = runs(standings).map(run => {
     dates = timeline.format(Span { start: span.start + run.start, end: span.start + run.end })
     "{dates} {standings[run.start].name}"

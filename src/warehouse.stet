@@ -1,14 +1,16 @@
 // The state of every slice, and the rules for how it changes.
-import ./calendar { Day, Span }
-import ./catalog { Catalog, Declaration }
-import ./lineage { affected_by, fits, Flags, reads }
+import ./calendar { Day, SliceCount, Span }
+import ./catalog { Catalog, Declaration, Part }
+import ./lineage { affected_by, fits, Flags, reads, reads_flagged }
 import ./rejection { Rejection }
 
 // How far the confirmed rebuild has got with a slice.
 pub table Status | is_sound: Bool {
   untouched      | true
   stale          | false
-  redone         | true  // It has been rebuilt or, in a source, corrected.
+  offered        | false  // It's out in a batch.
+  outdated       | false  // It's out in a batch, but one of its inputs has changed since.
+  redone         | true   // It has been rebuilt or, in a source, corrected.
 }
 
 pub data Slice {
@@ -23,6 +25,7 @@ pub table Standing | is_trusted: Bool {
   trusted          | true
   redone           | true
   wrong            | false
+  rebuilding       | false
   stale            | false
 }
 
@@ -32,11 +35,11 @@ pub type Warehouse { pub readonly catalog: Catalog = Catalog {}, pub readonly sl
     if is_consistent(old self) { is_consistent(self) }
   }
 
-// **Consistency.** A slice that's sound reads only sound slices.
+// **Consistency.** A slice that's sound, or could be once its batch is done, reads only sound ones.
 pub spec fn is_consistent(warehouse: Warehouse) -> Bool {
   every t, row in warehouse.slices {
     every i, slice in row {
-      if slice.status.is_sound { has_sound_inputs(warehouse, t, i) }
+      if slice.status.is_sound or slice.status is :offered { has_sound_inputs(warehouse, t, i) }
     }
   }
 }
@@ -55,8 +58,8 @@ pub fn Warehouse.new(take catalog: Catalog, take slices: Slices) -> Warehouse {
   Warehouse { catalog, slices }
 }
 
-pub fn Warehouse.has_span(self, t: Size, span: Span) -> Bool {
-  t < @slices.size and span.end <= @slices[t].size
+pub fn Warehouse.has(self, part: Part) -> Bool {
+  part.table < @slices.size and part.span.end <= @slices[part.table].size
 }
 
 pub fn Warehouse.has_any(self, test: pure fn(Slice) -> Bool) -> Bool {
@@ -67,6 +70,26 @@ pub fn Warehouse.flags(self, test: pure fn(Slice) -> Bool) -> Flags { flags_of(@
 
 fn flags_of(slices: Slices, test: pure fn(Slice) -> Bool) -> Flags {
   slices.map(row => row.map(test))
+}
+
+// Whether `after` is `before` with `update` applied to a part, and nothing else changed.
+spec fn is_update(
+  before: Warehouse,
+  after: Warehouse,
+  part: Part,
+  update: pure fn(Slice) -> Slice,
+) -> Bool {
+  after.catalog == before.catalog and every t, row in before.slices {
+    every i, slice in row {
+      after.slices[t][i] == if t == part.table and part.span.has(i) { update(slice) } else { slice }
+    }
+  }
+}
+
+fn update_part(edit slices: Slices, part: Part, update: pure fn(Slice) -> Slice) {
+  row = slices[part.table]
+  slices[part.table] =
+    List.filled_by(row.size, i => if part.span.has(i) { update(row[i]) } else { row[i] })
 }
 
 // ## The catalog
@@ -116,29 +139,19 @@ fn combine<T>(slices: Slices, flags: Flags, f: pure fn(Slice, Bool) -> T) -> Lis
 
 // ## Corrections
 
-pub fn Warehouse.set_marks(edit self, t: Size, span: Span, is_marked: Bool) {
-  require @has_span(t, span)
-  claim succeeds == @catalog.tables[t].inputs.is_empty()
+pub fn Warehouse.set_marks(edit self, part: Part, is_marked: Bool) {
+  require @has(part)
+  claim succeeds == @catalog.tables[part.table].inputs.is_empty()
   claim if succeeds {
-    every u, row in @slices {
-      every i, slice in row {
-        was = (old @slices)[u][i]
-        slice
-          == if u == t and span.start <= i < span.end { Slice { ..was, is_marked } } else { was }
-      }
-    }
+    is_update(old self, self, part, slice => Slice { ..slice, is_marked })
   }
 
-  table = @catalog.tables[t]
+  table = @catalog.tables[part.table]
   if not table.inputs.is_empty() {
     fail Rejection(:derived, "{table.name} is built from other tables, so mark its sources")
   }
 
-  @slices[t] = updated(@slices[t], span, slice => Slice { ..slice, is_marked })
-}
-
-fn updated(row: [Slice], span: Span, update: pure fn(Slice) -> Slice) -> List<Slice> {
-  List.filled_by(row.size, i => if span.start <= i < span.end { update(row[i]) } else { row[i] })
+  update_part(edit @slices, part, slice => Slice { ..slice, is_marked })
 }
 
 // The slices that the marks affect.
@@ -167,6 +180,13 @@ pub fn Warehouse.accept_marks(edit self) {
     }
   }
 
+  // A batch that's already out can't make a spoiled slice sound.
+  claim every t, row in @slices {
+    every i, slice in row {
+      if (old self).spoiled()[t][i] { slice.status is :stale | :outdated }
+    }
+  }
+
   @slices = combine(@slices, @spoiled(), (slice, is_spoiled) => {
     var accepted = Slice { ..slice, is_marked: false }
     if slice.is_marked and slice.status is :untouched { accepted.status = :redone }
@@ -174,8 +194,105 @@ pub fn Warehouse.accept_marks(edit self) {
   })
 }
 
-// What happens to a slice when something that it's built from changes.
-fn spoil(slice: Slice) -> Slice { Slice { ..slice, status: :stale } }
+// What happens to a slice when something that it's built from changes. One that's out stays out
+// until it's reported, or the old job could overwrite the result of a new one.
+fn spoil(slice: Slice) -> Slice {
+  Slice { ..slice, status: if slice.status is :offered | :outdated { :outdated } else { :stale } }
+}
+
+// ## Batches
+
+pub spec fn is_ready(warehouse: Warehouse, t: Int, i: Int) -> Bool {
+  warehouse.slices[t][i].status is :stale and has_sound_inputs(warehouse, t, i)
+}
+
+// Finds up to `limit` consecutive slices to rebuild, in the first table that has any.
+pub fn Warehouse.find_ready(self, only_table: Size?, limit: SliceCount) -> Part? {
+  claim if result is some(part) {
+    @has(part) and 1 <= part.span.size() <= limit and (only_table else part.table) == part.table
+  }
+
+  // **Order.** A slice is only offered once its inputs are sound.
+  claim if result is some(part) {
+    every i in part.span.start..part.span.end { is_ready(self, part.table, i) }
+  }
+
+  // Work is never held back.
+  claim if result is none {
+    every t, row in @slices {
+      every i in 0..row.size {
+        if (only_table else t) == t { not is_ready(self, t, i) }
+      }
+    }
+  }
+
+  unusable = @flags(slice => not slice.status.is_sound)
+  for t, row in @slices {
+    invariant every s in 0..t {
+      every i in 0..@slices[s].size {
+        if (only_table else s) == s { not is_ready(self, s, i) }
+      }
+    }
+
+    if (only_table else t) != t or not row.any(slice => slice.status is :stale) { continue }
+    is_waiting = reads_flagged(@catalog, t, unusable)
+    ready = List.filled_by(row.size, i => row[i].status is :stale and not is_waiting[i])
+    prove every i in 0..row.size { ready[i] == is_ready(self, t, i) }
+    if first_span(ready, limit) is some(span) { return Part { table: t, span } }
+  }
+
+  none
+}
+
+fn first_span(flags: [Bool], limit: SliceCount) -> Span? {
+  claim (result is none) == not flags.has(true)
+  claim if result is some(span) {
+    1 <= span.size() <= limit
+      and span.end <= flags.size
+      and every i in span.start..span.end { flags[i] }
+  }
+
+  start = try flags.find(true)
+  var end = start + 1
+  while end < flags.size and end - start < limit and flags[end] { end += 1 }
+  Span { start, end }
+}
+
+pub fn Warehouse.offer(edit self, part: Part) {
+  require @has(part)
+  proved require every i in part.span.start..part.span.end { is_ready(self, part.table, i) }
+  claim is_update(old self, self, part, slice => Slice { ..slice, status: :offered })
+
+  update_part(edit @slices, part, slice => Slice { ..slice, status: :offered })
+}
+
+pub type Outcome = done | failed
+
+pub fn Warehouse.report(edit self, part: Part, outcome: Outcome) {
+  require @has(part)
+
+  // A slice only becomes sound if its batch is done, and no input has changed since the offer.
+  claim every t, row in old @slices {
+    every i, slice in row {
+      is_finished =
+        t == part.table and part.span.has(i) and outcome is :done and slice.status is :offered
+      @slices[t][i].status.is_sound == (slice.status.is_sound or is_finished)
+    }
+  }
+
+  update_part(edit @slices, part, slice => Slice {
+    ..slice,
+    status: after_report(slice.status, outcome),
+  })
+}
+
+fn after_report(status: Status, outcome: Outcome) -> Status {
+  match (status, outcome) {
+    (:offered, :done) => :redone
+    (:offered, :failed) | (:outdated, _) => :stale
+    (:untouched | :stale | :redone, _) => panic("a batch's slices stay out until it's reported")
+  }
+}
 
 // ## Trust
 
@@ -205,12 +322,17 @@ pub fn Warehouse.standings(self) -> List<List<Standing>> {
   combine(@slices, @spoiled(), standing_of)
 }
 
+pub fn Warehouse.standings_of(self, part: Part) -> List<Standing> {
+  copy @standings()[part.table][part.span.start..part.span.end]
+}
+
 fn standing_of(slice: Slice, is_spoiled: Bool) -> Standing {
   if slice.is_marked { return :wrong }
   if is_spoiled { return :stale }
   match slice.status {
     :untouched => :trusted
-    :stale => :stale
+    :stale | :outdated => :stale
+    :offered => :rebuilding
     :redone => :redone
   }
 }
