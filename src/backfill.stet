@@ -54,6 +54,13 @@ pub fn Backfill.set_marks(edit self, part: Part, is_marked: Bool) {
   @progress.revision += 1
 }
 
+pub fn Backfill.restore(edit self, part: Part) {
+  require @warehouse.has(part)
+
+  @warehouse.restore(part)
+  @progress.revision += 1
+}
+
 pub fn Backfill.confirm(edit self, revision: Int) {
   // **Confirmation.** Only the latest plan can be confirmed, and it always can be.
   claim succeeds == (old @is_planning() and revision == old @progress.revision)

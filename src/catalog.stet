@@ -22,12 +22,17 @@ pub data Input { table: Size, window: SliceCount }
 pub data NamedInput { name: Name, window: SliceCount }
 
 pub data Settings {
+  keep: SliceCount? = none,  // Only this many of the newest slices are kept.
   cost: Cost = 1,
   is_running: Bool = false,  // Each slice also reads the one before it, as a running total does.
 }
 
 // A table with no inputs is a source.
 pub data Table { name: Name, timeline: Timeline, inputs: List<Input>, settings: Settings }
+
+pub fn Table.is_past_retention(self, position: Int) -> Bool {
+  @settings.keep is some(keep) and position < @timeline.size - keep
+}
 
 // Some of a table's slices, as a request names them. With no dates, it means all of them.
 pub data Selection { name: Name, dates: Dates? }

@@ -2,14 +2,14 @@ import ./console { Session, shop }
 
 test "tables are listed as they were declared, and grow as days are loaded" {
   var session = shop()
-  session.run(["TABLE share daily 2026-02-15 sales,revenue:all cost=0", "LOADED 2026-05-01"])
+  session.run(["TABLE share daily 2026-02-15 sales,revenue:all cost=0 keep=9", "LOADED 2026-05-01"])
   expect session.send("TABLES") == """
       orders daily 2026-01-01..2026-05-01
       sales daily 2026-01-01..2026-05-01 orders cost=4
       weekly daily 2026-01-01..2026-05-01 sales:7 cost=2
       revenue monthly 2026-01..2026-05 sales cost=30
       lifetime monthly 2026-01..2026-05 revenue running cost=1
-      share daily 2026-02-15..2026-05-01 sales,revenue:all cost=0
+      share daily 2026-02-15..2026-05-01 sales,revenue:all cost=0 keep=9
     OK 6 tables
     """
 }
@@ -23,6 +23,7 @@ test "a bad declaration is told why" {
     ("SOURCE a daily 2026-01 running", "syntax"),
     ("SOURCE a daily 2026-04-11", "dates"),
     ("SOURCE a daily 1970-01", "limit"),
+    ("SOURCE a daily 2026-01 keep=0", "syntax"),
     ("TABLE a daily 2026-01", "syntax"),
     ("TABLE a daily 2026-01 a", "missing"),
     ("TABLE a daily 2026-01 orders,", "syntax"),

@@ -25,6 +25,11 @@ pub fn run(edit backfill: Backfill, command: Command) -> Text {
       backfill.set_marks(part, false)
       "OK unmarked {backfill.catalog().format(part)}"
     }
+    :restore(selection) => {
+      part = backfill.catalog().select(selection)
+      backfill.restore(part)
+      "OK restored {backfill.catalog().format(part)}"
+    }
     :confirm(revision) => {
       backfill.confirm(revision)
       "OK confirmed plan {revision}"

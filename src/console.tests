@@ -76,3 +76,14 @@ pub fn Session.rebuild(edit self) -> List<Text> {
     parts.push("{table} {dates}")
   }
 }
+
+// Tables that are kept for 60 days, for 10 days and forever.
+pub fn short_memory() -> Session {
+  Session([
+    "LOADED 2026-04-10",
+    "SOURCE clicks daily 2026-01-01 keep=60",
+    "TABLE visits daily 2026-01-01 clicks keep=10",
+    "TABLE traffic monthly 2026-01 visits",
+    "TABLE ever monthly 2026-01 traffic running",
+  ])
+}

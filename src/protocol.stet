@@ -16,18 +16,20 @@ pub type Command =
   | declare(Declaration)
   | mark(Selection)
   | unmark(Selection)
+  | restore(Selection)
   | confirm(revision: Int)
   | next(limit: SliceCount, table: Name?)
   | report(batch: Int, outcome: Outcome)
 
 table Verb | usage: Str {
   loaded   | "LOADED day"
-  source   | "SOURCE name daily|monthly since"
-  table    | "TABLE name daily|monthly since input[:window],... [running] [cost=N]"
+  source   | "SOURCE name daily|monthly since [keep=N]"
+  table    | "TABLE name daily|monthly since input[:window],... [running] [cost=N] [keep=N]"
   tables   | "TABLES"
   mark     | "MARK source dates"
   unmark   | "UNMARK source [dates]"
   plan     | "PLAN"
+  restore  | "RESTORE table dates"
   confirm  | "CONFIRM plan-number"
   next     | "NEXT [count] [table]"
   done     | "DONE batch"
@@ -43,12 +45,15 @@ pub fn parse(line: [u8]) -> Request {
   match (verb, words[1..]) {
     (:loaded, [day]) => :command(:loaded(parse_dates(day).last))
     (:source, [name, grain, since]) => parse_declaration(name, grain, since, [], [])
+    (:source, [name, grain, since, keep]) if keep.starts_with("keep=") =>
+      parse_declaration(name, grain, since, [], [keep])
     (:table, [name, grain, since, inputs, ..]) =>
       parse_declaration(name, grain, since, inputs.split(',').list(), words[5..])
     (:tables, []) => :query(:tables)
     (:mark, [name, dates]) => :command(:mark(parse_selection(name, dates)))
     (:unmark, [name] | [name, _]) => :command(:unmark(parse_selection(name, words.get(2))))
     (:plan, []) => :query(:plan)
+    (:restore, [name, dates]) => :command(:restore(parse_selection(name, dates)))
     (:confirm, [revision]) => :command(:confirm(parse_number(revision)))
     (:next, []) => :command(:next(default_batch_size, none))
     (:next, [count]) if count[0].is_digit() => :command(:next(parse_count(count), none))
@@ -93,7 +98,8 @@ fn parse_settings(words: [Str]) -> Settings {
     match word.cut('=') {
       ("running", none) => settings.is_running = true
       ("cost", some(digits)) => settings.cost = parse_cost(digits)
-      else => fail malformed("a table's settings are running and cost=N")
+      ("keep", some(digits)) => settings.keep = parse_count(digits)
+      else => fail malformed("a table's settings are running, cost=N and keep=N")
     }
   }
 

@@ -40,6 +40,7 @@ fn describe_table(catalog: Catalog, table: Table) -> Text {
     line.add(" cost={table.settings.cost}")
   }
 
+  if table.settings.keep is some(keep) { line.add(" keep={keep}") }
   line
 }
 
@@ -104,9 +105,12 @@ fn show_trust(warehouse: Warehouse, selection: Selection) -> Text {
   span = part.span
   timeline = warehouse.catalog.tables[part.table].timeline
   standings = warehouse.standings_of(part)
-  details = runs(standings).map(run => {
+  row = warehouse.slices[part.table][span.start..span.end]
+  labels = List.filled_by(row.size, i => (standings[i], row[i].is_expired))
+  details = runs(labels).map(run => {
     dates = timeline.format(Span { start: span.start + run.start, end: span.start + run.end })
-    "{dates} {standings[run.start].name}"
+    (standing, is_expired) = labels[run.start]
+    if is_expired { "{dates} {standing.name} expired" } else { "{dates} {standing.name}" }
   })
 
   untrusted = standings.count(standing => not standing.is_trusted)

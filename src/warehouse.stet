@@ -1,6 +1,6 @@
 // The state of every slice, and the rules for how it changes.
 import ./calendar { Day, SliceCount, Span }
-import ./catalog { Catalog, Declaration, Part }
+import ./catalog { Catalog, Declaration, Part, Table }
 import ./lineage { affected_by, fits, Flags, reads, reads_flagged }
 import ./rejection { Rejection }
 
@@ -15,7 +15,8 @@ pub table Status | is_sound: Bool {
 
 pub data Slice {
   status: Status = :untouched,
-  is_marked: Bool = false,  // A source's slice was wrong, and the plan for it isn't confirmed yet.
+  is_marked: Bool = false,   // A source's slice was wrong, and the plan for it isn't confirmed yet.
+  is_expired: Bool = false,  // Its data has been deleted, so nothing can be built from it.
 }
 
 pub type Slices = List<List<Slice>>  // by table, and then by position
@@ -113,10 +114,8 @@ pub fn Warehouse.load_through(edit self, day: Day) -> Bool {
 fn Warehouse.grow_to(edit self, take catalog: Catalog) -> Bool {
   claim is_consistent(self)
 
-  grown = List.filled_by(catalog.tables.size, t => {
-    List.filled_by(catalog.tables[t].timeline.size, i => @slices.get(t)?.get(i) else Slice {})
-  })
-
+  grown =
+    List.filled_by(catalog.tables.size, t => grow_row(@slices.get(t) else [], catalog.tables[t]))
   reached = affected_by(catalog, flags_of(grown, slice => slice.status is not :untouched))
   extended = combine(grown, reached, (slice, is_reached) => {
     if is_reached and slice.status is :untouched { spoil(slice) } else { slice }
@@ -128,6 +127,24 @@ fn Warehouse.grow_to(edit self, take catalog: Catalog) -> Bool {
     combine(extended, undermined, (slice, is_hit) => if is_hit { spoil(slice) } else { slice })
   @catalog = catalog
   @slices != grown
+}
+
+// The warehouse purges a table when it adds to it, and doesn't spare what had been restored.
+fn grow_row(row: [Slice], table: Table) -> List<Slice> {
+  has_grown = table.timeline.size > row.size
+  List.filled_by(table.timeline.size, i => {
+    slice = row.get(i) else Slice {}
+    Slice { ..slice, is_expired: slice.is_expired or (has_grown and table.is_past_retention(i)) }
+  })
+}
+
+pub fn Warehouse.restore(edit self, part: Part) {
+  require @has(part)
+
+  // An old copy of a stale slice is still stale.
+  claim is_update(old self, self, part, slice => Slice { ..slice, is_expired: false })
+
+  update_part(edit @slices, part, slice => Slice { ..slice, is_expired: false })
 }
 
 fn combine<T>(slices: Slices, flags: Flags, f: pure fn(Slice, Bool) -> T) -> List<List<T>> {
@@ -203,7 +220,11 @@ fn spoil(slice: Slice) -> Slice {
 // ## Batches
 
 pub spec fn is_ready(warehouse: Warehouse, t: Int, i: Int) -> Bool {
-  warehouse.slices[t][i].status is :stale and has_sound_inputs(warehouse, t, i)
+  warehouse.slices[t][i].status is :stale and every u, row in warehouse.slices {
+    every j, input in row {
+      if reads(warehouse.catalog, t, i, u, j) { input.status.is_sound and not input.is_expired }
+    }
+  }
 }
 
 // Finds up to `limit` consecutive slices to rebuild, in the first table that has any.
@@ -212,7 +233,7 @@ pub fn Warehouse.find_ready(self, only_table: Size?, limit: SliceCount) -> Part?
     @has(part) and 1 <= part.span.size() <= limit and (only_table else part.table) == part.table
   }
 
-  // **Order.** A slice is only offered once its inputs are sound.
+  // **Order.** A slice is only offered once its inputs are sound, and none has expired.
   claim if result is some(part) {
     every i in part.span.start..part.span.end { is_ready(self, part.table, i) }
   }
@@ -226,7 +247,7 @@ pub fn Warehouse.find_ready(self, only_table: Size?, limit: SliceCount) -> Part?
     }
   }
 
-  unusable = @flags(slice => not slice.status.is_sound)
+  unusable = @flags(slice => slice.is_expired or not slice.status.is_sound)
   for t, row in @slices {
     invariant every s in 0..t {
       every i in 0..@slices[s].size {
@@ -280,16 +301,13 @@ pub fn Warehouse.report(edit self, part: Part, outcome: Outcome) {
     }
   }
 
-  update_part(edit @slices, part, slice => Slice {
-    ..slice,
-    status: after_report(slice.status, outcome),
-  })
+  update_part(edit @slices, part, slice => after_report(slice, outcome))
 }
 
-fn after_report(status: Status, outcome: Outcome) -> Status {
-  match (status, outcome) {
-    (:offered, :done) => :redone
-    (:offered, :failed) | (:outdated, _) => :stale
+fn after_report(slice: Slice, outcome: Outcome) -> Slice {
+  match (slice.status, outcome) {
+    (:offered, :done) => Slice { ..slice, status: :redone, is_expired: false }
+    (:offered, :failed) | (:outdated, _) => Slice { ..slice, status: :stale }
     (:untouched | :stale | :redone, _) => panic("a batch's slices stay out until it's reported")
   }
 }

@@ -1,4 +1,4 @@
-import ./console { shop }
+import ./console { shop, short_memory }
 
 test "a mark spoils what's built from it at once, until it's taken back" {
   var session = shop()
@@ -33,4 +33,40 @@ test "a mark also spoils tables and days that are added later" {
   session.run(["MARK orders 2026-04-10", "LOADED 2026-05-01", "TABLE copy monthly 2026-04 weekly"])
   expect session.send("TRUST weekly").contains("2026-04-10..2026-04-16 stale")
   expect session.send("TRUST copy").starts_with("  2026-04 stale\n  2026-05 trusted\n")
+}
+
+test "slices expire as days are loaded, even those that were restored" {
+  var session = short_memory()
+  session.run(["RESTORE visits 2026-02", "LOADED 2026-04-10", "SOURCE other daily 2026-01"])
+  expect session.send("TRUST visits") == """
+      2026-01-01..2026-01-31 trusted expired
+      2026-02-01..2026-02-28 trusted
+      2026-03-01..2026-03-31 trusted expired
+      2026-04-01..2026-04-10 trusted
+    OK trusted
+    """
+
+  session.run(["LOADED 2026-04-11"])
+  expect session.send("TRUST visits").starts_with("  2026-01-01..2026-04-01 trusted expired\n")
+}
+
+test "a slice waits until each expired input has been rebuilt or restored" {
+  var session = short_memory()
+  session.run(["MARK clicks 2026-03-05"])
+  session.confirm()
+  expect session.rebuild() == ["visits 2026-03-05"]
+
+  session.run(["RESTORE visits 2026-03-01..2026-03-04", "RESTORE visits 2026-03-06..2026-03-30"])
+  expect session.rebuild().is_empty()
+  session.run(["RESTORE visits 2026-03-31"])
+  expect session.rebuild() == ["traffic 2026-03", "ever 2026-03", "ever 2026-04"]
+}
+
+test "restoring a stale slice doesn't make it sound" {
+  var session = short_memory()
+  session.run(["MARK clicks 2026-01-05"])
+  session.confirm()
+  session.run(["RESTORE visits 2026-01"])
+  expect session.send("TRUST visits 2026-01-05").starts_with("  2026-01-05 stale\n")
+  expect session.rebuild().is_empty()
 }
