@@ -156,18 +156,33 @@ pub spec fn is_in_window(
 pub fn Timeline.window_on(self, position: Position, window: SliceCount, input: Timeline) -> Span {
   claim result.end <= input.size
   claim every other in 0..input.size {
-    (result.start <= other < result.end) == is_in_window(self, position, window, input, other)
+    result.has(other) == is_in_window(self, position, window, input, other)
   }
 
   newest = @first + position
-  oldest = newest - window + 1
-  (first, last) = match (@grain, input.grain) {
-    (:daily, :daily) | (:monthly, :monthly) => (oldest, newest)
-    (:daily, :monthly) => (month_of(oldest), month_of(newest))
-    (:monthly, :daily) => (month_start(oldest), month_start(newest + 1) - 1)
+  (first, last) = convert(newest - window + 1, newest, @grain, input.grain)
+  input.span_of_periods(first, last)
+}
+
+// The reader's slices that have the slice at `position` in their windows.
+pub fn Timeline.readers_in(self, position: Position, window: SliceCount, reader: Timeline) -> Span {
+  claim result.end <= reader.size
+  claim every other in 0..reader.size {
+    result.has(other) == is_in_window(reader, other, window, self, position)
   }
 
-  input.span_of_periods(first, last)
+  period = @first + position
+  (first, last) = convert(period, period, @grain, reader.grain)
+  reader.span_of_periods(first, last + window - 1)
+}
+
+// The first and the last period of the grain `to` that share a day with these periods.
+fn convert(first: Period, last: Period, from: Grain, to: Grain) -> (Int, Int) {
+  match (from, to) {
+    (:daily, :daily) | (:monthly, :monthly) => (first, last)
+    (:daily, :monthly) => (month_of(first), month_of(last))
+    (:monthly, :daily) => (month_start(first), month_start(last + 1) - 1)
+  }
 }
 
 // Leaves out the periods that the table has no slices for.

@@ -10,6 +10,11 @@ pub fn fits<T>(catalog: Catalog, grid: [List<T>]) -> Bool {
     and every at, table in catalog.tables { grid[at].size == table.timeline.size }
 }
 
+// Works out a value for each slice, from its item in `grid` and its flag.
+pub fn combine<T, R>(grid: [List<T>], flags: Flags, f: pure fn(T, Bool) -> R) -> List<List<R>> {
+  List.filled_by(grid.size, t => List.filled_by(grid[t].size, i => f(grid[t][i], flags[t][i])))
+}
+
 // Whether slice `i` of table `t` is declared to read slice `j` of table `u`.
 pub spec fn reads(catalog: Catalog, t: Int, i: Int, u: Int, j: Int) -> Bool {
   if not (0 <= u <= t < catalog.tables.size) { return false }
@@ -167,6 +172,69 @@ fn flag_windows(
 
     span = reader.window_on(i, window, input)
     if latest[span.end] >= span.start { found[i] = true }
+  }
+}
+
+// For each slice of table `u`, whether a flagged slice reads it.
+pub fn read_by_flagged(catalog: Catalog, u: Size, flags: Flags) -> List<Bool> {
+  require fits(catalog, flags) and u < flags.size
+  claim result.size == flags[u].size
+  claim every j in 0..result.size {
+    result[j] == any t in u..flags.size {
+      any i in 0..flags[t].size { reads(catalog, t, i, u, j) and flags[t][i] }
+    }
+  }
+
+  table = catalog.tables[u]
+  size = table.timeline.size
+  var found =
+    List.filled_by(size, j => table.settings.is_running and j + 1 < size and flags[u][j + 1])
+  for t in u + 1..flags.size {
+    invariant found.size == size
+    invariant every j in 0..size {
+      found[j] == any s in u..t {
+        any i in 0..flags[s].size { reads(catalog, s, i, u, j) and flags[s][i] }
+      }
+    }
+
+    // The longest window takes in any others that the same reader has on this table.
+    reader = catalog.tables[t]
+    input =
+      reader.inputs.filter(input => input.table == u).max_by(input => input.window) else continue
+    flag_inputs(edit found, table.timeline, input.window, reader.timeline, flags[t])
+  }
+
+  found
+}
+
+// Flags each slice that's in the window of a flagged slice.
+fn flag_inputs(
+  edit found: List<Bool>,
+  input: Timeline,
+  window: SliceCount,
+  reader: Timeline,
+  flags: [Bool],
+) {
+  require found.size == input.size and flags.size == reader.size
+  claim found.size == input.size
+  claim every j in 0..input.size {
+    found[j]
+      == ((old found)[j]
+        or any i in 0..reader.size { flags[i] and is_in_window(reader, i, window, input, j) })
+  }
+
+  latest = latest_flags(flags)
+  for j in 0..input.size {
+    invariant found.size == input.size
+    invariant every k in 0..input.size {
+      found[k]
+        == ((old found)[k]
+          or (k < j
+            and any i in 0..reader.size { flags[i] and is_in_window(reader, i, window, input, k) }))
+    }
+
+    span = input.readers_in(j, window, reader)
+    if latest[span.end] >= span.start { found[j] = true }
   }
 }
 

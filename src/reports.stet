@@ -62,7 +62,12 @@ fn show_plan(backfill: Backfill) -> Text {
     details.push("rebuild {dates} ({slices(step.slices)}, cost {step.cost})")
   }
 
-  reply(details, "plan {backfill.progress.revision}: {slices(plan.slices())}, cost {plan.cost()}")
+  details += describe_flags("expired", catalog, plan.expired_inputs)
+  details += describe_flags("restore", catalog, plan.to_restore)
+  details += describe_flags("blocked", catalog, plan.blocked)
+  var summary = "plan {backfill.progress.revision}: {slices(plan.slices())}, cost {plan.cost()}"
+  if plan.blocked_slices() > 0 { summary.add(", {plan.blocked_slices()} blocked") }
+  reply(details, summary)
 }
 
 // Returns a line for each table that has a flagged slice.

@@ -1,7 +1,7 @@
 // The state of every slice, and the rules for how it changes.
 import ./calendar { Day, SliceCount, Span }
 import ./catalog { Catalog, Declaration, Part, Table }
-import ./lineage { affected_by, fits, Flags, reads, reads_flagged }
+import ./lineage { affected_by, combine, fits, Flags, reads, reads_flagged }
 import ./rejection { Rejection }
 
 // How far the confirmed rebuild has got with a slice.
@@ -145,13 +145,6 @@ pub fn Warehouse.restore(edit self, part: Part) {
   claim is_update(old self, self, part, slice => Slice { ..slice, is_expired: false })
 
   update_part(edit @slices, part, slice => Slice { ..slice, is_expired: false })
-}
-
-fn combine<T>(slices: Slices, flags: Flags, f: pure fn(Slice, Bool) -> T) -> List<List<T>> {
-  List.filled_by(
-    slices.size,
-    t => List.filled_by(slices[t].size, i => f(slices[t][i], flags[t][i])),
-  )
 }
 
 // ## Corrections
