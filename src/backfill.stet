@@ -6,7 +6,10 @@ import ./warehouse { Outcome, Warehouse }
 
 const max_open_batches = 1_000
 
-pub type Phase = closed | running
+pub type Phase = closed | running | paused
+
+// Where the backfill stands, as an analyst is told it.
+pub type Mode = idle | planning | rebuilding | paused | finished
 
 // Slices that have been handed out, and whose outcome hasn't been reported yet.
 pub data Batch { number: Int, table: Name, span: Span }
@@ -24,6 +27,15 @@ pub type Backfill { pub readonly warehouse: Warehouse, pub readonly progress: Pr
 
 pub fn Backfill.new(take warehouse: Warehouse, take progress: Progress) -> Backfill {
   Backfill { warehouse, progress }
+}
+
+pub fn Backfill.mode(self) -> Mode {
+  if @is_planning() { return :planning }
+  match @progress.phase {
+    :closed => :idle
+    :paused => :paused
+    :running => if @warehouse.is_sound() { :finished } else { :rebuilding }
+  }
 }
 
 // ## The catalog
@@ -78,15 +90,39 @@ pub fn Backfill.confirm(edit self, revision: Int) {
   if @progress.phase is :closed { @progress.phase = :running }
 }
 
+// ## The rebuild
+
+fn Backfill.check_has_rebuild(self) {
+  if @progress.phase is :closed { fail Rejection(:mode, "there's no rebuild") }
+}
+
+// A pause only stops new batches. Those that are out can still be reported.
+pub fn Backfill.set_paused(edit self, is_paused: Bool) {
+  @check_has_rebuild()
+  @progress.phase = if is_paused { :paused } else { :running }
+}
+
+// Any slices that are still stale become a plan that's waiting to be confirmed.
+pub fn Backfill.close(edit self) {
+  @check_has_rebuild()
+  if not @progress.batches.is_empty() { fail Rejection(:mode, "some batches are still out") }
+
+  @warehouse.close_rebuild()
+  @progress.phase = :closed
+  @progress.has_unconfirmed_slices = not @warehouse.is_sound()
+  @progress.revision += 1
+}
+
 // ## Batches
 
 // Returns none if no slice is ready.
 pub fn Backfill.next_batch(edit self, only_table: Size?, limit: SliceCount) -> Batch? {
-  // **Consent.** Nothing is offered from a plan that hasn't been confirmed.
+  // **Consent.** Nothing is offered from a plan that hasn't been confirmed, or during a pause.
   claim if succeeds { not old @is_planning() and old @progress.phase is :running }
 
   if @is_planning() { fail Rejection(:mode, "the plan has to be confirmed first") }
-  if @progress.phase is :closed { fail Rejection(:mode, "there's no rebuild") }
+  @check_has_rebuild()
+  if @progress.phase is :paused { fail Rejection(:mode, "the rebuild is paused") }
   if @progress.batches.size >= max_open_batches {
     fail Rejection(:limit, "{max_open_batches} batches are out, so report some first")
   }

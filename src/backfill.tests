@@ -1,4 +1,4 @@
-import ./console { shop, shop_rebuilding }
+import ./console { Session, shop, shop_rebuilding, short_memory }
 
 test "confirming takes the source as corrected, and leaves the rest stale" {
   var session = shop()
@@ -68,12 +68,12 @@ test "batches come in the order of their inputs, and a running total's come one 
 test "a window's slice is ready as soon as its own days are" {
   var session = shop_rebuilding()
   expect session.send("NEXT 2") == "OK batch 1 sales 2026-03-02..2026-03-03 (2 slices, cost 8)"
-  expect session.send("NEXT weekly") == "OK nothing is ready"
+  expect session.send("NEXT weekly") == "OK nothing is ready; ask for the NEXT batch, of sales"
   expect session.send("TRUST sales").contains("2026-03-03 rebuilding\n  2026-03-04 stale\n")
   expect session.send("DONE 1") == "OK batch 1 done: 2 trusted, 0 stale"
   expect session.send("NEXT 9 weekly")
     == "OK batch 2 weekly 2026-03-02..2026-03-03 (2 slices, cost 4)"
-  expect session.send("NEXT revenue") == "OK nothing is ready"
+  expect session.send("NEXT revenue") == "OK nothing is ready; ask for the NEXT batch, of sales"
 }
 
 test "a failed batch is offered again, and a batch is reported only once" {
@@ -84,7 +84,7 @@ test "a failed batch is offered again, and a batch is reported only once" {
   expect session.send("FAILED 1") == "OK batch 1 failed: 0 trusted, 3 stale"
   expect session.send("NEXT").starts_with("OK batch 2 sales 2026-03-02..2026-03-04 ")
   expect session.send("DONE 1") == "ERR missing"
-  expect session.send("NEXT") == "OK nothing is ready"
+  expect session.send("NEXT") == "OK nothing is ready; report the BATCHES that are out"
 }
 
 test "a new correction makes just the finished slices that it affects stale again" {
@@ -103,7 +103,7 @@ test "a batch that was out during a correction can't make its spoiled slices tru
   is_reported_first = each(true, false)
   if not is_reported_first {
     session.confirm()
-    expect session.send("NEXT") == "OK nothing is ready"
+    expect session.send("NEXT") == "OK nothing is ready; report the BATCHES that are out"
   }
 
   expect session.send("DONE 1") == "OK batch 1 done: 2 trusted, 1 stale"
@@ -128,4 +128,66 @@ test "there's a quota on the batches that are out" {
   for _ in 0..max_open_batches { session.run(["NEXT 1"]) }
   expect session.send("NEXT 1") == "ERR limit"
   session.run(["DONE 7", "NEXT 1"])
+}
+
+test "a pause stops new batches but not reports, and outlasts a new confirmation" {
+  var session = shop_rebuilding()
+  session.run(["NEXT", "PAUSE", "PAUSE"])
+  expect session.send("DONE 1") == "OK batch 1 done: 3 trusted, 0 stale"
+  expect session.send("NEXT") == "ERR mode"
+
+  session.run(["MARK orders 2026-01-01", "RESUME"])
+  expect session.send("NEXT") == "ERR mode"
+  session.run(["PAUSE"])
+  session.confirm()
+  expect session.send("NEXT") == "ERR mode"
+  session.run(["RESUME", "NEXT"])
+}
+
+test "STATUS leads an analyst from start to finish" {
+  var empty = Session([]), session = shop()
+  expect empty.send("STATUS") == "OK idle: 0 slices untrusted; begin with LOADED, SOURCE and TABLE"
+  expect session.send(each("PAUSE", "RESUME", "CLOSE")) == "ERR mode"
+  session.run(["MARK orders 2026-04-10"])
+  expect session.send("STATUS")
+    .ends_with("OK planning: 5 slices untrusted; look at the PLAN, and CONFIRM it")
+
+  session.confirm()
+  session.run(["NEXT", "DONE 1", "NEXT", "PAUSE"])
+  expect session.send("STATUS") == """
+      orders 1 redone
+      sales 1 redone
+      weekly 1 rebuilding
+      revenue 1 stale
+      lifetime 1 stale
+    OK paused: 3 slices untrusted; RESUME to go on
+    """
+  expect session.send("CLOSE") == "ERR mode"
+
+  session.run(["RESUME", "DONE 2"])
+  _ = session.rebuild()
+  expect session.send("STATUS").ends_with("OK finished: 0 slices untrusted; CLOSE the rebuild")
+  expect session.send("CLOSE") == "OK closed"
+  session.run(["LOADED 2026-05-31"])
+  expect session.send("STATUS") == "OK idle: 0 slices untrusted; MARK any dates that were wrong"
+}
+
+test "closing a blocked rebuild leaves its slices stale, for a later plan" {
+  var session = short_memory()
+  session.run(["MARK clicks 2026-03-05"])
+  session.confirm()
+  _ = session.rebuild()
+  expect session.send("NEXT") == "OK nothing is ready; RESTORE the inputs that the PLAN lists"
+  expect session.send("CLOSE") == "OK closed, with slices still stale"
+  expect session.send("TRUST traffic 2026-03").starts_with("  2026-03 stale\n")
+
+  session.run(["RESTORE visits 2026-03"])
+  expect session.send("NEXT") == "ERR mode"
+  session.confirm()
+  expect session.rebuild() == ["traffic 2026-03", "ever 2026-03", "ever 2026-04"]
+}
+
+test "HELP lists the commands" {
+  var session = Session([])
+  expect session.send("help").contains("\n  MARK source dates - say that these dates were wrong\n")
 }

@@ -36,13 +36,26 @@ pub fn run(edit backfill: Backfill, command: Command) -> Text {
     }
     :next(limit, name) => {
       only_table = name.map(table => backfill.catalog().find(table))
-      batch = backfill.next_batch(only_table, limit) else return "OK nothing is ready"
+      batch = backfill.next_batch(only_table, limit)
+        else return "OK nothing is ready; {reports.advice(backfill)}"
       "OK {reports.describe_batch(backfill, batch)}"
     }
     :report(number, outcome) => {
       part = backfill.report(number, outcome)
       trusted = backfill.warehouse.standings_of(part).count(standing => standing.is_trusted)
       "OK batch {number} {outcome.name}: {trusted} trusted, {part.span.size() - trusted} stale"
+    }
+    :pause => {
+      backfill.set_paused(true)
+      "OK paused"
+    }
+    :resume => {
+      backfill.set_paused(false)
+      "OK resumed"
+    }
+    :close => {
+      backfill.close()
+      if backfill.warehouse.is_sound() { "OK closed" } else { "OK closed, with slices still stale" }
     }
   }
 }

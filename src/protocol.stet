@@ -9,7 +9,7 @@ const default_batch_size = 31
 pub type Request = query(Query) | command(Command)
 
 // A query only reads.
-pub type Query = tables | plan | batches | trust(Selection)
+pub type Query = help | status | tables | plan | batches | trust(Selection)
 
 pub type Command =
   | loaded(Day)
@@ -20,22 +20,30 @@ pub type Command =
   | confirm(revision: Int)
   | next(limit: SliceCount, table: Name?)
   | report(batch: Int, outcome: Outcome)
+  | pause
+  | resume
+  | close
 
-table Verb | usage: Str {
-  loaded   | "LOADED day"
-  source   | "SOURCE name daily|monthly since [keep=N]"
-  table    | "TABLE name daily|monthly since input[:window],... [running] [cost=N] [keep=N]"
-  tables   | "TABLES"
-  mark     | "MARK source dates"
-  unmark   | "UNMARK source [dates]"
-  plan     | "PLAN"
-  restore  | "RESTORE table dates"
-  confirm  | "CONFIRM plan-number"
-  next     | "NEXT [count] [table]"
-  done     | "DONE batch"
-  failed   | "FAILED batch"
-  batches  | "BATCHES"
-  trust    | "TRUST table [dates]"
+pub table Verb | usage: Str                                 | purpose: Str {
+  loaded       | "LOADED day"                               | "set the warehouse's last day"
+  source       | "SOURCE name daily|monthly since [keep=N]" | "declare a source"
+  table        | "TABLE name daily|monthly since input[:window],... [running] [cost=N] [keep=N]" | "declare a table that's built from others"
+  tables       | "TABLES"                                   | "list the tables"
+  mark         | "MARK source dates"                        | "say that these dates were wrong"
+  unmark       | "UNMARK source [dates]"                    | "take back marks that aren't confirmed"
+  plan         | "PLAN"                                     | "show what to rebuild, its cost and its expired inputs"
+  restore      | "RESTORE table dates"                      | "say that these expired slices are back"
+  confirm      | "CONFIRM plan-number"                      | "accept the plan, once the sources are corrected"
+  next         | "NEXT [count] [table]"                     | "get a batch to rebuild"
+  done         | "DONE batch"                               | "report that a batch was rebuilt"
+  failed       | "FAILED batch"                             | "give a batch back"
+  batches      | "BATCHES"                                  | "list the batches that are out"
+  pause        | "PAUSE"                                    | "stop offering batches"
+  resume       | "RESUME"                                   | "offer batches again"
+  close        | "CLOSE"                                    | "end the rebuild"
+  trust        | "TRUST table [dates]"                      | "show which figures can be trusted"
+  status       | "STATUS"                                   | "show the progress, and what to do next"
+  help         | "HELP"                                     | "list the commands"
 }
 
 pub fn parse(line: [u8]) -> Request {
@@ -62,12 +70,19 @@ pub fn parse(line: [u8]) -> Request {
     (:done, [batch]) => :command(:report(parse_number(batch), :done))
     (:failed, [batch]) => :command(:report(parse_number(batch), :failed))
     (:batches, []) => :query(:batches)
+    (:pause, []) => :command(:pause)
+    (:resume, []) => :command(:resume)
+    (:close, []) => :command(:close)
+    (:status, []) => :query(:status)
+    (:help, []) => :query(:help)
     (:trust, [name] | [name, _]) => :query(:trust(parse_selection(name, words.get(2))))
     else => fail malformed("usage: {verb.usage}")
   }
 }
 
-fn unknown_command() -> Rejection { Rejection(:unknown, "there's no such command") }
+fn unknown_command() -> Rejection {
+  Rejection(:unknown, "that isn't a command, and HELP lists them")
+}
 
 fn malformed(message: Str) -> Rejection { Rejection(:syntax, message) }
 

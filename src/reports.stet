@@ -4,14 +4,19 @@ import ./calendar { flagged_spans, max_days, runs, Span }
 import ./catalog { Catalog, Input, Selection, Table }
 import ./lineage { Flags }
 import ./plan { Plan }
-import ./protocol { Query }
-import ./warehouse { Warehouse }
+import ./protocol { Query, Verb }
+import ./warehouse { Standing, Warehouse }
 
 // A line of a plan lists this many ranges of dates. TRUST shows them all.
 const max_spans_shown = 20
 
 pub fn answer(backfill: Backfill, query: Query) -> Text {
   match query {
+    :help => reply(
+      Verb.all.map(verb => "{verb.usage} - {verb.purpose}"),
+      "dates look like 2026-03-02, 2026-03 or first..last",
+    )
+    :status => show_status(backfill)
     :tables => list_tables(backfill.catalog())
     :plan => show_plan(backfill)
     :batches => list_batches(backfill)
@@ -22,6 +27,41 @@ pub fn answer(backfill: Backfill, query: Query) -> Text {
 // Details are indented, so a client reads until it gets a line that isn't.
 fn reply(details: [Text], summary: Str) -> Text {
   details.map(line => "  {line}\n").join("") + "OK {summary}"
+}
+
+// ## STATUS
+
+fn show_status(backfill: Backfill) -> Text {
+  var details = List<Text>(), untrusted = 0
+  for t, row in backfill.warehouse.standings() {
+    var counts = List<Text>()
+    for standing in Standing.all {
+      count = row.count(other => other == standing)
+      if count > 0 and standing is not :trusted { counts.push("{count} {standing.name}") }
+      if not standing.is_trusted { untrusted += count }
+    }
+
+    if not counts.is_empty() {
+      details.push("{backfill.catalog().tables[t].name} {counts.join(", ")}")
+    }
+  }
+
+  reply(details, "{backfill.mode().name}: {slices(untrusted)} untrusted; {advice(backfill)}")
+}
+
+// What the analyst should do next.
+pub fn advice(backfill: Backfill) -> Text {
+  match backfill.mode() {
+    :idle if backfill.catalog().tables.is_empty() => "begin with LOADED, SOURCE and TABLE"
+    :idle => "MARK any dates that were wrong"
+    :planning => "look at the PLAN, and CONFIRM it"
+    :paused => "RESUME to go on"
+    :finished => "CLOSE the rebuild"
+    :rebuilding if backfill.warehouse.find_ready(none, 1) is some(part) =>
+      "ask for the NEXT batch, of {backfill.catalog().tables[part.table].name}"
+    :rebuilding if backfill.progress.batches.is_empty() => "RESTORE the inputs that the PLAN lists"
+    :rebuilding => "report the BATCHES that are out"
+  }
 }
 
 // ## TABLES

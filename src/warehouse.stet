@@ -67,6 +67,8 @@ pub fn Warehouse.has_any(self, test: pure fn(Slice) -> Bool) -> Bool {
   @slices.any(row => row.any(test))
 }
 
+pub fn Warehouse.is_sound(self) -> Bool { not @has_any(slice => not slice.status.is_sound) }
+
 pub fn Warehouse.flags(self, test: pure fn(Slice) -> Bool) -> Flags { flags_of(@slices, test) }
 
 fn flags_of(slices: Slices, test: pure fn(Slice) -> Bool) -> Flags {
@@ -303,6 +305,18 @@ fn after_report(slice: Slice, outcome: Outcome) -> Slice {
     (:offered, :failed) | (:outdated, _) => Slice { ..slice, status: :stale }
     (:untouched | :stale | :redone, _) => panic("a batch's slices stay out until it's reported")
   }
+}
+
+// Forgets which slices the rebuild has redone.
+pub fn Warehouse.close_rebuild(edit self) {
+  // Whatever wasn't rebuilt stays stale.
+  claim every t, row in old @slices {
+    every i, slice in row { @slices[t][i].status.is_sound == slice.status.is_sound }
+  }
+
+  @slices = @slices.map(row => row.map(slice => {
+    if slice.status is :redone { Slice { ..slice, status: :untouched } } else { slice }
+  }))
 }
 
 // ## Trust
