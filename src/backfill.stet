@@ -46,7 +46,25 @@ pub fn Backfill.declare(edit self, declaration: Declaration) {
   @note_growth(@warehouse.declare(declaration))
 }
 
-pub fn Backfill.load_through(edit self, day: Day) { @note_growth(@warehouse.load_through(day)) }
+// Going back is for undoing a mistyped day. During a backfill, it would forget stale slices.
+pub fn Backfill.load_through(edit self, day: Day) {
+  if @catalog().loaded is some(loaded) and day < loaded and @mode() is not :idle {
+    fail Rejection(:mode, "the last loaded day can't go back during a backfill")
+  }
+
+  @note_growth(@warehouse.load_through(day))
+}
+
+pub fn Backfill.drop(edit self, name: Name) {
+  t = @catalog().find(name)
+  if @progress.batches.any(batch => batch.table == name) {
+    fail Rejection(:used, "a batch of {name} is out")
+  }
+
+  @warehouse.drop(t)
+  if @warehouse.is_sound() { @progress.has_unconfirmed_slices = false }
+  @progress.revision += 1
+}
 
 fn Backfill.note_growth(edit self, has_plan_grown: Bool) {
   if has_plan_grown { @progress.has_unconfirmed_slices = true }

@@ -99,12 +99,25 @@ pub fn Catalog.declare(edit self, declaration: Declaration) {
   @tables.push(table)
 }
 
-// Gives every table its slices through this day.
-pub fn Catalog.load_through(edit self, day: Day) {
-  if @loaded is some(loaded) and day < loaded and not @tables.is_empty() {
-    fail Rejection(:dates, "the warehouse is already loaded through {Grain.daily.format(loaded)}")
+pub fn Catalog.drop(edit self, t: Size) {
+  require t < @tables.size
+
+  if @tables.first_where(table => table.inputs.any(input => input.table == t)) is some(reader) {
+    fail Rejection(:used, "{reader.name} reads {@tables[t].name}")
   }
 
+  @tables = List.filled_by(@tables.size - 1, at => {
+    table = @tables[if at < t { at } else { at + 1 }]
+    Table { ..table, inputs: table.inputs.map(input => renumber(input, t)) }
+  })
+}
+
+fn renumber(input: Input, dropped: Size) -> Input {
+  if input.table > dropped { Input { ..input, table: input.table - 1 } } else { input }
+}
+
+// Gives every table its slices through this day.
+pub fn Catalog.load_through(edit self, day: Day) {
   @tables = @tables.map(table => Table {
     ..table,
     timeline: timeline_for(table.name, table.timeline.grain, table.timeline.first_day(), day),

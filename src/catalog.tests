@@ -1,4 +1,4 @@
-import ./console { Session, shop }
+import ./console { Session, shop, shop_rebuilding, short_memory }
 
 test "tables are listed as they were declared, and grow as days are loaded" {
   var session = shop()
@@ -32,7 +32,7 @@ test "a bad declaration is told why" {
     ("TABLE a daily 2026-01 orders cost=-1", "syntax"),
     ("TABLE a daily 2026-01 orders cost=1000000001", "syntax"),
     ("TABLE a daily 2026-01 orders fast", "syntax"),
-    ("LOADED 2026-04-09", "dates"),
+    ("LOADED 2025-12-31", "dates"),
     ("LOADED 2126-04-10", "limit"),
   ] {
     expect session.send(request) == "ERR {code}"
@@ -50,4 +50,26 @@ test "there are quotas on tables and inputs" {
   session.run(["TABLE a daily 2026-04 {"orders,".repeat(15)}sales"])
   for number in 6..max_tables { session.run(["SOURCE s{number} monthly 2026-04"]) }
   expect session.send("SOURCE extra monthly 2026-04") == "ERR limit"
+}
+
+test "a mistyped day can be undone, but not during a backfill" {
+  var session = short_memory()
+  visits = session.send("TRUST visits")
+  session.run(["LOADED 2036-04-10", "LOADED 2026-04-10"])
+  expect session.send("TRUST visits") == visits
+
+  session.run(["MARK clicks 2026-04-10"])
+  expect session.send("LOADED 2026-04-09") == "ERR mode"
+}
+
+test "a table can be dropped unless it's in use, and the others keep their inputs" {
+  var session = shop_rebuilding()
+  session.run(["NEXT", "DONE 1", "NEXT"])
+  expect session.send("DROP revenue") == "ERR used"
+  expect session.send("DROP weekly") == "ERR used"
+
+  session.run(["FAILED 2", "NEXT", "FAILED 3", "NEXT revenue", "DROP weekly", "DONE 4"])
+  expect session.send("DROP weekly") == "ERR missing"
+  expect session.send("TABLES").ends_with(" revenue running cost=1\nOK 4 tables")
+  expect session.rebuild() == ["lifetime 2026-03", "lifetime 2026-04"]
 }

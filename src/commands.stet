@@ -15,6 +15,10 @@ pub fn run(edit backfill: Backfill, command: Command) -> Text {
       backfill.declare(declaration)
       "OK declared {declaration.name}"
     }
+    :drop(name) => {
+      backfill.drop(name)
+      "OK dropped {name}"
+    }
     :mark(selection) => {
       part = backfill.catalog().select(selection)
       backfill.set_marks(part, true)

@@ -14,6 +14,7 @@ pub type Query = help | status | tables | plan | batches | trust(Selection)
 pub type Command =
   | loaded(Day)
   | declare(Declaration)
+  | drop(Name)
   | mark(Selection)
   | unmark(Selection)
   | restore(Selection)
@@ -27,13 +28,14 @@ pub type Command =
 pub table Verb | usage: Str                                 | purpose: Str {
   loaded       | "LOADED day"                               | "set the warehouse's last day"
   source       | "SOURCE name daily|monthly since [keep=N]" | "declare a source"
-  table        | "TABLE name daily|monthly since input[:window],... [running] [cost=N] [keep=N]" | "declare a table that's built from others"
+  table        | "TABLE name daily|monthly since inputs [settings]" | "declare a table that reads others"
+  drop         | "DROP table"                               | "forget a table"
   tables       | "TABLES"                                   | "list the tables"
   mark         | "MARK source dates"                        | "say that these dates were wrong"
   unmark       | "UNMARK source [dates]"                    | "take back marks that aren't confirmed"
-  plan         | "PLAN"                                     | "show what to rebuild, its cost and its expired inputs"
+  plan         | "PLAN"                                     | "show the cost and the expired inputs"
   restore      | "RESTORE table dates"                      | "say that these expired slices are back"
-  confirm      | "CONFIRM plan-number"                      | "accept the plan, once the sources are corrected"
+  confirm      | "CONFIRM plan-number"                      | "start, once the sources are corrected"
   next         | "NEXT [count] [table]"                     | "get a batch to rebuild"
   done         | "DONE batch"                               | "report that a batch was rebuilt"
   failed       | "FAILED batch"                             | "give a batch back"
@@ -57,6 +59,7 @@ pub fn parse(line: [u8]) -> Request {
       parse_declaration(name, grain, since, [], [keep])
     (:table, [name, grain, since, inputs, ..]) =>
       parse_declaration(name, grain, since, inputs.split(',').list(), words[5..])
+    (:drop, [name]) => :command(:drop(parse_name(name)))
     (:tables, []) => :query(:tables)
     (:mark, [name, dates]) => :command(:mark(parse_selection(name, dates)))
     (:unmark, [name] | [name, _]) => :command(:unmark(parse_selection(name, words.get(2))))

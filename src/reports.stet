@@ -12,10 +12,7 @@ const max_spans_shown = 20
 
 pub fn answer(backfill: Backfill, query: Query) -> Text {
   match query {
-    :help => reply(
-      Verb.all.map(verb => "{verb.usage} - {verb.purpose}"),
-      "dates look like 2026-03-02, 2026-03 or first..last",
-    )
+    :help => show_help()
     :status => show_status(backfill)
     :tables => list_tables(backfill.catalog())
     :plan => show_plan(backfill)
@@ -27,6 +24,16 @@ pub fn answer(backfill: Backfill, query: Query) -> Text {
 // Details are indented, so a client reads until it gets a line that isn't.
 fn reply(details: [Text], summary: Str) -> Text {
   details.map(line => "  {line}\n").join("") + "OK {summary}"
+}
+
+// ## HELP
+
+fn show_help() -> Text {
+  var details = Verb.all.map(verb => "{verb.usage} - {verb.purpose}")
+  details.push("Dates look like 2026-03-02, 2026-03 or 2026-03-02..2026-03-04.")
+  details.push("Inputs look like orders,sales:7,refunds:all, where 7 and all are windows.")
+  details.push("Settings are running, cost=N for each slice, and keep=N slices.")
+  reply(details, "{Verb.all.size} commands")
 }
 
 // ## STATUS

@@ -42,6 +42,8 @@ pub fn State.save(edit self, backfill: Backfill) {
     if @tables.get(t) != row { @tables.put(t, row) }
   }
 
+  for t in warehouse.slices.size..@tables.size() { @tables.remove(t) }
+
   @loaded = warehouse.catalog.loaded
   @progress = backfill.progress
 }

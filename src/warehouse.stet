@@ -101,25 +101,34 @@ fn update_part(edit slices: Slices, part: Part, update: pure fn(Slice) -> Slice)
 pub fn Warehouse.declare(edit self, declaration: Declaration) -> Bool {
   var catalog = copy @catalog
   catalog.declare(declaration)
-  @grow_to(catalog)
+  @resize_to(catalog)
 }
 
 // Returns whether the plan grew.
 pub fn Warehouse.load_through(edit self, day: Day) -> Bool {
   var catalog = copy @catalog
   catalog.load_through(day)
-  @grow_to(catalog)
+  @resize_to(catalog)
+}
+
+pub fn Warehouse.drop(edit self, t: Size) {
+  require t < @slices.size
+
+  var catalog = copy @catalog
+  catalog.drop(t)
+  @catalog = catalog
+  _ = @slices.remove(t)
 }
 
 // We don't know when a new slice was built. So it's stale if it reads any slice that this rebuild
 // has touched, even a finished one.
-fn Warehouse.grow_to(edit self, take catalog: Catalog) -> Bool {
+fn Warehouse.resize_to(edit self, take catalog: Catalog) -> Bool {
   claim is_consistent(self)
 
-  grown =
-    List.filled_by(catalog.tables.size, t => grow_row(@slices.get(t) else [], catalog.tables[t]))
-  reached = affected_by(catalog, flags_of(grown, slice => slice.status is not :untouched))
-  extended = combine(grown, reached, (slice, is_reached) => {
+  resized =
+    List.filled_by(catalog.tables.size, t => resize_row(@slices.get(t) else [], catalog.tables[t]))
+  reached = affected_by(catalog, flags_of(resized, slice => slice.status is not :untouched))
+  extended = combine(resized, reached, (slice, is_reached) => {
     if is_reached and slice.status is :untouched { spoil(slice) } else { slice }
   })
 
@@ -128,15 +137,14 @@ fn Warehouse.grow_to(edit self, take catalog: Catalog) -> Bool {
   @slices =
     combine(extended, undermined, (slice, is_hit) => if is_hit { spoil(slice) } else { slice })
   @catalog = catalog
-  @slices != grown
+  @slices != resized
 }
 
 // The warehouse purges a table when it adds to it, and doesn't spare what had been restored.
-fn grow_row(row: [Slice], table: Table) -> List<Slice> {
-  has_grown = table.timeline.size > row.size
+fn resize_row(row: [Slice], table: Table) -> List<Slice> {
+  if table.timeline.size == row.size { return copy row }
   List.filled_by(table.timeline.size, i => {
-    slice = row.get(i) else Slice {}
-    Slice { ..slice, is_expired: slice.is_expired or (has_grown and table.is_past_retention(i)) }
+    Slice { ..(row.get(i) else Slice {}), is_expired: table.is_past_retention(i) }
   })
 }
 
