@@ -1,5 +1,6 @@
 // These tests run the real main on a simulated network, disk and clock.
-import server/scenarios { checkpoint, power_loss, send_sigterm, start, write_bytes }
+import tasks
+import server/scenarios { checkpoint, power_loss, send_sigterm, set_disk_fault, start, write_bytes }
 
 with scenarios
 
@@ -10,6 +11,21 @@ fn send(connection: Str, request: Str) -> Text {
   write_bytes(connection, "{request}\n", 10s).bytes().utf8_lossy().trim_end()
 }
 
+fn run(requests: [Str]) {
+  for request in requests { expect send("setup", request).starts_with("OK ") }
+}
+
+// Leaves plan 5 waiting to be confirmed.
+fn mark_three_days() {
+  run([
+    "LOADED 2026-04-30",
+    "SOURCE orders daily 2026-01",
+    "TABLE sales daily 2026-01 orders",
+    "TABLE revenue monthly 2026-01 sales",
+    "MARK orders 2026-03-02..2026-03-04",
+  ])
+}
+
 test "a declared table survives a power failure" {
   with_server(() => {
     expect send("before", "LOADED 2026-04-30") == "OK loaded through 2026-04-30"
@@ -18,6 +34,73 @@ test "a declared table survives a power failure" {
     start([])
     expect send("after", "TABLES") == "  orders daily 2026-01-01..2026-04-30\nOK 1 table"
     expect send("after", "SOURCE orders monthly 2026-01").starts_with("ERR exists ")
+  })
+}
+
+test "a rebuild carries on from where it was after a power failure" {
+  with_server(() => {
+    mark_three_days()
+    run(["CONFIRM 5", "NEXT 1", "DONE 1", "NEXT", "MARK orders 2026-03-04", "PAUSE"])
+    queries = ["STATUS", "PLAN", "BATCHES", "TABLES", "TRUST sales"]
+    replies = queries.map(query => send("before", query))
+
+    power_loss()
+    start([])
+    expect queries.map(query => send("after", query)) == replies
+    expect send("after", "CONFIRM 6") == "OK confirmed plan 6"
+    expect send("after", "NEXT") == "ERR mode the rebuild is paused"
+    expect send("after", "DONE 2") == "OK batch 2 done: 1 trusted, 1 stale"
+  })
+}
+
+test "whatever fails, a confirmation happens whole or not at all, and an answered one is kept" {
+  with_server(() => {
+    mark_three_days()
+    reply = simulate(() => send("writer", "CONFIRM 5"))
+
+    status = send("reader", "STATUS")
+    was_saved =
+      status.starts_with("  orders 3 redone\n  sales 3 stale\n  revenue 1 stale\nOK rebuilding")
+    was_dropped =
+      status.starts_with("  orders 3 wrong\n  sales 3 stale\n  revenue 1 stale\nOK planning")
+    expect was_saved or (was_dropped and not reply.starts_with("OK"))
+  })
+}
+
+test "a report that can't be saved doesn't make anything trusted" {
+  with_server(() => {
+    mark_three_days()
+    run(["CONFIRM 5", "NEXT"])
+    set_disk_fault(:full)
+    expect send("writer", "DONE 1") == "ERR down the change may not have been saved"
+    expect send("reader", "TRUST sales").ends_with("OK untrusted: 3 of 120 slices")
+
+    set_disk_fault(:ok)
+    expect send("reader", "DONE 1") == "OK batch 1 done: 3 trusted, 0 stale"
+  })
+}
+
+test "analysts who ask at once never get the same slice" {
+  with_server(() => {
+    mark_three_days()
+    run(["CONFIRM 5"])
+    replies = simulate(only: [], () => tasks.map_index(3, i => send("analyst-{i}", "NEXT 2")))
+    expect replies.sorted() == [
+      "OK batch 1 sales 2026-03-02..2026-03-03 (2 slices, cost 2)",
+      "OK batch 2 sales 2026-03-04 (1 slice, cost 1)",
+      "OK nothing is ready; report the BATCHES that are out",
+    ]
+  })
+}
+
+test "a correction that races with a report and a confirmation always leaves its slice stale" {
+  with_server(() => {
+    mark_three_days()
+    run(["CONFIRM 5", "NEXT"])
+    requests = ["DONE 1", "MARK orders 2026-03-03", "CONFIRM 6"]
+    _ = simulate(only: [], () => tasks.map(requests, request => send(request, request)))
+    expect send("reader", "TRUST sales 2026-03-02..2026-03-04")
+      .starts_with("  2026-03-02 redone\n  2026-03-03 stale\n  2026-03-04 redone\n")
   })
 }
 

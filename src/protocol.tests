@@ -1,0 +1,24 @@
+import sim
+import ./console { shop_rebuilding }
+
+const odd_words: List<Text> = [
+  "orders", "sales", "new", "daily", "monthly", "running", "keep=1", "cost=", "sales:all", ",",
+  "..", "é", "0", "1", "20000", "99999999999999999999", "0000-01", "9999-12", "2026-04",
+  "2026-03-02..2026-04-10",
+]
+
+test "any bytes are parsed or refused" (line: List<u8>) {
+  _ = parse(line) catch e { expect e.code is :unknown | :syntax }
+}
+
+test "every command answers odd arguments, and ends its reply with its only unindented line" {
+  simulate(() => {
+    var session = shop_rebuilding()
+    for _ in 0..200 {
+      arguments = List.filled_by(Sim.below(6), _ => odd_words[Sim.below(odd_words.size)])
+      reply = session.send("{Verb.all[Sim.below(Verb.all.size)].name} {arguments.join(" ")}")
+      lines = reply.lines()
+      expect lines.find_where(line => not line.starts_with("  ")) == lines.size - 1
+    }
+  })
+}
