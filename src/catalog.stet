@@ -96,6 +96,7 @@ pub fn Catalog.declare(edit self, declaration: Declaration) {
     settings,
   }
 
+  // allow(slow-guard): tables are seldom declared, and there are at most 500 to check.
   @tables.push(table)
 }
 

@@ -26,6 +26,13 @@ fn reply(details: [Text], summary: Str) -> Text {
   details.map(line => "  {line}\n").join("") + "OK {summary}"
 }
 
+// Unlike `with_noun`, this puts no commas in the number, which a script may have to read.
+fn counted(count: Int, one: Str, many: Str) -> Text {
+  "{count} {if count == 1 { one } else { many }}"
+}
+
+fn slices(count: Int) -> Text { counted(count, "slice", "slices") }
+
 // ## HELP
 
 fn show_help() -> Text {
@@ -75,7 +82,7 @@ pub fn advice(backfill: Backfill) -> Text {
 
 fn list_tables(catalog: Catalog) -> Text {
   details = catalog.tables.map(table => describe_table(catalog, table))
-  reply(details, details.size.with_noun("table", "tables"))
+  reply(details, counted(details.size, "table", "tables"))
 }
 
 fn describe_table(catalog: Catalog, table: Table) -> Text {
@@ -133,14 +140,14 @@ fn describe_spans(table: Table, spans: [Span]) -> Text {
   shown = spans.first_items(max_spans_shown).map(span => table.timeline.format(span))
   hidden = spans.size - shown.size
   line = "{table.name} {shown.join(",")}"
-  if hidden == 0 { line } else { "{line} and {hidden.with_noun("more range", "more ranges")}" }
+  if hidden == 0 { line } else { "{line} and {counted(hidden, "more range", "more ranges")}" }
 }
 
 // ## BATCHES
 
 fn list_batches(backfill: Backfill) -> Text {
   details = backfill.progress.batches.map(batch => describe_batch(backfill, batch))
-  reply(details, "{details.size.with_noun("batch", "batches")} out")
+  reply(details, "{counted(details.size, "batch", "batches")} out")
 }
 
 pub fn describe_batch(backfill: Backfill, batch: Batch) -> Text {
@@ -174,5 +181,3 @@ fn show_trust(warehouse: Warehouse, selection: Selection) -> Text {
 
   reply(details, summary)
 }
-
-fn slices(count: Int) -> Text { count.with_noun("slice", "slices") }

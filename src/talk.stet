@@ -1,4 +1,5 @@
 // Handles one connection. A command gets its reply only once its change is on disk.
+import cores
 import error
 import net
 import server/listener
@@ -45,7 +46,12 @@ fn refusal(rejection: Rejection) -> Text { "ERR {rejection.code.name} {rejection
 
 fn respond(line: [u8]) -> Text {
   match protocol.parse(line) {
-    :query(query) => reports.answer(database.state().load(), query)
+    :query(query) => {
+      // The plan for a very large warehouse takes seconds, which mustn't hold up other clients.
+      backfill = database.state().load()
+      cores.compute(() => reports.answer(backfill, query))
+        else fail Rejection(:limit, "the server is too busy, so try again")
+    }
     :command(command) => database.change(rules.no_caller(), (state, _) => {
       var backfill = state.load()
       reply = commands.run(edit backfill, command)

@@ -1,0 +1,68 @@
+// Runs the built server at its quotas: 500 tables of 20,000 days, each with up to 16 inputs.
+import exec
+import net
+import settings
+
+type Client { socket: net.Conn, unread: List<u8> = [] }
+
+// Sends a request, and checks how the last line of its reply begins.
+fn Client.check(edit self, request: Str, expected: Str) {
+  @socket.add("{request}\n".bytes)
+  var line = @read_line()
+  while line.starts_with("  ") { line = @read_line() }
+  if not line.starts_with(expected) { panic("{request} got {line}") }
+}
+
+fn Client.read_line(edit self) -> Text {
+  loop {
+    if @unread.find('\n') is some(end) {
+      line = @unread[..end].utf8_lossy()
+      @unread.remove_range(0, end + 1)
+      return line
+    }
+
+    @unread.extend(@socket.next() else panic("the server closed the connection"))
+  }
+}
+
+fn with_server<E>(session: fn(edit Client) fails E) {
+  program = Env.get("PROGRAM") else panic("PROGRAM isn't set")
+  port = settings.port("PORT") else panic("PORT isn't set")
+  command = exec.any_program(program, ["--port", "{port}"])
+  :started(server) = exec.start(command, exec.Start { output: :pipe, error: :inherit })
+    else panic("the server didn't start")
+  if Exec.stream(server, :output)?.next() is none { panic("the server didn't start") }
+
+  var client = Client { socket: net.connect("127.0.0.1", port) }
+  session(edit client)
+  if exec.stop(server, :term, 30s) is not :exited(0) { panic("the server didn't stop cleanly") }
+}
+
+fn main() {
+  with_server(client => {
+    client.check("LOADED 2000-01-01", "OK")
+    client.check("SOURCE t0 daily 2000-01 keep=10", "OK")
+    for t in 1..500 {
+      inputs = List.filled_by(min(t, 16), back => "t{t - 1 - back}:7").join(",")
+      client.check("TABLE t{t} daily 2000-01 {inputs} cost=1000000000", "OK")
+    }
+
+    client.check("LOADED 2054-10-03", "OK")
+    client.check("MARK t0 2000-01-01..2054-10-03", "OK")
+
+    // Only t1's last four days have their whole window among the ten that t0 keeps.
+    client.check("PLAN", "OK plan 503: 9980000 slices, cost 9980000000000000, 9979996 blocked")
+    client.check("RESTORE t0 2000-01-01..2054-10-03", "OK")
+    client.check("CONFIRM 504", "OK")
+    client.check("NEXT 20000", "OK batch 1 t1 2000-01-01..2054-10-03 (20000 slices")
+  })
+
+  with_server(client => {
+    client.check("DONE 1", "OK batch 1 done: 20000 trusted, 0 stale")
+    client.check("TRUST t499", "OK untrusted: 20000 of 20000 slices")
+    client.check("STATUS", "OK rebuilding: 9960000 slices untrusted")
+    client.check("TABLES", "OK 500 tables")
+    client.check("DROP t499", "OK")
+    client.check("CLOSE", "OK closed, with slices still stale")
+  })
+}
