@@ -2,7 +2,7 @@
 import ./calendar { Day, SliceCount, Span }
 import ./catalog { Catalog, Declaration, Name, Part }
 import ./rejection { Rejection }
-import ./warehouse { Outcome, Warehouse }
+import ./warehouse { is_ready, Outcome, Warehouse }
 
 const max_open_batches = 1_000
 
@@ -137,6 +137,21 @@ pub fn Backfill.close(edit self) {
 pub fn Backfill.next_batch(edit self, only_table: Size?, limit: SliceCount) -> Batch? {
   // **Consent.** Nothing is offered from a plan that hasn't been confirmed, or during a pause.
   claim if succeeds { not old @is_planning() and old @progress.phase is :running }
+
+  // The batch names slices that were ready, and it's made when there are no marks to spoil them.
+  claim if succeeds and result is some(batch) {
+    any t, table in (old self).warehouse.catalog.tables {
+      table.name == batch.table
+        and batch.span.end <= table.timeline.size
+        and every i in batch.span.start..batch.span.end { is_ready((old self).warehouse, t, i) }
+    }
+  }
+
+  claim if succeeds {
+    every row in (old self).warehouse.slices {
+      every slice in row { not slice.is_marked }
+    }
+  }
 
   if @is_planning() { fail Rejection(:mode, "the plan has to be confirmed first") }
   @check_has_rebuild()

@@ -125,6 +125,16 @@ pub fn Warehouse.drop(edit self, t: Size) {
 fn Warehouse.resize_to(edit self, take catalog: Catalog) -> Bool {
   claim is_consistent(self)
 
+  // Loading days or declaring a table never makes a slice sound, or takes back a mark.
+  claim every t, row in old @slices {
+    every i, slice in row {
+      if t < @slices.size and i < @slices[t].size {
+        @slices[t][i].is_marked == slice.is_marked
+          and (slice.status.is_sound or not @slices[t][i].status.is_sound)
+      }
+    }
+  }
+
   resized =
     List.filled_by(catalog.tables.size, t => resize_row(@slices.get(t) else [], catalog.tables[t]))
   reached = affected_by(catalog, flags_of(resized, slice => slice.status is not :untouched))
@@ -175,7 +185,20 @@ pub fn Warehouse.set_marks(edit self, part: Part, is_marked: Bool) {
 }
 
 // The slices that the marks affect.
-pub fn Warehouse.spoiled(self) -> Flags { affected_by(@catalog, @flags(slice => slice.is_marked)) }
+pub fn Warehouse.spoiled(self) -> Flags {
+  claim fits(@catalog, result)
+  claim every t, row in result {
+    every i in 0..row.size {
+      row[i] == any u in 0..=t {
+        any j, input in @slices[u] {
+          reads(@catalog, t, i, u, j) and (input.is_marked or result[u][j])
+        }
+      }
+    }
+  }
+
+  affected_by(@catalog, @flags(slice => slice.is_marked))
+}
 
 // The slices that are still to be rebuilt, if the marks are confirmed.
 pub fn Warehouse.planned(self) -> Flags {
