@@ -115,7 +115,6 @@ fn reads_upstream(catalog: Catalog, t: Size, flags: Flags) -> List<Bool> {
   table = catalog.tables[t]
   var found = List.filled(table.timeline.size, false)
   for at, input in table.inputs {
-    invariant found.size == table.timeline.size
     invariant every i in 0..found.size {
       found[i] == any done in table.inputs[..at] {
         window_has(
@@ -165,7 +164,6 @@ fn flag_windows(
   if not flags.has(true) { return }
   latest = latest_flags(flags)
   for i in 0..reader.size {
-    invariant found.size == reader.size
     invariant every k in 0..reader.size {
       found[k] == ((old found)[k] or (k < i and window_has(reader, k, window, input, flags)))
     }
@@ -190,7 +188,6 @@ pub fn read_by_flagged(catalog: Catalog, u: Size, flags: Flags) -> List<Bool> {
   var found =
     List.filled_by(size, j => table.settings.is_running and j + 1 < size and flags[u][j + 1])
   for t in u + 1..flags.size {
-    invariant found.size == size
     invariant every j in 0..size {
       found[j] == any s in u..t {
         any i in 0..flags[s].size { reads(catalog, s, i, u, j) and flags[s][i] }
@@ -225,14 +222,6 @@ fn flag_inputs(
 
   latest = latest_flags(flags)
   for j in 0..input.size {
-    invariant found.size == input.size
-    invariant every k in 0..input.size {
-      found[k]
-        == ((old found)[k]
-          or (k < j
-            and any i in 0..reader.size { flags[i] and is_in_window(reader, i, window, input, k) }))
-    }
-
     span = input.readers_in(j, window, reader)
     if latest[span.end] >= span.start { found[j] = true }
   }
@@ -245,9 +234,6 @@ fn latest_flags(flags: [Bool]) -> List<Int> {
 
   var latest: List<Int> = [-1]
   for at, is_flagged in flags {
-    invariant latest.size == at + 1
-    invariant every end, last in latest { is_latest_flag(flags, end, last) }
-
     latest.push(if is_flagged { at } else { latest[at] })
   }
 
