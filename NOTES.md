@@ -15,3 +15,21 @@
 5. Nothing is offered until I've confirmed the very plan that I saw, or while the rebuild is paused.
 6. No slice is out in two batches at once.
 7. What the server has answered with OK survives a crash.
+
+## Other rules
+- We can't know when a new day or table was built. So it's stale if it reads anything that the open rebuild has touched, even a finished slice, and the plan then needs confirming again. Send LOADED before CLOSE.
+- The current month has a slice as soon as its first day is loaded.
+- A window reads nothing from before its input's first slice.
+- Dates that are partly outside a table are refused, and not trimmed. A day given for a monthly table means its month.
+- Whenever a table gains a slice, everything older than its `keep` expires, even if it had been restored or rebuilt.
+- Restoring a stale slice doesn't make it sound.
+- LOADED can go back only when nothing is marked or stale and no rebuild is open.
+- The plan number changes with every MARK, UNMARK, RESTORE, LOADED, SOURCE, TABLE, DROP and CLOSE. Batches don't change it, since they only make the plan smaller.
+- A batch never times out, and belongs to no connection. Anyone can report it, once.
+- A slice that's spoiled while it's out isn't offered again until its batch is reported, so an old job can't overwrite a new one.
+- NEXT takes from the first declared table that has something ready. To get past a batch that keeps failing, name another table, or leave that batch out.
+- Batches can be reported during a pause or while planning. Confirming doesn't end a pause, but CLOSE does.
+- CLOSE is refused while a batch is out, and so is dropping that batch's table.
+- A line of PLAN lists at most 20 ranges of dates. Its totals count them all, and TRUST shows them all.
+- Commands can be in either case, but names and settings are case-sensitive. Blank lines get no reply.
+- A connection is closed if its first line isn't a command, if a line is too long, or after an idle hour.

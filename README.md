@@ -1,6 +1,117 @@
 # Warehouse Backfill Console
 
-A TCP console that shows which daily and monthly tables a data correction spoils, and then guides an analyst through the rebuild.
+A TCP console that shows which daily and monthly tables a data correction spoils, and then guides an analyst through a confirmed, pausable rebuild. It keeps track of the work, and you run the jobs.
 
     stet build
     tmp/main --port 7000 --data data
+
+Connect with any line client, such as `nc 127.0.0.1 7000`. There's no sign-in, so it listens only on this machine. Everyone who connects shares one warehouse, which is saved in the `--data` folder.
+
+## A session
+You type the lines after `>`. Three days of orders were wrong, and another turns up during the rebuild.
+
+    > LOADED 2026-04-10
+    OK loaded through 2026-04-10
+    > SOURCE orders daily 2026-01-01 keep=45
+    OK declared orders
+    > TABLE weekly daily 2026-01-01 orders:7 cost=2
+    OK declared weekly
+    > TABLE revenue monthly 2026-01 orders cost=30
+    OK declared revenue
+    > TABLE lifetime monthly 2026-01 revenue running
+    OK declared lifetime
+    > MARK orders 2026-03-02..2026-03-04
+    OK marked orders 2026-03-02..2026-03-04
+    > PLAN
+      marked orders 2026-03-02..2026-03-04
+      rebuild weekly 2026-03-02..2026-03-10 (9 slices, cost 18)
+      rebuild revenue 2026-03 (1 slice, cost 30)
+      rebuild lifetime 2026-03..2026-04 (2 slices, cost 2)
+      expired orders 2026-02-24
+      restore orders 2026-02-24
+      blocked weekly 2026-03-02
+    OK plan 6: 12 slices, cost 50, 1 blocked
+    > RESTORE orders 2026-02-24
+    OK restored orders 2026-02-24
+    > CONFIRM 6
+    ERR changed that isn't the latest plan, so look at PLAN again
+    > PLAN
+      marked orders 2026-03-02..2026-03-04
+      rebuild weekly 2026-03-02..2026-03-10 (9 slices, cost 18)
+      rebuild revenue 2026-03 (1 slice, cost 30)
+      rebuild lifetime 2026-03..2026-04 (2 slices, cost 2)
+    OK plan 7: 12 slices, cost 50
+    > CONFIRM 7
+    OK confirmed plan 7
+    > NEXT
+    OK batch 1 weekly 2026-03-02..2026-03-10 (9 slices, cost 18)
+    > DONE 1
+    OK batch 1 done: 9 trusted, 0 stale
+    > MARK orders 2026-03-09
+    OK marked orders 2026-03-09
+    > TRUST weekly 2026-03
+      2026-03-01 trusted
+      2026-03-02..2026-03-08 redone
+      2026-03-09..2026-03-15 stale
+      2026-03-16..2026-03-31 trusted
+    OK untrusted: 7 of 31 slices
+    > STATUS
+      orders 3 redone, 1 wrong
+      weekly 7 redone, 7 stale
+      revenue 1 stale
+      lifetime 2 stale
+    OK planning: 11 slices untrusted; look at the PLAN, and CONFIRM it
+
+## The protocol
+A request is one line. A reply is any number of indented lines, and then one that begins with `OK` or with `ERR code` (src/rejection.stet explains the codes). A refused request changes nothing. After `ERR down` the connection closes, and the change may or may not have been saved.
+
+A *slice* is one day of a daily table, or one month of a monthly one. Dates are `2026-03-02`, `2026-03` or `first..last`.
+
+| Request | What it does |
+|-|-|
+| `LOADED day` | Sets the last day that the warehouse has. Every table has slices through it. |
+| `SOURCE name daily\|monthly since [keep=N]` | Declares a table that has no inputs. |
+| `TABLE name daily\|monthly since inputs [settings]` | Declares a table that reads earlier ones. |
+| `TABLES`, `DROP table` | Lists the tables, or forgets one that nothing reads. |
+| `MARK source dates`, `UNMARK source [dates]` | Says that those dates were wrong, or takes that back before it's confirmed. |
+| `PLAN` | Shows what to `rebuild` and its cost, the `expired` inputs, which of those you have to `restore` because the plan won't rebuild them, and what's `blocked` until then. |
+| `RESTORE table dates` | Says that you've brought expired slices back. |
+| `CONFIRM number` | Accepts that plan, and says that the marked sources have been corrected. |
+| `NEXT [count] [table]` | Hands out a batch of up to `count` (31) consecutive slices of one table. |
+| `DONE batch`, `FAILED batch` | Reports the outcome. A failed batch's slices are offered again. |
+| `BATCHES` | Lists the batches that are out. |
+| `PAUSE`, `RESUME` | Stops or restarts the offering of batches. |
+| `CLOSE` | Ends the rebuild. Anything that's still stale stays so, and waits for another `CONFIRM`. |
+| `TRUST table [dates]` | Shows each slice as `trusted` or `redone`, which you can use, or as `wrong`, `stale` or `rebuilding`, which you can't. Any may also be `expired`. |
+| `STATUS`, `HELP` | Shows the progress and what to do next, or the commands. |
+
+Inputs are separated by commas, as in `orders,rates:7`.
+- `orders` reads the same period. For a monthly table that reads a daily one, that's the whole month.
+- `orders:7` is a rolling window of the reader's last 7 days or months, including its own. `orders:all` goes back to the start.
+
+The settings are `running`, for a running total whose slices also read the one before; `cost=N` for rebuilding one slice (1 by default); and `keep=N`, if only the newest N slices are kept.
+
+The quotas are 500 tables, 16 inputs for each, 20,000 days of history, 1,000 batches out, and 4,096 bytes in a line. With 200 tables of ten years, a request takes under 50 ms. At the quotas, the slowest take about 4 s and 200 MB.
+
+## What's proved
+- **The plan is exact.** Marks spoil a slice exactly when it reads one that's marked or spoiled, where a window reads the slices that share a day with it. The plan is those slices and any that are still unsound. Its expired inputs are exactly the expired slices that it reads.
+- **Inputs come first.** Every slice in a batch was stale, and all of its inputs were sound and unexpired. The search for a batch finds one whenever such a slice exists.
+- **A correction undoes finished work.** A slice is trusted exactly when it's neither marked nor in the plan. Confirming leaves just the plan's slices unsound, and a batch that was already out can't make a spoiled one sound.
+- **A trusted slice reads only trusted slices.** Each change to the warehouse preserves what that relies on.
+- **Nothing is offered while a plan waits to be confirmed or the rebuild is paused,** and only the current plan number confirms.
+
+## What's only tested
+The proofs are about the state in memory. These are only tested:
+- Parsing requests, writing replies, and the day on which each month starts.
+- Putting a plan together from those parts, with its costs and what's blocked, and when slices expire.
+- Which new days and tables join a rebuild, that they need confirming, and that the plan number changes when it should.
+- That no slice is in two batches at once, including when analysts race.
+- Saving and loading, and that an answered change survives a crash.
+
+src/model.tests compares random sessions with a slow model, src/main.tests simulates crashes and races, and test/largest.stet runs the built server at its quotas.
+
+## The code
+- **calendar**, **catalog** and **lineage** say what each slice reads, and follow that to what a change affects.
+- **warehouse** has the state of each slice, **backfill** has confirmation, pauses and batches, and **plan** adds up the work.
+- **protocol** parses a request, and **commands** or **reports** answers it.
+- **talk** handles a connection, and **state** saves the data.
