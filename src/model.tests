@@ -16,6 +16,8 @@ data ModelTable {
   keep: Int?,
 }
 
+type Standing = trusted | redone | wrong | rebuilding | stale
+
 type Model {
   loaded: Date = Date { year: 2028, month: 2, day: 26 },
   tables: List<ModelTable> = [],
@@ -68,6 +70,7 @@ fn Model.inputs_of(self, cell: Cell) -> List<Cell> {
 
 fn Model.affected(self, changed: Set<Cell>) -> Set<Cell> {
   var found = Set<Cell>()
+  if changed.is_empty() { return found }
   for cell, inputs in @inputs {
     if inputs.any(input => changed.has(input) or found.has(input)) { found.add(cell) }
   }
@@ -75,7 +78,14 @@ fn Model.affected(self, changed: Set<Cell>) -> Set<Cell> {
   found
 }
 
-fn Model.plan(self) -> Set<Cell> { @unsound.union(@affected(@marked)) }
+// `spoiled` is what the marks affect.
+fn Model.standing(self, cell: Cell, spoiled: Set<Cell>) -> Standing {
+  if @marked.has(cell) { return :wrong }
+  if spoiled.has(cell) { return :stale }
+  if not @touched.has(cell) { return :trusted }
+  if @hopeful.has(cell) { return :rebuilding }
+  if @unsound.has(cell) { :stale } else { :redone }
+}
 
 fn Model.is_planning(self) -> Bool { @has_unseen_work or not @marked.is_empty() }
 
@@ -114,9 +124,20 @@ fn Model.grow(edit self) {
 fn Model.named(self, name: Str, ranges: Str) -> List<Cell> {
   cells = @cells(name[1..].to_int() else panic("that isn't a table"))
   ranges.split(',').list().flat_map(range => {
-    (first, last) = range.cut_text("..")
-    cells.filter(cell => first <= @label(cell)[..] <= (last else first))
+    (from, to) = range.cut_text("..")
+    (first, last) = (first_day_of(from), first_day_of(to else from))
+    cells.filter(cell => first <= cell.first <= last)
   })
+}
+
+fn first_day_of(period: Str) -> Date {
+  Date.parse(period) else Date.parse("{period}-01") else panic("that isn't a day or a month")
+}
+
+// Writes consecutive slices as a range.
+fn Model.dates(self, cells: [Cell]) -> Text {
+  first = @label(cells[0])
+  if cells.size == 1 { first } else { "{first}..{@label(cells[cells.size - 1])}" }
 }
 
 fn Model.label(self, cell: Cell) -> Text {
@@ -134,13 +155,11 @@ fn Model.listed(self, plan: Str, word: Str) -> Set<Cell> {
   cells
 }
 
-fn Model.check_plan(self, reply: Str) {
-  plan = @plan()
+fn slices(count: Int) -> Text { count.with_noun("slice", "slices") }
+
+fn Model.check_plan(self, plan: Set<Cell>, reply: Str) {
   expect @listed(reply, "marked") == @marked
   expect @listed(reply, "rebuild") == plan
-  expect reply.contains(
-    ": {plan.size.with_noun("slice", "slices")}, cost {plan.keys().sum(cell => @tables[cell.table].cost)}"
-  )
 
   expired = @expired.intersection(Set.of(plan.keys().flat_map(cell => @inputs_of(cell))))
   to_restore = expired.difference(plan)
@@ -156,25 +175,79 @@ fn Model.check_plan(self, reply: Str) {
   }
 
   expect @listed(reply, "blocked") == blocked
+
+  var summary = ": {slices(plan.size)}, cost {plan.keys().sum(cell => @tables[cell.table].cost)}"
+  if not blocked.is_empty() { summary.add(", {blocked.size} blocked") }
+  expect reply.ends_with(summary)
+}
+
+fn Model.check_trust(self, table: Int, spoiled: Set<Cell>, reply: Str) {
+  cells = @cells(table)
+  var expected = "", untrusted = 0
+  for run in cells.chunks_by(cell => (@standing(cell, spoiled), @expired.has(cell))) {
+    standing = @standing(run[0], spoiled)
+    expected.add("  {@dates(run)} {standing.name}")
+    expected.add(if @expired.has(run[0]) { " expired\n" } else { "\n" })
+    if standing is :wrong | :rebuilding | :stale { untrusted += run.size }
+  }
+
+  if untrusted == 0 {
+    expected.add("OK trusted")
+  } else {
+    expected.add("OK untrusted: {untrusted} of {slices(cells.size)}")
+  }
+
+  expect reply == expected
+}
+
+fn Model.check_status(self, spoiled: Set<Cell>, reply: Str) {
+  var expected = ""
+  for t, _ in @tables {
+    standings = @cells(t).map(cell => @standing(cell, spoiled))
+    shown = Standing.all.filter(standing => standing is not :trusted and standings.has(standing))
+    counts = shown.map(standing => "{standings.count(other => other == standing)} {standing.name}")
+    if not counts.is_empty() { expected.add("  t{t} {counts.join(", ")}\n") }
+  }
+
+  (mode, advice) = @stage()
+  untrusted = @unsound.union(spoiled).union(@marked)
+  expect reply == "{expected}OK {mode}: {slices(untrusted.size)} untrusted; {advice}"
+}
+
+// The mode that STATUS shows, and its advice.
+fn Model.stage(self) -> (Text, Text) {
+  if @is_planning() { return ("planning", "look at the PLAN, and CONFIRM it") }
+  if not @has_rebuild { return ("idle", "MARK any dates that were wrong") }
+  if @is_paused { return ("paused", "RESUME to go on") }
+  if @unsound.is_empty() { return ("finished", "CLOSE the rebuild") }
+  if @inputs.keys().first_where(cell => @is_ready(cell)) is some(ready) {
+    return ("rebuilding", "ask for the NEXT batch, of t{ready.table}")
+  }
+
+  if @batches.is_empty() {
+    return ("rebuilding", "RESTORE the inputs that the PLAN lists")
+  }
+
+  ("rebuilding", "report the BATCHES that are out")
+}
+
+fn Model.describe_batch(self, number: Str, cells: [Cell]) -> Text {
+  table = cells[0].table
+  cost = cells.size * @tables[table].cost
+  "batch {number} t{table} {@dates(cells)} ({slices(cells.size)}, cost {cost})"
+}
+
+fn Model.check_batches(self, reply: Str) {
+  lines = @batches.map((number, cells) => "  {@describe_batch(number, cells)}\n")
+  expect reply == "{lines.join("")}OK {lines.size.with_noun("batch", "batches")} out"
 }
 
 fn Model.check(self, edit session: Session) {
-  @check_plan(session.send("PLAN"))
-  untrusted = @plan().union(@marked)
-  for t in 0..@tables.size {
-    reply = session.send("TRUST t{t}")
-    var shown = List<Cell>()
-    for line in reply.lines().filter(line => line.starts_with(" ")) {
-      words = line.words().list()
-      for cell in @named("t{t}", words[0]) {
-        expect (words[1] is "trusted" | "redone") != untrusted.has(cell)
-        expect words.has("expired") == @expired.has(cell)
-        shown.push(cell)
-      }
-    }
-
-    expect shown == @cells(t)
-  }
+  spoiled = @affected(@marked)
+  @check_plan(@unsound.union(spoiled), session.send("PLAN"))
+  @check_status(spoiled, session.send("STATUS"))
+  @check_batches(session.send("BATCHES"))
+  for t, _ in @tables { @check_trust(t, spoiled, session.send("TRUST t{t}")) }
 }
 
 // ## Steps
@@ -207,7 +280,7 @@ fn Model.declare(edit self, edit session: Session, is_source: Bool) {
 fn Model.send_about(self, edit session: Session, verb: Str, table: Int, most: Int) -> List<Cell> {
   all = @cells(table)
   cells = copy all[Sim.below(all.size)..].first_items(1 + Sim.below(most))
-  session.run(["{verb} t{table} {@label(cells[0])}..{@label(cells[cells.size - 1])}"])
+  session.run(["{verb} t{table} {@dates(cells)}"])
   cells
 }
 
@@ -243,7 +316,9 @@ fn Model.report(edit self, edit session: Session, is_done: Bool) {
   if @batches.is_empty() { return }
   number = @batches.keys()[Sim.below(@batches.size)]
   session.run(["{if is_done { "DONE" } else { "FAILED" }} {number}"])
-  for cell in @batches.swap_remove(number) else panic("it's out") {
+  cells = @batches[number]
+  @batches.retain((other, _) => other != number)
+  for cell in cells {
     if is_done and @hopeful.has(cell) {
       @unsound.swap_remove(cell)
       @expired.swap_remove(cell)
