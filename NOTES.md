@@ -23,7 +23,8 @@
 - Dates that are partly outside a table are refused, and not trimmed. A day given for a monthly table means its month.
 - Whenever a table gains a slice, everything older than its `keep` expires, even if it had been restored or rebuilt.
 - Restoring a stale slice doesn't make it sound.
-- LOADED can go back only when nothing is marked or stale and no rebuild is open.
+- LOADED can go back only when nothing is marked or stale and no rebuild is open. It's taken to undo a typo, so a table that loses a slice has its newest `keep` slices again, even if they had expired.
+- A plan that waits for CONFIRM still does after a DROP, unless that leaves nothing marked, stale or out in a batch.
 - The plan number changes with every MARK, UNMARK, RESTORE, LOADED, SOURCE, TABLE, DROP and CLOSE. Batches don't change it, since they only make the plan smaller.
 - A batch never times out, and belongs to no connection. Anyone can report it, once.
 - A slice that's spoiled while it's out isn't offered again until its batch is reported, so an old job can't overwrite a new one.

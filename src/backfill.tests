@@ -45,6 +45,24 @@ test "new days and tables join a confirmed plan, which then needs confirming aga
   session.confirm()
 }
 
+test "dropping what enlarged a plan only spares its confirmation if nothing is left to rebuild" {
+  var session = Session([
+    "LOADED 2026-04-10",
+    "SOURCE orders daily 2026-04",
+    "TABLE sales daily 2026-04 orders",
+  ])
+  session.run(["MARK orders 2026-04-02", "CONFIRM 4", "NEXT", "TABLE extra daily 2026-04 orders"])
+  if each(true, false) {
+    session.run(["DONE 1", "DROP extra"])
+  } else {
+    session.run(["DROP extra", "DONE 1", "LOADED 2026-04-11"])
+    expect session.send("STATUS").contains("OK planning: 0 slices untrusted")
+    session.confirm()
+  }
+
+  expect session.send("STATUS").contains("OK finished: 0 slices untrusted")
+}
+
 test "nothing is offered before the plan is confirmed" {
   var session = shop()
   expect session.send("NEXT") == "ERR mode"

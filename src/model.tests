@@ -4,6 +4,8 @@ import sim
 import time { Date }
 import ./console { Session }
 
+const first_loaded = Date { year: 2028, month: 2, day: 26 }
+
 // A slice of the table "t{table}", and the days that it covers.
 data Cell { table: Int, first: Date, last: Date }
 
@@ -19,8 +21,9 @@ data ModelTable {
 type Standing = trusted | redone | wrong | rebuilding | stale
 
 type Model {
-  loaded: Date = Date { year: 2028, month: 2, day: 26 },
-  tables: List<ModelTable> = [],
+  loaded: Date = first_loaded,
+  tables: Map<Int, ModelTable> = Map(),   // by the number in the name, in the order declared
+  cells: Map<Int, List<Cell>> = Map(),    // by table
   inputs: Map<Cell, List<Cell>> = Map(),  // Every slice, after those that it reads.
   marked: Set<Cell> = Set(),
   unsound: Set<Cell> = Set(),
@@ -31,11 +34,13 @@ type Model {
   has_rebuild: Bool = false,
   is_paused: Bool = false,
   has_unseen_work: Bool = false,
+  plan_numbers: List<Text> = [],   // all that there have been, ending with the current one
+  batch_numbers: List<Text> = [],  // all that have been handed out
 }
 
 fn shifted(date: Date, days: Int) -> Date { date.plus_days(days) else panic("it's in range") }
 
-fn Model.cells(self, table: Int) -> List<Cell> {
+fn Model.list_cells(self, table: Int) -> List<Cell> {
   since = @tables[table].since
   if not @tables[table].is_monthly {
     return since.through(@loaded).map(day => Cell { table, first: day, last: day })
@@ -45,23 +50,26 @@ fn Model.cells(self, table: Int) -> List<Cell> {
   months.map(month => Cell { table, first: month.first_day(), last: month.last_day() })
 }
 
-fn Model.reads(self, cell: Cell, other: Cell) -> Bool {
+fn Model.list_inputs(self, cell: Cell) -> List<Cell> {
   table = @tables[cell.table]
-  if other.table == cell.table {
-    return table.is_running and shifted(other.last, 1) == cell.first
-  }
-
-  table.inputs.any(((input, window)) => {
-    start = if table.is_monthly {
+  var inputs = List<Cell>()
+  for (input, window) in table.inputs {
+    moved = if table.is_monthly {
       cell.first.plus_months(1 - window)
     } else {
       cell.first.plus_days(1 - window)
     }
 
-    input == other.table
-      and other.first <= cell.last
-      and other.last >= (start else panic("it's in range"))
-  })
+    start = moved else panic("it's in range")
+    inputs += @cells[input].filter(other => other.first <= cell.last and other.last >= start)
+  }
+
+  if table.is_running {
+    day_before = shifted(cell.first, -1)
+    inputs += @cells[cell.table].filter(other => other.last == day_before)
+  }
+
+  inputs
 }
 
 fn Model.inputs_of(self, cell: Cell) -> List<Cell> {
@@ -87,6 +95,8 @@ fn Model.standing(self, cell: Cell, spoiled: Set<Cell>) -> Standing {
   if @unsound.has(cell) { :stale } else { :redone }
 }
 
+fn Model.plan_number(self) -> Text { @plan_numbers[@plan_numbers.size - 1] }
+
 fn Model.is_planning(self) -> Bool { @has_unseen_work or not @marked.is_empty() }
 
 fn Model.is_ready(self, cell: Cell) -> Bool {
@@ -101,19 +111,28 @@ fn Model.spoil(edit self, cells: Set<Cell>) {
   @hopeful = @hopeful.difference(cells)
 }
 
-// Takes in new tables and days.
-fn Model.grow(edit self) {
+// Catches up with a change to the tables or the days.
+fn Model.reshape(edit self) {
+  before = replace(edit @cells, Map())
   var all = List<Cell>()
   for t, table in @tables {
-    cells = @cells(t)
-    if table.keep is some(keep) and not cells.all(cell => @inputs.has(cell)) {
+    cells = @list_cells(t)
+    if table.keep is some(keep) and before.get(t) != cells {
+      @expired.retain(cell => cell.table != t)
       @expired.extend(cells.first_items(max(cells.size - keep, 0)))
     }
 
     all += cells
+    @cells[t] = cells
   }
 
-  @inputs = Map.of(all, cell => (cell, all.filter(other => @reads(cell, other))))
+  @inputs = Map.of(all, cell => (cell, @list_inputs(cell)))
+  existing = Set.of(all)
+  @marked = @marked.intersection(existing)
+  @unsound = @unsound.intersection(existing)
+  @touched = @touched.intersection(existing)
+  @expired = @expired.intersection(existing)
+
   added = @affected(@touched).difference(@touched)
   if not added.is_empty() { @has_unseen_work = true }
   @spoil(added.union(@affected(added)))
@@ -122,7 +141,7 @@ fn Model.grow(edit self) {
 // ## Reading replies
 
 fn Model.named(self, name: Str, ranges: Str) -> List<Cell> {
-  cells = @cells(name[1..].to_int() else panic("that isn't a table"))
+  cells = @cells[name[1..].to_int() else panic("that isn't a table")]
   ranges.split(',').list().flat_map(range => {
     (from, to) = range.cut_text("..")
     (first, last) = (first_day_of(from), first_day_of(to else from))
@@ -176,13 +195,14 @@ fn Model.check_plan(self, plan: Set<Cell>, reply: Str) {
 
   expect @listed(reply, "blocked") == blocked
 
-  var summary = ": {slices(plan.size)}, cost {plan.keys().sum(cell => @tables[cell.table].cost)}"
+  cost = plan.keys().sum(cell => @tables[cell.table].cost)
+  var summary = "OK plan {@plan_number()}: {slices(plan.size)}, cost {cost}"
   if not blocked.is_empty() { summary.add(", {blocked.size} blocked") }
   expect reply.ends_with(summary)
 }
 
 fn Model.check_trust(self, table: Int, spoiled: Set<Cell>, reply: Str) {
-  cells = @cells(table)
+  cells = @cells[table]
   var expected = "", untrusted = 0
   for run in cells.chunks_by(cell => (@standing(cell, spoiled), @expired.has(cell))) {
     standing = @standing(run[0], spoiled)
@@ -203,7 +223,7 @@ fn Model.check_trust(self, table: Int, spoiled: Set<Cell>, reply: Str) {
 fn Model.check_status(self, spoiled: Set<Cell>, reply: Str) {
   var expected = ""
   for t, _ in @tables {
-    standings = @cells(t).map(cell => @standing(cell, spoiled))
+    standings = @cells[t].map(cell => @standing(cell, spoiled))
     shown = Standing.all.filter(standing => standing is not :trusted and standings.has(standing))
     counts = shown.map(standing => "{standings.count(other => other == standing)} {standing.name}")
     if not counts.is_empty() { expected.add("  t{t} {counts.join(", ")}\n") }
@@ -217,6 +237,10 @@ fn Model.check_status(self, spoiled: Set<Cell>, reply: Str) {
 // The mode that STATUS shows, and its advice.
 fn Model.stage(self) -> (Text, Text) {
   if @is_planning() { return ("planning", "look at the PLAN, and CONFIRM it") }
+  if not @has_rebuild and @tables.is_empty() {
+    return ("idle", "begin with LOADED, SOURCE and TABLE")
+  }
+
   if not @has_rebuild { return ("idle", "MARK any dates that were wrong") }
   if @is_paused { return ("paused", "RESUME to go on") }
   if @unsound.is_empty() { return ("finished", "CLOSE the rebuild") }
@@ -252,41 +276,95 @@ fn Model.check(self, edit session: Session) {
 
 // ## Steps
 
+// Sends a request that has to succeed, and to give the plan a number that it has never had.
+fn Model.revise(edit self, edit session: Session, request: Str) {
+  session.run([request])
+  number = session.plan_number()
+  expect not @plan_numbers.has(number)
+  @plan_numbers.push(number)
+}
+
+fn Model.load(edit self, edit session: Session, day: Date) {
+  request = "LOADED {day}"
+  starts = @cells.map((_, cells) => cells[0].first)
+  if day < @loaded and (@has_rebuild or @is_planning()) {
+    expect session.send(request) == "ERR mode"
+  } else if starts.any(start => day < start) {
+    expect session.send(request) == "ERR dates"
+  } else {
+    @revise(edit session, request)
+    @loaded = day
+    @reshape()
+  }
+}
+
+// A dropped table's name is used again.
 fn Model.declare(edit self, edit session: Session, is_source: Bool) {
+  var id = 0
+  while @tables.has(id) { id += 1 }
   table = ModelTable {
     is_monthly: Sim.below(3) == 0,
-    since: shifted(Date { year: 2028, month: 2, day: 26 }, -[3, 9, 28][Sim.below(3)]),
+    since: shifted(@loaded, -sim.one_of([0, 3, 9, 28])),
     inputs: List.filled_by(if is_source { 0 } else { 1 + Sim.below(2) }, _ => {
-      (Sim.below(@tables.size), [1, 1, 2, 7, 40][Sim.below(5)])
+      (@any_table(), sim.one_of([1, 1, 2, 7, 40]))
     }),
     is_running: not is_source and Sim.below(4) == 0,
     cost: Sim.below(9),
     keep: if Sim.below(4) == 0 { 1 + Sim.below(9) } else { none },
   }
 
-  var request = "t{@tables.size} {if table.is_monthly { "monthly" } else { "daily" }} {table.since}"
+  var request = "t{id} {if table.is_monthly { "monthly" } else { "daily" }} {table.since}"
   if not is_source {
     request.add(" {table.inputs.map(((t, window)) => "t{t}:{window}").join(",")} cost={table.cost}")
   }
 
   if table.is_running { request.add(" running") }
   if table.keep is some(keep) { request.add(" keep={keep}") }
-  session.run(["{if is_source { "SOURCE" } else { "TABLE" }} {request}"])
-  @tables.push(table)
-  @grow()
+  @revise(edit session, "{if is_source { "SOURCE" } else { "TABLE" }} {request}")
+  @tables[id] = table
+  @reshape()
+}
+
+fn Model.drop(edit self, edit session: Session, table: Int) {
+  is_read = @tables.any((_, other) => other.inputs.any(((input, _)) => input == table))
+  if is_read or @batches.any((_, cells) => cells[0].table == table) {
+    expect session.send("DROP t{table}") == "ERR used"
+    return
+  }
+
+  @revise(edit session, "DROP t{table}")
+  @tables.retain((t, _) => t != table)
+  @reshape()
+  if @unsound.is_empty() { @has_unseen_work = false }
+}
+
+fn Model.any_table(self) -> Int { sim.one_of(@tables.keys()) }
+
+fn Model.any_source(self) -> Int {
+  sim.one_of(@tables.keys().filter(t => @tables[t].inputs.is_empty()))
 }
 
 // Sends a command about some of a table's slices, and returns them.
-fn Model.send_about(self, edit session: Session, verb: Str, table: Int, most: Int) -> List<Cell> {
-  all = @cells(table)
+fn Model.send_about(
+  edit self,
+  edit session: Session,
+  verb: Str,
+  table: Int,
+  most: Int,
+) -> List<Cell> {
+  all = @cells[table]
   cells = copy all[Sim.below(all.size)..].first_items(1 + Sim.below(most))
-  session.run(["{verb} t{table} {@dates(cells)}"])
+  @revise(edit session, "{verb} t{table} {@dates(cells)}")
   cells
 }
 
 fn Model.confirm(edit self, edit session: Session) {
-  number = session.plan_number()
-  expect session.send("CONFIRM {number}").starts_with("OK") == @is_planning()
+  for outdated in @plan_numbers[..@plan_numbers.size - 1].last_items(2) {
+    expect session.send("CONFIRM {outdated}")
+      == if @is_planning() { "ERR changed" } else { "ERR mode" }
+  }
+
+  expect session.send("CONFIRM {@plan_number()}").starts_with("OK") == @is_planning()
   if not @is_planning() { return }
   @spoil(@affected(@marked))
   @touched.add_all(@marked)
@@ -295,37 +373,54 @@ fn Model.confirm(edit self, edit session: Session) {
   @has_unseen_work = false
 }
 
-fn Model.next(edit self, edit session: Session) {
-  limit = 1 + Sim.below(20)
-  reply = session.send("NEXT {limit}")
+fn Model.next(edit self, edit session: Session, only_table: Int?) {
+  limit = 1 + Sim.below(sim.one_of([3, 20]))
+  reply = session.send(if only_table is some(t) { "NEXT {limit} t{t}" } else { "NEXT {limit}" })
   expect (reply == "ERR mode") == (@is_planning() or @is_paused or not @has_rebuild)
   if reply == "ERR mode" { return }
-  ["OK", "batch", number, name, dates, ..] = reply.words().list()[..] else {
-    expect not @unsound.keys().any(cell => @is_ready(cell))
+
+  ready =
+    @inputs.keys().filter(cell => (only_table else cell.table) == cell.table and @is_ready(cell))
+  ["OK", "batch", number, ..] = reply.words().list()[..] else {
+    expect ready.is_empty() and reply == "OK nothing is ready; {@stage().1}"
     return
   }
 
-  cells = @named(name, dates)
-  expect 1 <= cells.size <= limit and cells.all(cell => @is_ready(cell))
-  expect not @batches.has(number)
+  var cells = List<Cell>()
+  for cell in @cells[ready[0].table].filter(cell => cell.first >= ready[0].first) {
+    if cells.size == limit or not ready.has(cell) { break }
+    cells.push(cell)
+  }
+
+  expect reply == "OK {@describe_batch(number, cells)}"
+  expect not @batch_numbers.has(number)
+  @batch_numbers.push(number)
   @hopeful.extend(cells)
   @batches[number] = cells
 }
 
-fn Model.report(edit self, edit session: Session, is_done: Bool) {
-  if @batches.is_empty() { return }
-  number = @batches.keys()[Sim.below(@batches.size)]
-  session.run(["{if is_done { "DONE" } else { "FAILED" }} {number}"])
-  cells = @batches[number]
+fn Model.report(edit self, edit session: Session, numbers: [Text], outcome: Str) {
+  if numbers.is_empty() { return }
+  number = sim.one_of(numbers)
+  reply = session.send("{outcome} {number}")
+  cells = @batches.get(number) else {
+    expect reply == "ERR missing"
+    return
+  }
+
   @batches.retain((other, _) => other != number)
   for cell in cells {
-    if is_done and @hopeful.has(cell) {
+    if outcome == "done" and @hopeful.has(cell) {
       @unsound.swap_remove(cell)
       @expired.swap_remove(cell)
     }
 
     @hopeful.swap_remove(cell)
   }
+
+  plan = @unsound.union(@affected(@marked))
+  stale = cells.count(cell => plan.has(cell))
+  expect reply == "OK batch {number} {outcome}: {cells.size - stale} trusted, {stale} stale"
 }
 
 fn Model.set_paused(edit self, edit session: Session, is_paused: Bool) {
@@ -334,48 +429,84 @@ fn Model.set_paused(edit self, edit session: Session, is_paused: Bool) {
 }
 
 fn Model.close(edit self, edit session: Session) {
-  can_close = @has_rebuild and @batches.is_empty()
-  expect session.send("CLOSE").starts_with("OK") == can_close
-  if not can_close { return }
+  if not @has_rebuild or not @batches.is_empty() {
+    expect session.send("CLOSE") == "ERR mode"
+    return
+  }
+
+  @revise(edit session, "CLOSE")
   @touched = @unsound
   @has_rebuild = false
   @is_paused = false
   @has_unseen_work = not @unsound.is_empty()
 }
 
-// The first two tables are the sources.
-fn Model.step(edit self, edit session: Session) {
-  match Sim.below(30) {
-    0..=2 => @marked.extend(@send_about(edit session, "MARK", Sim.below(2), 3))
-    3 => @marked = @marked.difference(Set.of(@send_about(edit session, "UNMARK", Sim.below(2), 30)))
-    4..=5 => {
-      restored = @send_about(edit session, "RESTORE", Sim.below(@tables.size), 30)
+// The columns say how often each step is taken, in two kinds of session.
+table Step        | rebuilding: Size | reshaping: Size {
+  mark            | 3                | 3
+  unmark          | 1                | 1
+  restore         | 2                | 1
+  load            | 1                | 3
+  load_earlier    | 1                | 3
+  add_source      | 0                | 1
+  add_table       | 1                | 4
+  drop            | 1                | 7
+  close           | 1                | 3
+  pause_or_resume | 1                | 1
+  confirm         | 6                | 5
+  next            | 6                | 4
+  next_of_table   | 3                | 3
+  done            | 6                | 5
+  failed          | 1                | 1
+  done_again      | 1                | 1
+}
+
+fn Model.step(edit self, edit session: Session, step: Step) {
+  if @tables.is_empty() { return @declare(edit session, true) }
+  match step {
+    :mark => {
+      wrong = @send_about(edit session, "MARK", @any_source(), 3)
+      @marked.extend(wrong)
+    }
+    :unmark => {
+      right = @send_about(edit session, "UNMARK", @any_source(), 30)
+      @marked = @marked.difference(Set.of(right))
+    }
+    :restore => {
+      restored = @send_about(edit session, "RESTORE", @any_table(), 30)
       @expired = @expired.difference(Set.of(restored))
     }
-    6 => {
-      @loaded = shifted(@loaded, Sim.below(5))
-      session.run(["LOADED {@loaded}"])
-      @grow()
-    }
-    7 => if @tables.size < 7 { @declare(edit session, false) }
-    8 => @close(edit session)
-    9 => @set_paused(edit session, not @is_paused and Sim.below(2) == 0)
-    10 => @report(edit session, false)
-    11..=16 => @confirm(edit session)
-    17..=23 => @next(edit session)
-    else => @report(edit session, true)
+    :load => @load(edit session, shifted(@loaded, Sim.below(5)))
+    :load_earlier => @load(edit session, shifted(@loaded, -1 - Sim.below(5)))
+    :add_source | :add_table => if @tables.size < 7 { @declare(edit session, step is :add_source) }
+    :drop => @drop(edit session, @any_table())
+    :close => @close(edit session)
+    :pause_or_resume => @set_paused(edit session, not @is_paused and Sim.below(2) == 0)
+    :confirm => @confirm(edit session)
+    :next => @next(edit session, none)
+    :next_of_table => @next(edit session, @any_table())
+    :done | :failed => @report(edit session, @batches.keys(), step.name)
+    :done_again => @report(edit session, @batch_numbers, "done")
   }
 }
 
-test "the console agrees with a slow model" {
+fn run_session(weight: fn(Step) -> Size) {
+  steps = Step.all.flat_map(step => List.filled(weight(step), step))
+  var model = Model {}, session = Session([])
+  model.revise(edit session, "LOADED {first_loaded}")
+  for t in 0..5 { model.declare(edit session, t < 2) }
+  for _ in 0..90 {
+    model.step(edit session, sim.one_of(steps))
+    model.check(edit session)
+  }
+}
+
+test "the console agrees with a slow model through long rebuilds" {
   set_time_limit(120s)
-  simulate(() => {
-    var model = Model {}
-    var session = Session(["LOADED {model.loaded}"])
-    for t in 0..5 { model.declare(edit session, t < 2) }
-    for _ in 0..80 {
-      model.step(edit session)
-      model.check(edit session)
-    }
-  })
+  simulate(() => run_session(step => step.rebuilding))
+}
+
+test "the console agrees with a slow model while tables and days come and go" {
+  set_time_limit(120s)
+  simulate(() => run_session(step => step.reshaping))
 }
