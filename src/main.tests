@@ -1,6 +1,7 @@
 // These tests run the real main on a simulated network, disk and clock.
 import tasks
 import server/scenarios { checkpoint, power_loss, send_sigterm, set_disk_fault, start, write_bytes }
+import ./console { Session }
 
 with scenarios
 
@@ -67,6 +68,68 @@ test "whatever fails, a confirmation happens whole or not at all, and an answere
   })
 }
 
+// A session that has every command, each of which succeeds and changes something.
+const whole_session: [Str] = [
+  "LOADED 2026-04-30",
+  "SOURCE orders daily 2026-01 keep=40",
+  "SOURCE spare daily 2026-01",
+  "TABLE sales daily 2026-01 orders",
+  "LOADED 2026-04-20",
+  "MARK orders 2026-03-02..2026-03-05",
+  "UNMARK orders 2026-03-05",
+  "RESTORE orders 2026-03",
+  "CONFIRM 8",
+  "NEXT 1",
+  "DROP spare",
+  "PAUSE",
+  "DONE 1",
+  "RESUME",
+  "NEXT",
+  "FAILED 2",
+  "CLOSE",
+]
+
+// Between them, these show all that's saved of that session.
+const overview: [Str] = ["TABLES", "STATUS", "PLAN", "BATCHES", "TRUST orders", "TRUST sales"]
+
+// Cuts a refusal down to its code, as a `Session` does.
+fn ask(connection: Str, request: Str) -> Text {
+  reply = send(connection, request)
+  if reply.starts_with("ERR ") { reply.words().list()[..2].join(" ") } else { reply }
+}
+
+fn look(connection: Str) -> List<Text> { overview.map(query => ask(connection, query)) }
+
+// What a console that never crashes would show after these requests.
+fn look_after(requests: [Str]) -> List<Text> {
+  var session = Session(requests)
+  overview.map(query => session.send(query))
+}
+
+test "every kind of change survives a power failure just after its reply" {
+  with_server(() => {
+    for at, request in whole_session {
+      expect send("writer-{at}", request).starts_with("OK ")
+      power_loss()
+      start([])
+      expect look("reader-{at}") == look_after(whole_session[..=at])
+    }
+  })
+}
+
+test "whatever fails, every kind of change happens whole or not at all, and an answered one is kept" {
+  set_time_limit(120s)
+  at = each(0..whole_session.size)
+  (before, after) = (look_after(whole_session[..at]), look_after(whole_session[..=at]))
+  expect before != after
+  with_server(() => {
+    run(whole_session[..at])
+    reply = simulate(() => send("writer", whole_session[at]))
+    seen = look("reader")
+    expect seen == after or (seen == before and not reply.starts_with("OK"))
+  })
+}
+
 test "a report that can't be saved doesn't make anything trusted" {
   with_server(() => {
     mark_three_days()
@@ -101,6 +164,33 @@ test "a correction that races with a report and a confirmation always leaves its
     _ = simulate(only: [], () => tasks.map(requests, request => send(request, request)))
     expect send("reader", "TRUST sales 2026-03-02..2026-03-04")
       .starts_with("  2026-03-02 redone\n  2026-03-03 stale\n  2026-03-04 redone\n")
+  })
+}
+
+test "two commands that race have the replies and the effect of one after the other" {
+  setup = whole_session[..10]  // Batch 1 is out, and two more slices are ready.
+  requests = each(
+    ["DONE 1", "DONE 1"],
+    ["DONE 1", "FAILED 1"],
+    ["FAILED 1", "NEXT"],
+    ["FAILED 1", "DROP sales"],
+    ["DONE 1", "CLOSE"],
+    ["NEXT", "PAUSE"],
+    ["NEXT", "MARK orders 2026-03-03"],
+    ["NEXT", "TABLE extra daily 2026-01 orders"],
+    ["NEXT sales", "DROP spare"],
+  )
+
+  outcomes = [[0, 1], [1, 0]].map(order => {
+    var session = Session(setup), replies: List<Text> = ["", ""]
+    for i in order { replies[i] = session.send(requests[i]) }
+    replies + overview.map(query => session.send(query))
+  })
+
+  with_server(() => {
+    run(setup)
+    replies = simulate(only: [], () => tasks.map_index(2, i => ask("analyst-{i}", requests[i])))
+    expect outcomes.has(replies + look("reader"))
   })
 }
 
