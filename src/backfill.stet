@@ -2,7 +2,7 @@
 import ./calendar { Day, SliceCount, Span }
 import ./catalog { Catalog, Declaration, Name, Part }
 import ./rejection { Rejection }
-import ./warehouse { is_ready, Outcome, Warehouse }
+import ./warehouse { is_drop, is_ready, Outcome, Warehouse }
 
 const max_open_batches = 1_000
 
@@ -56,6 +56,15 @@ pub fn Backfill.load_through(edit self, day: Day) {
 }
 
 pub fn Backfill.drop(edit self, name: Name) {
+  // **Dropping.** Only the named table goes, and every other one reads what it read before.
+  claim if succeeds {
+    any t, table in (old @warehouse).catalog.tables {
+      table.name == name
+        and not (old @warehouse).catalog.has_reader(t)
+        and is_drop(old @warehouse, @warehouse, t)
+    }
+  }
+
   t = @catalog().find(name)
   if @progress.batches.any(batch => batch.table == name) {
     fail Rejection(:used, "a batch of {name} is out")

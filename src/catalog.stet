@@ -100,8 +100,38 @@ pub fn Catalog.declare(edit self, declaration: Declaration) {
   @tables.push(table)
 }
 
+// Where the table that's now at `at` was, before the one at `dropped` went.
+pub spec fn place_before_drop(at: Int, dropped: Int) -> Int {
+  if at < dropped { at } else { at + 1 }
+}
+
+pub spec fn Catalog.has_reader(self, t: Int) -> Bool {
+  any table in @tables {
+    any input in table.inputs { input.table == t }
+  }
+}
+
 pub fn Catalog.drop(edit self, t: Size) {
   require t < @tables.size
+  claim fails == (old self).has_reader(t)
+  claim if succeeds {
+    @loaded == old @loaded and @tables.size == old @tables.size - 1
+  }
+
+  // The other tables are as they were, and their inputs follow the tables that have moved.
+  claim if succeeds {
+    every at, table in @tables {
+      was = (old @tables)[place_before_drop(at, t)]
+      table.name == was.name
+        and table.timeline == was.timeline
+        and table.settings == was.settings
+        and table.inputs.size == was.inputs.size
+        and every k, input in table.inputs {
+          input.window == was.inputs[k].window
+            and place_before_drop(input.table, t) == was.inputs[k].table
+        }
+    }
+  }
 
   if @tables.first_where(table => table.inputs.any(input => input.table == t)) is some(reader) {
     fail Rejection(:used, "{reader.name} reads {@tables[t].name}")

@@ -1,6 +1,6 @@
 // The state of every slice, and the rules for how it changes.
 import ./calendar { Day, SliceCount, Span }
-import ./catalog { Catalog, Declaration, Part, Table }
+import ./catalog { Catalog, Declaration, Part, place_before_drop, Table }
 import ./lineage { affected_by, combine, fits, Flags, reads, reads_flagged }
 import ./rejection { Rejection }
 
@@ -32,6 +32,9 @@ pub table Standing | is_trusted: Bool {
 
 pub type Warehouse { pub readonly catalog: Catalog = Catalog {}, pub readonly slices: Slices = [] }
   claim fits(@catalog, @slices)
+  claim every method {
+    if fails { identical(self, old self) }
+  }
   claim every method {
     if is_consistent(old self) { is_consistent(self) }
   }
@@ -111,8 +114,28 @@ pub fn Warehouse.load_through(edit self, day: Day) -> Bool {
   @resize_to(catalog)
 }
 
+// Whether a table has gone, and each of the others has the same slices, which read the same ones.
+pub spec fn is_drop(before: Warehouse, after: Warehouse, dropped: Int) -> Bool {
+  after.slices.size == before.slices.size - 1 and every t, table in after.catalog.tables {
+    was = place_before_drop(t, dropped)
+    table.name == before.catalog.tables[was].name
+      and table.timeline == before.catalog.tables[was].timeline
+      and after.slices[t] == before.slices[was]
+      and every i in 0..table.timeline.size {
+        every u, row in after.slices {
+          every j in 0..row.size {
+            reads(after.catalog, t, i, u, j)
+              == reads(before.catalog, was, i, place_before_drop(u, dropped), j)
+          }
+        }
+      }
+  }
+}
+
 pub fn Warehouse.drop(edit self, t: Size) {
   require t < @slices.size
+  claim fails == (old @catalog).has_reader(t)
+  claim if succeeds { is_drop(old self, self, t) }
 
   var catalog = copy @catalog
   catalog.drop(t)
