@@ -2,7 +2,7 @@
 import ./calendar { Day, SliceCount, Span }
 import ./catalog { Catalog, Declaration, Name, Part }
 import ./rejection { Rejection }
-import ./warehouse { is_drop, is_ready, Outcome, Warehouse }
+import ./warehouse { is_drop, is_ready, is_resize, Outcome, Warehouse }
 
 const max_open_batches = 1_000
 
@@ -43,11 +43,15 @@ pub fn Backfill.mode(self) -> Mode {
 pub fn Backfill.catalog(self) -> read Catalog { @warehouse.catalog }
 
 pub fn Backfill.declare(edit self, declaration: Declaration) {
+  claim if succeeds { is_resize(old @warehouse, @warehouse) }
+
   @note_growth(@warehouse.declare(declaration))
 }
 
 // Going back is for undoing a mistyped day. During a backfill, it would forget stale slices.
 pub fn Backfill.load_through(edit self, day: Day) {
+  claim if succeeds { is_resize(old @warehouse, @warehouse) }
+
   if @catalog().loaded is some(loaded) and day < loaded and @mode() is not :idle {
     fail Rejection(:mode, "the last loaded day can't go back during a backfill")
   }

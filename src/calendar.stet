@@ -92,8 +92,19 @@ pub fn Span.has(self, position: Int) -> Bool { @start <= position < @end }
 // The periods that a table has slices for.
 pub data Timeline { grain: Grain, first: Int where -1_000_000 <= it <= 3_000_000, size: SliceCount }
 
+// Whether the day is in the slice at this position.
+pub spec fn Timeline.has_day(self, position: Position, day: Int) -> Bool {
+  @grain.first_day(@first + position) <= day < @grain.first_day(@first + position + 1)
+}
+
 // Returns none if that history is too long. A month has a slice as soon as it has begun.
 pub fn Timeline.covering(grain: Grain, dates: Dates) -> Timeline? {
+  claim if result is some(timeline) {
+    timeline.grain == grain
+      and timeline.has_day(0, dates.first)
+      and timeline.has_day(timeline.size - 1, dates.last)
+  }
+
   first = grain.period_of(dates.first)
   if dates.last - grain.first_day(first) >= max_days { return none }
   Timeline { grain, first, size: grain.period_of(dates.last) - first + 1 }

@@ -57,6 +57,23 @@ pub data Catalog {
     every input in table.inputs { input.table < at }
   }
 
+// No two tables have the same name, and each has its slices through the last loaded day.
+pub spec fn Catalog.is_valid(self) -> Bool {
+  every t, table in @tables {
+    @loaded is some(day)
+      and table.timeline.has_day(table.timeline.size - 1, day)
+      and every u in 0..t { @tables[u].name != table.name }
+  }
+}
+
+// Whether each of the earlier tables is still in its place, and differs only in where it ends.
+pub spec fn Catalog.keeps_tables_of(self, earlier: Catalog) -> Bool {
+  earlier.tables.size <= @tables.size and every t, table in earlier.tables {
+    @tables[t]
+      == Table { ..table, timeline: Timeline { ..table.timeline, size: @tables[t].timeline.size } }
+  }
+}
+
 pub fn Catalog.find(self, name: Name) -> Size {
   @tables.find_where(table => table.name == name)
     else fail Rejection(:missing, "there's no table named {name}")
@@ -78,6 +95,25 @@ pub fn Catalog.format(self, part: Part) -> Text {
 }
 
 pub fn Catalog.declare(edit self, declaration: Declaration) {
+  claim if (old self).is_valid() { @is_valid() }
+  claim if succeeds {
+    @tables.size == old @tables.size + 1 and (old @tables).is_prefix_of(@tables)
+  }
+
+  // The new table is the one that was declared.
+  claim if succeeds {
+    added = @tables[@tables.size - 1]
+    added.name == declaration.name
+      and added.settings == declaration.settings
+      and added.timeline.grain == declaration.grain
+      and added.timeline.has_day(0, declaration.since)
+      and added.inputs.size == declaration.inputs.size
+      and every k, input in added.inputs {
+        @tables[input.table].name == declaration.inputs[k].name
+          and input.window == declaration.inputs[k].window
+      }
+  }
+
   Declaration { name, grain, since, inputs, settings } = declaration
   if @tables.any(table => table.name == name) {
     fail Rejection(:exists, "there's already a table named {name}")
@@ -149,6 +185,16 @@ fn renumber(input: Input, dropped: Size) -> Input {
 
 // Gives every table its slices through this day.
 pub fn Catalog.load_through(edit self, day: Day) {
+  claim if (old self).is_valid() { @is_valid() }
+  claim if succeeds {
+    @loaded == day and @tables.size == old @tables.size and @keeps_tables_of(old self)
+  }
+
+  // Only going back takes slices away.
+  claim if succeeds and (old self).is_valid() and old @loaded is some(before) and before <= day {
+    every t, table in old @tables { table.timeline.size <= @tables[t].timeline.size }
+  }
+
   @tables = @tables.map(table => Table {
     ..table,
     timeline: timeline_for(table.name, table.timeline.grain, table.timeline.first_day(), day),

@@ -4,6 +4,8 @@ import ./catalog { Catalog, Declaration, Part, place_before_drop, Table }
 import ./lineage { affected_by, combine, fits, Flags, reads, reads_flagged }
 import ./rejection { Rejection }
 
+part proofs/warehouse
+
 // How far the confirmed rebuild has got with a slice.
 pub table Status | is_sound: Bool {
   untouched      | true
@@ -11,6 +13,13 @@ pub table Status | is_sound: Bool {
   offered        | false  // It's out in a batch.
   outdated       | false  // It's out in a batch, but one of its inputs has changed since.
   redone         | true   // It has been rebuilt or, in a source, corrected.
+}
+
+pub spec fn Status.is_out(self) -> Bool { self is :offered | :outdated }
+
+// What a slice's status has to become when something that it's built from changes.
+pub spec fn Status.spoiled(self) -> Status {
+  if @is_out() { :outdated } else { :stale }
 }
 
 pub data Slice {
@@ -38,6 +47,30 @@ pub type Warehouse { pub readonly catalog: Catalog = Catalog {}, pub readonly sl
   claim every method {
     if is_consistent(old self) { is_consistent(self) }
   }
+  claim every pub method {
+    if (old self).is_valid() { @is_valid() }
+  }
+
+pub spec fn Warehouse.is_valid(self) -> Bool {
+  @catalog.is_valid() and is_consistent(self) and overlooks_nothing(self)
+}
+
+// The rebuild has touched every slice that reads one it has touched.
+spec fn overlooks_nothing(warehouse: Warehouse) -> Bool {
+  every t, row in warehouse.slices {
+    every i, slice in row {
+      if slice.status is :untouched { has_untouched_inputs(warehouse, t, i) }
+    }
+  }
+}
+
+spec fn has_untouched_inputs(warehouse: Warehouse, t: Int, i: Int) -> Bool {
+  every u, row in warehouse.slices {
+    every j, input in row {
+      if reads(warehouse.catalog, t, i, u, j) { input.status is :untouched }
+    }
+  }
+}
 
 // **Consistency.** A slice that's sound, or could be once its batch is done, reads only sound ones.
 pub spec fn is_consistent(warehouse: Warehouse) -> Bool {
@@ -100,15 +133,85 @@ fn update_part(edit slices: Slices, part: Part, update: pure fn(Slice) -> Slice)
 
 // ## The catalog
 
+pub spec fn Warehouse.slice_or_new(self, t: Int, i: Int) -> Slice {
+  if 0 <= t < @slices.size and 0 <= i < @slices[t].size { @slices[t][i] } else { Slice {} }
+}
+
+// **Growth.** New days and tables spoil a slice just when it reads an unsound one, or the rebuild
+// has touched one of its inputs and not the slice itself. They change no other status, and no mark.
+pub spec fn is_resize(before: Warehouse, after: Warehouse) -> Bool {
+  every t, row in after.slices {
+    every i, slice in row {
+      was = before.slice_or_new(t, i)
+      is_affected = not has_sound_inputs(after, t, i)
+        or (was.status is :untouched and not has_untouched_inputs(after, t, i))
+      slice.is_marked == was.is_marked
+        and slice.status == if is_affected { was.status.spoiled() } else { was.status }
+    }
+  }
+}
+
+// Whether each old slice has the status that it had, and each new one is untouched.
+pub spec fn keeps_statuses(before: Warehouse, after: Warehouse) -> Bool {
+  every t, row in after.slices {
+    every i, slice in row { slice.status == before.slice_or_new(t, i).status }
+  }
+}
+
+pub spec fn Warehouse.is_untouched(self) -> Bool {
+  every row in @slices {
+    every slice in row { slice.status is :untouched }
+  }
+}
+
+// Outside a rebuild, no new day or table makes anything stale.
+pub proof fn growth_needs_a_rebuild(before: Warehouse, after: Warehouse) {
+  require before.is_untouched() and is_resize(before, after)
+  claim after.is_untouched()
+
+  prove every t, row in after.slices {
+    every i, slice in row { slice.status is :untouched }
+  } by {
+    resize_spares(before, after, t, i)
+  }
+}
+
 // Returns whether the plan grew.
 pub fn Warehouse.declare(edit self, declaration: Declaration) -> Bool {
+  claim if succeeds {
+    is_resize(old self, self) and result != keeps_statuses(old self, self)
+  }
+
+  claim (old @catalog).tables.is_prefix_of(@catalog.tables)
+
+  // A new table does nothing to the slices of the others.
+  claim if (old self).is_valid() { (old @slices).is_prefix_of(@slices) }
+
   var catalog = copy @catalog
   catalog.declare(declaration)
-  @resize_to(catalog)
+  has_plan_grown = @resize_to(catalog)
+  prove every t, row in old @slices {
+    every i, slice in row {
+      if (old self).is_valid() { @slices[t][i] == slice }
+    }
+  } by {
+    resize_spares(old self, self, t, i)
+  }
+
+  has_plan_grown
 }
 
 // Returns whether the plan grew.
 pub fn Warehouse.load_through(edit self, day: Day) -> Bool {
+  claim if succeeds {
+    is_resize(old self, self) and result != keeps_statuses(old self, self)
+  }
+
+  claim @slices.size == old @slices.size and @catalog.keeps_tables_of(old @catalog)
+  claim if (old self).is_valid() and old @catalog.loaded is some(before) and before <= day {
+    every t, row in old @slices { row.size <= @slices[t].size }
+  }
+
   var catalog = copy @catalog
   catalog.load_through(day)
   @resize_to(catalog)
@@ -146,7 +249,20 @@ pub fn Warehouse.drop(edit self, t: Size) {
 // We don't know when a new slice was built. So it's stale if it reads any slice that this rebuild
 // has touched, even a finished one.
 fn Warehouse.resize_to(edit self, take catalog: Catalog) -> Bool {
-  claim is_consistent(self)
+  claim @catalog == old catalog
+  claim is_consistent(self) and overlooks_nothing(self)
+  claim is_resize(old self, self)
+  claim result != keeps_statuses(old self, self)
+
+  // A table that gains or loses a slice keeps just its newest ones, and no other table is purged.
+  claim every t, row in @slices {
+    is_same_size = t < old @slices.size and (old @slices)[t].size == row.size
+    kept = @catalog.tables[t].settings.keep else row.size
+    every i, slice in row {
+      slice.is_expired
+        == if is_same_size { (old @slices)[t][i].is_expired } else { i < row.size - kept }
+    }
+  }
 
   // Loading days or declaring a table never makes a slice sound, or takes back a mark.
   claim every t, row in old @slices {

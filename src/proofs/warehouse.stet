@@ -1,0 +1,22 @@
+// Lemmas about the warehouse. Each goes by induction, from a slice's inputs to the slice.
+part of warehouse
+
+// Growth can't reach a slice if there's no rebuild, or if its table and those before it are as they
+// were.
+proof fn resize_spares(before: Warehouse, after: Warehouse, t: Size, i: Size) {
+  require is_resize(before, after) and t < after.slices.size and i < after.slices[t].size
+  require before.is_untouched()
+    or (before.is_valid()
+      and t < before.slices.size
+      and before.catalog.tables.is_prefix_of(after.catalog.tables))
+  claim after.slices[t][i].status == before.slice_or_new(t, i).status
+  decreases (t, i)
+
+  prove every u, row in after.slices {
+    every j, input in row {
+      if reads(after.catalog, t, i, u, j) { input.status == before.slice_or_new(u, j).status }
+    }
+  } by {
+    resize_spares(before, after, u, j)
+  }
+}
