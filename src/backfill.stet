@@ -14,6 +14,10 @@ pub type Mode = idle | planning | rebuilding | paused | finished
 // Slices that have been handed out, and whose outcome hasn't been reported yet.
 pub data Batch { number: Int, table: Name, span: Span }
 
+pub spec fn Batch.has(self, table: Name, position: Int) -> Bool {
+  @table == table and @span.start <= position < @span.end
+}
+
 // What's saved besides the warehouse.
 pub data Progress {
   phase: Phase = :closed,
@@ -24,6 +28,60 @@ pub data Progress {
 }
 
 pub type Backfill { pub readonly warehouse: Warehouse, pub readonly progress: Progress }
+  claim every pub method {
+    if (old self).is_valid() { @is_valid() }
+  }
+  claim every pub method {
+    if fails { identical(self, old self) }
+  }
+
+// What the other claims rely on. It would be slow to test this at each load, so it isn't a claim on
+// the type. Instead, state.stet proves it of whatever the server saves and loads.
+pub spec fn Backfill.is_valid(self) -> Bool {
+  @warehouse.is_valid()
+    and @batches_are_apart()
+    and @batches_match_slices()
+    and @is_at_rest_if_closed()
+}
+
+// **Exclusion.** No two batches share a number or a slice.
+pub spec fn Backfill.batches_are_apart(self) -> Bool {
+  every at, batch in @progress.batches {
+    batch.number <= @progress.last_batch_number and every earlier in 0..at {
+      other = @progress.batches[earlier]
+      other.number < batch.number
+        and (other.table != batch.table
+          or other.span.end <= batch.span.start
+          or batch.span.end <= other.span.start)
+    }
+  }
+}
+
+// Each batch names slices that exist, and a slice is out just when it's in a batch.
+pub spec fn Backfill.batches_match_slices(self) -> Bool {
+  tables = @warehouse.catalog.tables
+  are_in_range = every batch in @progress.batches {
+    any table in tables {
+      table.name == batch.table and batch.span.start < batch.span.end <= table.timeline.size
+    }
+  }
+
+  are_in_range and every t, row in @warehouse.slices {
+    every i, slice in row {
+      slice.status.is_out() == any batch in @progress.batches { batch.has(tables[t].name, i) }
+    }
+  }
+}
+
+// With no rebuild open, nothing is out or redone, and anything that's stale waits to be confirmed.
+pub spec fn Backfill.is_at_rest_if_closed(self) -> Bool {
+  @progress.phase is not :closed
+    or (@progress.batches.is_empty() and every row in @warehouse.slices {
+      every slice in row {
+        slice.status is :untouched or (slice.status is :stale and @progress.has_unconfirmed_slices)
+      }
+    })
+}
 
 pub fn Backfill.new(take warehouse: Warehouse, take progress: Progress) -> Backfill {
   Backfill { warehouse, progress }
@@ -75,6 +133,13 @@ pub fn Backfill.drop(edit self, name: Name) {
   }
 
   @warehouse.drop(t)
+  prove every at, table in (old @warehouse).catalog.tables {
+    if at != t {
+      moved = @warehouse.catalog.tables[if at < t { at } else { at - 1 }]
+      moved.name == table.name and moved.timeline == table.timeline
+    }
+  }
+
   if @warehouse.is_sound() { @progress.has_unconfirmed_slices = false }
   @progress.revision += 1
 }
@@ -174,6 +239,18 @@ pub fn Backfill.next_batch(edit self, only_table: Size?, limit: SliceCount) -> B
   }
 
   part = try @warehouse.find_ready(only_table, limit)
+
+  // Two spans that overlap both have the later of their starts.
+  prove if @is_valid() {
+    every other in @progress.batches {
+      start = max(other.span.start, part.span.start)
+      if start < part.span.end {
+        is_ready(@warehouse, part.table, start)
+          and not other.has(@warehouse.catalog.tables[part.table].name, start)
+      }
+    }
+  }
+
   @warehouse.offer(part)
   @progress.last_batch_number += 1
   table = @catalog().tables[part.table].name
@@ -195,4 +272,12 @@ pub fn Backfill.report(edit self, number: Int, outcome: Outcome) -> Part {
 pub fn Backfill.part_of(self, batch: Batch) -> Part {
   table = @catalog().find(batch.table) catch _ { panic("a batch's table is in the catalog") }
   Part { table, span: batch.span }
+}
+
+// This is only here to be proved: the panics in `part_of` and `after_report` can't be reached.
+pub fn report_never_panics(edit backfill: Backfill, number: Int, outcome: Outcome) {
+  proved require backfill.is_valid()
+  claim never panics
+
+  _ = backfill.report(number, outcome)
 }

@@ -369,6 +369,11 @@ pub fn Warehouse.accept_marks(edit self) {
     }
   }
 
+  // A slice that's out stays out, so that it isn't offered twice.
+  claim every t, row in @slices {
+    every i, slice in row { slice.status.is_out() == (old @slices)[t][i].status.is_out() }
+  }
+
   @slices = combine(@slices, @spoiled(), (slice, is_spoiled) => {
     var accepted = Slice { ..slice, is_marked: false }
     if slice.is_marked and slice.status is :untouched { accepted.status = :redone }
