@@ -17,17 +17,64 @@ pub type State {
 pub State is store.Tables
 
 pub State is saved_state.Stored {
-  fn rules(_before: State, _after: State, edit _tx: saved_state.Tx) {}
+  // **Validity.** Every change keeps the state valid. This is proved, and isn't tested as it runs.
+  fn rules(before: State, after: State, edit _tx: saved_state.Tx) {
+    proved require if before.is_valid() { after.is_valid() }
+  }
+}
+
+// Whether this backfill is what's saved, with no rows left over.
+pub spec fn State.holds(self, backfill: Backfill) -> Bool {
+  warehouse = backfill.warehouse
+  @loaded == warehouse.catalog.loaded
+    and @progress == backfill.progress
+    and @has_no_gaps()
+    and @tables.size() == warehouse.slices.size
+    and @has_rows_of(warehouse, warehouse.slices.size)
+}
+
+// Whether the warehouse's first `count` tables are saved.
+spec fn State.has_rows_of(self, warehouse: Warehouse, count: Int) -> Bool {
+  every t, table in warehouse.catalog.tables {
+    if t < count {
+      @tables.row(t) is some(row) and row.table == table and row.slices == warehouse.slices[t]
+    }
+  }
+}
+
+spec fn State.has_no_gaps(self) -> Bool {
+  every t: Int { (@tables.row(t) is not none) == (0 <= t < @tables.size()) }
+}
+
+pub spec fn State.is_valid(self) -> Bool {
+  any backfill: Backfill { @holds(backfill) and backfill.is_valid() }
 }
 
 pub const database = saved_state.Database<State>.new()
 
-pub fn State.new() -> State { State {} }
+pub fn State.new() -> State {
+  claim result.is_valid()
+
+  prove State {}.holds(Backfill(Warehouse(Catalog {}, []), Progress {}))
+  State {}
+}
 
 pub fn State.load(self) -> Backfill {
+  // What's loaded is what was saved.
+  claim every saved: Backfill {
+    if @holds(saved) { result == saved }
+  }
+
+  claim if @is_valid() { @holds(result) and result.is_valid() }
+
   var tables = List<Table>(), slices = List<List<Slice>>()
-  for entry in @tables.all() {
-    row = entry.value()
+  for t in 0..@tables.size() {
+    invariant tables.size == t and slices.size == t
+    invariant every u in 0..t {
+      @tables.row(u) is some(done) and done.table == tables[u] and done.slices == slices[u]
+    }
+
+    row = @tables.get(t) else panic("the saved tables are numbered from 0")
     tables.push(row.table)
     slices.push(row.slices)
   }
@@ -36,13 +83,31 @@ pub fn State.load(self) -> Backfill {
 }
 
 pub fn State.save(edit self, backfill: Backfill) {
+  claim if (old self).has_no_gaps() { @holds(backfill) }
+
   warehouse = backfill.warehouse
   for t, table in warehouse.catalog.tables {
+    invariant if (old self).has_no_gaps() {
+      @has_no_gaps() and @tables.size() == max(t, (old @tables).size())
+    }
+
+    invariant @has_rows_of(warehouse, t)
+
     row = Row { table, slices: warehouse.slices[t] }
     if @tables.get(t) != row { @tables.put(t, row) }
   }
 
-  for t in warehouse.slices.size..@tables.size() { @tables.remove(t) }
+  rows = @tables.size()
+  for t in warehouse.slices.size..rows {
+    invariant @has_rows_of(warehouse, warehouse.slices.size)
+    invariant if (old self).has_no_gaps() {
+      @tables.size() == warehouse.slices.size + rows - t and every u: Int {
+        (@tables.row(u) is not none) == (0 <= u < warehouse.slices.size or t <= u < rows)
+      }
+    }
+
+    @tables.remove(t)
+  }
 
   @loaded = warehouse.catalog.loaded
   @progress = backfill.progress

@@ -4,11 +4,12 @@ import error
 import net
 import server/listener
 import server/rules
+import server/saved_state
 import ./commands
 import ./protocol
 import ./rejection { Rejection }
 import ./reports
-import ./state { database }
+import ./state { database, State }
 
 const max_line_size = 4_096
 
@@ -45,6 +46,13 @@ pub fn handle_connection(edit connection: listener.Connection) {
 fn refusal(rejection: Rejection) -> Text { "ERR {rejection.code.name} {rejection.message}" }
 
 fn respond(line: [u8]) -> Text {
+  // A query is answered from what has been saved, and so from a valid backfill.
+  claim before reports.answer(shown, _) {
+    any saved_state.Database<State>.state(_) returned saved {
+      if saved.is_valid() { saved.holds(shown) and shown.is_valid() }
+    }
+  }
+
   match protocol.parse(line) {
     :query(query) => {
       // The plan for a very large warehouse takes seconds, which mustn't hold up other clients.
