@@ -2,7 +2,7 @@
 import ./calendar { Day, SliceCount, Span }
 import ./catalog { Catalog, Declaration, Name, Part }
 import ./rejection { Rejection }
-import ./warehouse { is_drop, is_ready, is_resize, Outcome, Warehouse }
+import ./warehouse { Slice, is_drop, is_ready, is_resize, is_update, Outcome, Warehouse }
 
 const max_open_batches = 1_000
 
@@ -34,6 +34,26 @@ pub type Backfill { pub readonly warehouse: Warehouse, pub readonly progress: Pr
   claim every pub method {
     if fails { identical(self, old self) }
   }
+  // Only a report makes a slice sound, and nothing revives a batch that a correction has outdated.
+  claim every pub method except [report] {
+    if (old self).is_valid() { forgets_no_work(old @warehouse, @warehouse) }
+  }
+
+// In each table that's still there, unsound slices are still unsound, and outdated ones outdated.
+spec fn forgets_no_work(before: Warehouse, after: Warehouse) -> Bool {
+  every t, was in before.catalog.tables {
+    every u, table in after.catalog.tables {
+      every i, slice in before.slices[t] {
+        if table.name == was.name and not slice.status.is_sound {
+          table.timeline.first == was.timeline.first
+            and i < table.timeline.size
+            and not after.slices[u][i].status.is_sound
+            and (slice.status is not :outdated or after.slices[u][i].status is :outdated)
+        }
+      }
+    }
+  }
+}
 
 // What the other claims rely on. It would be slow to test this at each load, so it isn't a claim on
 // the type. Instead, state.stet proves it of whatever the server saves and loads.
@@ -157,6 +177,10 @@ pub fn Backfill.is_planning(self) -> Bool {
 
 pub fn Backfill.set_marks(edit self, part: Part, is_marked: Bool) {
   require @warehouse.has(part)
+  claim succeeds == @warehouse.catalog.tables[part.table].inputs.is_empty()
+  claim if succeeds {
+    is_update(old @warehouse, @warehouse, part, slice => Slice { ..slice, is_marked })
+  }
 
   @warehouse.set_marks(part, is_marked)
   @progress.revision += 1
@@ -164,6 +188,7 @@ pub fn Backfill.set_marks(edit self, part: Part, is_marked: Bool) {
 
 pub fn Backfill.restore(edit self, part: Part) {
   require @warehouse.has(part)
+  claim is_update(old @warehouse, @warehouse, part, slice => Slice { ..slice, is_expired: false })
 
   @warehouse.restore(part)
   @progress.revision += 1
@@ -172,6 +197,25 @@ pub fn Backfill.restore(edit self, part: Part) {
 pub fn Backfill.confirm(edit self, revision: Int) {
   // **Confirmation.** Only the latest plan can be confirmed, and it always can be.
   claim succeeds == (old @is_planning() and revision == old @progress.revision)
+  claim @warehouse.catalog == old @warehouse.catalog and @progress.batches == old @progress.batches
+
+  // **Correction.** What's left to rebuild is exactly the plan. Whatever the marks affect is stale
+  // again, or outdated if it's out, and the rest is left alone.
+  claim if succeeds {
+    every t, row in (old @warehouse).slices {
+      every i, was in row {
+        slice = @warehouse.slices[t][i]
+        not slice.is_marked
+          and slice.is_expired == was.is_expired
+          and slice.status.is_sound != (old @warehouse).planned()[t][i]
+          and if (old @warehouse).spoiled()[t][i] {
+            slice.status == was.status.spoiled()
+          } else {
+            was.is_marked or slice == was
+          }
+      }
+    }
+  }
 
   if not @is_planning() {
     fail Rejection(:mode, "there's no plan waiting to be confirmed")
@@ -261,6 +305,23 @@ pub fn Backfill.next_batch(edit self, only_table: Size?, limit: SliceCount) -> B
 
 // Returns the batch's slices.
 pub fn Backfill.report(edit self, number: Int, outcome: Outcome) -> Part {
+  // Any batch that's out can be reported, once, and the others stay out.
+  claim succeeds == any batch in old @progress.batches { batch.number == number }
+  claim if (old self).is_valid() {
+    every batch: Batch {
+      @progress.batches.has(batch)
+        == ((old @progress.batches).has(batch) and batch.number != number)
+    }
+  }
+
+  // **Reporting.** Only that batch's slices change. They become sound if it's done, unless a
+  // correction has outdated them, and otherwise they're stale.
+  claim if succeeds {
+    batch = Batch { number, table: @warehouse.catalog.tables[result.table].name, span: result.span }
+    (old @progress.batches).has(batch)
+      and is_update(old @warehouse, @warehouse, result, slice => slice.reported(outcome))
+  }
+
   at = @progress.batches.find_where(batch => batch.number == number)
     else fail Rejection(:missing, "batch {number} isn't out")
   batch = @progress.batches.remove(at)

@@ -6,6 +6,13 @@ import ./reports
 
 // Returns the reply.
 pub fn run(edit backfill: Backfill, command: Command) -> Text {
+  // No other command reports a batch, and DONE and FAILED report just what they were told.
+  claim before Backfill.report(_, reported, how) { command == :report(reported, how) }
+  claim if succeeds and command is :report(_, _) { Backfill.report returned _ }
+
+  // A command can't get around the claims on Backfill's methods by making another.
+  claim Backfill.new never called
+
   match command {
     :loaded(day) => {
       backfill.load_through(day)

@@ -112,7 +112,7 @@ fn flags_of(slices: Slices, test: pure fn(Slice) -> Bool) -> Flags {
 }
 
 // Whether `after` is `before` with `update` applied to a part, and nothing else changed.
-spec fn is_update(
+pub spec fn is_update(
   before: Warehouse,
   after: Warehouse,
   part: Part,
@@ -374,6 +374,14 @@ pub fn Warehouse.accept_marks(edit self) {
     every i, slice in row { slice.status.is_out() == (old @slices)[t][i].status.is_out() }
   }
 
+  // Work that the marks don't affect is left alone, and nothing expires or comes back.
+  claim every t, row in old @slices {
+    every i, slice in row {
+      @slices[t][i].is_expired == slice.is_expired
+        and (slice.is_marked or (old self).spoiled()[t][i] or @slices[t][i] == slice)
+    }
+  }
+
   @slices = combine(@slices, @spoiled(), (slice, is_spoiled) => {
     var accepted = Slice { ..slice, is_marked: false }
     if slice.is_marked and slice.status is :untouched { accepted.status = :redone }
@@ -459,8 +467,19 @@ pub fn Warehouse.offer(edit self, part: Part) {
 
 pub type Outcome = done | failed
 
+// What a report has to do to each slice of its batch.
+pub spec fn Slice.reported(self, outcome: Outcome) -> Slice {
+  is_rebuilt = outcome is :done and @status is :offered
+  Slice {
+    ..self,
+    status: if is_rebuilt { :redone } else { :stale },
+    is_expired: @is_expired and not is_rebuilt,
+  }
+}
+
 pub fn Warehouse.report(edit self, part: Part, outcome: Outcome) {
   require @has(part)
+  claim is_update(old self, self, part, slice => slice.reported(outcome))
 
   // A slice only becomes sound if its batch is done, and no input has changed since the offer.
   claim every t, row in old @slices {
@@ -487,6 +506,12 @@ pub fn Warehouse.close_rebuild(edit self) {
   // Whatever wasn't rebuilt stays stale.
   claim every t, row in old @slices {
     every i, slice in row { @slices[t][i].status.is_sound == slice.status.is_sound }
+  }
+
+  claim every t, row in old @slices {
+    every i, slice in row {
+      @slices[t][i] == Slice { ..slice, status: @slices[t][i].status }
+    }
   }
 
   @slices = @slices.map(row => row.map(slice => {
