@@ -2,7 +2,9 @@
 import ./calendar { Day, SliceCount, Span }
 import ./catalog { Catalog, Declaration, Name, Part }
 import ./rejection { Rejection }
-import ./warehouse { Slice, is_drop, is_ready, is_resize, is_update, Outcome, Warehouse }
+import ./warehouse {
+  Slice, adds_no_work, is_drop, is_ready, is_resize, is_update, Outcome, Warehouse,
+}
 
 const max_open_batches = 1_000
 
@@ -38,6 +40,35 @@ pub type Backfill { pub readonly warehouse: Warehouse, pub readonly progress: Pr
   claim every pub method except [report] {
     if (old self).is_valid() { forgets_no_work(old @warehouse, @warehouse) }
   }
+  // **Plan numbers.** The number goes up whenever the plan may have grown, and never comes back.
+  claim every pub method except [confirm] {
+    @progress.revision > old @progress.revision
+      or (@progress.revision == old @progress.revision and adds_no_work(old @warehouse, @warehouse))
+  }
+  // Only a confirmation adds to the work that counts as confirmed.
+  claim every pub method except [confirm] { confirms_nothing(old self, self) }
+  // A batch's number is never used again, so a late report can't be taken for another batch's.
+  claim every pub method {
+    @progress.last_batch_number >= old @progress.last_batch_number
+  }
+  // A pause lasts until RESUME or CLOSE.
+  claim every pub method except [set_paused, close] {
+    if old @progress.phase is :paused { @progress.phase is :paused }
+  }
+
+// If the unsound slices count as confirmed, each of them was unsound and confirmed before.
+spec fn confirms_nothing(before: Backfill, after: Backfill) -> Bool {
+  after.progress.has_unconfirmed_slices or every t, table in after.warehouse.catalog.tables {
+    every i, slice in after.warehouse.slices[t] {
+      if not slice.status.is_sound {
+        not before.progress.has_unconfirmed_slices
+          and any u, was in before.warehouse.catalog.tables {
+            was.name == table.name and not before.warehouse.slice_or_new(u, i).status.is_sound
+          }
+      }
+    }
+  }
+}
 
 // In each table that's still there, unsound slices are still unsound, and outdated ones outdated.
 spec fn forgets_no_work(before: Warehouse, after: Warehouse) -> Bool {
@@ -172,6 +203,11 @@ fn Backfill.note_growth(edit self, has_plan_grown: Bool) {
 // ## Planning
 
 pub fn Backfill.is_planning(self) -> Bool {
+  claim result
+    == (@progress.has_unconfirmed_slices or any row in @warehouse.slices {
+      any slice in row { slice.is_marked }
+    })
+
   @progress.has_unconfirmed_slices or @warehouse.has_any(slice => slice.is_marked)
 }
 
@@ -198,6 +234,12 @@ pub fn Backfill.confirm(edit self, revision: Int) {
   // **Confirmation.** Only the latest plan can be confirmed, and it always can be.
   claim succeeds == (old @is_planning() and revision == old @progress.revision)
   claim @warehouse.catalog == old @warehouse.catalog and @progress.batches == old @progress.batches
+  claim @progress.revision == old @progress.revision
+
+  // The rebuild can then go on, unless it's paused.
+  claim if succeeds {
+    not @is_planning() and (@progress.phase is :running or old @progress.phase is :paused)
+  }
 
   // **Correction.** What's left to rebuild is exactly the plan. Whatever the marks affect is stale
   // again, or outdated if it's out, and the rest is left alone.
@@ -238,12 +280,25 @@ fn Backfill.check_has_rebuild(self) {
 
 // A pause only stops new batches. Those that are out can still be reported.
 pub fn Backfill.set_paused(edit self, is_paused: Bool) {
+  claim succeeds == (old @progress.phase is not :closed)
+  claim if succeeds {
+    @progress.phase == if is_paused { :paused } else { :running }
+  }
+
   @check_has_rebuild()
   @progress.phase = if is_paused { :paused } else { :running }
 }
 
 // Any slices that are still stale become a plan that's waiting to be confirmed.
 pub fn Backfill.close(edit self) {
+  claim succeeds == (old @progress.phase is not :closed and (old @progress.batches).is_empty())
+  claim if succeeds {
+    @progress.phase is :closed
+      and @progress.has_unconfirmed_slices == any row in @warehouse.slices {
+        any slice in row { not slice.status.is_sound }
+      }
+  }
+
   @check_has_rebuild()
   if not @progress.batches.is_empty() { fail Rejection(:mode, "some batches are still out") }
 
@@ -260,10 +315,31 @@ pub fn Backfill.next_batch(edit self, only_table: Size?, limit: SliceCount) -> B
   // **Consent.** Nothing is offered from a plan that hasn't been confirmed, or during a pause.
   claim if succeeds { not old @is_planning() and old @progress.phase is :running }
 
+  // Otherwise it's only refused for the quota, and it finds a batch if any slice is ready.
+  claim if not old @is_planning() and old @progress.phase is :running {
+    succeeds == (old @progress.batches.size < max_open_batches)
+  }
+
+  claim if succeeds and result is none {
+    identical(self, old self) and every t, row in @warehouse.slices {
+      every i in 0..row.size {
+        if (only_table else t) == t { not is_ready(@warehouse, t, i) }
+      }
+    }
+  }
+
+  // The batch is what was asked for. It joins those that are out, so it shares no slice with them.
+  claim if succeeds and result is some(batch) {
+    1 <= batch.span.size() <= limit
+      and batch.number > old @progress.last_batch_number
+      and @progress.batches == old @progress.batches + [batch]
+  }
+
   // The batch names slices that were ready, and it's made when there are no marks to spoil them.
   claim if succeeds and result is some(batch) {
     any t, table in (old self).warehouse.catalog.tables {
       table.name == batch.table
+        and (only_table else t) == t
         and batch.span.end <= table.timeline.size
         and every i in batch.span.start..batch.span.end { is_ready((old self).warehouse, t, i) }
     }

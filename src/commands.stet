@@ -10,6 +10,14 @@ pub fn run(edit backfill: Backfill, command: Command) -> Text {
   claim before Backfill.report(_, reported, how) { command == :report(reported, how) }
   claim if succeeds and command is :report(_, _) { Backfill.report returned _ }
 
+  // Only CONFIRM confirms a plan, with the analyst's number, and only RESUME and CLOSE end a pause.
+  claim before Backfill.confirm(_, confirmed) { command == :confirm(confirmed) }
+  claim if old backfill.progress.phase is :paused and command is not :resume | :close {
+    backfill.progress.phase is :paused
+  }
+
+  claim if succeeds and command is :pause { backfill.progress.phase is :paused }
+
   // A command can't get around the claims on Backfill's methods by making another.
   claim Backfill.new never called
 

@@ -351,6 +351,36 @@ pub fn Warehouse.planned(self) -> Flags {
   combine(@slices, @spoiled(), (slice, is_spoiled) => is_spoiled or not slice.status.is_sound)
 }
 
+// Whether the tables are the same, and no slice is newly marked, unsound or expired.
+pub spec fn adds_no_work(before: Warehouse, after: Warehouse) -> Bool {
+  after.catalog == before.catalog and every t, row in after.slices {
+    every i, slice in row {
+      was = before.slices[t][i]
+      (was.is_marked or not slice.is_marked)
+        and (slice.status.is_sound or not was.status.is_sound)
+        and (was.is_expired or not slice.is_expired)
+    }
+  }
+}
+
+// Such a change adds nothing to the plan.
+pub proof fn plan_does_not_grow(before: Warehouse, after: Warehouse) {
+  require adds_no_work(before, after)
+  claim every t, row in after.planned() {
+    every i, is_planned in row {
+      if is_planned { before.planned()[t][i] }
+    }
+  }
+
+  prove every t, row in after.spoiled() {
+    every i, is_spoiled in row {
+      if is_spoiled { before.spoiled()[t][i] }
+    }
+  } by {
+    fewer_marks_spoil_less(before, after, t, i)
+  }
+}
+
 // Adds what the marks spoil to the rebuild, and takes the marked slices to have been corrected.
 pub fn Warehouse.accept_marks(edit self) {
   claim @catalog == old @catalog

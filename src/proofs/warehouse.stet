@@ -20,3 +20,17 @@ proof fn resize_spares(before: Warehouse, after: Warehouse, t: Size, i: Size) {
     resize_spares(before, after, u, j)
   }
 }
+
+proof fn fewer_marks_spoil_less(before: Warehouse, after: Warehouse, t: Size, i: Size) {
+  require adds_no_work(before, after) and t < after.slices.size and i < after.slices[t].size
+  claim if after.spoiled()[t][i] { before.spoiled()[t][i] }
+  decreases (t, i)
+
+  prove every u, row in after.spoiled() {
+    every j, is_spoiled in row {
+      if reads(after.catalog, t, i, u, j) and is_spoiled { before.spoiled()[u][j] }
+    }
+  } by {
+    fewer_marks_spoil_less(before, after, u, j)
+  }
+}
