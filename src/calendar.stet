@@ -114,20 +114,57 @@ pub fn Timeline.first_day(self) -> Day { @grain.first_day(@first) }
 
 pub fn Timeline.whole(self) -> Span { Span { start: 0, end: @size } }
 
+// Whether the span runs from the slice that has the first day through the one that has the last.
+pub spec fn Timeline.is_span_of(self, span: Span, dates: Dates) -> Bool {
+  span.start < span.end <= @size
+    and @has_day(span.start, dates.first)
+    and @has_day(span.end - 1, dates.last)
+}
+
 // The slices that have any of these days. Returns none unless the table has a slice for each day.
 pub fn Timeline.span_of(self, dates: Dates) -> Span? {
+  claim (result is not none)
+    == (@grain.first_day(@first) <= dates.first and dates.last < @grain.first_day(@first + @size))
+  claim if result is some(span) { @is_span_of(span, dates) }
+
   start = @grain.period_of(dates.first) - @first
   end = @grain.period_of(dates.last) - @first + 1
   if start >= 0 and end <= @size { Span { start, end } } else { none }
 }
 
+// Whether the spans have every flagged position, and no other.
+pub spec fn cover_just(spans: [Span], flags: [Bool]) -> Bool {
+  (every span in spans { span.end <= flags.size }) and every i, is_flagged in flags {
+    is_flagged == any span in spans { span.has(i) }
+  }
+}
+
 // The longest spans of flagged slices, in order.
-pub fn flagged_spans(flags: [Bool]) -> List<Span> { runs(flags).filter(span => flags[span.start]) }
+pub fn flagged_spans(flags: [Bool]) -> List<Span> {
+  claim cover_just(result, flags)
+
+  runs(flags).filter(span => flags[span.start])
+}
 
 // Splits the positions into the longest spans whose items are equal.
 pub fn runs<T: Equal>(items: [T]) -> List<Span> {
+  claim every i in 0..items.size {
+    any span in result { span.has(i) }
+  }
+
+  claim every span in result {
+    span.start < span.end <= items.size
+      and every i in span.start + 1..span.end { items[i] == items[span.start] }
+  }
+
   var spans = List<Span>(), start = 0
   for end in 1..=items.size {
+    invariant every i in 0..start {
+      any span in spans { span.has(i) }
+    }
+
+    invariant every i in start + 1..end { items[i] == items[start] }
+
     if end == items.size or items[end] != items[start] {
       spans.push(Span { start, end })
       start = end

@@ -80,6 +80,15 @@ pub fn Catalog.find(self, name: Name) -> Size {
 }
 
 pub fn Catalog.select(self, selection: Selection) -> Part {
+  // The part is the slices that the request named.
+  claim if succeeds {
+    table = @tables[result.table]
+    table.name == selection.name and match selection.dates {
+      some(dates) => table.timeline.is_span_of(result.span, dates)
+      none => result.span.start == 0 and result.span.end == table.timeline.size
+    }
+  }
+
   t = @find(selection.name)
   timeline = @tables[t].timeline
   dates = selection.dates else return Part { table: t, span: timeline.whole() }

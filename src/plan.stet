@@ -1,5 +1,5 @@
 // What's left to rebuild, what that costs, and which expired inputs are in the way.
-import ./calendar { flagged_spans, Span }
+import ./calendar { cover_just, flagged_spans, Span }
 import ./lineage { affected_by, combine, fits, Flags, read_by_flagged, reads, reads_flagged }
 import ./warehouse { Warehouse }
 
@@ -14,9 +14,29 @@ pub data Plan {
 }
 
 pub fn Plan.new(warehouse: Warehouse) -> Plan {
+  // **The steps.** Each table that has a planned slice has one step, with just those slices.
+  claim every t, row in warehouse.planned() {
+    row.has(true) == any step in result.steps { step.table == t }
+  }
+
+  claim every at in 1..result.steps.size { result.steps[at - 1].table < result.steps[at].table }
+  claim every step in result.steps {
+    row = warehouse.planned()[step.table]
+    cover_just(step.spans, row)
+      and step.slices == row.count(is_planned => is_planned)
+      and step.cost == step.slices * warehouse.catalog.tables[step.table].settings.cost
+  }
+
+  claim result.expired_inputs == find_expired_inputs(warehouse, warehouse.planned())
+
   planned = warehouse.planned()
   var steps = List<Step>()
   for t, row in planned {
+    invariant every step in steps { step.table < t }
+    invariant every u in 0..t {
+      planned[u].has(true) == any step in steps { step.table == u }
+    }
+
     slices = row.count(is_planned => is_planned)
     if slices == 0 { continue }
     cost = slices * warehouse.catalog.tables[t].settings.cost
