@@ -52,12 +52,14 @@ pub spec fn State.is_valid(self) -> Bool {
 
 pub const database = saved_state.Database<State>.new()
 
-pub fn State.new() -> State {
-  claim result.is_valid()
+// A new store starts from the fields' defaults.
+pub proof fn new_state_is_valid() {
+  claim State {}.is_valid()
 
   prove State {}.holds(Backfill(Warehouse(Catalog {}, []), Progress {}))
-  State {}
 }
+
+pub fn State.new() -> State { State {} }
 
 pub fn State.load(self) -> Backfill {
   // What's loaded is what was saved.

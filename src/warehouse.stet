@@ -540,7 +540,8 @@ pub fn Warehouse.close_rebuild(edit self) {
 
   claim every t, row in old @slices {
     every i, slice in row {
-      @slices[t][i] == Slice { ..slice, status: @slices[t][i].status }
+      @slices[t][i]
+        == if slice.status.is_sound { Slice { ..slice, status: :untouched } } else { slice }
     }
   }
 
