@@ -3,7 +3,7 @@ import ./calendar { Day, SliceCount, Span }
 import ./catalog { Catalog, Declaration, Name, Part }
 import ./rejection { Rejection }
 import ./warehouse {
-  Slice, adds_no_work, is_drop, is_ready, is_resize, is_update, Outcome, Warehouse,
+  adds_no_work, is_drop, is_ready, is_resize, is_update, Outcome, Slice, Warehouse,
 }
 
 const max_open_batches = 1_000
@@ -184,6 +184,8 @@ pub fn Backfill.drop(edit self, name: Name) {
   }
 
   @warehouse.drop(t)
+
+  // Each batch's table is still there, though it may have moved.
   prove every at, table in (old @warehouse).catalog.tables {
     if at != t {
       moved = @warehouse.catalog.tables[if at < t { at } else { at - 1 }]

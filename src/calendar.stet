@@ -159,12 +159,6 @@ pub fn runs<T: Equal>(items: [T]) -> List<Span> {
 
   var spans = List<Span>(), start = 0
   for end in 1..=items.size {
-    invariant every i in 0..start {
-      any span in spans { span.has(i) }
-    }
-
-    invariant every i in start + 1..end { items[i] == items[start] }
-
     if end == items.size or items[end] != items[start] {
       spans.push(Span { start, end })
       start = end

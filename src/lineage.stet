@@ -164,10 +164,6 @@ fn flag_windows(
   if not flags.has(true) { return }
   latest = latest_flags(flags)
   for i in 0..reader.size {
-    invariant every k in 0..reader.size {
-      found[k] == ((old found)[k] or (k < i and window_has(reader, k, window, input, flags)))
-    }
-
     span = reader.window_on(i, window, input)
     if latest[span.end] >= span.start { found[i] = true }
   }

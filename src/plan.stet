@@ -33,9 +33,6 @@ pub fn Plan.new(warehouse: Warehouse) -> Plan {
   var steps = List<Step>()
   for t, row in planned {
     invariant every step in steps { step.table < t }
-    invariant every u in 0..t {
-      planned[u].has(true) == any step in steps { step.table == u }
-    }
 
     slices = row.count(is_planned => is_planned)
     if slices == 0 { continue }

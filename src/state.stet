@@ -93,8 +93,6 @@ pub fn State.save(edit self, backfill: Backfill) {
       @has_no_gaps() and @tables.size() == max(t, (old @tables).size())
     }
 
-    invariant @has_rows_of(warehouse, t)
-
     row = Row { table, slices: warehouse.slices[t] }
     if @tables.get(t) != row { @tables.put(t, row) }
   }
@@ -102,6 +100,8 @@ pub fn State.save(edit self, backfill: Backfill) {
   rows = @tables.size()
   for t in warehouse.slices.size..rows {
     invariant @has_rows_of(warehouse, warehouse.slices.size)
+
+    // A gap opens here, and is gone once the last row has been removed.
     invariant if (old self).has_no_gaps() {
       @tables.size() == warehouse.slices.size + rows - t and every u: Int {
         (@tables.row(u) is not none) == (0 <= u < warehouse.slices.size or t <= u < rows)
