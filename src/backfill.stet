@@ -153,6 +153,7 @@ pub fn Backfill.catalog(self) -> read Catalog { @warehouse.catalog }
 
 pub fn Backfill.declare(edit self, declaration: Declaration) {
   claim if succeeds { is_resize(old @warehouse, @warehouse) }
+  claim if (old self).is_valid() { (old @warehouse).slices.is_prefix_of(@warehouse.slices) }
 
   @note_growth(@warehouse.declare(declaration))
 }
