@@ -5,6 +5,7 @@
 - **Does a correction during a rebuild need confirming?** It changes the cost, so here it does. Its slices are stale at once, and no batch is offered until the new plan is confirmed or the mark is taken back.
 - **What does a running total read?** Here it reads its own previous slice, so it's rebuilt one slice at a time. A table that adds up its input from the start each time is declared with a window of `all`.
 - **Is an affected slice in the plan if it has itself expired?** Here it is, since the plan is "exactly" the affected slices. Rebuilding it brings it back.
+- **Does an earlier LOADED bring expired slices back?** Here it's taken to undo a typo, so a table that loses a slice has just its newest `keep` slices again, even if they had expired. If the warehouse had really purged them, a slice that reads them could be offered.
 - **Who may connect?** The spec names no accounts, so there's no sign-in, and the server listens only on the loopback address.
 
 ## Rules that must always hold
@@ -23,8 +24,8 @@
 - Dates that are partly outside a table are refused, and not trimmed. A day given for a monthly table means its month.
 - Whenever a table gains a slice, everything older than its `keep` expires, even if it had been restored or rebuilt.
 - Restoring a stale slice doesn't make it sound.
-- LOADED can go back only when nothing is marked or stale and no rebuild is open. It's taken to undo a typo, so a table that loses a slice has its newest `keep` slices again, even if they had expired.
-- A plan that waits for CONFIRM still does after a DROP, unless that leaves nothing marked, stale or out in a batch.
+- LOADED can go back only when nothing is marked or stale and no rebuild is open.
+- If a new day, a new table or CLOSE left work to confirm, dropping that work's table only spares the CONFIRM if nothing else is stale or out in a batch.
 - The plan number changes with every MARK, UNMARK, RESTORE, LOADED, SOURCE, TABLE, DROP and CLOSE. Batches don't change it, since they only make the plan smaller.
 - A batch never times out, and belongs to no connection. Anyone can report it, once.
 - A slice that's spoiled while it's out isn't offered again until its batch is reported, so an old job can't overwrite a new one.

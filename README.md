@@ -94,24 +94,40 @@ The settings are `running`, for a running total whose slices also read the one b
 The quotas are 500 tables, 16 inputs for each, 20,000 days of history, 1,000 batches out, and 4,096 bytes in a line. With 200 tables of ten years, a request takes under 50 ms. At the quotas, the slowest take about 4 s and 200 MB.
 
 ## What's proved
-- **The plan is exact.** Marks spoil a slice exactly when it reads one that's marked or spoiled, where a window reads the slices that share a day with it. The plan is those slices and any that are still unsound. Its expired inputs are exactly the expired slices that it reads.
-- **Inputs come first.** Every slice in a batch was stale, and all of its inputs were sound and unexpired. The search for a batch finds one whenever such a slice exists.
-- **A correction undoes finished work.** A slice is trusted exactly when it's neither marked nor in the plan. Confirming leaves just the plan's slices unsound, and a batch that was already out can't make a spoiled one sound.
-- **A trusted slice reads only trusted slices.** Each change to the warehouse preserves what that relies on.
-- **Nothing is offered while a plan waits to be confirmed or the rebuild is paused,** and only the current plan number confirms.
+The numbers are those of the rules in NOTES.md.
+
+1. **The plan is exact.** Marks spoil a slice exactly when it reads one that's marked or spoiled, where a window reads the slices that share a day with it. The plan is those slices and any that are still unsound, and each table's step has just those, with their count and cost. Its expired inputs are exactly the expired slices that it reads.
+   - Apart from what marks spoil, a new day or table makes a slice stale only if it reads one that a rebuild has touched, and a new table changes no other table's slices.
+   - After a DROP, each other table has the same slices, which read what they read before.
+2. **Inputs come first.** Every slice in a batch was stale, and all of its inputs were sound and unexpired.
+3. **A correction undoes finished work.** A slice is trusted exactly when it's neither marked nor in the plan. Confirming leaves just the plan's slices unsound. From then on, only reporting its own batch as done makes one sound again, and not if a confirmed correction spoiled it while it was out. Any batch that's out can be reported, once, without a panic.
+4. **A trusted slice reads only trusted slices.**
+5. **Nothing is offered while a plan waits to be confirmed or the rebuild is paused.** Only the current plan number confirms, and that goes up whenever the plan may have gained a slice. Work that a new day or table adds, or that CLOSE leaves, waits for CONFIRM. Only RESUME or CLOSE ends a pause.
+   - In a rebuild that's confirmed and isn't paused, a batch is handed out whenever a slice is ready, up to the quota.
+6. **No slice is in two batches at once,** and the batches have exactly the slices that are out.
+
+Several of those rely on the state being valid (`Backfill.is_valid`). That's proved too: a new store is valid, every request keeps it so, what's loaded is what was saved, and queries are answered from that.
+
+### Where the proofs stop
+- They run from a parsed request to the values that its reply is written from. They're about the calls that return, and only reporting a batch is proved not to panic.
+- They take the store's word that its tables hold what was put in them. Validity isn't tested as the server runs, so a data folder that something else wrote could break it.
+- The day on which each month starts is shared by the code and the claims. It's tested against the time library for every month.
+
+Each load checks at run time that the tables are numbered in order, read only earlier ones, and have the right number of slices.
 
 ## What's only tested
-The proofs are about the state in memory. These are only tested:
-- Parsing requests, writing replies, and the day on which each month starts.
-- Putting a plan together from those parts, with its costs and what's blocked, and when slices expire.
-- Which new days and tables join a rebuild, that they need confirming, and that the plan number changes when it should.
-- That no slice is in two batches at once, including when analysts race.
-- Saving and loading, and that an answered change survives a crash.
+- Rule 7: an answered change survives a crash, and any other happens whole or not at all.
+- That analysts who race are served one after the other.
+- Parsing requests and writing replies, including whether an untrusted slice is called `wrong`, `stale` or `rebuilding`, and the advice in STATUS.
+- That each command calls the right operation with its arguments. It's proved of DONE, FAILED and PAUSE, and that nothing but CONFIRM confirms.
+- When LOADED, SOURCE, TABLE and DROP are refused.
+- A plan's totals, what it says to restore, and what's blocked.
 
-src/model.tests compares random sessions with a slow model, src/main.tests simulates crashes and races, and test/largest.stet runs the built server at its quotas.
+src/model.tests compares random sessions with a slow model. They use every command that changes something, and check PLAN, STATUS, BATCHES and TRUST after each step. src/main.tests simulates crashes during each such command, and races between some pairs of them. test/largest.stet runs the built server at its quotas.
 
 ## The code
 - **calendar**, **catalog** and **lineage** say what each slice reads, and follow that to what a change affects.
 - **warehouse** has the state of each slice, **backfill** has confirmation, pauses and batches, and **plan** adds up the work.
 - **protocol** parses a request, and **commands** or **reports** answers it.
 - **talk** handles a connection, and **state** saves the data.
+- src/proofs has the lemmas that need induction.
