@@ -1,6 +1,8 @@
 // These tests run the real main on a simulated network, disk and clock.
 import tasks
-import server/scenarios { checkpoint, power_loss, send_sigterm, set_disk_fault, start, write_bytes }
+import server/scenarios {
+  checkpoint, power_loss, send_sigterm, set_disk_fault, start, wait, write_bytes,
+}
 import ./console { Session }
 
 with scenarios
@@ -117,17 +119,35 @@ test "every kind of change survives a power failure just after its reply" {
   })
 }
 
-test "whatever fails, every kind of change happens whole or not at all, and an answered one is kept" {
-  set_time_limit(120s)
-  at = each(0..whole_session.size)
+// Sends one of the session's requests through `send_with_faults`, which returns its reply.
+fn check_whole_or_nothing(at: Size, send_with_faults: fn(Str) -> Text) {
   (before, after) = (look_after(whole_session[..at]), look_after(whole_session[..=at]))
   expect before != after
   with_server(() => {
     run(whole_session[..at])
-    reply = simulate(() => send("writer", whole_session[at]))
+    is_answered = send_with_faults(whole_session[at]).starts_with("OK")
+
+    // A change that lost its connection may still be being saved, and land between two queries.
+    if not is_answered { wait(10s) }
     seen = look("reader")
-    expect seen == after or (seen == before and not reply.starts_with("OK"))
+    expect seen == after or (seen == before and not is_answered)
   })
+}
+
+test "whatever fails, every kind of change happens whole or not at all, and an answered one is kept" {
+  set_time_limit(120s)
+  at = each(0..whole_session.size)
+  check_whole_or_nothing(at, request => simulate(() => send("writer", request)))
+}
+
+test "a change stays whole if its connection is reset during a slow flush" {
+  check_whole_or_nothing(
+    3,
+    request => simulate(
+      replay: "random_fault(step, 1), random_fault(step, 2), random_fault(step, 6), order(3439025472), dice(54450)",
+      () => send("writer", request),
+    ),
+  )
 }
 
 test "a report that can't be saved doesn't make anything trusted" {
