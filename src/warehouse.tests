@@ -70,3 +70,13 @@ test "restoring a stale slice doesn't make it sound" {
   expect session.send("TRUST visits 2026-01-05").starts_with("  2026-01-05 stale\n")
   expect session.rebuild().is_empty()
 }
+
+test "taking back loaded days doesn't bring back what has expired" {
+  var session = short_memory()  // The clicks of 2026-02-09 are the latest to have expired.
+  session.run(["LOADED 2026-04-08"])
+  if each(false, true) { session.run(["LOADED 2026-04-09"]) }
+  session.run(["MARK clicks 2026-02-09"])
+  session.confirm()
+  expect session.rebuild() == []
+  expect session.send("PLAN").contains("  restore clicks 2026-02-09\n")
+}
