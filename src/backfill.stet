@@ -40,6 +40,12 @@ pub type Backfill { pub readonly warehouse: Warehouse, pub readonly progress: Pr
   claim every pub method except [report] {
     if (old self).is_valid() { forgets_no_work(old @warehouse, @warehouse) }
   }
+  // **Expiry.** Data that's gone only comes back if it's restored or rebuilt.
+  claim every pub method except [restore, report] {
+    if (old self).is_valid() {
+      keeps_true(old @warehouse, @warehouse, slice => slice.is_expired)
+    }
+  }
   // **Plan numbers.** The number goes up whenever the plan may have grown, and never comes back.
   claim every pub method except [confirm] {
     @progress.revision > old @progress.revision
@@ -80,6 +86,19 @@ spec fn forgets_no_work(before: Warehouse, after: Warehouse) -> Bool {
             and i < table.timeline.size
             and not after.slices[u][i].status.is_sound
             and (slice.status is not :outdated or after.slices[u][i].status is :outdated)
+        }
+      }
+    }
+  }
+}
+
+// Each slice that passed the test still does, unless its table or its day has gone.
+spec fn keeps_true(before: Warehouse, after: Warehouse, test: pure fn(Slice) -> Bool) -> Bool {
+  every t, was in before.catalog.tables {
+    every u, table in after.catalog.tables {
+      every i, slice in before.slices[t] {
+        if table.name == was.name and i < table.timeline.size and test(slice) {
+          table.timeline.first == was.timeline.first and test(after.slices[u][i])
         }
       }
     }
