@@ -5,7 +5,7 @@
 - **Does a correction during a rebuild need confirming?** It changes the cost, so here it does. Its slices are stale at once, and no batch is offered until the new plan is confirmed or the mark is taken back.
 - **What does a running total read?** Here it reads its own previous slice, so it's rebuilt one slice at a time. A table that adds up its input from the start each time is declared with a window of `all`.
 - **Is an affected slice in the plan if it has itself expired?** Here it is, since the plan is "exactly" the affected slices. Rebuilding it brings it back.
-- **Does an earlier LOADED bring expired slices back?** Here it's taken to undo a typo, so a table that loses a slice has just its newest `keep` slices again, even if they had expired. If the warehouse had really purged them, a slice that reads them could be offered.
+- **Does an earlier LOADED bring expired slices back?** Here it doesn't, since the warehouse may really have purged them. So after you undo a day that was mistyped as a later one, RESTORE what it made expire. Bringing them back would spare you that, but could break rule 2.
 - **Who may connect?** The spec names no accounts, so there's no sign-in, and the server listens only on the loopback address.
 
 ## Rules that must always hold

@@ -3,7 +3,7 @@ import ./calendar { Day, SliceCount, Span }
 import ./catalog { Catalog, Declaration, Name, Part }
 import ./rejection { Rejection }
 import ./warehouse {
-  adds_no_work, is_drop, is_ready, is_resize, is_update, Outcome, Slice, Warehouse,
+  adds_no_work, is_drop, is_purge, is_ready, is_resize, is_update, Outcome, Slice, Warehouse,
 }
 
 const max_open_batches = 1_000
@@ -172,6 +172,7 @@ pub fn Backfill.catalog(self) -> read Catalog { @warehouse.catalog }
 
 pub fn Backfill.declare(edit self, declaration: Declaration) {
   claim if succeeds { is_resize(old @warehouse, @warehouse) }
+  claim if succeeds { is_purge(old @warehouse, @warehouse) }
   claim if (old self).is_valid() { (old @warehouse).slices.is_prefix_of(@warehouse.slices) }
 
   @note_growth(@warehouse.declare(declaration))
@@ -180,6 +181,7 @@ pub fn Backfill.declare(edit self, declaration: Declaration) {
 // Going back is for undoing a mistyped day. During a backfill, it would forget stale slices.
 pub fn Backfill.load_through(edit self, day: Day) {
   claim if succeeds { is_resize(old @warehouse, @warehouse) }
+  claim if succeeds { is_purge(old @warehouse, @warehouse) }
 
   if @catalog().loaded is some(loaded) and day < loaded and @mode() is not :idle {
     fail Rejection(:mode, "the last loaded day can't go back during a backfill")

@@ -56,6 +56,10 @@ test "a mistyped day can be undone, but not during a backfill" {
   var session = short_memory()
   visits = session.send("TRUST visits")
   session.run(["LOADED 2036-04-10", "LOADED 2026-04-10"])
+
+  // The console can't tell a typo from days that were taken back, whose purges really happened.
+  expect session.send("TRUST visits") == "  2026-01-01..2026-04-10 trusted expired\nOK trusted"
+  session.run(["RESTORE visits 2026-04-01..2026-04-10"])
   expect session.send("TRUST visits") == visits
 
   session.run(["MARK clicks 2026-04-10"])

@@ -117,8 +117,7 @@ fn Model.reshape(edit self) {
   var all = List<Cell>()
   for t, table in @tables {
     cells = @list_cells(t)
-    if table.keep is some(keep) and before.get(t) != cells {
-      @expired.retain(cell => cell.table != t)
+    if table.keep is some(keep) and cells.size > (before.get(t)?.size else 0) {
       @expired.extend(cells.first_items(max(cells.size - keep, 0)))
     }
 

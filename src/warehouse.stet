@@ -151,6 +151,19 @@ pub spec fn is_resize(before: Warehouse, after: Warehouse) -> Bool {
   }
 }
 
+// **Retention.** A table that gains a slice loses all but its newest ones. No other slice expires,
+// and none comes back.
+pub spec fn is_purge(before: Warehouse, after: Warehouse) -> Bool {
+  every t, row in after.slices {
+    has_grown = t >= before.slices.size or before.slices[t].size < row.size
+    kept = after.catalog.tables[t].settings.keep else row.size
+    every i, slice in row {
+      slice.is_expired
+        == (before.slice_or_new(t, i).is_expired or (has_grown and i < row.size - kept))
+    }
+  }
+}
+
 // Whether each old slice has the status that it had, and each new one is untouched.
 pub spec fn keeps_statuses(before: Warehouse, after: Warehouse) -> Bool {
   every t, row in after.slices {
@@ -182,6 +195,7 @@ pub fn Warehouse.declare(edit self, declaration: Declaration) -> Bool {
     is_resize(old self, self) and result != keeps_statuses(old self, self)
   }
 
+  claim if succeeds { is_purge(old self, self) }
   claim (old @catalog).tables.is_prefix_of(@catalog.tables)
 
   // A new table does nothing to the slices of the others.
@@ -207,6 +221,7 @@ pub fn Warehouse.load_through(edit self, day: Day) -> Bool {
     is_resize(old self, self) and result != keeps_statuses(old self, self)
   }
 
+  claim if succeeds { is_purge(old self, self) }
   claim @slices.size == old @slices.size and @catalog.keeps_tables_of(old @catalog)
   claim if (old self).is_valid() and old @catalog.loaded is some(before) and before <= day {
     every t, row in old @slices { row.size <= @slices[t].size }
@@ -253,16 +268,7 @@ fn Warehouse.resize_to(edit self, take catalog: Catalog) -> Bool {
   claim is_consistent(self) and overlooks_nothing(self)
   claim is_resize(old self, self)
   claim result != keeps_statuses(old self, self)
-
-  // A table that gains or loses a slice keeps just its newest ones, and no other table is purged.
-  claim every t, row in @slices {
-    is_same_size = t < old @slices.size and (old @slices)[t].size == row.size
-    kept = @catalog.tables[t].settings.keep else row.size
-    every i, slice in row {
-      slice.is_expired
-        == if is_same_size { (old @slices)[t][i].is_expired } else { i < row.size - kept }
-    }
-  }
+  claim is_purge(old self, self)
 
   // Loading days or declaring a table never makes a slice sound, or takes back a mark.
   claim every t, row in old @slices {
@@ -291,9 +297,10 @@ fn Warehouse.resize_to(edit self, take catalog: Catalog) -> Bool {
 
 // The warehouse purges a table when it adds to it, and doesn't spare what had been restored.
 fn resize_row(row: [Slice], table: Table) -> List<Slice> {
-  if table.timeline.size == row.size { return copy row }
+  if table.timeline.size <= row.size { return copy row[..table.timeline.size] }
   List.filled_by(table.timeline.size, i => {
-    Slice { ..(row.get(i) else Slice {}), is_expired: table.is_past_retention(i) }
+    slice = row.get(i) else Slice {}
+    Slice { ..slice, is_expired: slice.is_expired or table.is_past_retention(i) }
   })
 }
 
