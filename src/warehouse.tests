@@ -80,3 +80,16 @@ test "taking back loaded days doesn't bring back what has expired" {
   expect session.rebuild() == []
   expect session.send("PLAN").contains("  restore clicks 2026-02-09\n")
 }
+
+test "a late report doesn't bring back a slice that was purged while its batch was out" {
+  var session = short_memory()  // The visits of 2026-04-01 are the next to expire.
+  session.run(["TABLE bounces daily 2026-01 visits", "MARK clicks 2026-04-01"])
+  session.confirm()
+  session.run(["NEXT"])
+  session.run(each(["DONE 1", "LOADED 2026-04-11"], ["LOADED 2026-04-11", "DONE 1"]))
+  expect session.send("NEXT bounces").starts_with("OK nothing is ready")
+  expect session.send("TRUST visits 2026-04-01") == "  2026-04-01 redone expired\nOK trusted"
+
+  session.run(["RESTORE visits 2026-04-01"])
+  expect session.send("NEXT bounces").starts_with("OK batch 2 bounces 2026-04-01 ")
+}
