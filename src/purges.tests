@@ -1,0 +1,147 @@
+// Tests rule 2 against what a warehouse really holds. The claims and the model only know what the
+// console has been told, but here a job runs at any time between its NEXT and its report.
+import sim
+import ./calendar { Dates, Grain }
+import ./console { Session }
+
+// Each of these daily tables reads the one before it, and the first is a source.
+table Table | window: Int | keep: Int {
+  orders    | 0           | 9
+  sales     | 1           | 3
+  recent    | 3           | 1
+  trend     | 2           | 5
+}
+
+// Days are counted from 1970-01-01, when all of the tables begin.
+data Job { number: Text, table: Table, dates: Dates }
+
+type Site {
+  session: Session,
+  today: Int = 10,
+  stored: Set<(Table, Int)> = Set(),  // the slices that really have data
+  jobs: List<Job> = [],               // handed out, and not yet run
+  reports: List<Text> = [],           // of jobs that have run, and not yet sent
+}
+
+fn date(day: Int) -> Text { Grain.daily.format(day) }
+
+fn table_named(name: Str) -> Table { Table.from_name(name) else panic("that isn't a table") }
+
+fn dates_named(text: Str) -> Dates { Dates.parse(text) else panic("those aren't dates") }
+
+fn Table.input(self) -> Table { Table.all[Int(self) - 1] }
+
+fn Site.new() -> Site {
+  var site = Site { session: Session([]) }
+  site.session.run([
+    "LOADED {date(site.today)}",
+    "SOURCE orders daily {date(0)} keep={Table.orders.keep}",
+  ])
+  for table in Table.all[1..] {
+    site.session.run([
+      "TABLE {table.name} daily {date(0)} {table.input().name}:{table.window} keep={table.keep}",
+    ])
+  }
+
+  for day in 0..=site.today { site.add_and_purge(day) }
+  site
+}
+
+fn Site.add_and_purge(edit self, newest: Int) {
+  for table in Table.all { @stored.add((table, newest)) }
+  @stored.retain(((table, day)) => day > newest - table.keep)
+}
+
+fn Site.store(edit self, table: Table, dates: Dates) {
+  for day in dates.first..=dates.last { @stored.add((table, day)) }
+}
+
+fn Site.has_inputs(self, job: Job) -> Bool {
+  every day in max(job.dates.first - job.table.window + 1, 0)..=job.dates.last {
+    @stored.has((job.table.input(), day))
+  }
+}
+
+fn Site.load_a_day(edit self) {
+  @today += 1
+  @add_and_purge(@today)
+  @session.run(["LOADED {date(@today)}"])
+}
+
+fn Site.take_back_a_day(edit self) {
+  for table in Table.all { @stored.swap_remove((table, @today)) }
+  @today -= 1
+  @session.run(["LOADED {date(@today)}"])
+}
+
+// Restores what the plan lists, and confirms it if it's waiting.
+fn Site.follow_plan(edit self) {
+  plan = @session.send("PLAN")
+  for line in plan.lines() {
+    ["restore", name, ranges] = line.words().list()[..] else continue
+    for range in ranges.split(',') {
+      @store(table_named(name), dates_named(range))
+      @session.run(["RESTORE {name} {range}"])
+    }
+  }
+
+  if @session.send("STATUS").contains("OK planning") { @session.confirm() }
+}
+
+fn Site.ask_for_job(edit self) {
+  reply = @session.send("NEXT")
+  ["OK", "batch", number, name, dates, ..] = reply.words().list()[..] else return
+  job = Job { number, table: table_named(name), dates: dates_named(dates) }
+  expect @has_inputs(job)
+  @jobs.push(job)
+}
+
+// A job fails if an input has been purged since it was handed out.
+fn Site.run_job(edit self) {
+  job = @jobs.pop() else return
+  if not @has_inputs(job) { return @reports.push("FAILED {job.number}") }
+  @store(job.table, job.dates)
+  @reports.push("DONE {job.number}")
+}
+
+fn Site.send_report(edit self) {
+  if @reports.pop() is some(report) { @session.run([report]) }
+}
+
+fn Site.finish(edit self) {
+  for _ in 0..60 {
+    @follow_plan()
+    if @session.send("STATUS").contains("OK finished") { break }
+    @ask_for_job()
+    @run_job()
+    @send_report()
+  }
+
+  expect @session.send("CLOSE") == "OK closed"
+}
+
+fn Site.mark_a_day(edit self) { @session.run(["MARK orders {date(Sim.below(@today + 1))}"]) }
+
+type Event = mark | load | follow_plan | ask | run | report
+
+test "a batch's inputs are really there whenever jobs run, and following the plan finishes it" {
+  simulate(() => {
+    var site = Site()
+    for _ in 0..3 {
+      for _ in 0..Sim.below(3) { site.take_back_a_day() }
+      site.mark_a_day()
+      for _ in 0..30 {
+        match sim.one_of(Event.all) {
+          :mark => site.mark_a_day()
+          :load => site.load_a_day()
+          :follow_plan => site.follow_plan()
+          :ask => site.ask_for_job()
+          :run => site.run_job()
+          :report => site.send_report()
+        }
+      }
+
+      site.finish()
+    }
+  })
+}
