@@ -23,6 +23,7 @@
 - A window reads nothing from before its input's first slice.
 - Dates that are partly outside a table are refused, and not trimmed. A day given for a monthly table means its month.
 - Whenever a table gains a slice, everything older than its `keep` expires, even if it had been restored or rebuilt.
+- We can't know when a batch's job ran. So if its table gains a slice while it's out, DONE leaves its expired slices expired. If they're still there, say so with RESTORE.
 - Restoring a stale slice doesn't make it sound.
 - LOADED can go back only when nothing is marked or stale and no rebuild is open.
 - If a new day, a new table or CLOSE left work to confirm, dropping that work's table only spares the CONFIRM if nothing else is stale or out in a batch.

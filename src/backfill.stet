@@ -14,7 +14,12 @@ pub type Phase = closed | running | paused
 pub type Mode = idle | planning | rebuilding | paused | finished
 
 // Slices that have been handed out, and whose outcome hasn't been reported yet.
-pub data Batch { number: Int, table: Name, span: Span }
+pub data Batch {
+  number: Int,
+  table: Name,
+  span: Span,
+  table_size: Size = 0,  // when it was handed out, or 0 if that wasn't saved
+}
 
 pub spec fn Batch.has(self, table: Name, position: Int) -> Bool {
   @table == table and @span.start <= position < @span.end
@@ -57,6 +62,8 @@ pub type Backfill { pub readonly warehouse: Warehouse, pub readonly progress: Pr
   claim every pub method {
     @progress.last_batch_number >= old @progress.last_batch_number
   }
+  // A batch stays as it was handed out until it's reported.
+  claim every pub method except [next_batch, report] { @progress.batches == old @progress.batches }
   // A pause lasts until RESUME or CLOSE.
   claim every pub method except [set_paused, close] {
     if old @progress.phase is :paused { @progress.phase is :paused }
@@ -365,6 +372,7 @@ pub fn Backfill.next_batch(edit self, only_table: Size?, limit: SliceCount) -> B
       table.name == batch.table
         and (only_table else t) == t
         and batch.span.end <= table.timeline.size
+        and batch.table_size == table.timeline.size
         and every i in batch.span.start..batch.span.end { is_ready((old self).warehouse, t, i) }
     }
   }
@@ -397,8 +405,14 @@ pub fn Backfill.next_batch(edit self, only_table: Size?, limit: SliceCount) -> B
 
   @warehouse.offer(part)
   @progress.last_batch_number += 1
-  table = @catalog().tables[part.table].name
-  batch = Batch { number: @progress.last_batch_number, table, span: part.span }
+  table = @catalog().tables[part.table]
+  batch = Batch {
+    number: @progress.last_batch_number,
+    table: table.name,
+    span: part.span,
+    table_size: table.timeline.size,
+  }
+
   @progress.batches.push(batch)
   batch
 }
@@ -415,18 +429,30 @@ pub fn Backfill.report(edit self, number: Int, outcome: Outcome) -> Part {
   }
 
   // **Reporting.** Only that batch's slices change. They become sound if it's done, unless a
-  // correction has outdated them, and otherwise they're stale.
+  // correction has outdated them, and otherwise they're stale. An expired one only comes back if
+  // its table hasn't gained a slice since the batch was handed out.
   claim if succeeds {
-    batch = Batch { number, table: @warehouse.catalog.tables[result.table].name, span: result.span }
-    (old @progress.batches).has(batch)
-      and is_update(old @warehouse, @warehouse, result, slice => slice.reported(outcome))
+    table = @warehouse.catalog.tables[result.table]
+    any batch in old @progress.batches {
+      has_grown = table.timeline.size > batch.table_size
+      batch.number == number
+        and batch.table == table.name
+        and batch.span == result.span
+        and is_update(
+          old @warehouse,
+          @warehouse,
+          result,
+          slice => slice.reported(outcome, has_grown),
+        )
+    }
   }
 
   at = @progress.batches.find_where(batch => batch.number == number)
     else fail Rejection(:missing, "batch {number} isn't out")
   batch = @progress.batches.remove(at)
   part = @part_of(batch)
-  @warehouse.report(part, outcome)
+  was_purged = @catalog().tables[part.table].timeline.size > batch.table_size
+  @warehouse.report(part, outcome, was_purged)
   part
 }
 

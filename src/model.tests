@@ -31,6 +31,7 @@ type Model {
   expired: Set<Cell> = Set(),
   batches: Map<Text, List<Cell>> = Map(),
   hopeful: Set<Cell> = Set(),  // out in a batch, with the same inputs as when it was offered
+  purged: Set<Cell> = Set(),   // in a table that has been purged since it was last offered
   has_rebuild: Bool = false,
   is_paused: Bool = false,
   has_unseen_work: Bool = false,
@@ -119,6 +120,7 @@ fn Model.reshape(edit self) {
     cells = @list_cells(t)
     if table.keep is some(keep) and cells.size > (before.get(t)?.size else 0) {
       @expired.extend(cells.first_items(max(cells.size - keep, 0)))
+      @purged.extend(cells)
     }
 
     all += cells
@@ -395,6 +397,7 @@ fn Model.next(edit self, edit session: Session, only_table: Int?) {
   expect not @batch_numbers.has(number)
   @batch_numbers.push(number)
   @hopeful.extend(cells)
+  @purged = @purged.difference(Set.of(cells))
   @batches[number] = cells
 }
 
@@ -411,7 +414,7 @@ fn Model.report(edit self, edit session: Session, numbers: [Text], outcome: Str)
   for cell in cells {
     if outcome == "done" and @hopeful.has(cell) {
       @unsound.swap_remove(cell)
-      @expired.swap_remove(cell)
+      if not @purged.has(cell) { @expired.swap_remove(cell) }
     }
 
     @hopeful.swap_remove(cell)

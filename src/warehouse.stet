@@ -505,18 +505,20 @@ pub fn Warehouse.offer(edit self, part: Part) {
 pub type Outcome = done | failed
 
 // What a report has to do to each slice of its batch.
-pub spec fn Slice.reported(self, outcome: Outcome) -> Slice {
+pub spec fn Slice.reported(self, outcome: Outcome, was_purged: Bool) -> Slice {
   is_rebuilt = outcome is :done and @status is :offered
   Slice {
     ..self,
     status: if is_rebuilt { :redone } else { :stale },
-    is_expired: @is_expired and not is_rebuilt,
+    is_expired: @is_expired and (was_purged or not is_rebuilt),
   }
 }
 
-pub fn Warehouse.report(edit self, part: Part, outcome: Outcome) {
+// If the table was purged while the batch was out, that may have been after the job had run. So
+// what has expired then stays expired.
+pub fn Warehouse.report(edit self, part: Part, outcome: Outcome, was_purged: Bool) {
   require @has(part)
-  claim is_update(old self, self, part, slice => slice.reported(outcome))
+  claim is_update(old self, self, part, slice => slice.reported(outcome, was_purged))
 
   // A slice only becomes sound if its batch is done, and no input has changed since the offer.
   claim every t, row in old @slices {
@@ -527,11 +529,12 @@ pub fn Warehouse.report(edit self, part: Part, outcome: Outcome) {
     }
   }
 
-  update_part(edit @slices, part, slice => after_report(slice, outcome))
+  update_part(edit @slices, part, slice => after_report(slice, outcome, was_purged))
 }
 
-fn after_report(slice: Slice, outcome: Outcome) -> Slice {
+fn after_report(slice: Slice, outcome: Outcome, was_purged: Bool) -> Slice {
   match (slice.status, outcome) {
+    (:offered, :done) if was_purged => Slice { ..slice, status: :redone }
     (:offered, :done) => Slice { ..slice, status: :redone, is_expired: false }
     (:offered, :failed) | (:outdated, _) => Slice { ..slice, status: :stale }
     (:untouched | :stale | :redone, _) => panic("a batch's slices stay out until it's reported")
