@@ -77,3 +77,8 @@ test "a table can be dropped unless it's in use, and the others keep their input
   expect session.send("TABLES").ends_with(" revenue running cost=1\nOK 4 tables")
   expect session.rebuild() == ["lifetime 2026-03", "lifetime 2026-04"]
 }
+
+test "a monthly table can begin with the current month, given as a day that's still to come" {
+  var session = shop()
+  expect session.send("SOURCE budget monthly 2026-04-30") == "OK declared budget"
+}
