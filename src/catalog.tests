@@ -82,3 +82,25 @@ test "a monthly table can begin with the current month, given as a day that's st
   var session = shop()
   expect session.send("SOURCE budget monthly 2026-04-30") == "OK declared budget"
 }
+
+test "in every request about a monthly table, a day means its month" {
+  request = each(
+    "SOURCE new monthly ?",
+    "TABLE new monthly ? orders",
+    "MARK budget ?",
+    "UNMARK budget ?",
+    "RESTORE budget ?",
+    "TRUST budget ?",
+  )
+
+  // These are on each side of the longest history, of budget's start, and of the last loaded day.
+  month = each("1971-07", "1971-08", "2025-12", "2026-01", "2026-04", "2026-05")
+  day = each("01", "10", "11", "30")
+  outcomes = ["{month}", "{month}-{day}"].map(dates => {
+    var session = shop()
+    session.run(["SOURCE budget monthly 2026-01"])
+    (session.send(request.replace("?", dates)), session.send("TABLES"))
+  })
+
+  expect outcomes[0] == outcomes[1]
+}
