@@ -212,7 +212,8 @@ pub fn Catalog.load_through(edit self, day: Day) {
   @loaded = day
 }
 
-fn timeline_for(name: Name, grain: Grain, first: Day, last: Day) -> Timeline {
+fn timeline_for(name: Name, grain: Grain, since: Day, last: Day) -> Timeline {
+  first: Day = grain.first_day(grain.period_of(since))
   if first > last {
     fail Rejection(:dates, "{name} would start after the last loaded day")
   }
