@@ -5,9 +5,19 @@ import settings
 
 type Client { socket: net.Conn, unread: List<u8> = [] }
 
-// Sends a request, and checks how the last line of its reply begins.
+fn server_port() -> net.Port { settings.port("PORT") else panic("PORT isn't set") }
+
+fn Client.new() -> Client { Client { socket: net.connect("127.0.0.1", server_port()) } }
+
 fn Client.check(edit self, request: Str, expected: Str) {
-  @socket.add("{request}\n".bytes)
+  @send(request)
+  @check_reply(request, expected)
+}
+
+fn Client.send(edit self, request: Str) { @socket.add("{request}\n".bytes) }
+
+// Checks how the last line of the reply begins.
+fn Client.check_reply(edit self, request: Str, expected: Str) {
   var line = @read_line()
   while line.starts_with("  ") { line = @read_line() }
   if not line.starts_with(expected) { panic("{request} got {line}") }
@@ -25,15 +35,26 @@ fn Client.read_line(edit self) -> Text {
   }
 }
 
+// Sixty analysts ask at once.
+fn check_crowd(request: Str, expected: Str) {
+  var crowd = List.filled_by(60, _ => Client())
+  for edit client in crowd { client.send(request) }
+  for edit client in crowd { client.check_reply(request, expected) }
+}
+
 fn with_server<E>(session: fn(edit Client) fails E) {
   program = Env.get("PROGRAM") else panic("PROGRAM isn't set")
-  port = settings.port("PORT") else panic("PORT isn't set")
-  command = exec.any_program(program, ["--port", "{port}"])
-  :started(server) = exec.start(command, exec.Start { output: :pipe, error: :inherit })
-    else panic("the server didn't start")
+  command = exec.any_program(program, ["--port", "{server_port()}"])
+  memory = exec.EnvVar { name: "STET_MEMORY", value: "1G" }
+  :started(server) = exec.start(command, exec.Start {
+    output: :pipe,
+    error: :inherit,
+    settings: [memory],
+  }) else panic("the server didn't start")
+
   if Exec.stream(server, :output)?.next() is none { panic("the server didn't start") }
 
-  var client = Client { socket: net.connect("127.0.0.1", port) }
+  var client = Client()
   session(edit client)
   if exec.stop(server, :term, 30s) is not :exited(0) { panic("the server didn't stop cleanly") }
 }
@@ -49,6 +70,7 @@ fn main() {
 
     client.check("LOADED 2054-10-03", "OK")
     client.check("MARK t0 2000-01-01..2054-10-03", "OK")
+    check_crowd("TRUST t499", "OK untrusted: 20000 of 20000 slices")
 
     // Only t1's last four days have their whole window among the ten that t0 keeps.
     client.check("PLAN", "OK plan 503: 9980000 slices, cost 9980000000000000, 9979996 blocked")
@@ -60,7 +82,7 @@ fn main() {
   with_server(client => {
     client.check("DONE 1", "OK batch 1 done: 20000 trusted, 0 stale")
     client.check("TRUST t499", "OK untrusted: 20000 of 20000 slices")
-    client.check("STATUS", "OK rebuilding: 9960000 slices untrusted")
+    check_crowd("STATUS", "OK rebuilding: 9960000 slices untrusted")
     client.check("TABLES", "OK 500 tables")
     client.check("DROP t499", "OK")
     client.check("CLOSE", "OK closed, with slices still stale")
