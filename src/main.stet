@@ -4,6 +4,7 @@
 // README.md lists the commands.
 import cli
 import net
+import semaphore { Semaphore }
 import system
 import tasks
 import server/listener
@@ -33,7 +34,8 @@ fn main() {
   system.private_file_modes()
   options = cli.read<Options>("backfill")
   folder: Path = options.data?.path() else "data"
-  with saved_state.Store = database.open_in(folder, saved_state.Options {}) {
+  with saved_state.Store = database.open_in(folder, saved_state.Options {}),
+      talk.QueryTurns = Semaphore.new(talk.max_running_queries) {
     database.upkeep().run(() => serve(options.port))
   }
 }

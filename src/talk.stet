@@ -2,6 +2,8 @@
 import cores
 import error
 import net
+import semaphore { Semaphore }
+import tasks
 import server/listener
 import server/rules
 import server/saved_state
@@ -12,6 +14,10 @@ import ./reports
 import ./state { database, State }
 
 const max_line_size = 4_096
+
+// A query works on its own copy of the state, so only a few run at once, and the rest wait.
+pub const max_running_queries = 4
+pub shared port QueryTurns = Semaphore
 
 pub const options: listener.Options = listener.Options {
   idle_timeout: 1h,  // An analyst may wait a long time for a batch.
@@ -54,12 +60,7 @@ fn respond(line: [u8]) -> Text {
   }
 
   match protocol.parse(line) {
-    :query(query) => {
-      // The plan for a very large warehouse takes seconds, which mustn't hold up other clients.
-      backfill = database.state().load()
-      cores.compute(() => reports.answer(backfill, query))
-        else fail Rejection(:limit, "the server is too busy, so try again")
-    }
+    :query(query) => answer_in_turn(query) catch tasks.CancelReason(_) { fail too_busy() }
     :command(command) => database.change(rules.no_caller(), (state, _) => {
       var backfill = state.load()
       reply = commands.run(edit backfill, command)
@@ -68,6 +69,16 @@ fn respond(line: [u8]) -> Text {
     })
   }
 }
+
+fn answer_in_turn(query: protocol.Query) -> Text {
+  semaphore.with_permit(QueryTurns, () => {
+    // The plan for a very large warehouse takes seconds, which mustn't hold up other clients.
+    backfill = database.state().load()
+    cores.compute(() => reports.answer(backfill, query)) else fail too_busy()
+  })
+}
+
+fn too_busy() -> Rejection { Rejection(:limit, "the server is too busy, so try again") }
 
 pub fn send_goodbye(socket: net.Conn, reason: listener.EndReason) {
   match reason {

@@ -70,7 +70,6 @@ fn main() {
 
     client.check("LOADED 2054-10-03", "OK")
     client.check("MARK t0 2000-01-01..2054-10-03", "OK")
-    check_crowd("TRUST t499", "OK untrusted: 20000 of 20000 slices")
 
     // Only t1's last four days have their whole window among the ten that t0 keeps.
     client.check("PLAN", "OK plan 503: 9980000 slices, cost 9980000000000000, 9979996 blocked")
@@ -81,7 +80,7 @@ fn main() {
 
   with_server(client => {
     client.check("DONE 1", "OK batch 1 done: 20000 trusted, 0 stale")
-    client.check("TRUST t499", "OK untrusted: 20000 of 20000 slices")
+    check_crowd("TRUST t499", "OK untrusted: 20000 of 20000 slices")
     check_crowd("STATUS", "OK rebuilding: 9960000 slices untrusted")
     client.check("TABLES", "OK 500 tables")
     client.check("DROP t499", "OK")
