@@ -51,6 +51,12 @@ pub type Backfill { pub readonly warehouse: Warehouse, pub readonly progress: Pr
       keeps_true(old @warehouse, @warehouse, slice => slice.is_expired)
     }
   }
+  // A correction isn't forgotten: a mark stays until it's taken back or confirmed.
+  claim every pub method except [set_marks, confirm] {
+    if (old self).is_valid() {
+      keeps_true(old @warehouse, @warehouse, slice => slice.is_marked)
+    }
+  }
   // **Plan numbers.** The number goes up whenever the plan may have grown, and never comes back.
   claim every pub method except [confirm] {
     @progress.revision > old @progress.revision

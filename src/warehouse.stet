@@ -589,6 +589,12 @@ pub fn Warehouse.standings(self) -> List<List<Standing>> {
 }
 
 pub fn Warehouse.standings_of(self, part: Part) -> List<Standing> {
+  claim result.size == part.span.size()
+  claim every at, standing in result {
+    (t, i) = (part.table, part.span.start + at)
+    standing.is_trusted != (@slices[t][i].is_marked or @planned()[t][i])
+  }
+
   copy @standings()[part.table][part.span.start..part.span.end]
 }
 
