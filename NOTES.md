@@ -6,6 +6,10 @@
 - **What does a running total read?** Here it reads its own previous slice, so it's rebuilt one slice at a time. A table that adds up its input from the start each time is declared with a window of `all`.
 - **Is an affected slice in the plan if it has itself expired?** Here it is, since the plan is "exactly" the affected slices. Rebuilding it brings it back.
 - **Does an earlier LOADED bring expired slices back?** Here it doesn't, since the warehouse may really have purged them. So after you undo a day that was mistyped as a later one, RESTORE what it made expire. Bringing them back would spare you that, but could break rule 2.
+- **Should CLOSE forget a correction while slices are still stale?** Here it does. So a table that's declared afterward is trusted unless it reads a stale slice, and dropping a stale table and declaring it again, say to change its cost, makes it trusted with no rebuild. The alternative is to remember the correction until nothing is stale.
+- **Can a mistyped LOADED be undone during a rebuild?** Here it can't. After `LOADED 2036-04-11`, a stale running total has ten years of slices that don't exist, and the only ways out are to drop it or to report them done. The alternative is to let LOADED go back and forget the stale slices that it removes, which a typo could then do too.
+- **Is a batch good if an input expired while it was out?** Here DONE is taken to say that the job had all of its inputs. The alternative is to make you restore them and run it again.
+- **Is a restored copy up to date?** Here RESTORE is taken to say so. If you restore a corrected or rebuilt slice from a backup that's older than the correction, it's still trusted. The alternative is to rebuild such a slice again.
 - **Who may connect?** The spec names no accounts, so there's no sign-in, and the server listens only on the loopback address.
 
 ## Rules that must always hold
@@ -25,6 +29,7 @@
 - Whenever a table gains a slice, everything older than its `keep` expires, even if it had been restored or rebuilt.
 - We can't know when a batch's job ran. So if its table gains a slice while it's out, DONE leaves its expired slices expired. If they're still there, say so with RESTORE.
 - Restoring a stale slice doesn't make it sound.
+- Given a month or a range, LOADED takes its last day, and a table begins with its first.
 - LOADED can go back only when nothing is marked or stale and no rebuild is open.
 - If a new day, a new table or CLOSE left work to confirm, dropping that work's table only spares the CONFIRM if nothing else is stale or out in a batch.
 - The plan number changes with every MARK, UNMARK, RESTORE, LOADED, SOURCE, TABLE, DROP and CLOSE. Batches don't change it, since they only make the plan smaller.

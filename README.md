@@ -91,7 +91,7 @@ Inputs are separated by commas, as in `orders,rates:7`.
 
 The settings are `running`, for a running total whose slices also read the one before; `cost=N` for rebuilding one slice (1 by default); and `keep=N`, if only the newest N slices are kept.
 
-The quotas are 500 tables, 16 inputs for each, 20,000 days of history, 1,000 batches out, and 4,096 bytes in a line. With 200 tables of ten years, a request takes under 50 ms. At the quotas, the slowest take about 4 s and 200 MB.
+The quotas are 500 tables, 16 inputs for each, 20,000 days of history, 1,000 batches out, and 4,096 bytes in a line. With 200 tables of ten years, a request takes under 50 ms. At the quotas, the slowest take about 8 s and 250 MB. Four queries run at a time and the rest wait their turn, so a crowd needs about 550 MB.
 
 ## What's proved
 The numbers are those of the rules in NOTES.md.
@@ -100,7 +100,8 @@ The numbers are those of the rules in NOTES.md.
    - Apart from what marks spoil, a new day or table makes a slice stale only if it reads one that a rebuild has touched, and a new table changes no other table's slices.
    - After a DROP, each other table has the same slices, which read what they read before.
 2. **Inputs come first.** Every slice in a batch was stale, and all of its inputs were sound and unexpired.
-3. **A correction undoes finished work.** A slice is trusted exactly when it's neither marked nor in the plan. Confirming leaves just the plan's slices unsound. From then on, only reporting its own batch as done makes one sound again, and not if a confirmed correction spoiled it while it was out. Any batch that's out can be reported, once, without a panic.
+   - A table that gains a slice loses those that are past its `keep`. An expired slice only comes back by RESTORE, or by a batch that's done before its table gains another.
+3. **A correction undoes finished work.** A slice is trusted exactly when it's neither marked nor in the plan. A mark stays until it's taken back or confirmed. Confirming leaves just the plan's slices unsound. From then on, only reporting its own batch as done makes one sound again, and not if a confirmed correction spoiled it while it was out. Any batch that's out can be reported, once, without a panic.
 4. **A trusted slice reads only trusted slices.**
 5. **Nothing is offered while a plan waits to be confirmed or the rebuild is paused.** Only the current plan number confirms, and that goes up whenever the plan may have gained a slice. Work that a new day or table adds, or that CLOSE leaves, waits for CONFIRM. Only RESUME or CLOSE ends a pause.
    - In a rebuild that's confirmed and isn't paused, a batch is handed out whenever a slice is ready, up to the quota.
@@ -109,7 +110,8 @@ The numbers are those of the rules in NOTES.md.
 Several of those rely on the state being valid (`Backfill.is_valid`). That's proved too: a new store is valid, every request keeps it so, what's loaded is what was saved, and queries are answered from that.
 
 ### Where the proofs stop
-- They run from a parsed request to the values that its reply is written from. They're about the calls that return, and only reporting a batch is proved not to panic.
+- They run from a parsed request to the values that its reply is written from. They're about the calls that return, and only the change that a report makes is proved not to panic, not its reply.
+- They follow a slice only while it exists. A table that's dropped and declared again is a new one, and so is a day that's taken back and loaded again.
 - They take the store's word that its tables hold what was put in them. Validity isn't tested as the server runs, so a data folder that something else wrote could break it.
 - The day on which each month starts is shared by the code and the claims. It's tested against the time library for every month.
 
@@ -123,7 +125,7 @@ Each load checks at run time that the tables are numbered in order, read only ea
 - When LOADED, SOURCE, TABLE and DROP are refused.
 - A plan's totals, what it says to restore, and what's blocked.
 
-src/model.tests compares random sessions with a slow model. They use every command that changes something, and check PLAN, STATUS, BATCHES and TRUST after each step. src/main.tests simulates crashes during each such command, and races between some pairs of them. test/largest.stet runs the built server at its quotas.
+src/model.tests compares random sessions with a slow model. They use every command that changes something, and check PLAN, STATUS, BATCHES and TRUST after each step. src/purges.tests checks each batch against what a simulated warehouse really holds. src/main.tests simulates crashes during each such command, and races between some pairs of them. test/largest.stet runs the built server at its quotas, with 1 GB and up to 60 clients.
 
 ## The code
 - **calendar**, **catalog** and **lineage** say what each slice reads, and follow that to what a change affects.
