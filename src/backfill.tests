@@ -1,4 +1,4 @@
-import ./console { Session, shop, shop_rebuilding, short_memory }
+import ./console { Session, shop, shop_rebuilding, short_memory, weekly_orders }
 
 test "confirming takes the source as corrected, and leaves the rest stale" {
   var session = shop()
@@ -203,6 +203,39 @@ test "closing a blocked rebuild leaves its slices stale, for a later plan" {
   expect session.send("NEXT") == "ERR mode"
   session.confirm()
   expect session.rebuild() == ["traffic 2026-03", "ever 2026-03", "ever 2026-04"]
+}
+
+test "a table that's declared again is stale, until a CLOSE leaves nothing to rebuild" {
+  var session = weekly_orders()
+  session.run(["MARK orders 2026-04-01"])
+  session.confirm()
+  expect session.send("CLOSE") == "OK closed, with slices still stale"
+  session.run(["DROP weekly", "TABLE weekly daily 2026-01-01 orders:7 cost=3"])
+  expect session.send("TRUST weekly").ends_with("OK untrusted: 7 of 100 slices")
+
+  session.run(["DROP weekly"])
+  expect session.send(each("PAUSE", "RESUME", "NEXT")) == "ERR mode"
+  expect session.send("CLOSE") == "OK closed"
+  expect session.send("STATUS").starts_with("OK idle")
+  session.run(["TABLE weekly daily 2026-01-01 orders:7 cost=3"])
+  expect session.send("TRUST weekly").ends_with("OK trusted")
+}
+
+test "a day that's loaded between CLOSE and CONFIRM comes in trusted, and stays so" {
+  var session = weekly_orders()
+  session.run(["MARK orders 2026-04-09"])
+  session.confirm()
+  session.run(["CLOSE", "LOADED 2026-04-11", "TABLE copy daily 2026-01-01 orders"])
+  expect session.send("PLAN") == """
+      rebuild weekly 2026-04-09..2026-04-10 (2 slices, cost 4)
+      rebuild copy 2026-04-09 (1 slice, cost 1)
+    OK plan 7: 3 slices, cost 5
+    """
+
+  session.confirm()
+  session.run(["LOADED 2026-04-12"])
+  expect session.send("PLAN")
+    .starts_with("  rebuild weekly 2026-04-09..2026-04-10,2026-04-12 (3 slices, cost 6)\n")
 }
 
 test "HELP lists the commands" {

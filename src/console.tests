@@ -87,3 +87,12 @@ pub fn short_memory() -> Session {
     "TABLE ever monthly 2026-01 traffic running",
   ])
 }
+
+// A rolling window on a source that's kept for 45 days.
+pub fn weekly_orders() -> Session {
+  Session([
+    "LOADED 2026-04-10",
+    "SOURCE orders daily 2026-01-01 keep=45",
+    "TABLE weekly daily 2026-01-01 orders:7 cost=2",
+  ])
+}

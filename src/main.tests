@@ -56,6 +56,24 @@ test "a rebuild carries on from where it was after a power failure" {
   })
 }
 
+test "a correction that CLOSE left unfinished is remembered after a power failure" {
+  with_server(() => {
+    run([
+      "LOADED 2026-04-10",
+      "SOURCE orders daily 2026-01-01 keep=45",
+      "TABLE weekly daily 2026-01-01 orders:7 cost=2",
+    ])
+    run(["MARK orders 2026-04-01", "CONFIRM 4", "CLOSE", "DROP weekly"])
+    power_loss()
+    start([])
+    expect send("after", "STATUS").starts_with("  orders 1 redone\nOK finished")
+    expect send("after", "TABLE weekly daily 2026-01-01 orders:7 cost=3") == "OK declared weekly"
+    expect send("after", "PLAN")
+      == "  rebuild weekly 2026-04-01..2026-04-07 (7 slices, cost 21)\nOK plan 7: 7 slices, cost 21"
+    expect send("after", "NEXT").starts_with("ERR mode ")
+  })
+}
+
 test "whatever fails, a confirmation happens whole or not at all, and an answered one is kept" {
   with_server(() => {
     mark_three_days()
