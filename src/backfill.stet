@@ -57,6 +57,12 @@ pub type Backfill { pub readonly warehouse: Warehouse, pub readonly progress: Pr
       keeps_true(old @warehouse, @warehouse, slice => slice.is_marked)
     }
   }
+  // **Memory.** Only CLOSE forgets that a slice has been corrected, spoiled or rebuilt.
+  claim every pub method except [close] {
+    if (old self).is_valid() {
+      keeps_true(old @warehouse, @warehouse, slice => slice.status is not :untouched)
+    }
+  }
   // **Plan numbers.** The number goes up whenever the plan may have grown, and never comes back.
   claim every pub method except [confirm] {
     @progress.revision > old @progress.revision
@@ -290,7 +296,7 @@ pub fn Backfill.confirm(edit self, revision: Int) {
           and if (old @warehouse).spoiled()[t][i] {
             slice.status == was.status.spoiled()
           } else {
-            was.is_marked or slice == was
+            if was.is_marked { slice.status is not :untouched } else { slice == was }
           }
       }
     }
@@ -335,6 +341,9 @@ pub fn Backfill.close(edit self) {
         any slice in row { not slice.status.is_sound }
       }
   }
+
+  // Nothing is forgotten while there's something left to rebuild.
+  claim if not (old @warehouse).is_sound() { @warehouse == old @warehouse }
 
   @check_has_rebuild()
   if not @progress.batches.is_empty() { fail Rejection(:mode, "some batches are still out") }

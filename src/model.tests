@@ -27,12 +27,13 @@ type Model {
   inputs: Map<Cell, List<Cell>> = Map(),  // Every slice, after those that it reads.
   marked: Set<Cell> = Set(),
   unsound: Set<Cell> = Set(),
-  touched: Set<Cell> = Set(),  // by the rebuild that's open
+  touched: Set<Cell> = Set(),  // by the rebuild that's open or remembered
   expired: Set<Cell> = Set(),
   batches: Map<Text, List<Cell>> = Map(),
   hopeful: Set<Cell> = Set(),  // out in a batch, with the same inputs as when it was offered
   purged: Set<Cell> = Set(),   // in a table that has been purged since it was last offered
   has_rebuild: Bool = false,
+  is_remembered: Bool = false,  // The last CLOSE left stale slices.
   is_paused: Bool = false,
   has_unseen_work: Bool = false,
   plan_numbers: List<Text> = [],   // all that there have been, ending with the current one
@@ -127,6 +128,7 @@ fn Model.reshape(edit self) {
     @cells[t] = cells
   }
 
+  new_cells = all.filter(cell => not @inputs.has(cell))
   @inputs = Map.of(all, cell => (cell, @list_inputs(cell)))
   existing = Set.of(all)
   @marked = @marked.intersection(existing)
@@ -134,7 +136,13 @@ fn Model.reshape(edit self) {
   @touched = @touched.intersection(existing)
   @expired = @expired.intersection(existing)
 
-  added = @affected(@touched).difference(@touched)
+  affected = @affected(@touched)
+  suspect = if @has_rebuild { @touched } else { @unsound }
+  added = Set.of(new_cells.filter(cell => {
+    if not before.has(cell.table) { return affected.has(cell) }
+    @inputs_of(cell).any(input => suspect.has(input))
+  }))
+
   if not added.is_empty() { @has_unseen_work = true }
   @spoil(added.union(@affected(added)))
 }
@@ -238,6 +246,7 @@ fn Model.check_status(self, spoiled: Set<Cell>, reply: Str) {
 // The mode that STATUS shows, and its advice.
 fn Model.stage(self) -> (Text, Text) {
   if @is_planning() { return ("planning", "look at the PLAN, and CONFIRM it") }
+  if not @has_rebuild and @is_remembered { return ("finished", "CLOSE the rebuild") }
   if not @has_rebuild and @tables.is_empty() {
     return ("idle", "begin with LOADED, SOURCE and TABLE")
   }
@@ -431,13 +440,14 @@ fn Model.set_paused(edit self, edit session: Session, is_paused: Bool) {
 }
 
 fn Model.close(edit self, edit session: Session) {
-  if not @has_rebuild or not @batches.is_empty() {
+  if not (@has_rebuild or @is_remembered) or not @batches.is_empty() {
     expect session.send("CLOSE") == "ERR mode"
     return
   }
 
   @revise(edit session, "CLOSE")
-  @touched = @unsound
+  @is_remembered = not @unsound.is_empty()
+  if not @is_remembered { @touched = Set() }
   @has_rebuild = false
   @is_paused = false
   @has_unseen_work = not @unsound.is_empty()
