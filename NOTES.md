@@ -6,7 +6,6 @@
 - **What does a running total read?** Here it reads its own previous slice, so it's rebuilt one slice at a time. A table that adds up its input from the start each time is declared with a window of `all`.
 - **Is an affected slice in the plan if it has itself expired?** Here it is, since the plan is "exactly" the affected slices. Rebuilding it brings it back.
 - **Does an earlier LOADED bring expired slices back?** Here it doesn't, since the warehouse may really have purged them. So after you undo a day that was mistyped as a later one, RESTORE what it made expire. Bringing them back would spare you that, but could break rule 2.
-- **Should CLOSE forget a correction while slices are still stale?** Here it does. So a table that's declared afterward is trusted unless it reads a stale slice, and dropping a stale table and declaring it again, say to change its cost, makes it trusted with no rebuild. The alternative is to remember the correction until nothing is stale.
 - **Can a mistyped LOADED be undone during a rebuild?** Here it can't. After `LOADED 2036-04-11`, a stale running total has ten years of slices that don't exist, and the only ways out are to drop it or to report them done. The alternative is to let LOADED go back and forget the stale slices that it removes, which a typo could then do too.
 - **Is a batch good if an input expired while it was out?** Here DONE is taken to say that the job had all of its inputs. The alternative is to make you restore them and run it again.
 - **Is a restored copy up to date?** Here RESTORE is taken to say so. If you restore a corrected or rebuilt slice from a backup that's older than the correction, it's still trusted. The alternative is to rebuild such a slice again.
@@ -20,9 +19,13 @@
 5. Nothing is offered until I've confirmed the very plan that I saw, or while the rebuild is paused.
 6. No slice is out in two batches at once.
 7. What the server has answered with OK survives a crash.
+8. Until I CLOSE with nothing left to rebuild, any table that I declare is stale wherever a corrected source slice affects it.
 
 ## Other rules
-- We can't know when a new day or table was built. So it's stale if it reads anything that the open rebuild has touched, even a finished slice, and the plan then needs confirming again. Send LOADED before CLOSE.
+- We can't know when a new table was built. So while a rebuild is open or remembered, it's stale wherever the correction affects it, even through finished slices or days that came in trusted. The plan then needs confirming again.
+- So it does for a new day of an open rebuild, which is stale if it reads a slice that has been corrected, spoiled or rebuilt. Between a CLOSE and the next CONFIRM, a new day is only stale if it reads a stale slice.
+- A day that came in trusted stays so until something that it reads is spoiled.
+- Between a CLOSE and the next CONFIRM, NEXT, PAUSE and RESUME are refused. If the correction is remembered and nothing is stale or marked, STATUS says `finished`.
 - The current month has a slice as soon as its first day is loaded.
 - A window reads nothing from before its input's first slice.
 - Dates that are partly outside a table are refused, and not trimmed. A day given for a monthly table means its month.

@@ -81,7 +81,7 @@ A *slice* is one day of a daily table, or one month of a monthly one. Dates are 
 | `DONE batch`, `FAILED batch` | Reports the outcome. A failed batch's slices are offered again. |
 | `BATCHES` | Lists the batches that are out. |
 | `PAUSE`, `RESUME` | Stops or restarts the offering of batches. |
-| `CLOSE` | Ends the rebuild. Anything that's still stale stays so, and waits for another `CONFIRM`. |
+| `CLOSE` | Ends the rebuild. Anything that's still stale stays so, and waits for another `CONFIRM`. The correction is then remembered, and makes new tables stale, until another `CLOSE` answers a plain `OK closed`. |
 | `TRUST table [dates]` | Shows each slice as `trusted` or `redone`, which you can use, or as `wrong`, `stale` or `rebuilding`, which you can't. Any may also be `expired`. |
 | `STATUS`, `HELP` | Shows the progress and what to do next, or the commands. |
 
@@ -97,7 +97,7 @@ The quotas are 500 tables, 16 inputs for each, 20,000 days of history, 1,000 bat
 The numbers are those of the rules in NOTES.md.
 
 1. **The plan is exact.** Marks spoil a slice exactly when it reads one that's marked or spoiled, where a window reads the slices that share a day with it. The plan is those slices and any that are still unsound, and each table's step has just those, with their count and cost. Its expired inputs are exactly the expired slices that it reads.
-   - Apart from what marks spoil, a new day or table makes a slice stale only if it reads one that a rebuild has touched, and a new table changes no other table's slices.
+   - Apart from what marks spoil, a new day adds a slice to the plan only if it reads one that a rebuild has touched, and a new table only if it's built from one, however indirectly. A new table changes no other table's slices.
    - After a DROP, each other table has the same slices, which read what they read before.
 2. **Inputs come first.** Every slice in a batch was stale, and all of its inputs were sound and unexpired.
    - A table that gains a slice loses those that are past its `keep`. An expired slice only comes back by RESTORE, or by a batch that's done before its table gains another.

@@ -8,7 +8,12 @@ import ./warehouse {
 
 const max_open_batches = 1_000
 
-pub type Phase = closed | running | paused
+pub table Phase | is_open: Bool {
+  closed        | false
+  running       | true
+  paused        | true
+  remembered    | false  // It was closed with slices still stale, so its corrections are kept.
+}
 
 // Where the backfill stands, as an analyst is told it.
 pub type Mode = idle | planning | rebuilding | paused | finished
@@ -162,12 +167,15 @@ pub spec fn Backfill.batches_match_slices(self) -> Bool {
   }
 }
 
-// With no rebuild open, nothing is out or redone, and anything that's stale waits to be confirmed.
+// With no rebuild open, nothing is out, anything that's stale waits to be confirmed, and only one
+// that's remembered has redone slices.
 pub spec fn Backfill.is_at_rest_if_closed(self) -> Bool {
-  @progress.phase is not :closed
+  @progress.phase.is_open
     or (@progress.batches.is_empty() and every row in @warehouse.slices {
       every slice in row {
-        slice.status is :untouched or (slice.status is :stale and @progress.has_unconfirmed_slices)
+        slice.status is :untouched
+          or (slice.status is :stale and @progress.has_unconfirmed_slices)
+          or (slice.status is :redone and @progress.phase is :remembered)
       }
     })
 }
@@ -180,6 +188,7 @@ pub fn Backfill.mode(self) -> Mode {
   if @is_planning() { return :planning }
   match @progress.phase {
     :closed => :idle
+    :remembered => :finished
     :paused => :paused
     :running => if @warehouse.is_sound() { :finished } else { :rebuilding }
   }
@@ -190,7 +199,10 @@ pub fn Backfill.mode(self) -> Mode {
 pub fn Backfill.catalog(self) -> read Catalog { @warehouse.catalog }
 
 pub fn Backfill.declare(edit self, declaration: Declaration) {
-  claim if succeeds { is_resize(old @warehouse, @warehouse) }
+  claim if succeeds {
+    is_resize(old @warehouse, @warehouse, (old @warehouse).reached())
+  }
+
   claim if succeeds { is_purge(old @warehouse, @warehouse) }
   claim if (old self).is_valid() { (old @warehouse).slices.is_prefix_of(@warehouse.slices) }
 
@@ -199,14 +211,20 @@ pub fn Backfill.declare(edit self, declaration: Declaration) {
 
 // Going back is for undoing a mistyped day. During a backfill, it would forget stale slices.
 pub fn Backfill.load_through(edit self, day: Day) {
-  claim if succeeds { is_resize(old @warehouse, @warehouse) }
+  claim if succeeds and @progress.phase.is_open {
+    is_resize(old @warehouse, @warehouse, (old @warehouse).touched())
+  }
+
+  claim if succeeds and not @progress.phase.is_open { is_resize(old @warehouse, @warehouse, []) }
   claim if succeeds { is_purge(old @warehouse, @warehouse) }
 
   if @catalog().loaded is some(loaded) and day < loaded and @mode() is not :idle {
     fail Rejection(:mode, "the last loaded day can't go back during a backfill")
   }
 
-  @note_growth(@warehouse.load_through(day))
+  // A day that's loaded during a rebuild may have been built before its inputs were finished.
+  suspects = if @progress.phase.is_open { @warehouse.touched() } else { [] }
+  @note_growth(@warehouse.load_through(day, suspects))
 }
 
 pub fn Backfill.drop(edit self, name: Name) {
@@ -312,18 +330,18 @@ pub fn Backfill.confirm(edit self, revision: Int) {
 
   @warehouse.accept_marks()
   @progress.has_unconfirmed_slices = false
-  if @progress.phase is :closed { @progress.phase = :running }
+  if not @progress.phase.is_open { @progress.phase = :running }
 }
 
 // ## The rebuild
 
 fn Backfill.check_has_rebuild(self) {
-  if @progress.phase is :closed { fail Rejection(:mode, "there's no rebuild") }
+  if not @progress.phase.is_open { fail Rejection(:mode, "there's no rebuild") }
 }
 
 // A pause only stops new batches. Those that are out can still be reported.
 pub fn Backfill.set_paused(edit self, is_paused: Bool) {
-  claim succeeds == (old @progress.phase is not :closed)
+  claim succeeds == (old @progress.phase is :running | :paused)
   claim if succeeds {
     @progress.phase == if is_paused { :paused } else { :running }
   }
@@ -336,7 +354,7 @@ pub fn Backfill.set_paused(edit self, is_paused: Bool) {
 pub fn Backfill.close(edit self) {
   claim succeeds == (old @progress.phase is not :closed and (old @progress.batches).is_empty())
   claim if succeeds {
-    @progress.phase is :closed
+    @progress.phase == (if @warehouse.is_sound() { :closed } else { :remembered })
       and @progress.has_unconfirmed_slices == any row in @warehouse.slices {
         any slice in row { not slice.status.is_sound }
       }
@@ -345,12 +363,13 @@ pub fn Backfill.close(edit self) {
   // Nothing is forgotten while there's something left to rebuild.
   claim if not (old @warehouse).is_sound() { @warehouse == old @warehouse }
 
-  @check_has_rebuild()
+  if @progress.phase is not :remembered { @check_has_rebuild() }
   if not @progress.batches.is_empty() { fail Rejection(:mode, "some batches are still out") }
 
-  @warehouse.close_rebuild()
-  @progress.phase = :closed
-  @progress.has_unconfirmed_slices = not @warehouse.is_sound()
+  is_finished = @warehouse.is_sound()
+  if is_finished { @warehouse.close_rebuild() }
+  @progress.phase = if is_finished { :closed } else { :remembered }
+  @progress.has_unconfirmed_slices = not is_finished
   @progress.revision += 1
 }
 

@@ -238,6 +238,23 @@ test "a day that's loaded between CLOSE and CONFIRM comes in trusted, and stays 
     .starts_with("  rebuild weekly 2026-04-09..2026-04-10,2026-04-12 (3 slices, cost 6)\n")
 }
 
+test "a correction affects a new table through a day that came in trusted, but not a new day" {
+  var session = weekly_orders()
+  session.run(["TABLE total daily 2026-01 orders running", "MARK orders 2026-04-10"])
+  session.confirm()
+  session.run(["NEXT total", "DONE 1", "CLOSE", "LOADED 2026-04-11", "CLOSE"])
+  session.run(["TABLE copy daily 2026-01 total"])
+  expect session.send("TRUST copy").contains("  2026-04-10..2026-04-11 stale\n")
+
+  session.confirm()
+  session.run(["LOADED 2026-04-12"])
+  expect session.send("TRUST total")
+    .ends_with(" redone\n  2026-04-11..2026-04-12 trusted\nOK trusted")
+
+  session.run(["MARK orders 2026-04-10"])
+  expect session.send("TRUST total").contains("  2026-04-10..2026-04-12 stale\n")
+}
+
 test "HELP lists the commands" {
   var session = Session([])
   expect session.send("help").contains("\n  MARK source dates - say that these dates were wrong\n")

@@ -26,6 +26,13 @@ pub spec fn reads(catalog: Catalog, t: Int, i: Int, u: Int, j: Int) -> Bool {
   }
 }
 
+// Whether slice `i` of table `t` reads a flagged slice. The flags needn't cover every slice.
+pub spec fn reads_any(catalog: Catalog, t: Int, i: Int, flags: Flags) -> Bool {
+  any u, row in flags {
+    any j, is_flagged in row { is_flagged and reads(catalog, t, i, u, j) }
+  }
+}
+
 // Returns the slices that are affected when the `changed` ones change.
 pub fn affected_by(catalog: Catalog, changed: Flags) -> Flags {
   require fits(catalog, changed)
@@ -68,6 +75,21 @@ pub fn affected_by(catalog: Catalog, changed: Flags) -> Flags {
   }
 
   affected
+}
+
+// The slices that read a flagged one. The flags may be from before the catalog gained some slices.
+pub fn readers_of(catalog: Catalog, flags: Flags) -> Flags {
+  claim fits(catalog, result)
+  claim every t, row in result {
+    every i, is_reader in row { is_reader == reads_any(catalog, t, i, flags) }
+  }
+
+  padded = List.filled_by(catalog.tables.size, t => {
+    row = flags.get(t) else []
+    List.filled_by(catalog.tables[t].timeline.size, i => i < row.size and row[i])
+  })
+
+  List.filled_by(padded.size, t => reads_flagged(catalog, t, padded))
 }
 
 // For each slice of table `t`, whether it reads a flagged slice itself.

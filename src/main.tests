@@ -107,6 +107,8 @@ const whole_session: [Str] = [
   "NEXT",
   "FAILED 2",
   "CLOSE",
+  "DROP sales",
+  "CLOSE",
 ]
 
 // Between them, these show all that's saved of that session.

@@ -1,7 +1,7 @@
 // The state of every slice, and the rules for how it changes.
 import ./calendar { Day, SliceCount, Span }
 import ./catalog { Catalog, Declaration, Part, place_before_drop, Table }
-import ./lineage { affected_by, combine, fits, Flags, reads, reads_flagged }
+import ./lineage { affected_by, combine, fits, Flags, readers_of, reads, reads_any, reads_flagged }
 import ./rejection { Rejection }
 
 part proofs/warehouse
@@ -51,26 +51,7 @@ pub type Warehouse { pub readonly catalog: Catalog = Catalog {}, pub readonly sl
     if (old self).is_valid() { @is_valid() }
   }
 
-pub spec fn Warehouse.is_valid(self) -> Bool {
-  @catalog.is_valid() and is_consistent(self) and overlooks_nothing(self)
-}
-
-// The rebuild has touched every slice that reads one it has touched.
-spec fn overlooks_nothing(warehouse: Warehouse) -> Bool {
-  every t, row in warehouse.slices {
-    every i, slice in row {
-      if slice.status is :untouched { has_untouched_inputs(warehouse, t, i) }
-    }
-  }
-}
-
-spec fn has_untouched_inputs(warehouse: Warehouse, t: Int, i: Int) -> Bool {
-  every u, row in warehouse.slices {
-    every j, input in row {
-      if reads(warehouse.catalog, t, i, u, j) { input.status is :untouched }
-    }
-  }
-}
+pub spec fn Warehouse.is_valid(self) -> Bool { @catalog.is_valid() and is_consistent(self) }
 
 // **Consistency.** A slice that's sound, or could be once its batch is done, reads only sound ones.
 pub spec fn is_consistent(warehouse: Warehouse) -> Bool {
@@ -137,14 +118,32 @@ pub spec fn Warehouse.slice_or_new(self, t: Int, i: Int) -> Slice {
   if 0 <= t < @slices.size and 0 <= i < @slices[t].size { @slices[t][i] } else { Slice {} }
 }
 
-// **Growth.** New days and tables spoil a slice just when it reads an unsound one, or the rebuild
-// has touched one of its inputs and not the slice itself. They change no other status, and no mark.
-pub spec fn is_resize(before: Warehouse, after: Warehouse) -> Bool {
+// The slices that the rebuild has corrected, spoiled or rebuilt.
+pub fn Warehouse.touched(self) -> Flags { @flags(slice => slice.status is not :untouched) }
+
+// The slices that the confirmed corrections affect. These include a day that came in trusted after
+// a CLOSE, if it's built from a slice that the rebuild has touched.
+pub fn Warehouse.reached(self) -> Flags {
+  claim fits(@catalog, result)
+  claim every t, row in @slices {
+    every i, slice in row {
+      result[t][i] == (slice.status is not :untouched or reads_any(@catalog, t, i, result))
+    }
+  }
+
+  touched = @touched()
+  combine(touched, affected_by(@catalog, touched), (is_touched, is_hit) => is_touched or is_hit)
+}
+
+// **Growth.** New days and tables spoil a slice just when it reads an unsound one, or it's new and
+// reads one of the suspects. They change no other status, and no mark.
+pub spec fn is_resize(before: Warehouse, after: Warehouse, suspects: Flags) -> Bool {
   every t, row in after.slices {
     every i, slice in row {
       was = before.slice_or_new(t, i)
-      is_affected = not has_sound_inputs(after, t, i)
-        or (was.status is :untouched and not has_untouched_inputs(after, t, i))
+      is_new = t >= before.slices.size or i >= before.slices[t].size
+      is_affected =
+        not has_sound_inputs(after, t, i) or (is_new and reads_any(after.catalog, t, i, suspects))
       slice.is_marked == was.is_marked
         and slice.status == if is_affected { was.status.spoiled() } else { was.status }
     }
@@ -177,22 +176,30 @@ pub spec fn Warehouse.is_untouched(self) -> Bool {
   }
 }
 
-// Outside a rebuild, no new day or table makes anything stale.
-pub proof fn growth_needs_a_rebuild(before: Warehouse, after: Warehouse) {
-  require before.is_untouched() and is_resize(before, after)
+// With no rebuild open or remembered, no new day or table makes anything stale.
+pub proof fn growth_needs_a_rebuild(before: Warehouse, after: Warehouse, suspects: Flags) {
+  require before.is_untouched() and is_resize(before, after, suspects)
+  require suspects.is_empty() or suspects == before.reached()
   claim after.is_untouched()
+
+  prove every t, row in suspects {
+    every i, is_suspect in row { not is_suspect }
+  } by {
+    nothing_is_reached(before, t, i)
+  }
 
   prove every t, row in after.slices {
     every i, slice in row { slice.status is :untouched }
   } by {
-    resize_spares(before, after, t, i)
+    resize_spares(before, after, suspects, t, i)
   }
 }
 
-// Returns whether the plan grew.
+// We don't know when a new table was built. So it's stale wherever a correction affects it, even
+// through finished slices. Returns whether the plan grew.
 pub fn Warehouse.declare(edit self, declaration: Declaration) -> Bool {
   claim if succeeds {
-    is_resize(old self, self) and result != keeps_statuses(old self, self)
+    is_resize(old self, self, (old self).reached()) and result != keeps_statuses(old self, self)
   }
 
   claim if succeeds { is_purge(old self, self) }
@@ -203,22 +210,23 @@ pub fn Warehouse.declare(edit self, declaration: Declaration) -> Bool {
 
   var catalog = copy @catalog
   catalog.declare(declaration)
-  has_plan_grown = @resize_to(catalog)
+  suspects = @reached()
+  has_plan_grown = @resize_to(catalog, suspects)
   prove every t, row in old @slices {
     every i, slice in row {
       if (old self).is_valid() { @slices[t][i] == slice }
     }
   } by {
-    resize_spares(old self, self, t, i)
+    resize_spares(old self, self, suspects, t, i)
   }
 
   has_plan_grown
 }
 
-// Returns whether the plan grew.
-pub fn Warehouse.load_through(edit self, day: Day) -> Bool {
+// A new slice is stale if it reads one of the suspects. Returns whether the plan grew.
+pub fn Warehouse.load_through(edit self, day: Day, suspects: Flags) -> Bool {
   claim if succeeds {
-    is_resize(old self, self) and result != keeps_statuses(old self, self)
+    is_resize(old self, self, suspects) and result != keeps_statuses(old self, self)
   }
 
   claim if succeeds { is_purge(old self, self) }
@@ -229,7 +237,7 @@ pub fn Warehouse.load_through(edit self, day: Day) -> Bool {
 
   var catalog = copy @catalog
   catalog.load_through(day)
-  @resize_to(catalog)
+  @resize_to(catalog, suspects)
 }
 
 // Whether a table has gone, and each of the others has the same slices, which read the same ones.
@@ -261,12 +269,10 @@ pub fn Warehouse.drop(edit self, t: Size) {
   _ = @slices.remove(t)
 }
 
-// We don't know when a new slice was built. So it's stale if it reads any slice that this rebuild
-// has touched, even a finished one.
-fn Warehouse.resize_to(edit self, take catalog: Catalog) -> Bool {
+fn Warehouse.resize_to(edit self, take catalog: Catalog, suspects: Flags) -> Bool {
   claim @catalog == old catalog
-  claim is_consistent(self) and overlooks_nothing(self)
-  claim is_resize(old self, self)
+  claim is_consistent(self)
+  claim is_resize(old self, self, suspects)
   claim result != keeps_statuses(old self, self)
   claim is_purge(old self, self)
 
@@ -282,9 +288,12 @@ fn Warehouse.resize_to(edit self, take catalog: Catalog) -> Bool {
 
   resized =
     List.filled_by(catalog.tables.size, t => resize_row(@slices.get(t) else [], catalog.tables[t]))
-  reached = affected_by(catalog, flags_of(resized, slice => slice.status is not :untouched))
-  extended = combine(resized, reached, (slice, is_reached) => {
-    if is_reached and slice.status is :untouched { spoil(slice) } else { slice }
+  readers = readers_of(catalog, suspects)
+  extended = List.filled_by(resized.size, t => {
+    old_size = @slices.get(t)?.size else 0
+    List.filled_by(resized[t].size, i => {
+      if i >= old_size and readers[t][i] { spoil(resized[t][i]) } else { resized[t][i] }
+    })
   })
 
   // A finished slice can read a new one, as the summary of a month that's still going on does.

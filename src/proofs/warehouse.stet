@@ -1,11 +1,25 @@
 // Lemmas about the warehouse. Each goes by induction, from a slice's inputs to the slice.
 part of warehouse
 
+proof fn nothing_is_reached(warehouse: Warehouse, t: Size, i: Size) {
+  require warehouse.is_untouched() and t < warehouse.slices.size and i < warehouse.slices[t].size
+  claim not warehouse.reached()[t][i]
+  decreases (t, i)
+
+  prove every u, row in warehouse.reached() {
+    every j, is_reached in row {
+      if reads(warehouse.catalog, t, i, u, j) { not is_reached }
+    }
+  } by {
+    nothing_is_reached(warehouse, u, j)
+  }
+}
+
 // Growth can't reach a slice if there's no rebuild, or if its table and those before it are as they
 // were.
-proof fn resize_spares(before: Warehouse, after: Warehouse, t: Size, i: Size) {
-  require is_resize(before, after) and t < after.slices.size and i < after.slices[t].size
-  require before.is_untouched()
+proof fn resize_spares(before: Warehouse, after: Warehouse, suspects: Flags, t: Size, i: Size) {
+  require is_resize(before, after, suspects) and t < after.slices.size and i < after.slices[t].size
+  require (before.is_untouched() and every row in suspects { not row.has(true) })
     or (before.is_valid()
       and t < before.slices.size
       and before.catalog.tables.is_prefix_of(after.catalog.tables))
@@ -17,7 +31,7 @@ proof fn resize_spares(before: Warehouse, after: Warehouse, t: Size, i: Size) {
       if reads(after.catalog, t, i, u, j) { input.status == before.slice_or_new(u, j).status }
     }
   } by {
-    resize_spares(before, after, u, j)
+    resize_spares(before, after, suspects, u, j)
   }
 }
 
