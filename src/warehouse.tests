@@ -1,4 +1,4 @@
-import ./console { shop, short_memory }
+import ./console { shop, short_memory, weekly_orders }
 
 test "a mark spoils what's built from it at once, until it's taken back" {
   var session = shop()
@@ -92,4 +92,19 @@ test "a late report doesn't bring back a slice that was purged while its batch w
 
   session.run(["RESTORE visits 2026-04-01"])
   expect session.send("NEXT bounces").starts_with("OK batch 2 bounces 2026-04-01 ")
+}
+
+test "a slice whose input expires while it's out is stale, even if that input is restored" {
+  var session = weekly_orders()  // The orders of 2026-02-25 are the next to expire.
+  session.run(["MARK orders 2026-03-03"])
+  session.confirm()
+  expect session.send("NEXT").starts_with("OK batch 1 weekly 2026-03-03..2026-03-09 ")
+  session.run(["LOADED 2026-04-11"])
+  expect session.send("TRUST weekly")
+    .contains("  2026-03-03 stale\n  2026-03-04..2026-03-09 rebuilding\n")
+
+  session.run(["RESTORE orders 2026-02-25"])
+  expect session.send("NEXT") == "OK nothing is ready; report the BATCHES that are out"
+  expect session.send("DONE 1") == "OK batch 1 done: 6 trusted, 1 stale"
+  expect session.send("NEXT") == "OK batch 2 weekly 2026-03-03 (1 slice, cost 2)"
 }
