@@ -218,7 +218,9 @@ pub fn Backfill.load_through(edit self, day: Day) {
   claim if succeeds and not @progress.phase.is_open { is_resize(old @warehouse, @warehouse, []) }
   claim if succeeds { is_purge(old @warehouse, @warehouse) }
 
-  if @catalog().loaded is some(loaded) and day < loaded and @mode() is not :idle {
+  if @catalog().loaded is some(loaded)
+      and day < loaded
+      and (@progress.phase.is_open or @is_planning()) {
     fail Rejection(:mode, "the last loaded day can't go back during a backfill")
   }
 
