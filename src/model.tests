@@ -145,6 +145,7 @@ fn Model.reshape(edit self) {
 
   if not added.is_empty() { @has_unseen_work = true }
   @spoil(added.union(@affected(added)))
+  @spoil(Set.of(@hopeful.keys().filter(cell => @inputs_of(cell).any(input => @expired.has(input)))))
 }
 
 // ## Reading replies

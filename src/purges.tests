@@ -1,5 +1,5 @@
-// Tests rule 2 against what a warehouse really holds. The claims and the model only know what the
-// console has been told, but here a job runs at any time between its NEXT and its report.
+// Tests rules 2 and 9 against what a warehouse really holds. The claims and the model only know
+// what the console has been told, but here a job runs at any time between its NEXT and its report.
 import sim
 import ./calendar { Dates, Grain }
 import ./console { Session }
@@ -19,6 +19,7 @@ type Site {
   session: Session,
   today: Int = 10,
   stored: Set<(Table, Int)> = Set(),  // the slices that really have data
+  short: Set<(Table, Int)> = Set(),   // the slices whose last job lacked an input
   jobs: List<Job> = [],               // handed out, and not yet run
   reports: List<Text> = [],           // of jobs that have run, and not yet sent
 }
@@ -56,10 +57,8 @@ fn Site.store(edit self, table: Table, dates: Dates) {
   for day in dates.first..=dates.last { @stored.add((table, day)) }
 }
 
-fn Site.has_inputs(self, job: Job) -> Bool {
-  every day in max(job.dates.first - job.table.window + 1, 0)..=job.dates.last {
-    @stored.has((job.table.input(), day))
-  }
+fn Site.has_inputs(self, table: Table, day: Int) -> Bool {
+  every read in max(day - table.window + 1, 0)..=day { @stored.has((table.input(), read)) }
 }
 
 fn Site.load_a_day(edit self) {
@@ -92,20 +91,27 @@ fn Site.ask_for_job(edit self) {
   reply = @session.send("NEXT")
   ["OK", "batch", number, name, dates, ..] = reply.words().list()[..] else return
   job = Job { number, table: table_named(name), dates: dates_named(dates) }
-  expect @has_inputs(job)
+  for day in job.dates.first..=job.dates.last { expect @has_inputs(job.table, day) }
   @jobs.push(job)
 }
 
-// A job fails if an input has been purged since it was handed out.
+// A job over a missing input succeeds quietly, with a figure that's too small.
 fn Site.run_job(edit self) {
   job = @jobs.pop() else return
-  if not @has_inputs(job) { return @reports.push("FAILED {job.number}") }
+  for day in job.dates.first..=job.dates.last {
+    @short.swap_remove((job.table, day))
+    if not @has_inputs(job.table, day) { @short.add((job.table, day)) }
+  }
+
   @store(job.table, job.dates)
   @reports.push("DONE {job.number}")
 }
 
 fn Site.send_report(edit self) {
   if @reports.pop() is some(report) { @session.run([report]) }
+  for (table, day) in @short {
+    expect @session.send("TRUST {table.name} {date(day)}").contains("OK untrusted")
+  }
 }
 
 fn Site.finish(edit self) {
@@ -124,7 +130,7 @@ fn Site.mark_a_day(edit self) { @session.run(["MARK orders {date(Sim.below(@toda
 
 type Event = mark | load | follow_plan | ask | run | report
 
-test "a batch's inputs are really there whenever jobs run, and following the plan finishes it" {
+test "a batch's inputs are really there, no short figure is trusted, and the plan gets finished" {
   simulate(() => {
     var site = Site()
     for _ in 0..3 {

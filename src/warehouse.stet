@@ -51,7 +51,25 @@ pub type Warehouse { pub readonly catalog: Catalog = Catalog {}, pub readonly sl
     if (old self).is_valid() { @is_valid() }
   }
 
-pub spec fn Warehouse.is_valid(self) -> Bool { @catalog.is_valid() and is_consistent(self) }
+pub spec fn Warehouse.is_valid(self) -> Bool {
+  @catalog.is_valid() and is_consistent(self) and is_supplied(self)
+}
+
+// **Supply.** A slice that its batch could still make sound has all of its inputs. Since an
+// outdated slice stays so until it's reported, it has had them ever since it was offered.
+pub spec fn is_supplied(warehouse: Warehouse) -> Bool {
+  every t, row in warehouse.slices {
+    every i, slice in row {
+      if slice.status is :offered { not has_expired_input(warehouse, t, i) }
+    }
+  }
+}
+
+pub spec fn has_expired_input(warehouse: Warehouse, t: Int, i: Int) -> Bool {
+  any u, row in warehouse.slices {
+    any j, input in row { input.is_expired and reads(warehouse.catalog, t, i, u, j) }
+  }
+}
 
 // **Consistency.** A slice that's sound, or could be once its batch is done, reads only sound ones.
 pub spec fn is_consistent(warehouse: Warehouse) -> Bool {
