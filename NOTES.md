@@ -7,7 +7,6 @@
 - **Is an affected slice in the plan if it has itself expired?** Here it is, since the plan is "exactly" the affected slices. Rebuilding it brings it back.
 - **Does an earlier LOADED bring expired slices back?** Here it doesn't, since the warehouse may really have purged them. So after you undo a day that was mistyped as a later one, RESTORE what it made expire. Bringing them back would spare you that, but could break rule 2.
 - **Can a mistyped LOADED be undone during a rebuild?** Here it can't. After `LOADED 2036-04-11`, a stale running total has ten years of slices that don't exist, and the only ways out are to drop it or to report them done. The alternative is to let LOADED go back and forget the stale slices that it removes, which a typo could then do too.
-- **Is a batch good if an input expired while it was out?** Here DONE is taken to say that the job had all of its inputs. The alternative is to make you restore them and run it again.
 - **Is a restored copy up to date?** Here RESTORE is taken to say so. If you restore a corrected or rebuilt slice from a backup that's older than the correction, it's still trusted. The alternative is to rebuild such a slice again.
 - **Who may connect?** The spec names no accounts, so there's no sign-in, and the server listens only on the loopback address.
 
@@ -39,6 +38,7 @@
 - The plan number changes with every MARK, UNMARK, RESTORE, LOADED, SOURCE, TABLE, DROP and CLOSE. Batches don't change it, since they only make the plan smaller.
 - A batch never times out, and belongs to no connection. Anyone can report it, once.
 - A slice that's spoiled while it's out isn't offered again until its batch is reported, so an old job can't overwrite a new one.
+- A slice is stale as soon as one of its inputs expires while it's out, and DONE leaves it so, even after a RESTORE. It's offered again once its batch is reported and its inputs are back, with no CONFIRM for that alone.
 - NEXT takes from the first declared table that has something ready. To get past a batch that keeps failing, name another table, or leave that batch out.
 - Batches can be reported during a pause or while planning. Confirming doesn't end a pause, but CLOSE does.
 - CLOSE is refused while a batch is out, and so is dropping that batch's table.

@@ -11,7 +11,7 @@ pub table Status | is_sound: Bool {
   untouched      | true
   stale          | false
   offered        | false  // It's out in a batch.
-  outdated       | false  // It's out in a batch, but one of its inputs has changed since.
+  outdated       | false  // It's out in a batch, but one of its inputs has changed or expired.
   redone         | true   // It has been rebuilt or, in a source, corrected.
 }
 
@@ -153,15 +153,16 @@ pub fn Warehouse.reached(self) -> Flags {
   combine(touched, affected_by(@catalog, touched), (is_touched, is_hit) => is_touched or is_hit)
 }
 
-// **Growth.** New days and tables spoil a slice just when it reads an unsound one, or it's new and
-// reads one of the suspects. They change no other status, and no mark.
+// **Growth.** New days and tables spoil a slice just when it reads an unsound one, it's new and
+// reads a suspect, or it's out and reads an expired one. They change no other status, and no mark.
 pub spec fn is_resize(before: Warehouse, after: Warehouse, suspects: Flags) -> Bool {
   every t, row in after.slices {
     every i, slice in row {
       was = before.slice_or_new(t, i)
       is_new = t >= before.slices.size or i >= before.slices[t].size
-      is_affected =
-        not has_sound_inputs(after, t, i) or (is_new and reads_any(after.catalog, t, i, suspects))
+      is_affected = not has_sound_inputs(after, t, i)
+        or (is_new and reads_any(after.catalog, t, i, suspects))
+        or (was.status is :offered and has_expired_input(after, t, i))
       slice.is_marked == was.is_marked
         and slice.status == if is_affected { was.status.spoiled() } else { was.status }
     }
@@ -181,10 +182,12 @@ pub spec fn is_purge(before: Warehouse, after: Warehouse) -> Bool {
   }
 }
 
-// Whether each old slice has the status that it had, and each new one is untouched.
-pub spec fn keeps_statuses(before: Warehouse, after: Warehouse) -> Bool {
-  every t, row in after.slices {
-    every i, slice in row { slice.status == before.slice_or_new(t, i).status }
+// Whether some slice is unsound that was sound before, or is new.
+pub spec fn adds_unsound_slice(before: Warehouse, after: Warehouse) -> Bool {
+  any t, row in after.slices {
+    any i, slice in row {
+      before.slice_or_new(t, i).status.is_sound and not slice.status.is_sound
+    }
   }
 }
 
@@ -217,7 +220,7 @@ pub proof fn growth_needs_a_rebuild(before: Warehouse, after: Warehouse, suspect
 // through finished slices. Returns whether the plan grew.
 pub fn Warehouse.declare(edit self, declaration: Declaration) -> Bool {
   claim if succeeds {
-    is_resize(old self, self, (old self).reached()) and result != keeps_statuses(old self, self)
+    is_resize(old self, self, (old self).reached()) and result == adds_unsound_slice(old self, self)
   }
 
   claim if succeeds { is_purge(old self, self) }
@@ -244,7 +247,7 @@ pub fn Warehouse.declare(edit self, declaration: Declaration) -> Bool {
 // A new slice is stale if it reads one of the suspects. Returns whether the plan grew.
 pub fn Warehouse.load_through(edit self, day: Day, suspects: Flags) -> Bool {
   claim if succeeds {
-    is_resize(old self, self, suspects) and result != keeps_statuses(old self, self)
+    is_resize(old self, self, suspects) and result == adds_unsound_slice(old self, self)
   }
 
   claim if succeeds { is_purge(old self, self) }
@@ -289,9 +292,9 @@ pub fn Warehouse.drop(edit self, t: Size) {
 
 fn Warehouse.resize_to(edit self, take catalog: Catalog, suspects: Flags) -> Bool {
   claim @catalog == old catalog
-  claim is_consistent(self)
+  claim is_consistent(self) and is_supplied(self)
   claim is_resize(old self, self, suspects)
-  claim result != keeps_statuses(old self, self)
+  claim result == adds_unsound_slice(old self, self)
   claim is_purge(old self, self)
 
   // Loading days or declaring a table never makes a slice sound, or takes back a mark.
@@ -319,7 +322,31 @@ fn Warehouse.resize_to(edit self, take catalog: Catalog, suspects: Flags) -> Boo
   @slices =
     combine(extended, undermined, (slice, is_hit) => if is_hit { spoil(slice) } else { slice })
   @catalog = catalog
-  @slices != resized
+  @outdate_unsupplied()
+  any t, row in @slices {
+    any i, slice in row { resized[t][i].status.is_sound and not slice.status.is_sound }
+  }
+}
+
+// A job over a missing input succeeds quietly, so its DONE can't be believed.
+pub fn Warehouse.outdate_unsupplied(edit self) {
+  claim @catalog == old @catalog and is_supplied(self)
+  claim every t, row in old @slices {
+    every i, slice in row {
+      is_lost = slice.status is :offered and has_expired_input(old self, t, i)
+      @slices[t][i] == if is_lost { Slice { ..slice, status: :outdated } } else { slice }
+    }
+  }
+
+  expired = @flags(slice => slice.is_expired)
+  @slices = List.filled_by(@slices.size, t => {
+    row = @slices[t]
+    if not row.any(slice => slice.status is :offered) { return row }
+    lacks_input = reads_flagged(@catalog, t, expired)
+    List.filled_by(row.size, i => {
+      if row[i].status is :offered and lacks_input[i] { spoil(row[i]) } else { row[i] }
+    })
+  })
 }
 
 // The warehouse purges a table when it adds to it, and doesn't spare what had been restored.

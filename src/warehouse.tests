@@ -108,3 +108,16 @@ test "a slice whose input expires while it's out is stale, even if that input is
   expect session.send("DONE 1") == "OK batch 1 done: 6 trusted, 1 stale"
   expect session.send("NEXT") == "OK batch 2 weekly 2026-03-03 (1 slice, cost 2)"
 }
+
+test "a running total that loses its previous slice while it's out waits for that to be restored" {
+  var session = weekly_orders()
+  session.run(["TABLE total daily 2026-01 orders running keep=3", "MARK orders 2026-04-09"])
+  session.confirm()
+  session.run(["NEXT total", "LOADED 2026-04-11"])
+  session.confirm()
+  expect session.send("DONE 1") == "OK batch 1 done: 0 trusted, 1 stale"
+  expect session.send("NEXT total").starts_with("OK nothing is ready")
+
+  session.run(["RESTORE total 2026-04-08"])
+  expect session.send("NEXT total").starts_with("OK batch 2 total 2026-04-09 ")
+}

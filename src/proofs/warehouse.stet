@@ -21,6 +21,7 @@ proof fn resize_spares(before: Warehouse, after: Warehouse, suspects: Flags, t: 
   require is_resize(before, after, suspects) and t < after.slices.size and i < after.slices[t].size
   require (before.is_untouched() and every row in suspects { not row.has(true) })
     or (before.is_valid()
+      and is_purge(before, after)
       and t < before.slices.size
       and before.catalog.tables.is_prefix_of(after.catalog.tables))
   claim after.slices[t][i].status == before.slice_or_new(t, i).status
