@@ -3,7 +3,8 @@ import ./calendar { Day, SliceCount, Span }
 import ./catalog { Catalog, Declaration, Name, Part }
 import ./rejection { Rejection }
 import ./warehouse {
-  adds_no_work, is_drop, is_purge, is_ready, is_resize, is_update, Outcome, Slice, Warehouse,
+  adds_no_work, is_consistent, is_drop, is_purge, is_ready, is_resize, is_update, Outcome, Slice,
+  Warehouse,
 }
 
 const max_open_batches = 1_000
@@ -490,6 +491,23 @@ pub fn Backfill.report(edit self, number: Int, outcome: Outcome) -> Part {
   was_purged = @catalog().tables[part.table].timeline.size > batch.table_size
   @warehouse.report(part, outcome, was_purged)
   part
+}
+
+// An earlier build didn't outdate a slice whose input expired while it was out. Returns whether
+// there was such a slice.
+pub fn Backfill.outdate_unsupplied(edit self) -> Bool {
+  // Data that has no other fault is then valid.
+  claim if (old @warehouse).catalog.is_valid()
+      and is_consistent(old @warehouse)
+      and (old self).batches_are_apart()
+      and (old self).batches_match_slices()
+      and (old self).is_at_rest_if_closed() {
+    @is_valid()
+  }
+
+  before = @warehouse
+  @warehouse.outdate_unsupplied()
+  @warehouse != before
 }
 
 pub fn Backfill.part_of(self, batch: Batch) -> Part {

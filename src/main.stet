@@ -36,6 +36,7 @@ fn main() {
   folder: Path = options.data?.path() else "data"
   with saved_state.Store = database.open_in(folder, saved_state.Options {}),
       talk.QueryTurns = Semaphore.new(talk.max_running_queries) {
+    state.upgrade()
     database.upkeep().run(() => serve(options.port))
   }
 }

@@ -1,9 +1,12 @@
 // These tests run the real main on a simulated network, disk and clock.
 import tasks
+import server/rules
 import server/scenarios {
   checkpoint, power_loss, send_sigterm, set_disk_fault, start, wait, write_bytes,
 }
-import ./console { Session }
+import ./backfill { Backfill }
+import ./console { Session, weekly_orders }
+import ./warehouse { Warehouse }
 
 with scenarios
 
@@ -71,6 +74,46 @@ test "a correction that CLOSE left unfinished is remembered after a power failur
     expect send("after", "PLAN")
       == "  rebuild weekly 2026-04-01..2026-04-07 (7 slices, cost 21)\nOK plan 7: 7 slices, cost 21"
     expect send("after", "NEXT").starts_with("ERR mode ")
+  })
+}
+
+// Saves what an earlier build would have: batch 1 is out, and its first slice is still offered
+// though an input has expired.
+fn save_old_data() {
+  var session = weekly_orders()
+  session.run(["MARK orders 2026-03-03", "CONFIRM 4", "NEXT", "LOADED 2026-04-11"])
+  current = session.state.load()
+  var slices = copy current.warehouse.slices
+  for edit slice in slices[1] {
+    if slice.status is :outdated { slice.status = :offered }
+  }
+
+  earlier = Backfill(Warehouse(current.catalog(), slices), current.progress)
+  with saved_state.Store = database.open_in("data", saved_state.Options {}) {
+    database.change(rules.no_caller(), (saved, _) => saved.save(earlier))
+    database.close()
+  }
+}
+
+fn main_on_old_data() -> u8 {
+  save_old_data() catch _ { return 1 }
+  main()
+}
+
+test "a batch that lost an input under an earlier build can't make that slice trusted" {
+  scenarios.run(main_on_old_data, settings: ["--port", "8090"], () => {
+    run(["RESTORE orders 2026-02-25"])
+    expect send("analyst", "DONE 1") == "OK batch 1 done: 6 trusted, 1 stale"
+  })
+}
+
+test "the server starts on a full disk, and answers queries" {
+  with_server(() => {
+    mark_three_days()
+    send_sigterm()
+    set_disk_fault(:full)
+    start([])
+    expect send("reader", "TRUST sales").ends_with("OK untrusted: 3 of 120 slices")
   })
 }
 

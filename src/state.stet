@@ -1,4 +1,5 @@
 // The saved data. A command loads it as a plain value, changes that, and saves what differs.
+import server/rules
 import server/saved_state
 import server/store
 import ./backfill { Backfill, Progress }
@@ -57,6 +58,17 @@ pub proof fn new_state_is_valid() {
   claim State {}.is_valid()
 
   prove State {}.holds(Backfill(Warehouse(Catalog {}, []), Progress {}))
+}
+
+// Makes what an earlier build saved valid, before any request is served.
+pub fn upgrade() {
+  var trial = database.state().load()
+  if not trial.outdate_unsupplied() { return }
+  database.change(rules.no_caller(), (state, _) => {
+    var backfill = state.load()
+    _ = backfill.outdate_unsupplied()
+    state.save(backfill)
+  })
 }
 
 pub fn State.new() -> State { State {} }
