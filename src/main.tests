@@ -289,6 +289,17 @@ test "a stranger's first line closes the connection, but an analyst's typo doesn
   })
 }
 
+test "HELP and a refused LOADED both mention force" {
+  with_server(() => {
+    mark_three_days()
+    expect send("analyst", "HELP").starts_with("  LOADED day [force] - ")
+    for request in ["LOADED 2026-04-29", "LOADED 2036-05-01"] {
+      reply = send("analyst", request)
+      expect reply.starts_with("ERR dates ") and reply.contains("force")
+    }
+  })
+}
+
 test "a line that's too long is refused" {
   with_server(() => {
     expect send("analyst", "x".repeat(5_000)) == "ERR limit a line can have 4096 bytes"
