@@ -20,6 +20,7 @@
 7. What the server has answered with OK survives a crash.
 8. Until I CLOSE with nothing left to rebuild, any table that I declare is stale wherever a corrected source slice affects it.
 9. A batch never makes a slice trusted if one of its inputs expired between NEXT and DONE.
+10. Without `force`, LOADED never removes a slice.
 
 ## Other rules
 - We can't know when a new table was built. So while a rebuild is open or remembered, it's stale wherever the correction affects it, even through finished slices or days that came in trusted. The plan then needs confirming again.

@@ -51,6 +51,10 @@ pub type Backfill { pub readonly warehouse: Warehouse, pub readonly progress: Pr
   claim every pub method except [report] {
     if (old self).is_valid() { forgets_no_work(old @warehouse, @warehouse) }
   }
+  // **Days.** No table loses a slice.
+  claim every pub method {
+    if (old self).is_valid() { removes_no_slice(old @warehouse, @warehouse) }
+  }
   // **Expiry.** Data that's gone only comes back if it's restored or rebuilt.
   claim every pub method except [restore, report] {
     if (old self).is_valid() {
@@ -112,6 +116,17 @@ spec fn forgets_no_work(before: Warehouse, after: Warehouse) -> Bool {
             and not after.slices[u][i].status.is_sound
             and (slice.status is not :outdated or after.slices[u][i].status is :outdated)
         }
+      }
+    }
+  }
+}
+
+// Each table that's still there has all of the slices that it had.
+spec fn removes_no_slice(before: Warehouse, after: Warehouse) -> Bool {
+  every was in before.catalog.tables {
+    every table in after.catalog.tables {
+      if table.name == was.name {
+        table.timeline.first == was.timeline.first and table.timeline.size >= was.timeline.size
       }
     }
   }

@@ -295,18 +295,29 @@ fn Model.revise(edit self, edit session: Session, request: Str) {
   @plan_numbers.push(number)
 }
 
-fn Model.load(edit self, edit session: Session, day: Date) {
-  request = "LOADED {day}"
-  starts = @cells.map((_, cells) => cells[0].first)
-  if day < @loaded and (@has_rebuild or @is_planning()) {
-    expect session.send(request) == "ERR mode"
-  } else if starts.any(start => day < start) {
+fn Model.load(edit self, edit session: Session, day: Date, is_forced: Bool) {
+  request = if is_forced { "LOADED {day} force" } else { "LOADED {day}" }
+  is_earlier = day < @loaded
+  needs_force = not @tables.is_empty() and (is_earlier or day > shifted(@loaded, 14))
+  in_use = @marked.keys() + @batches.values().flat_map(cells => cells)
+  if (needs_force and not is_forced) or @cells.any((_, cells) => day < cells[0].first) {
     expect session.send(request) == "ERR dates"
+  } else if in_use.any(cell => day < cell.first) {
+    expect session.send(request) == "ERR used"
   } else {
     @revise(edit session, request)
     @loaded = day
     @reshape()
+    if is_earlier and @unsound.is_empty() { @has_unseen_work = false }
   }
+}
+
+// Tries a day on either side of what needs force, and then goes back.
+fn Model.mistype(edit self, edit session: Session) {
+  meant = shifted(@loaded, Sim.below(2))
+  @load(edit session, shifted(@loaded, 14 + Sim.below(2)), Sim.below(2) == 0)
+  @check(edit session)
+  @load(edit session, meant, true)
 }
 
 // A dropped table's name is used again.
@@ -461,6 +472,7 @@ table Step        | rebuilding: Size | reshaping: Size {
   restore         | 2                | 1
   load            | 1                | 3
   load_earlier    | 1                | 3
+  mistype         | 1                | 1
   add_source      | 0                | 1
   add_table       | 1                | 4
   drop            | 1                | 7
@@ -489,8 +501,9 @@ fn Model.step(edit self, edit session: Session, step: Step) {
       restored = @send_about(edit session, "RESTORE", @any_table(), 30)
       @expired = @expired.difference(Set.of(restored))
     }
-    :load => @load(edit session, shifted(@loaded, Sim.below(5)))
-    :load_earlier => @load(edit session, shifted(@loaded, -1 - Sim.below(5)))
+    :load => @load(edit session, shifted(@loaded, Sim.below(5)), Sim.below(4) == 0)
+    :load_earlier => @load(edit session, shifted(@loaded, -1 - Sim.below(5)), Sim.below(4) > 0)
+    :mistype => @mistype(edit session)
     :add_source | :add_table => if @tables.size < 7 { @declare(edit session, step is :add_source) }
     :drop => @drop(edit session, @any_table())
     :close => @close(edit session)
