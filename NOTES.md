@@ -6,7 +6,6 @@
 - **What does a running total read?** Here it reads its own previous slice, so it's rebuilt one slice at a time. A table that adds up its input from the start each time is declared with a window of `all`.
 - **Is an affected slice in the plan if it has itself expired?** Here it is, since the plan is "exactly" the affected slices. Rebuilding it brings it back.
 - **Does an earlier LOADED bring expired slices back?** Here it doesn't, since the warehouse may really have purged them. So after you undo a day that was mistyped as a later one, RESTORE what it made expire. Bringing them back would spare you that, but could break rule 2.
-- **Can a mistyped LOADED be undone during a rebuild?** Here it can't. After `LOADED 2036-04-11`, a stale running total has ten years of slices that don't exist, and the only ways out are to drop it or to report them done. The alternative is to let LOADED go back and forget the stale slices that it removes, which a typo could then do too.
 - **Is a restored copy up to date?** Here RESTORE is taken to say so. If you restore a corrected or rebuilt slice from a backup that's older than the correction, it's still trusted. The alternative is to rebuild such a slice again.
 - **Who may connect?** The spec names no accounts, so there's no sign-in, and the server listens only on the loopback address.
 
@@ -31,11 +30,13 @@
 - A window reads nothing from before its input's first slice.
 - Dates that are partly outside a table are refused, and not trimmed. A day given for a monthly table means its month.
 - Whenever a table gains a slice, everything older than its `keep` expires, even if it had been restored or rebuilt.
-- We can't know when a batch's job ran. So if its table gains a slice while it's out, DONE leaves its expired slices expired. If they're still there, say so with RESTORE.
+- We can't know when a batch's job ran. So if its table gains a slice while it's out, even one that's taken back or was there before, DONE leaves its expired slices expired. If they're still there, say so with RESTORE.
 - Restoring a stale slice doesn't make it sound.
-- Given a month or a range, LOADED takes its last day, and a table begins with its first.
-- LOADED can go back only when nothing is marked or stale and no rebuild is open.
-- If a new day, a new table or CLOSE left work to confirm, dropping that work's table only spares the CONFIRM if nothing else is stale or out in a batch.
+- Given a month or a range, a table begins with its first day. LOADED refuses both, with `ERR syntax`.
+- A LOADED that needs `force` and lacks it is `ERR dates`. A needless `force` is harmless, and none is needed while there are no tables.
+- LOADED can go back at any stage. The later slices are forgotten, and are new if they're loaded again. The rest keep their standing and their expiry, and need no CONFIRM for that.
+- Going back is `ERR dates` if a table would have no slice, and otherwise `ERR used` if it would remove one that's marked or in a batch that's out.
+- If a new day, a new table or CLOSE left work to confirm, removing that work by DROP or by going back only spares the CONFIRM if nothing else is stale or out in a batch.
 - The plan number changes with every MARK, UNMARK, RESTORE, LOADED, SOURCE, TABLE, DROP and CLOSE. Batches don't change it, since they only make the plan smaller.
 - A batch never times out, and belongs to no connection. Anyone can report it, once.
 - A slice that's spoiled while it's out isn't offered again until its batch is reported, so an old job can't overwrite a new one.

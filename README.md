@@ -69,7 +69,7 @@ A *slice* is one day of a daily table, or one month of a monthly one. Dates are 
 
 | Request | What it does |
 |-|-|
-| `LOADED day` | Sets the last day that the warehouse has. Every table has slices through it. |
+| `LOADED day [force]` | Sets the last day that the warehouse has. Every table has slices through it. Once there's a table, going more than 14 days ahead needs `force`. So does going back, which forgets the later slices, and brings back nothing that has expired. |
 | `SOURCE name daily\|monthly since [keep=N]` | Declares a table that has no inputs. |
 | `TABLE name daily\|monthly since inputs [settings]` | Declares a table that reads earlier ones. |
 | `TABLES`, `DROP table` | Lists the tables, or forgets one that nothing reads. |

@@ -3,11 +3,12 @@ import ./calendar { Day, SliceCount, Span }
 import ./catalog { Catalog, Declaration, Name, Part }
 import ./rejection { Rejection }
 import ./warehouse {
-  adds_no_work, is_consistent, is_drop, is_purge, is_ready, is_resize, is_update, Outcome, Slice,
-  Warehouse,
+  adds_no_work, is_consistent, is_cut, is_drop, is_purge, is_ready, is_resize, is_update, Outcome,
+  Slice, Warehouse,
 }
 
 const max_open_batches = 1_000
+const max_unforced_days = 14  // A day that's further ahead than this may well be a typo.
 
 pub table Phase | is_open: Bool {
   closed        | false
@@ -24,7 +25,10 @@ pub data Batch {
   number: Int,
   table: Name,
   span: Span,
-  table_size: Size = 0,  // when it was handed out, or 0 if that wasn't saved
+
+  // Its table has gained a slice since it was handed out, if that now has more slices than this.
+  // So 0 means that it has, or that an earlier build didn't save its size.
+  table_size: Size = 0,
 }
 
 pub spec fn Batch.has(self, table: Name, position: Int) -> Bool {
@@ -48,11 +52,11 @@ pub type Backfill { pub readonly warehouse: Warehouse, pub readonly progress: Pr
     if fails { identical(self, old self) }
   }
   // Only a report makes a slice sound, and nothing revives a batch that a correction has outdated.
-  claim every pub method except [report] {
+  claim every pub method except [report, go_back] {
     if (old self).is_valid() { forgets_no_work(old @warehouse, @warehouse) }
   }
-  // **Days.** No table loses a slice.
-  claim every pub method {
+  // **Days.** A table only loses a slice by going back.
+  claim every pub method except [go_back] {
     if (old self).is_valid() { removes_no_slice(old @warehouse, @warehouse) }
   }
   // **Expiry.** Data that's gone only comes back if it's restored or rebuilt.
@@ -85,7 +89,9 @@ pub type Backfill { pub readonly warehouse: Warehouse, pub readonly progress: Pr
     @progress.last_batch_number >= old @progress.last_batch_number
   }
   // A batch stays as it was handed out until it's reported.
-  claim every pub method except [next_batch, report] { @progress.batches == old @progress.batches }
+  claim every pub method except [next_batch, report, go_back] {
+    @progress.batches == old @progress.batches
+  }
   // A pause lasts until RESUME or CLOSE.
   claim every pub method except [set_paused, close] {
     if old @progress.phase is :paused { @progress.phase is :paused }
@@ -122,7 +128,7 @@ spec fn forgets_no_work(before: Warehouse, after: Warehouse) -> Bool {
 }
 
 // Each table that's still there has all of the slices that it had.
-spec fn removes_no_slice(before: Warehouse, after: Warehouse) -> Bool {
+pub spec fn removes_no_slice(before: Warehouse, after: Warehouse) -> Bool {
   every was in before.catalog.tables {
     every table in after.catalog.tables {
       if table.name == was.name {
@@ -225,8 +231,12 @@ pub fn Backfill.declare(edit self, declaration: Declaration) {
   @note_growth(@warehouse.declare(declaration))
 }
 
-// Going back is for undoing a mistyped day. During a backfill, it would forget stale slices.
-pub fn Backfill.load_through(edit self, day: Day) {
+// Once there's a table, an earlier day is refused here, and needs `go_back`.
+pub fn Backfill.load_through(edit self, day: Day, is_forced: Bool) {
+  claim if succeeds and not is_forced and old @warehouse.catalog.loaded is some(loaded) {
+    @warehouse.slices.is_empty() or loaded <= day <= loaded + 14
+  }
+
   claim if succeeds and @progress.phase.is_open {
     is_resize(old @warehouse, @warehouse, (old @warehouse).touched())
   }
@@ -234,15 +244,70 @@ pub fn Backfill.load_through(edit self, day: Day) {
   claim if succeeds and not @progress.phase.is_open { is_resize(old @warehouse, @warehouse, []) }
   claim if succeeds { is_purge(old @warehouse, @warehouse) }
 
-  if @catalog().loaded is some(loaded)
-      and day < loaded
-      and (@progress.phase.is_open or @is_planning()) {
-    fail Rejection(:mode, "the last loaded day can't go back during a backfill")
+  if @catalog().loaded is some(loaded) and not @catalog().tables.is_empty() {
+    if day < loaded { fail Rejection(:dates, "going back needs force") }
+    if day - loaded > max_unforced_days and not is_forced {
+      fail Rejection(:dates, "going more than {max_unforced_days} days ahead needs force")
+    }
   }
 
   // A day that's loaded during a rebuild may have been built before its inputs were finished.
   suspects = if @progress.phase.is_open { @warehouse.touched() } else { [] }
   @note_growth(@warehouse.load_through(day, suspects))
+}
+
+// Says that the days after this one don't exist, as when a later one was mistyped.
+pub fn Backfill.go_back(edit self, day: Day) {
+  require @catalog().is_loaded_past(day)
+  claim if succeeds { is_cut(old @warehouse, @warehouse, day) }
+
+  // It needs no confirmation, and only spares one if nothing is left to rebuild.
+  claim @progress.phase == old @progress.phase
+  claim if succeeds {
+    @progress.has_unconfirmed_slices
+      == (old @progress.has_unconfirmed_slices and not @warehouse.is_sound())
+  }
+
+  // The batches are as they were, and so is whether each one's table has gained a slice.
+  claim @progress.batches.size == old @progress.batches.size
+  claim every at, batch in @progress.batches {
+    batch == Batch { ..(old @progress.batches)[at], table_size: batch.table_size }
+  }
+
+  claim if (old self).is_valid() {
+    every at, batch in @progress.batches {
+      every t, table in @warehouse.catalog.tables {
+        if table.name == batch.table {
+          (table.timeline.size > batch.table_size)
+            == ((old @warehouse).slices[t].size > (old @progress.batches)[at].table_size)
+        }
+      }
+    }
+  }
+
+  before = copy @catalog()
+  @warehouse.go_back(day)
+
+  // Each batch's last slice was out, so it's still there.
+  prove if (old self).is_valid() {
+    every batch in @progress.batches {
+      every t, table in before.tables {
+        if table.name == batch.table {
+          batch.has(table.name, batch.span.end - 1)
+            and (old @warehouse).slices[t][batch.span.end - 1].status.is_out()
+            and batch.span.end <= @warehouse.catalog.tables[t].timeline.size
+        }
+      }
+    }
+  }
+
+  @progress.batches = @progress.batches.map(batch => {
+    t = @part_of(batch).table
+    was_purged = before.tables[t].timeline.size > batch.table_size
+    Batch { ..batch, table_size: if was_purged { 0 } else { @catalog().tables[t].timeline.size } }
+  })
+
+  @note_removal()
 }
 
 pub fn Backfill.drop(edit self, name: Name) {
@@ -270,6 +335,10 @@ pub fn Backfill.drop(edit self, name: Name) {
     }
   }
 
+  @note_removal()
+}
+
+fn Backfill.note_removal(edit self) {
   if @warehouse.is_sound() { @progress.has_unconfirmed_slices = false }
   @progress.revision += 1
 }

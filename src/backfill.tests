@@ -35,7 +35,7 @@ test "new days and tables join a confirmed plan, which then needs confirming aga
   session.run(["SOURCE refunds daily 2026-01"])
   expect session.send("CONFIRM 8") == "ERR mode"
 
-  session.run(["LOADED 2026-05-01"])
+  session.run(["LOADED 2026-05-01 force"])
   expect session.send("TRUST weekly").contains("2026-04-09..2026-04-15 stale")
   expect session.send("TRUST lifetime").contains("2026-04..2026-05 stale")
   session.confirm()
@@ -141,7 +141,7 @@ test "a finished summary is stale again when its month gains a stale day" {
 
 test "there's a quota on the batches that are out" {
   var session = shop()
-  session.run(["LOADED 2028-12", "MARK orders 2026-01..2028-12"])
+  session.run(["LOADED 2028-12-31 force", "MARK orders 2026-01..2028-12"])
   session.confirm()
   for _ in 0..max_open_batches { session.run(["NEXT 1"]) }
   expect session.send("NEXT 1") == "ERR limit"
@@ -186,7 +186,7 @@ test "STATUS leads an analyst from start to finish" {
   _ = session.rebuild()
   expect session.send("STATUS").ends_with("OK finished: 0 slices untrusted; CLOSE the rebuild")
   expect session.send("CLOSE") == "OK closed"
-  session.run(["LOADED 2026-05-31"])
+  session.run(["LOADED 2026-05-31 force"])
   expect session.send("STATUS") == "OK idle: 0 slices untrusted; MARK any dates that were wrong"
 }
 

@@ -192,6 +192,8 @@ fn renumber(input: Input, dropped: Size) -> Input {
   if input.table > dropped { Input { ..input, table: input.table - 1 } } else { input }
 }
 
+pub fn Catalog.is_loaded_past(self, day: Day) -> Bool { @loaded is some(loaded) and day < loaded }
+
 // Gives every table its slices through this day.
 pub fn Catalog.load_through(edit self, day: Day) {
   claim if (old self).is_valid() { @is_valid() }

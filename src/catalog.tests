@@ -2,7 +2,10 @@ import ./console { Session, shop, shop_rebuilding, short_memory, weekly_orders }
 
 test "tables are listed as they were declared, and grow as days are loaded" {
   var session = shop()
-  session.run(["TABLE share daily 2026-02-15 sales,revenue:all cost=0 keep=9", "LOADED 2026-05-01"])
+  session.run([
+    "TABLE share daily 2026-02-15 sales,revenue:all cost=0 keep=9",
+    "LOADED 2026-05-01 force",
+  ])
   expect session.send("TABLES") == """
       orders daily 2026-01-01..2026-05-01
       sales daily 2026-01-01..2026-05-01 orders cost=4
@@ -32,8 +35,9 @@ test "a bad declaration is told why" {
     ("TABLE a daily 2026-01 orders cost=-1", "syntax"),
     ("TABLE a daily 2026-01 orders cost=1000000001", "syntax"),
     ("TABLE a daily 2026-01 orders fast", "syntax"),
-    ("LOADED 2025-12-31", "dates"),
-    ("LOADED 2126-04-10", "limit"),
+    ("LOADED 2025-12-31 force", "dates"),
+    ("LOADED 2126-04-10", "dates"),
+    ("LOADED 2126-04-10 force", "limit"),
   ] {
     expect session.send(request) == "ERR {code}"
   }
@@ -52,10 +56,10 @@ test "there are quotas on tables and inputs" {
   expect session.send("SOURCE extra monthly 2026-04") == "ERR limit"
 }
 
-test "a mistyped day can be undone, but not during a backfill" {
+test "a mistyped day can be undone, but what it made expire stays expired" {
   var session = short_memory()
   visits = session.send("TRUST visits")
-  session.run(["LOADED 2036-04-10", "LOADED 2026-04-10"])
+  session.run(["LOADED 2036-04-10 force", "LOADED 2026-04-10 force"])
 
   // The console can't tell a typo from days that were taken back, whose purges really happened.
   expect session.send("TRUST visits") == "  2026-01-01..2026-04-10 trusted expired\nOK trusted"
@@ -63,7 +67,7 @@ test "a mistyped day can be undone, but not during a backfill" {
   expect session.send("TRUST visits") == visits
 
   session.run(["MARK clicks 2026-04-10"])
-  expect session.send("LOADED 2026-04-09") == "ERR mode"
+  expect session.send("LOADED 2026-04-09 force") == "ERR used"
 }
 
 test "a mistyped year needs force, and can be undone during a rebuild" {

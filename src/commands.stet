@@ -1,5 +1,5 @@
 // The requests that change something. If one fails, its caller discards what it had changed.
-import ./backfill { Backfill }
+import ./backfill { Backfill, removes_no_slice }
 import ./calendar { Grain }
 import ./protocol { Command }
 import ./reports
@@ -18,12 +18,22 @@ pub fn run(edit backfill: Backfill, command: Command) -> Text {
 
   claim if succeeds and command is :pause { backfill.progress.phase is :paused }
 
+  // Only a LOADED with force takes slices from a table.
+  claim if (old backfill).is_valid() and command is not :loaded(_, true) {
+    removes_no_slice(old backfill.warehouse, backfill.warehouse)
+  }
+
   // A command can't get around the claims on Backfill's methods by making another.
   claim Backfill.new never called
 
   match command {
-    :loaded(day) => {
-      backfill.load_through(day)
+    :loaded(day, is_forced) => {
+      if is_forced and backfill.catalog().is_loaded_past(day) {
+        backfill.go_back(day)
+      } else {
+        backfill.load_through(day, is_forced)
+      }
+
       "OK loaded through {Grain.daily.format(day)}"
     }
     :declare(declaration) => {

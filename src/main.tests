@@ -137,7 +137,7 @@ const whole_session: [Str] = [
   "SOURCE orders daily 2026-01 keep=40",
   "SOURCE spare daily 2026-01",
   "TABLE sales daily 2026-01 orders",
-  "LOADED 2026-04-20",
+  "LOADED 2026-04-20 force",
   "MARK orders 2026-03-02..2026-03-05",
   "UNMARK orders 2026-03-05",
   "RESTORE orders 2026-03",
@@ -262,6 +262,8 @@ test "two commands that race have the replies and the effect of one after the ot
     ["NEXT", "MARK orders 2026-03-03"],
     ["NEXT", "TABLE extra daily 2026-01 orders"],
     ["NEXT sales", "DROP spare"],
+    ["NEXT", "LOADED 2026-03-03 force"],
+    ["DONE 1", "LOADED 2026-04-21"],
   )
 
   outcomes = [[0, 1], [1, 0]].map(order => {

@@ -1,4 +1,5 @@
 // Parses a line into a request.
+import time
 import ./calendar { Dates, Day, Grain, max_days, SliceCount }
 import ./catalog { Cost, Declaration, Name, NamedInput, Selection, Settings }
 import ./rejection { Rejection }
@@ -12,7 +13,7 @@ pub type Request = query(Query) | command(Command)
 pub type Query = help | status | tables | plan | batches | trust(Selection)
 
 pub type Command =
-  | loaded(Day)
+  | loaded(day: Day, is_forced: Bool)
   | declare(Declaration)
   | drop(Name)
   | mark(Selection)
@@ -26,7 +27,7 @@ pub type Command =
   | close
 
 pub table Verb | usage: Str                                 | purpose: Str {
-  loaded       | "LOADED day"                               | "set the warehouse's last day"
+  loaded       | "LOADED day [force]"                       | "set the warehouse's last day"
   source       | "SOURCE name daily|monthly since [keep=N]" | "declare a source"
   table        | "TABLE name daily|monthly since inputs [settings]" | "declare a table that reads others"
   drop         | "DROP table"                               | "forget a table"
@@ -53,7 +54,8 @@ pub fn parse(line: [u8]) -> Request {
   first_word = words.first() else fail unknown_command()
   verb = Verb.from_name(first_word.lower_ascii()) else fail unknown_command()
   match (verb, words[1..]) {
-    (:loaded, [day]) => :command(:loaded(parse_dates(day).last))
+    (:loaded, [day]) => :command(:loaded(parse_day(day), false))
+    (:loaded, [day, "force"]) => :command(:loaded(parse_day(day), true))
     (:source, [name, grain, since]) => parse_declaration(name, grain, since, [], [])
     (:source, [name, grain, since, keep]) if keep.starts_with("keep=") =>
       parse_declaration(name, grain, since, [], [keep])
@@ -130,6 +132,10 @@ fn parse_selection(name: Str, dates: Str?) -> Selection {
 
 fn parse_name(word: Str) -> Name {
   Name.of(word) else fail malformed("a name is a letter, and up to 127 letters, digits, _, . or -")
+}
+
+fn parse_day(word: Str) -> Day {
+  time.Date.parse(word)?.day_number() else fail malformed("a day looks like 2026-03-02")
 }
 
 fn parse_dates(word: Str) -> Dates {

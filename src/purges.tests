@@ -70,7 +70,7 @@ fn Site.load_a_day(edit self) {
 fn Site.take_back_a_day(edit self) {
   for table in Table.all { @stored.swap_remove((table, @today)) }
   @today -= 1
-  @session.run(["LOADED {date(@today)}"])
+  @session.run(["LOADED {date(@today)} force"])
 }
 
 // Restores what the plan lists, and confirms it if it's waiting.

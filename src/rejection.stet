@@ -5,11 +5,11 @@ pub type Code =
   | syntax   // An argument is missing or malformed.
   | exists   // A table already has that name.
   | missing  // There's no such table or batch.
-  | dates    // The dates aren't ones that have been loaded.
+  | dates    // The dates aren't ones that have been loaded, or LOADED needs force.
   | derived  // Only a source can be marked.
   | mode     // The backfill isn't at a stage where that can be done.
   | changed  // The plan has changed since it was shown.
-  | used     // The table is read by another, or has a batch out.
+  | used     // What would be removed is read by another table, marked, or in a batch that's out.
   | limit    // One of the server's quotas would be exceeded.
 
 pub data Rejection { code: Code, message: Text }

@@ -261,6 +261,48 @@ pub fn Warehouse.load_through(edit self, day: Day, suspects: Flags) -> Bool {
   @resize_to(catalog, suspects)
 }
 
+// **Going back.** The same tables end on this day. The slices that remain are just as they were,
+// and none that has gone was marked or out.
+pub spec fn is_cut(before: Warehouse, after: Warehouse, day: Day) -> Bool {
+  after.catalog.loaded == day
+    and after.catalog.keeps_tables_of(before.catalog)
+    and after.slices.size == before.slices.size
+    and every t, row in before.slices {
+      after.slices[t].size <= row.size and every i, slice in row {
+        if i < after.slices[t].size {
+          after.slices[t][i] == slice
+        } else {
+          not slice.is_marked and not slice.status.is_out()
+        }
+      }
+    }
+}
+
+pub fn Warehouse.go_back(edit self, day: Day) {
+  require @catalog.is_loaded_past(day)
+  claim if succeeds { is_cut(old self, self, day) }
+
+  var catalog = copy @catalog
+  catalog.load_through(day)
+  @slices = List.filled_by(@slices.size, t => cut_row(@slices[t], catalog.tables[t]))
+  @catalog = catalog
+  proof cut_stays_supplied(old self, self, day)
+}
+
+fn cut_row(row: [Slice], table: Table) -> List<Slice> {
+  for slice in row[table.timeline.size..] {
+    if slice.is_marked {
+      fail Rejection(:used, "a later slice of {table.name} is marked")
+    }
+
+    if slice.status is :offered | :outdated {
+      fail Rejection(:used, "a later slice of {table.name} is in a batch that's out")
+    }
+  }
+
+  copy row[..table.timeline.size]
+}
+
 // Whether a table has gone, and each of the others has the same slices, which read the same ones.
 pub spec fn is_drop(before: Warehouse, after: Warehouse, dropped: Int) -> Bool {
   after.slices.size == before.slices.size - 1 and every t, table in after.catalog.tables {

@@ -30,7 +30,11 @@ test "only a source's loaded days can be marked" {
 
 test "a mark also spoils tables and days that are added later" {
   var session = shop()
-  session.run(["MARK orders 2026-04-10", "LOADED 2026-05-01", "TABLE copy monthly 2026-04 weekly"])
+  session.run([
+    "MARK orders 2026-04-10",
+    "LOADED 2026-05-01 force",
+    "TABLE copy monthly 2026-04 weekly",
+  ])
   expect session.send("TRUST weekly").contains("2026-04-10..2026-04-16 stale")
   expect session.send("TRUST copy").starts_with("  2026-04 stale\n  2026-05 trusted\n")
 }
@@ -73,7 +77,7 @@ test "restoring a stale slice doesn't make it sound" {
 
 test "taking back loaded days doesn't bring back what has expired" {
   var session = short_memory()  // The clicks of 2026-02-09 are the latest to have expired.
-  session.run(["LOADED 2026-04-08"])
+  session.run(["LOADED 2026-04-08 force"])
   if each(false, true) { session.run(["LOADED 2026-04-09"]) }
   session.run(["MARK clicks 2026-02-09"])
   session.confirm()

@@ -68,7 +68,7 @@ fn main() {
       client.check("TABLE t{t} daily 2000-01 {inputs} cost=1000000000", "OK")
     }
 
-    client.check("LOADED 2054-10-03", "OK")
+    client.check("LOADED 2054-10-03 force", "OK")
     client.check("MARK t0 2000-01-01..2054-10-03", "OK")
 
     // Only t1's last four days have their whole window among the ten that t0 keeps.

@@ -49,3 +49,8 @@ proof fn fewer_marks_spoil_less(before: Warehouse, after: Warehouse, t: Size, i:
     fewer_marks_spoil_less(before, after, u, j)
   }
 }
+
+proof fn cut_stays_supplied(before: Warehouse, after: Warehouse, day: Day) {
+  require is_cut(before, after, day)
+  claim if is_supplied(before) { is_supplied(after) }
+}
