@@ -4,7 +4,7 @@ import ./console { shop_rebuilding }
 const odd_words: List<Text> = [
   "orders", "sales", "new", "daily", "monthly", "running", "keep=1", "cost=", "sales:all", ",",
   "..", "é", "0", "1", "20000", "99999999999999999999", "0000-01", "9999-12", "2026-04",
-  "2026-03-02..2026-04-10",
+  "2026-03-02..2026-04-10", "2026-03-03", "9999-12-31", "force",
 ]
 
 test "any bytes are parsed or refused" (line: List<u8>) {

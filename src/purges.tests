@@ -67,10 +67,18 @@ fn Site.load_a_day(edit self) {
   @session.run(["LOADED {date(@today)}"])
 }
 
+// The day stays if it's the first, or the console says that it's in use.
 fn Site.take_back_a_day(edit self) {
-  for table in Table.all { @stored.swap_remove((table, @today)) }
+  if @today == 0 { return }
+  reply = @session.send("LOADED {date(@today - 1)} force")
+  if reply == "ERR used" { return }
+  expect reply.starts_with("OK")
+  for table in Table.all {
+    @stored.swap_remove((table, @today))
+    @short.swap_remove((table, @today))
+  }
+
   @today -= 1
-  @session.run(["LOADED {date(@today)} force"])
 }
 
 // Restores what the plan lists, and confirms it if it's waiting.
@@ -128,7 +136,7 @@ fn Site.finish(edit self) {
 
 fn Site.mark_a_day(edit self) { @session.run(["MARK orders {date(Sim.below(@today + 1))}"]) }
 
-type Event = mark | load | follow_plan | ask | run | report
+type Event = mark | load | take_back | follow_plan | ask | run | report
 
 test "a batch's inputs are really there, no short figure is trusted, and the plan gets finished" {
   simulate(() => {
@@ -140,6 +148,7 @@ test "a batch's inputs are really there, no short figure is trusted, and the pla
         match sim.one_of(Event.all) {
           :mark => site.mark_a_day()
           :load => site.load_a_day()
+          :take_back => site.take_back_a_day()
           :follow_plan => site.follow_plan()
           :ask => site.ask_for_job()
           :run => site.run_job()

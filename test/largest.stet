@@ -85,5 +85,20 @@ fn main() {
     client.check("TABLES", "OK 500 tables")
     client.check("DROP t499", "OK")
     client.check("CLOSE", "OK closed, with slices still stale")
+    client.check("TABLE t499 daily 2000-01 t1:all", "OK")
+    client.check("TRUST t499", "OK untrusted: 20000 of 20000 slices")
+
+    client.check("CONFIRM 507", "OK")
+    client.check("NEXT 10 t2", "OK batch 2 t2 2000-01-01..2000-01-10")
+    client.check("LOADED 2000-01-09 force", "ERR used")
+    client.check("FAILED 2", "OK")
+    client.check("LOADED 2000-01-09 force", "OK")
+
+    // The new days purge the inputs of the batch that's out.
+    client.check("MARK t0 2000-01-01", "OK")
+    client.check("CONFIRM 509", "OK")
+    client.check("NEXT", "OK batch 3 t1 2000-01-01..2000-01-07")
+    client.check("LOADED 2054-10-03 force", "OK")
+    client.check("DONE 3", "OK batch 3 done: 0 trusted, 7 stale")
   })
 }
