@@ -77,19 +77,12 @@ pub fn affected_by(catalog: Catalog, changed: Flags) -> Flags {
   affected
 }
 
-// The slices that read a flagged one. The flags may be from before the catalog gained some slices.
-pub fn readers_of(catalog: Catalog, flags: Flags) -> Flags {
-  claim fits(catalog, result)
-  claim every t, row in result {
-    every i, is_reader in row { is_reader == reads_any(catalog, t, i, flags) }
-  }
-
-  padded = List.filled_by(catalog.tables.size, t => {
+// Fits the flags to a catalog that has grown. Its new slices aren't flagged.
+pub fn padded(catalog: Catalog, flags: Flags) -> Flags {
+  List.filled_by(catalog.tables.size, t => {
     row = flags.get(t) else []
     List.filled_by(catalog.tables[t].timeline.size, i => i < row.size and row[i])
   })
-
-  List.filled_by(padded.size, t => reads_flagged(catalog, t, padded))
 }
 
 // For each slice of table `t`, whether it reads a flagged slice itself.

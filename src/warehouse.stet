@@ -1,7 +1,7 @@
 // The state of every slice, and the rules for how it changes.
 import ./calendar { Day, SliceCount, Span }
 import ./catalog { Catalog, Declaration, Part, place_before_drop, Table }
-import ./lineage { affected_by, combine, fits, Flags, readers_of, reads, reads_any, reads_flagged }
+import ./lineage { affected_by, combine, fits, Flags, padded, reads, reads_any, reads_flagged }
 import ./rejection { Rejection }
 
 part proofs/warehouse
@@ -351,11 +351,16 @@ fn Warehouse.resize_to(edit self, take catalog: Catalog, suspects: Flags) -> Boo
 
   resized =
     List.filled_by(catalog.tables.size, t => resize_row(@slices.get(t) else [], catalog.tables[t]))
-  readers = readers_of(catalog, suspects)
+  flags = padded(catalog, suspects)
   extended = List.filled_by(resized.size, t => {
+    row = resized[t]
     old_size = @slices.get(t)?.size else 0
-    List.filled_by(resized[t].size, i => {
-      if i >= old_size and readers[t][i] { spoil(resized[t][i]) } else { resized[t][i] }
+    if row.size <= old_size { return row }
+    is_reader = reads_flagged(catalog, t, flags)
+    List.filled_by(row.size, i => if i >= old_size and is_reader[i] {
+      spoil(row[i])
+    } else {
+      row[i]
     })
   })
 
