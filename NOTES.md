@@ -1,13 +1,9 @@
 # Notes
 
 ## Open questions
-- **Who corrects the source?** The spec doesn't say. A source slice is never in a plan, since it has no inputs. It's untrusted from when it's marked, and confirming the plan says that it has been corrected.
-- **Does a correction during a rebuild need confirming?** It changes the cost, so here it does. Its slices are stale at once, and no batch is offered until the new plan is confirmed or the mark is taken back.
-- **What does a running total read?** Here it reads its own previous slice, so it's rebuilt one slice at a time. A table that adds up its input from the start each time is declared with a window of `all`.
-- **Is an affected slice in the plan if it has itself expired?** Here it is, since the plan is "exactly" the affected slices. Rebuilding it brings it back.
-- **Does an earlier LOADED bring expired slices back?** Here it doesn't, since the warehouse may really have purged them. So after you undo a day that was mistyped as a later one, RESTORE what it made expire. Bringing them back would spare you that, but could break rule 2.
-- **Is a restored copy up to date?** Here RESTORE is taken to say so. If you restore a corrected or rebuilt slice from a backup that's older than the correction, it's still trusted. The alternative is to rebuild such a slice again.
-- **Who may connect?** The spec names no accounts, so there's no sign-in, and the server listens only on the loopback address.
+- **Should a correction outlive its source?** Here DROP forgets a source's corrected slices along with it, in an open rebuild too. So if you drop a source and all of its readers and declare them again, say to change its `keep`, they're trusted. The alternative is to refuse that DROP until the correction is forgotten.
+- **Should an unconfirmed mark stop CLOSE from forgetting?** Here it doesn't. If only marks make slices stale, CLOSE answers a plain `OK closed` and forgets the earlier correction. The marks stay, and so does all that they spoil.
+- **Should a stale day stay stale if it's taken back and loaded again?** Here it's new. So between a CLOSE and the next CONFIRM, or if the corrected day was taken back too, it can come in trusted with no rebuild. Only go back over days that really don't exist.
 
 ## Rules that must always hold
 1. The plan has every slice whose declared inputs are affected, and no other.
@@ -23,9 +19,10 @@
 
 ## Other rules
 - We can't know when a new table was built. So while a rebuild is open or remembered, it's stale wherever the correction affects it, even through finished slices or days that came in trusted. The plan then needs confirming again.
-- So it does for a new day of an open rebuild, which is stale if it reads a slice that has been corrected, spoiled or rebuilt. Between a CLOSE and the next CONFIRM, a new day is only stale if it reads a stale slice.
+- In an open rebuild, a new day is stale if it directly reads a slice that has been corrected, spoiled or rebuilt, and that needs confirming too. Between a CLOSE and the next CONFIRM, a new day is only stale if it reads a stale slice.
 - A day that came in trusted stays so until something that it reads is spoiled.
 - Between a CLOSE and the next CONFIRM, NEXT, PAUSE and RESUME are refused. If the correction is remembered and nothing is stale or marked, STATUS says `finished`.
+- A correction that was forgotten by an earlier build's CLOSE stays forgotten. Its stale slices still wait for CONFIRM.
 - The current month has a slice as soon as its first day is loaded.
 - A window reads nothing from before its input's first slice.
 - Dates that are partly outside a table are refused, and not trimmed. A day given for a monthly table means its month.
@@ -47,3 +44,12 @@
 - A line of PLAN lists at most 20 ranges of dates. Its totals count them all, and TRUST shows them all.
 - Commands can be in either case, but names and settings are case-sensitive. Blank lines get no reply.
 - A connection is closed if its first line isn't a command, if a line is too long, or after an idle hour.
+
+### Settled by the owner
+- A source slice is never in a plan. It's untrusted from when it's marked, and confirming the plan says that it has been corrected.
+- A correction during a rebuild needs confirming. Its slices are stale at once, and no batch is offered until the new plan is confirmed or the mark is taken back.
+- A running total reads its own previous slice, so it's rebuilt one slice at a time. A table that adds up its input from the start each time is declared with a window of `all`.
+- An affected slice is in the plan even if it has itself expired. Rebuilding it brings it back.
+- An earlier LOADED doesn't bring expired slices back, since the warehouse may really have purged them. After you undo a mistyped day, RESTORE what it made expire.
+- RESTORE is taken to say that the copy is up to date.
+- There's no sign-in, and the server listens only on the loopback address.

@@ -93,6 +93,10 @@ The settings are `running`, for a running total whose slices also read the one b
 
 The quotas are 500 tables, 16 inputs for each, 20,000 days of history, 1,000 batches out, and 4,096 bytes in a line. With 200 tables of ten years, a request takes under 50 ms. At the quotas, the slowest take about 8 s and 250 MB. Four queries run at a time and the rest wait their turn, so a crowd needs about 550 MB.
 
+## Two limits that you have to know
+- **RESTORE is believed.** The copy must be newer than any correction or rebuild of that slice, or its old figures will be trusted.
+- **A day that was built before the rebuild ended must be LOADED before CLOSE.** After that, it comes in trusted unless it reads a slice that's still stale.
+
 ## What's proved
 The numbers are those of the rules in NOTES.md.
 
@@ -106,8 +110,12 @@ The numbers are those of the rules in NOTES.md.
 5. **Nothing is offered while a plan waits to be confirmed or the rebuild is paused.** Only the current plan number confirms, and that goes up whenever the plan may have gained a slice. Work that a new day or table adds, or that CLOSE leaves, waits for CONFIRM. Only RESUME or CLOSE ends a pause.
    - In a rebuild that's confirmed and isn't paused, a batch is handed out whenever a slice is ready, up to the quota.
 6. **No slice is in two batches at once,** and the batches have exactly the slices that are out.
+7. Surviving a crash is only tested.
+8. **A new table is stale wherever a correction affects it,** however indirectly. Confirming records each corrected slice. For as long as that slice exists, only a CLOSE that leaves no confirmed work forgets it.
+9. **A batch can't make a slice sound if one of its inputs expired while it was out,** even if that input has been restored.
+10. **Only a LOADED with `force` takes slices from a table.** It takes none that's marked or out, and leaves the state of the others as it was.
 
-Several of those rely on the state being valid (`Backfill.is_valid`). That's proved too: a new store is valid, every request keeps it so, what's loaded is what was saved, and queries are answered from that.
+Several of those rely on the state being valid (`Backfill.is_valid`). That's proved too: a new store is valid, every request keeps it so, what's loaded is what was saved, and queries are answered from that. In data from an earlier build, a slice may be out with an expired input, so the server makes any such slice stale as it starts. It can't tell if that input has already been restored.
 
 ### Where the proofs stop
 - They run from a parsed request to the values that its reply is written from. They're about the calls that return, and only the change that a report makes is proved not to panic, not its reply.
@@ -122,10 +130,11 @@ Each load checks at run time that the tables are numbered in order, read only ea
 - That analysts who race are served one after the other.
 - Parsing requests and writing replies, including whether an untrusted slice is called `wrong`, `stale` or `rebuilding`, and the advice in STATUS.
 - That each command calls the right operation with its arguments. It's proved of DONE, FAILED and PAUSE, and that nothing but CONFIRM confirms.
-- When LOADED, SOURCE, TABLE and DROP are refused.
+- When LOADED, SOURCE, TABLE and DROP are refused, apart from rule 10.
+- That an expired input alone needs no CONFIRM, and that an earlier build's data is mended at startup.
 - A plan's totals, what it says to restore, and what's blocked.
 
-src/model.tests compares random sessions with a slow model. They use every command that changes something, and check PLAN, STATUS, BATCHES and TRUST after each step. src/purges.tests checks each batch against what a simulated warehouse really holds. src/main.tests simulates crashes during each such command, and races between some pairs of them. test/largest.stet runs the built server at its quotas, with 1 GB and up to 60 clients.
+src/model.tests compares random sessions with a slow model. They use every command that changes something, and check PLAN, STATUS, BATCHES and TRUST after each step. src/purges.tests checks each batch, and the figures that it makes trusted, against what a simulated warehouse really holds. src/main.tests simulates crashes during each such command, and races between some pairs of them. test/largest.stet runs the built server at its quotas, with 1 GB and up to 60 clients.
 
 ## The code
 - **calendar**, **catalog** and **lineage** say what each slice reads, and follow that to what a change affects.
