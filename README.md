@@ -111,9 +111,9 @@ The numbers are those of the rules in NOTES.md.
    - In a rebuild that's confirmed and isn't paused, a batch is handed out whenever a slice is ready, up to the quota.
 6. **No slice is in two batches at once,** and the batches have exactly the slices that are out.
 7. Surviving a crash is only tested.
-8. **A new table is stale wherever a correction affects it,** however indirectly. Confirming records each corrected slice. For as long as that slice exists, only a CLOSE that leaves no confirmed work forgets it.
+8. **A new table is stale wherever a correction affects it,** however indirectly. Confirming records each corrected slice. For as long as that slice exists, only CLOSE forgets it, and only if nothing is stale apart from what unconfirmed marks spoil.
 9. **A batch can't make a slice sound if one of its inputs expired while it was out,** even if that input has been restored.
-10. **Only a LOADED with `force` takes slices from a table.** It takes none that's marked or out, and leaves the state of the others as it was.
+10. **Only a LOADED with `force` takes slices from a table.** Going back takes none that's marked or out, and leaves the state of the others as it was.
 
 Several of those rely on the state being valid (`Backfill.is_valid`). That's proved too: a new store is valid, every request keeps it so, what's loaded is what was saved, and queries are answered from that. In data from an earlier build, a slice may be out with an expired input, so the server makes any such slice stale as it starts. It can't tell if that input has already been restored.
 

@@ -51,7 +51,7 @@ pub type Backfill { pub readonly warehouse: Warehouse, pub readonly progress: Pr
   claim every pub method {
     if fails { identical(self, old self) }
   }
-  // Only a report makes a slice sound, and nothing revives a batch that a correction has outdated.
+  // Only a report makes a slice sound, and nothing revives a slice that has been outdated.
   claim every pub method except [report, go_back] {
     if (old self).is_valid() { forgets_no_work(old @warehouse, @warehouse) }
   }

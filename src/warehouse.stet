@@ -182,7 +182,7 @@ pub spec fn is_purge(before: Warehouse, after: Warehouse) -> Bool {
   }
 }
 
-// Whether some slice is unsound that was sound before, or is new.
+// Whether one of the unsound slices is new, or was sound before.
 pub spec fn adds_unsound_slice(before: Warehouse, after: Warehouse) -> Bool {
   any t, row in after.slices {
     any i, slice in row {
@@ -357,10 +357,8 @@ fn Warehouse.resize_to(edit self, take catalog: Catalog, suspects: Flags) -> Boo
     old_size = @slices.get(t)?.size else 0
     if row.size <= old_size { return row }
     is_reader = reads_flagged(catalog, t, flags)
-    List.filled_by(row.size, i => if i >= old_size and is_reader[i] {
-      spoil(row[i])
-    } else {
-      row[i]
+    List.filled_by(row.size, i => {
+      if i >= old_size and is_reader[i] { spoil(row[i]) } else { row[i] }
     })
   })
 
