@@ -1,12 +1,10 @@
 # Notes
 
 ## Open questions
-- **Should a correction outlive its source?** Here DROP forgets a source's corrected slices along with it, in an open rebuild too. So if you drop a source and all of its readers and declare them again, say to change its `keep`, they're trusted. The alternative is to refuse that DROP until the correction is forgotten.
-- **Should an unconfirmed mark stop CLOSE from forgetting?** Here it doesn't. If only marks make slices stale, CLOSE answers a plain `OK closed` and forgets the earlier correction. The marks stay, and so does all that they spoil.
-- **Should a stale day stay stale if it's taken back and loaded again?** Here it's new. So between a CLOSE and the next CONFIRM, or if the corrected day was taken back too, it can come in trusted with no rebuild. Only go back over days that really don't exist.
+- **Should the upgrade that adds refills change the plan number?** Here it doesn't, as no restart does. So a number that the earlier build showed also confirms the refills that PLAN now lists under it. Look at PLAN again after upgrading.
 
 ## Rules that must always hold
-1. The plan has every slice whose declared inputs are affected, and no other.
+1. The plan rebuilds every slice whose declared inputs are affected, and no other.
 2. I'm never offered a slice before all of its inputs are sound, and none of them has expired.
 3. A new correction makes the finished slices that it affects stale again, and a batch that was already out can't make them trusted.
 4. A figure that I'm told to trust wasn't built from one that I can't trust.
@@ -16,6 +14,9 @@
 8. Until I CLOSE with nothing left to rebuild, any table that I declare is stale wherever a corrected source slice affects it.
 9. A batch never makes a slice trusted if one of its inputs expired between NEXT and DONE.
 10. Without `force`, LOADED never removes a slice.
+11. A refill never changes any slice's standing, and brings a slice back only if all of its inputs stayed sound and unexpired from NEXT to DONE.
+12. I'm only offered a refill that the remaining rebuild needs, and that a plan I confirmed covers.
+13. Nothing in a table expires while it's held.
 
 ## Other rules
 - We can't know when a new table was built. So while a rebuild is open or remembered, it's stale wherever the correction affects it, even through finished slices or days that came in trusted. The plan then needs confirming again.
@@ -26,18 +27,23 @@
 - The current month has a slice as soon as its first day is loaded.
 - A window reads nothing from before its input's first slice.
 - Dates that are partly outside a table are refused, and not trimmed. A day given for a monthly table means its month.
-- Whenever a table gains a slice, everything older than its `keep` expires, even if it had been restored or rebuilt.
-- We can't know when a batch's job ran. So if its table gains a slice while it's out, even one that's taken back or was there before, DONE leaves its expired slices expired. If they're still there, say so with RESTORE.
+- Whenever a table that isn't held gains a slice, everything older than its `keep` expires, even if it had been restored, rebuilt or refilled.
+- We can't know when a batch's job ran. So if its table is purged while it's out, even for a slice that's taken back or was there before, DONE leaves its expired slices expired. A later HOLD doesn't undo that. If a rebuild's slices are still there, say so with RESTORE, but never a refill's.
 - Restoring a stale slice doesn't make it sound.
 - Given a month or a range, a table begins with its first day. LOADED refuses both, with `ERR syntax`.
 - A LOADED that needs `force` and lacks it is `ERR dates`. A needless `force` is harmless, and none is needed while there are no tables.
 - LOADED can go back at any stage. The later slices are forgotten, and are new if they're loaded again. The rest keep their standing and their expiry, and need no CONFIRM for that.
 - Going back is `ERR dates` if a table would have no slice, and otherwise `ERR used` if it would remove one that's marked or in a batch that's out.
-- If a new day, a new table or CLOSE left work to confirm, removing that work by DROP or by going back only spares the CONFIRM if nothing else is stale or out in a batch.
+- If a new day, a new table or CLOSE left work to confirm, removing that work by DROP or by going back only spares the CONFIRM if nothing else is left to rebuild.
 - The plan number changes with every MARK, UNMARK, RESTORE, LOADED, SOURCE, TABLE, DROP and CLOSE. Batches don't change it, since they only make the plan smaller.
 - A batch never times out, and belongs to no connection. Anyone can report it, once.
 - A slice that's spoiled while it's out isn't offered again until its batch is reported, so an old job can't overwrite a new one.
 - A slice is stale as soon as one of its inputs expires while it's out, and DONE leaves it so, even after a RESTORE. It's offered again once its batch is reported and its inputs are back, with no CONFIRM for that alone.
+- PLAN lists a refill that's out for as long as the rebuild needs it, and one that only a blocked slice reads.
+- A mark that isn't confirmed doesn't stop DONE from refilling a slice, which is stale for as long as the mark spoils it. A new day that spoils the slice does stop it.
+- A refill batch stays out, and can still refill its slices, when nothing needs them any more. STATUS doesn't say `finished` until it's reported.
+- An earlier build didn't save which plan a finished slice was in. So refilling one that it had already rebuilt waits for CONFIRM.
+- A corrected slice that's marked again shows as `wrong`, and still stops its source from being dropped.
 - NEXT takes from the first declared table that has something ready. To get past a batch that keeps failing, name another table, or leave that batch out.
 - Batches can be reported during a pause or while planning. Confirming doesn't end a pause, but CLOSE does.
 - CLOSE is refused while a batch is out, and so is dropping that batch's table.
@@ -51,5 +57,8 @@
 - A running total reads its own previous slice, so it's rebuilt one slice at a time. A table that adds up its input from the start each time is declared with a window of `all`.
 - An affected slice is in the plan even if it has itself expired. Rebuilding it brings it back.
 - An earlier LOADED doesn't bring expired slices back, since the warehouse may really have purged them. After you undo a mistyped day, RESTORE what it made expire.
+- Dropping a source mustn't lose its correction, so that's refused until a CLOSE has forgotten it.
+- If only unconfirmed marks make slices stale, CLOSE answers a plain `OK closed` and forgets the earlier correction. The marks stay, and so does all that they spoil.
+- A stale day that's taken back and loaded again is new. So between a CLOSE and the next CONFIRM, or if the corrected day was taken back too, it can come in trusted. Only go back over days that really don't exist.
 - RESTORE is taken to say that the copy is up to date.
 - There's no sign-in, and the server listens only on the loopback address.
