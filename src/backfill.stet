@@ -316,6 +316,7 @@ pub fn Backfill.drop(edit self, name: Name) {
     any t, table in (old @warehouse).catalog.tables {
       table.name == name
         and not (old @warehouse).catalog.has_reader(t)
+        and not (old @warehouse).is_corrected_source(t)
         and is_drop(old @warehouse, @warehouse, t)
     }
   }

@@ -1,4 +1,4 @@
-import ./console { Session, shop, shop_rebuilding, short_memory, weekly_orders }
+import ./console { Session, shop, shop_rebuilding, short_memory, staged_orders, weekly_orders }
 
 test "tables are listed as they were declared, and grow as days are loaded" {
   var session = shop()
@@ -139,6 +139,21 @@ test "a table can be dropped unless it's in use, and the others keep their input
   expect session.send("DROP weekly") == "ERR missing"
   expect session.send("TABLES").ends_with(" revenue running cost=1\nOK 4 tables")
   expect session.rebuild() == ["lifetime 2026-03", "lifetime 2026-04"]
+}
+
+test "a corrected source can't be dropped until CLOSE forgets its correction" {
+  var session = staged_orders()
+  session.run(["MARK orders 2026-03-10"])
+  session.confirm()
+  if each(false, true) {
+    expect session.send("CLOSE") == "OK closed, with slices still stale"
+  }
+
+  if each(false, true) { session.run(["MARK orders 2026-03-10"]) }
+  session.run(["DROP avg3", "DROP stg"])
+  expect session.send("DROP orders") == "ERR used"
+  expect session.send("CLOSE") == "OK closed"
+  expect session.send("DROP orders") == "OK dropped orders"
 }
 
 test "a monthly table can begin with the current month, given as a day that's still to come" {

@@ -321,13 +321,22 @@ pub spec fn is_drop(before: Warehouse, after: Warehouse, dropped: Int) -> Bool {
   }
 }
 
+pub spec fn Warehouse.is_corrected_source(self, t: Int) -> Bool {
+  @catalog.tables[t].inputs.is_empty() and any slice in @slices[t] { slice.status is :redone }
+}
+
 pub fn Warehouse.drop(edit self, t: Size) {
   require t < @slices.size
-  claim fails == (old @catalog).has_reader(t)
+  claim fails == ((old @catalog).has_reader(t) or (old self).is_corrected_source(t))
   claim if succeeds { is_drop(old self, self, t) }
 
   var catalog = copy @catalog
   catalog.drop(t)
+  table = @catalog.tables[t]
+  if table.inputs.is_empty() and @slices[t].any(slice => slice.status is :redone) {
+    fail Rejection(:used, "{table.name} has been corrected, so finish and CLOSE the rebuild first")
+  }
+
   @catalog = catalog
   _ = @slices.remove(t)
 }
