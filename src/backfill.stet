@@ -3,8 +3,8 @@ import ./calendar { Day, SliceCount, Span }
 import ./catalog { Catalog, Declaration, Name, Part }
 import ./rejection { Rejection }
 import ./warehouse {
-  adds_no_work, is_consistent, is_cut, is_drop, is_purge, is_ready, is_resize, is_update, Outcome,
-  Slice, Warehouse,
+  adds_no_work, is_consistent, is_cut, is_drop, is_hold, is_purge, is_ready, is_resize, is_update,
+  Outcome, Slice, Warehouse,
 }
 
 const max_open_batches = 1_000
@@ -26,7 +26,7 @@ pub data Batch {
   table: Name,
   span: Span,
 
-  // Its table has gained a slice since it was handed out, if that now has more slices than this.
+  // Its table has been purged since it was handed out, if that now has more slices than this.
   // So 0 means that it has, or that an earlier build didn't save its size.
   table_size: Size = 0,
 }
@@ -65,6 +65,13 @@ pub type Backfill { pub readonly warehouse: Warehouse, pub readonly progress: Pr
       keeps_true(old @warehouse, @warehouse, slice => slice.is_expired)
     }
   }
+  // **Holds.** Nothing in a held table expires, and it stays held until it's released or dropped.
+  claim every pub method {
+    if (old self).is_valid() { spares_held_tables(old @warehouse, @warehouse) }
+  }
+  claim every pub method except [set_held] {
+    if (old self).is_valid() { keeps_holds(old @warehouse.catalog, @warehouse.catalog) }
+  }
   // A correction isn't forgotten: a mark stays until it's taken back or confirmed.
   claim every pub method except [set_marks, confirm] {
     if (old self).is_valid() {
@@ -89,7 +96,7 @@ pub type Backfill { pub readonly warehouse: Warehouse, pub readonly progress: Pr
     @progress.last_batch_number >= old @progress.last_batch_number
   }
   // A batch stays as it was handed out until it's reported.
-  claim every pub method except [next_batch, report, go_back] {
+  claim every pub method except [next_batch, report, load_through, go_back] {
     @progress.batches == old @progress.batches
   }
   // A pause lasts until RESUME or CLOSE.
@@ -147,6 +154,26 @@ spec fn keeps_true(before: Warehouse, after: Warehouse, test: pure fn(Slice) -> 
           table.timeline.first == was.timeline.first and test(after.slices[u][i])
         }
       }
+    }
+  }
+}
+
+spec fn spares_held_tables(before: Warehouse, after: Warehouse) -> Bool {
+  every t, was in before.catalog.tables {
+    every u, table in after.catalog.tables {
+      every i, slice in after.slices[u] {
+        if table.name == was.name and was.is_held and slice.is_expired {
+          before.slice_or_new(t, i).is_expired
+        }
+      }
+    }
+  }
+}
+
+spec fn keeps_holds(before: Catalog, after: Catalog) -> Bool {
+  every was in before.tables {
+    every table in after.tables {
+      if table.name == was.name { table.is_held == was.is_held }
     }
   }
 }
@@ -243,6 +270,8 @@ pub fn Backfill.load_through(edit self, day: Day, is_forced: Bool) {
 
   claim if succeeds and not @progress.phase.is_open { is_resize(old @warehouse, @warehouse, []) }
   claim if succeeds { is_purge(old @warehouse, @warehouse) }
+  claim keeps_batches(old self, self)
+  claim if (old self).is_valid() { notes_purges(old self, self) }
 
   if @catalog().loaded is some(loaded) and not @catalog().tables.is_empty() {
     if day < loaded { fail Rejection(:dates, "going back needs force") }
@@ -253,7 +282,9 @@ pub fn Backfill.load_through(edit self, day: Day, is_forced: Bool) {
 
   // A day that's loaded during a rebuild may have been built before its inputs were finished.
   suspects = if @progress.phase.is_open { @warehouse.touched() } else { [] }
+  before = copy @catalog()
   @note_growth(@warehouse.load_through(day, suspects))
+  @note_table_sizes(before)
 }
 
 // Says that the days after this one don't exist, as when a later one was mistyped.
@@ -268,22 +299,8 @@ pub fn Backfill.go_back(edit self, day: Day) {
       == (old @progress.has_unconfirmed_slices and not @warehouse.is_sound())
   }
 
-  // The batches are as they were, and so is whether each one's table has gained a slice.
-  claim @progress.batches.size == old @progress.batches.size
-  claim every at, batch in @progress.batches {
-    batch == Batch { ..(old @progress.batches)[at], table_size: batch.table_size }
-  }
-
-  claim if (old self).is_valid() {
-    every at, batch in @progress.batches {
-      every t, table in @warehouse.catalog.tables {
-        if table.name == batch.table {
-          (table.timeline.size > batch.table_size)
-            == ((old @warehouse).slices[t].size > (old @progress.batches)[at].table_size)
-        }
-      }
-    }
-  }
+  claim keeps_batches(old self, self)
+  claim if (old self).is_valid() { notes_purges(old self, self) }
 
   before = copy @catalog()
   @warehouse.go_back(day)
@@ -301,13 +318,53 @@ pub fn Backfill.go_back(edit self, day: Day) {
     }
   }
 
+  @note_table_sizes(before)
+  @note_removal()
+}
+
+// The batches are as they were, apart from their tables' sizes.
+spec fn keeps_batches(before: Backfill, after: Backfill) -> Bool {
+  after.progress.batches.size == before.progress.batches.size
+    and every at, batch in after.progress.batches {
+      batch == Batch { ..before.progress.batches[at], table_size: batch.table_size }
+    }
+}
+
+// A batch's table counts as purged just if it did before, or has now gained a slice with no hold.
+spec fn notes_purges(before: Backfill, after: Backfill) -> Bool {
+  every at, batch in after.progress.batches {
+    every t, table in after.warehouse.catalog.tables {
+      old_size = before.warehouse.slices[t].size
+      if table.name == batch.table {
+        (table.timeline.size > batch.table_size)
+          == (old_size > before.progress.batches[at].table_size
+            or (table.timeline.size > old_size and not table.is_held))
+      }
+    }
+  }
+}
+
+// Going back doesn't undo a purge, and a held table grows without one.
+fn Backfill.note_table_sizes(edit self, before: Catalog) {
   @progress.batches = @progress.batches.map(batch => {
     t = @part_of(batch).table
-    was_purged = before.tables[t].timeline.size > batch.table_size
-    Batch { ..batch, table_size: if was_purged { 0 } else { @catalog().tables[t].timeline.size } }
+    table = @catalog().tables[t]
+    (old_size, size) = (before.tables[t].timeline.size, table.timeline.size)
+    was_purged = old_size > batch.table_size or (size > old_size and not table.is_held)
+    Batch { ..batch, table_size: if was_purged { 0 } else { size } }
   })
+}
 
-  @note_removal()
+pub fn Backfill.set_held(edit self, name: Name, is_held: Bool) {
+  claim succeeds == any table in (old @warehouse).catalog.tables { table.name == name }
+  claim @progress == old @progress
+  claim if succeeds {
+    any t, table in (old @warehouse).catalog.tables {
+      table.name == name and is_hold(old @warehouse, @warehouse, t, is_held)
+    }
+  }
+
+  @warehouse.set_held(@catalog().find(name), is_held)
 }
 
 pub fn Backfill.drop(edit self, name: Name) {
@@ -552,11 +609,11 @@ pub fn Backfill.report(edit self, number: Int, outcome: Outcome) -> Part {
 
   // **Reporting.** Only that batch's slices change. They become sound if it's done, unless a
   // correction has outdated them, and otherwise they're stale. An expired one only comes back if
-  // its table hasn't gained a slice since the batch was handed out.
+  // its table hasn't been purged since the batch was handed out.
   claim if succeeds {
     table = @warehouse.catalog.tables[result.table]
     any batch in old @progress.batches {
-      has_grown = table.timeline.size > batch.table_size
+      was_purged = table.timeline.size > batch.table_size
       batch.number == number
         and batch.table == table.name
         and batch.span == result.span
@@ -564,7 +621,7 @@ pub fn Backfill.report(edit self, number: Int, outcome: Outcome) -> Part {
           old @warehouse,
           @warehouse,
           result,
-          slice => slice.reported(outcome, has_grown),
+          slice => slice.reported(outcome, was_purged),
         )
     }
   }

@@ -28,7 +28,13 @@ pub data Settings {
 }
 
 // A table with no inputs is a source.
-pub data Table { name: Name, timeline: Timeline, inputs: List<Input>, settings: Settings }
+pub data Table {
+  name: Name,
+  timeline: Timeline,
+  inputs: List<Input>,
+  settings: Settings,
+  is_held: Bool = false,  // Its purge is switched off.
+}
 
 pub fn Table.is_past_retention(self, position: Int) -> Bool {
   @settings.keep is some(keep) and position < @timeline.size - keep
@@ -114,6 +120,7 @@ pub fn Catalog.declare(edit self, declaration: Declaration) {
     added = @tables[@tables.size - 1]
     added.name == declaration.name
       and added.settings == declaration.settings
+      and not added.is_held
       and added.timeline.grain == declaration.grain
       and added.timeline.has_day(0, declaration.since)
       and added.inputs.size == declaration.inputs.size
@@ -170,6 +177,7 @@ pub fn Catalog.drop(edit self, t: Size) {
       table.name == was.name
         and table.timeline == was.timeline
         and table.settings == was.settings
+        and table.is_held == was.is_held
         and table.inputs.size == was.inputs.size
         and every k, input in table.inputs {
           input.window == was.inputs[k].window

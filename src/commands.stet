@@ -18,6 +18,11 @@ pub fn run(edit backfill: Backfill, command: Command) -> Text {
 
   claim if succeeds and command is :pause { backfill.progress.phase is :paused }
 
+  // Only HOLD begins a hold, and only RELEASE takes one off.
+  claim before Backfill.set_held(_, table, is_held) {
+    command == if is_held { :hold(table) } else { :release(table) }
+  }
+
   // Only a LOADED with force takes slices from a table.
   claim if (old backfill).is_valid() and command is not :loaded(_, true) {
     removes_no_slice(old backfill.warehouse, backfill.warehouse)
@@ -58,6 +63,14 @@ pub fn run(edit backfill: Backfill, command: Command) -> Text {
       part = backfill.catalog().select(selection)
       backfill.restore(part)
       "OK restored {backfill.catalog().format(part)}"
+    }
+    :hold(name) => {
+      backfill.set_held(name, true)
+      "OK held {name}"
+    }
+    :release(name) => {
+      backfill.set_held(name, false)
+      "OK released {name}"
     }
     :confirm(revision) => {
       backfill.confirm(revision)

@@ -32,6 +32,7 @@ type Model {
   batches: Map<Text, List<Cell>> = Map(),
   hopeful: Set<Cell> = Set(),  // out in a batch, with the same inputs as when it was offered
   purged: Set<Cell> = Set(),   // in a table that has been purged since it was last offered
+  held: Set<Int> = Set(),
   has_rebuild: Bool = false,
   is_remembered: Bool = false,  // The last CLOSE left stale slices.
   is_paused: Bool = false,
@@ -119,7 +120,8 @@ fn Model.reshape(edit self) {
   var all = List<Cell>()
   for t, table in @tables {
     cells = @list_cells(t)
-    if table.keep is some(keep) and cells.size > (before.get(t)?.size else 0) {
+    has_grown = cells.size > (before.get(t)?.size else 0)
+    if table.keep is some(keep) and has_grown and not @held.has(t) {
       @expired.extend(cells.first_items(max(cells.size - keep, 0)))
       @purged.extend(cells)
     }
@@ -357,8 +359,19 @@ fn Model.drop(edit self, edit session: Session, table: Int) {
 
   @revise(edit session, "DROP t{table}")
   @tables.retain((t, _) => t != table)
+  @held.swap_remove(table)
   @reshape()
   if @unsound.is_empty() { @has_unseen_work = false }
+}
+
+fn Model.set_held(edit self, edit session: Session, table: Int, is_held: Bool) {
+  if is_held {
+    expect session.send("HOLD t{table}") == "OK held t{table}"
+    @held.add(table)
+  } else {
+    expect session.send("RELEASE t{table}") == "OK released t{table}"
+    @held.swap_remove(table)
+  }
 }
 
 fn Model.any_table(self) -> Int { sim.one_of(@tables.keys()) }
@@ -479,6 +492,7 @@ table Step        | rebuilding: Size | reshaping: Size {
   drop            | 1                | 7
   close           | 1                | 3
   pause_or_resume | 1                | 1
+  hold_or_release | 2                | 2
   confirm         | 6                | 5
   next            | 6                | 4
   next_of_table   | 3                | 3
@@ -509,6 +523,7 @@ fn Model.step(edit self, edit session: Session, step: Step) {
     :drop => @drop(edit session, @any_table())
     :close => @close(edit session)
     :pause_or_resume => @set_paused(edit session, not @is_paused and Sim.below(2) == 0)
+    :hold_or_release => @set_held(edit session, @any_table(), Sim.below(2) == 0)
     :confirm => @confirm(edit session)
     :next => @next(edit session, none)
     :next_of_table => @next(edit session, @any_table())

@@ -19,6 +19,8 @@ pub type Command =
   | mark(Selection)
   | unmark(Selection)
   | restore(Selection)
+  | hold(Name)
+  | release(Name)
   | confirm(revision: Int)
   | next(limit: SliceCount, table: Name?)
   | report(batch: Int, outcome: Outcome)
@@ -36,6 +38,8 @@ pub table Verb | usage: Str                                 | purpose: Str {
   unmark       | "UNMARK source [dates]"                    | "take back marks that aren't confirmed"
   plan         | "PLAN"                                     | "show the cost and the expired inputs"
   restore      | "RESTORE table dates"                      | "say that these expired slices are back"
+  hold         | "HOLD table"                               | "say that its purge is switched off"
+  release      | "RELEASE table"                            | "say that its purge is on again"
   confirm      | "CONFIRM plan-number"                      | "start, once the sources are corrected"
   next         | "NEXT [count] [table]"                     | "get a batch to rebuild"
   done         | "DONE batch"                               | "report that a batch was rebuilt"
@@ -67,6 +71,8 @@ pub fn parse(line: [u8]) -> Request {
     (:unmark, [name] | [name, _]) => :command(:unmark(parse_selection(name, words.get(2))))
     (:plan, []) => :query(:plan)
     (:restore, [name, dates]) => :command(:restore(parse_selection(name, dates)))
+    (:hold, [name]) => :command(:hold(parse_name(name)))
+    (:release, [name]) => :command(:release(parse_name(name)))
     (:confirm, [revision]) => :command(:confirm(parse_number(revision)))
     (:next, []) => :command(:next(default_batch_size, none))
     (:next, [count]) if count[0].is_digit() => :command(:next(parse_count(count), none))

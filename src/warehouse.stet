@@ -169,15 +169,16 @@ pub spec fn is_resize(before: Warehouse, after: Warehouse, suspects: Flags) -> B
   }
 }
 
-// **Retention.** A table that gains a slice loses all but its newest ones. No other slice expires,
-// and none comes back.
+// **Retention.** A table that gains a slice loses all but its newest ones, unless it's held. No
+// other slice expires, and none comes back.
 pub spec fn is_purge(before: Warehouse, after: Warehouse) -> Bool {
   every t, row in after.slices {
     has_grown = t >= before.slices.size or before.slices[t].size < row.size
+    is_purged = has_grown and not after.catalog.tables[t].is_held
     kept = after.catalog.tables[t].settings.keep else row.size
     every i, slice in row {
       slice.is_expired
-        == (before.slice_or_new(t, i).is_expired or (has_grown and i < row.size - kept))
+        == (before.slice_or_new(t, i).is_expired or (is_purged and i < row.size - kept))
     }
   }
 }
@@ -408,8 +409,25 @@ fn resize_row(row: [Slice], table: Table) -> List<Slice> {
   if table.timeline.size <= row.size { return copy row[..table.timeline.size] }
   List.filled_by(table.timeline.size, i => {
     slice = row.get(i) else Slice {}
-    Slice { ..slice, is_expired: slice.is_expired or table.is_past_retention(i) }
+    is_purged = not table.is_held and table.is_past_retention(i)
+    Slice { ..slice, is_expired: slice.is_expired or is_purged }
   })
+}
+
+// Whether a table is now held or not, as given, and nothing else has changed.
+pub spec fn is_hold(before: Warehouse, after: Warehouse, t: Int, is_held: Bool) -> Bool {
+  after.slices == before.slices
+    and after.catalog.loaded == before.catalog.loaded
+    and every u, table in before.catalog.tables {
+      after.catalog.tables[u] == if u == t { Table { ..table, is_held } } else { table }
+    }
+}
+
+pub fn Warehouse.set_held(edit self, t: Size, is_held: Bool) {
+  require t < @slices.size
+  claim is_hold(old self, self, t, is_held)
+
+  @catalog.tables[t].is_held = is_held
 }
 
 pub fn Warehouse.restore(edit self, part: Part) {
