@@ -74,7 +74,7 @@ A *slice* is one day of a daily table, or one month of a monthly one. Dates are 
 | `TABLE name daily\|monthly since inputs [settings]` | Declares a table that reads earlier ones. |
 | `TABLES`, `DROP table` | Lists the tables, or forgets one that nothing reads. A source can't be dropped while it has a `redone` slice. |
 | `MARK source dates`, `UNMARK source [dates]` | Says that those dates were wrong, or takes that back before it's confirmed. |
-| `PLAN` | Shows what to `rebuild` and its cost, the `expired` inputs, which of those you have to `restore` because the plan won't rebuild them, and what's `blocked` until then. |
+| `PLAN` | Shows what to `rebuild` and `refill`, and the costs. It then shows the `expired` inputs of what's rebuilt, which of those you have to `restore` because the plan won't bring them back, and what's `blocked` until then. |
 | `RESTORE table dates` | Says that you've brought expired slices back. |
 | `HOLD table`, `RELEASE table` | Says that you've switched that table's purge off, or on again. Nothing in it expires while it's held, and nothing comes back. A hold lasts until `RELEASE` or `DROP`, even through `CLOSE`. After `RELEASE`, the table's next new slice purges it as usual. |
 | `CONFIRM number` | Accepts that plan, and says that the marked sources have been corrected. |

@@ -15,6 +15,10 @@ pub fn combine<T, R>(grid: [List<T>], flags: Flags, f: pure fn(T, Bool) -> R) ->
   List.filled_by(grid.size, t => List.filled_by(grid[t].size, i => f(grid[t][i], flags[t][i])))
 }
 
+pub fn without(flags: Flags, others: Flags) -> Flags {
+  combine(flags, others, (is_flagged, is_other) => is_flagged and not is_other)
+}
+
 // Whether slice `i` of table `t` is declared to read slice `j` of table `u`.
 pub spec fn reads(catalog: Catalog, t: Int, i: Int, u: Int, j: Int) -> Bool {
   if not (0 <= u <= t < catalog.tables.size) { return false }
@@ -30,6 +34,13 @@ pub spec fn reads(catalog: Catalog, t: Int, i: Int, u: Int, j: Int) -> Bool {
 pub spec fn reads_any(catalog: Catalog, t: Int, i: Int, flags: Flags) -> Bool {
   any u, row in flags {
     any j, is_flagged in row { is_flagged and reads(catalog, t, i, u, j) }
+  }
+}
+
+// Whether a flagged slice reads slice `j` of table `u`.
+pub spec fn is_read_by_any(catalog: Catalog, u: Int, j: Int, flags: Flags) -> Bool {
+  any t, row in flags {
+    any i, is_flagged in row { is_flagged and reads(catalog, t, i, u, j) }
   }
 }
 
@@ -75,6 +86,82 @@ pub fn affected_by(catalog: Catalog, changed: Flags) -> Flags {
   }
 
   affected
+}
+
+// Adds the slices that read the seeds, however indirectly, without leaving those `within`.
+pub fn spread_to_readers(catalog: Catalog, seeds: Flags, within: Flags) -> Flags {
+  require fits(catalog, seeds) and fits(catalog, within)
+  claim fits(catalog, result)
+  claim every t, row in result {
+    every i, is_found in row {
+      is_found == (seeds[t][i] or (within[t][i] and reads_any(catalog, t, i, result)))
+    }
+  }
+
+  var found = copy seeds
+  for t, table in catalog.tables {
+    if not within[t].has(true) { continue }
+    is_reader = reads_upstream(catalog, t, found)
+    found[t] = spread_along(seeds[t], within[t], is_reader, table.settings.is_running)
+  }
+
+  found
+}
+
+// Adds the slices that the seeds read, however indirectly, without leaving those `within`.
+pub fn spread_to_inputs(catalog: Catalog, seeds: Flags, within: Flags) -> Flags {
+  require fits(catalog, seeds) and fits(catalog, within)
+  claim fits(catalog, result)
+  claim every u, row in result {
+    every j, is_found in row {
+      is_found == (seeds[u][j] or (within[u][j] and is_read_by_any(catalog, u, j, result)))
+    }
+  }
+
+  var found = copy seeds
+  for u, table in reverse catalog.tables {
+    if not within[u].has(true) { continue }
+    is_input = read_by_flagged(catalog, u, found)
+    found[u] = spread_back(seeds[u], within[u], is_input, table.settings.is_running)
+  }
+
+  found
+}
+
+// In a running total, a slice is also reached from the one before it.
+fn spread_along(seeds: [Bool], within: [Bool], direct: [Bool], is_running: Bool) -> List<Bool> {
+  require within.size == seeds.size and direct.size == seeds.size
+  claim result.size == seeds.size
+  claim every i in 0..seeds.size {
+    is_reached = direct[i] or (is_running and i > 0 and result[i - 1])
+    result[i] == (seeds[i] or (within[i] and is_reached))
+  }
+
+  var found = copy seeds
+  for i in 0..seeds.size {
+    is_reached = direct[i] or (is_running and i > 0 and found[i - 1])
+    if within[i] and is_reached { found[i] = true }
+  }
+
+  found
+}
+
+// Going the other way, it's reached from the one after it.
+fn spread_back(seeds: [Bool], within: [Bool], direct: [Bool], is_running: Bool) -> List<Bool> {
+  require within.size == seeds.size and direct.size == seeds.size
+  claim result.size == seeds.size
+  claim every i in 0..seeds.size {
+    is_reached = direct[i] or (is_running and i + 1 < seeds.size and result[i + 1])
+    result[i] == (seeds[i] or (within[i] and is_reached))
+  }
+
+  var found = copy seeds
+  for i in reverse 0..seeds.size {
+    is_reached = direct[i] or (is_running and i + 1 < seeds.size and found[i + 1])
+    if within[i] and is_reached { found[i] = true }
+  }
+
+  found
 }
 
 // Fits the flags to a catalog that has grown. Its new slices aren't flagged.
@@ -231,6 +318,7 @@ fn flag_inputs(
         or any i in 0..reader.size { flags[i] and is_in_window(reader, i, window, input, j) })
   }
 
+  if not flags.has(true) { return }
   latest = latest_flags(flags)
   for j in 0..input.size {
     span = input.readers_in(j, window, reader)

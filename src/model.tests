@@ -89,6 +89,31 @@ fn Model.affected(self, changed: Set<Cell>) -> Set<Cell> {
   found
 }
 
+fn Model.plan(self) -> Set<Cell> { @unsound.union(@affected(@marked)) }
+
+fn Model.refills(self) -> Set<Cell> {
+  plan = @plan()
+  var refillable = Set<Cell>()
+  for cell, inputs in @inputs {
+    if not @expired.has(cell) or @tables[cell.table].inputs.is_empty() or plan.has(cell) {
+      continue
+    }
+
+    if inputs.all(input => not @expired.has(input) or refillable.has(input)) {
+      refillable.add(cell)
+    }
+  }
+
+  var refills = Set<Cell>(), readers = plan.keys()
+  while refills.size < refillable.size and readers.pop() is some(reader) {
+    for input in @inputs_of(reader) {
+      if refillable.has(input) and refills.add(input) { readers.push(input) }
+    }
+  }
+
+  refills
+}
+
 // `spoiled` is what the marks affect.
 fn Model.standing(self, cell: Cell, spoiled: Set<Cell>) -> Standing {
   if @marked.has(cell) { return :wrong }
@@ -188,12 +213,17 @@ fn Model.listed(self, plan: Str, word: Str) -> Set<Cell> {
 
 fn slices(count: Int) -> Text { count.with_noun("slice", "slices") }
 
+fn Model.cost(self, cells: Set<Cell>) -> Int { cells.keys().sum(cell => @tables[cell.table].cost) }
+
 fn Model.check_plan(self, plan: Set<Cell>, reply: Str) {
   expect @listed(reply, "marked") == @marked
   expect @listed(reply, "rebuild") == plan
 
+  refills = @refills()
+  expect @listed(reply, "refill") == refills
+
   expired = @expired.intersection(Set.of(plan.keys().flat_map(cell => @inputs_of(cell))))
-  to_restore = expired.difference(plan)
+  to_restore = expired.difference(plan).difference(refills)
   expect @listed(reply, "expired") == expired
   expect @listed(reply, "restore") == to_restore
 
@@ -207,9 +237,12 @@ fn Model.check_plan(self, plan: Set<Cell>, reply: Str) {
 
   expect @listed(reply, "blocked") == blocked
 
-  cost = plan.keys().sum(cell => @tables[cell.table].cost)
-  var summary = "OK plan {@plan_number()}: {slices(plan.size)}, cost {cost}"
+  var summary = "OK plan {@plan_number()}: {slices(plan.size)}, cost {@cost(plan)}"
   if not blocked.is_empty() { summary.add(", {blocked.size} blocked") }
+  if not refills.is_empty() {
+    summary.add("; {refills.size} to refill, cost {@cost(refills)}")
+  }
+
   expect reply.ends_with(summary)
 }
 
@@ -455,7 +488,7 @@ fn Model.report(edit self, edit session: Session, numbers: [Text], outcome: Str)
     @hopeful.swap_remove(cell)
   }
 
-  plan = @unsound.union(@affected(@marked))
+  plan = @plan()
   stale = cells.count(cell => plan.has(cell))
   expect reply == "OK batch {number} {outcome}: {cells.size - stale} trusted, {stale} stale"
 }

@@ -1,6 +1,10 @@
-// What's left to rebuild, what that costs, and which expired inputs are in the way.
+// What's left to rebuild and refill, what that costs, and which expired inputs are in the way.
 import ./calendar { cover_just, flagged_spans, Span }
-import ./lineage { affected_by, combine, fits, Flags, read_by_flagged, reads, reads_flagged }
+import ./catalog { Catalog }
+import ./lineage {
+  affected_by, combine, fits, Flags, read_by_flagged, reads, reads_flagged, without,
+}
+import ./refills { find_refills }
 import ./warehouse { Warehouse }
 
 // One table's share of the plan.
@@ -8,42 +12,60 @@ pub data Step { table: Size, spans: List<Span>, slices: Size, cost: Int }
 
 pub data Plan {
   steps: List<Step>,  // Each comes after those that it reads.
+  refills: List<Step>,
   expired_inputs: Flags,
-  to_restore: Flags,  // the expired inputs that the plan won't rebuild
+  to_restore: Flags,  // the expired inputs that the plan will neither rebuild nor refill
   blocked: Flags,     // the slices that can't be rebuilt until those are restored
 }
 
 pub fn Plan.new(warehouse: Warehouse) -> Plan {
-  // **The steps.** Each table that has a planned slice has one step, with just those slices.
-  claim every t, row in warehouse.planned() {
-    row.has(true) == any step in result.steps { step.table == t }
-  }
-
-  claim every at in 1..result.steps.size { result.steps[at - 1].table < result.steps[at].table }
-  claim every step in result.steps {
-    row = warehouse.planned()[step.table]
-    cover_just(step.spans, row)
-      and step.slices == row.count(is_planned => is_planned)
-      and step.cost == step.slices * warehouse.catalog.tables[step.table].settings.cost
-  }
-
+  claim are_steps_for(warehouse.catalog, result.steps, warehouse.planned())
+  claim are_steps_for(warehouse.catalog, result.refills, warehouse.refills())
   claim result.expired_inputs == find_expired_inputs(warehouse, warehouse.planned())
 
   planned = warehouse.planned()
+  refills = find_refills(warehouse.catalog, warehouse.expired(), planned)
+  expired_inputs = find_expired_inputs(warehouse, planned)
+  to_restore = without(without(expired_inputs, planned), refills)
+  Plan {
+    steps: list_steps(warehouse.catalog, planned),
+    refills: list_steps(warehouse.catalog, refills),
+    expired_inputs,
+    blocked: find_blocked(warehouse, planned, to_restore),
+    to_restore,
+  }
+}
+
+// **The steps.** Each table that has a flagged slice has one step, with just those slices.
+spec fn are_steps_for(catalog: Catalog, steps: [Step], flags: Flags) -> Bool {
+  are_complete = every t, row in flags {
+    row.has(true) == any step in steps { step.table == t }
+  }
+
+  are_in_order = every at in 1..steps.size { steps[at - 1].table < steps[at].table }
+  are_complete and are_in_order and every step in steps {
+    row = flags[step.table]
+    cover_just(step.spans, row)
+      and step.slices == row.count(is_flagged => is_flagged)
+      and step.cost == step.slices * catalog.tables[step.table].settings.cost
+  }
+}
+
+fn list_steps(catalog: Catalog, flags: Flags) -> List<Step> {
+  require fits(catalog, flags)
+  claim are_steps_for(catalog, result, flags)
+
   var steps = List<Step>()
-  for t, row in planned {
+  for t, row in flags {
     invariant every step in steps { step.table < t }
 
-    slices = row.count(is_planned => is_planned)
+    slices = row.count(is_flagged => is_flagged)
     if slices == 0 { continue }
-    cost = slices * warehouse.catalog.tables[t].settings.cost
+    cost = slices * catalog.tables[t].settings.cost
     steps.push(Step { table: t, spans: flagged_spans(row), slices, cost })
   }
 
-  expired_inputs = find_expired_inputs(warehouse, planned)
-  to_restore =
-    combine(expired_inputs, planned, (is_expired, is_planned) => is_expired and not is_planned)
-  Plan { steps, expired_inputs, blocked: find_blocked(warehouse, planned, to_restore), to_restore }
+  steps
 }
 
 fn find_expired_inputs(warehouse: Warehouse, planned: Flags) -> Flags {
@@ -71,8 +93,8 @@ fn find_blocked(warehouse: Warehouse, planned: Flags, to_restore: Flags) -> Flag
   combine(stuck, affected_by(catalog, stuck), (is_stuck, is_behind) => is_stuck or is_behind)
 }
 
-pub fn Plan.slices(self) -> Int { @steps.sum(step => step.slices) }
+pub fn total_slices(steps: [Step]) -> Int { steps.sum(step => step.slices) }
 
-pub fn Plan.cost(self) -> Int { @steps.sum(step => step.cost) }
+pub fn total_cost(steps: [Step]) -> Int { steps.sum(step => step.cost) }
 
 pub fn Plan.blocked_slices(self) -> Int { @blocked.sum(row => row.count(is_blocked => is_blocked)) }

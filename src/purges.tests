@@ -85,7 +85,7 @@ fn Site.take_back_a_day(edit self) {
 fn Site.follow_plan(edit self) {
   plan = @session.send("PLAN")
   for line in plan.lines() {
-    ["restore", name, ranges] = line.words().list()[..] else continue
+    ["restore" | "refill", name, ranges, ..] = line.words().list()[..] else continue
     for range in ranges.split(',') {
       @store(table_named(name), dates_named(range))
       @session.run(["RESTORE {name} {range}"])

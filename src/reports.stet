@@ -3,7 +3,7 @@ import ./backfill { Backfill, Batch }
 import ./calendar { flagged_spans, max_days, runs, Span }
 import ./catalog { Catalog, Input, Selection, Table }
 import ./lineage { Flags }
-import ./plan { Plan }
+import ./plan { Plan, Step, total_cost, total_slices }
 import ./protocol { Query, Verb }
 import ./warehouse { Standing, Warehouse }
 
@@ -111,17 +111,26 @@ fn show_plan(backfill: Backfill) -> Text {
   catalog = warehouse.catalog
   plan = Plan(warehouse)
   var details = describe_flags("marked", catalog, warehouse.flags(slice => slice.is_marked))
-  for step in plan.steps {
-    dates = describe_spans(catalog.tables[step.table], step.spans)
-    details.push("rebuild {dates} ({slices(step.slices)}, cost {step.cost})")
-  }
-
+  details += describe_steps("rebuild", catalog, plan.steps)
+  details += describe_steps("refill", catalog, plan.refills)
   details += describe_flags("expired", catalog, plan.expired_inputs)
   details += describe_flags("restore", catalog, plan.to_restore)
   details += describe_flags("blocked", catalog, plan.blocked)
-  var summary = "plan {backfill.progress.revision}: {slices(plan.slices())}, cost {plan.cost()}"
+  var summary = "plan {backfill.progress.revision}: "
+  summary.add("{slices(total_slices(plan.steps))}, cost {total_cost(plan.steps)}")
   if plan.blocked_slices() > 0 { summary.add(", {plan.blocked_slices()} blocked") }
+  if not plan.refills.is_empty() {
+    summary.add("; {total_slices(plan.refills)} to refill, cost {total_cost(plan.refills)}")
+  }
+
   reply(details, summary)
+}
+
+fn describe_steps(label: Str, catalog: Catalog, steps: [Step]) -> List<Text> {
+  steps.map(step => {
+    dates = describe_spans(catalog.tables[step.table], step.spans)
+    "{label} {dates} ({slices(step.slices)}, cost {step.cost})"
+  })
 }
 
 // Returns a line for each table that has a flagged slice.

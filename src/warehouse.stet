@@ -2,6 +2,7 @@
 import ./calendar { Day, SliceCount, Span }
 import ./catalog { Catalog, Declaration, Part, place_before_drop, Table }
 import ./lineage { affected_by, combine, fits, Flags, padded, reads, reads_any, reads_flagged }
+import ./refills { find_refills }
 import ./rejection { Rejection }
 
 part proofs/warehouse
@@ -105,6 +106,8 @@ pub fn Warehouse.has_any(self, test: pure fn(Slice) -> Bool) -> Bool {
 pub fn Warehouse.is_sound(self) -> Bool { not @has_any(slice => not slice.status.is_sound) }
 
 pub fn Warehouse.flags(self, test: pure fn(Slice) -> Bool) -> Flags { flags_of(@slices, test) }
+
+pub fn Warehouse.expired(self) -> Flags { @flags(slice => slice.is_expired) }
 
 fn flags_of(slices: Slices, test: pure fn(Slice) -> Bool) -> Flags {
   slices.map(row => row.map(test))
@@ -393,7 +396,7 @@ pub fn Warehouse.outdate_unsupplied(edit self) {
     }
   }
 
-  expired = @flags(slice => slice.is_expired)
+  expired = @expired()
   @slices = List.filled_by(@slices.size, t => {
     row = @slices[t]
     if not row.any(slice => slice.status is :offered) { return row }
@@ -483,6 +486,9 @@ pub fn Warehouse.planned(self) -> Flags {
 
   combine(@slices, @spoiled(), (slice, is_spoiled) => is_spoiled or not slice.status.is_sound)
 }
+
+// The expired slices that have to be computed again before those can be rebuilt.
+pub fn Warehouse.refills(self) -> Flags { find_refills(@catalog, @expired(), @planned()) }
 
 // Whether the tables are the same, and no slice is newly marked, unsound or expired.
 pub spec fn adds_no_work(before: Warehouse, after: Warehouse) -> Bool {
