@@ -410,11 +410,15 @@ fn Backfill.note_growth(edit self, has_plan_grown: Bool) {
 
 pub fn Backfill.is_planning(self) -> Bool {
   claim result
-    == (@progress.has_unconfirmed_slices or any row in @warehouse.slices {
-      any slice in row { slice.is_marked }
+    == (@progress.has_unconfirmed_slices or any t, row in @warehouse.slices {
+      any i, slice in row {
+        slice.is_marked or (@warehouse.refills()[t][i] and not slice.is_covered)
+      }
     })
 
-  @progress.has_unconfirmed_slices or @warehouse.has_any(slice => slice.is_marked)
+  @progress.has_unconfirmed_slices
+    or @warehouse.has_any(slice => slice.is_marked)
+    or @warehouse.has_uncovered_refill()
 }
 
 pub fn Backfill.set_marks(edit self, part: Part, is_marked: Bool) {
@@ -459,8 +463,21 @@ pub fn Backfill.confirm(edit self, revision: Int) {
           and if (old @warehouse).spoiled()[t][i] {
             slice.status == was.status.spoiled()
           } else {
-            if was.is_marked { slice.status is not :untouched } else { slice == was }
+            if was.is_marked {
+              slice.status is not :untouched
+            } else {
+              slice == Slice { ..was, is_covered: slice.is_covered }
+            }
           }
+      }
+    }
+  }
+
+  // It covers just what its plan has to rebuild or to refill.
+  claim if succeeds {
+    every t, row in @warehouse.slices {
+      every i, slice in row {
+        slice.is_covered == ((old @warehouse).planned()[t][i] or (old @warehouse).refills()[t][i])
       }
     }
   }
@@ -474,6 +491,7 @@ pub fn Backfill.confirm(edit self, revision: Int) {
   }
 
   @warehouse.accept_marks()
+  @warehouse.cover_plan()
   @progress.has_unconfirmed_slices = false
   if not @progress.phase.is_open { @progress.phase = :running }
 }

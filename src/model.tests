@@ -32,6 +32,7 @@ type Model {
   batches: Map<Text, List<Cell>> = Map(),
   hopeful: Set<Cell> = Set(),  // out in a batch, with the same inputs as when it was offered
   purged: Set<Cell> = Set(),   // in a table that has been purged since it was last offered
+  covered: Set<Cell> = Set(),  // by the last confirmed plan
   held: Set<Int> = Set(),
   has_rebuild: Bool = false,
   is_remembered: Bool = false,  // The last CLOSE left stale slices.
@@ -125,7 +126,9 @@ fn Model.standing(self, cell: Cell, spoiled: Set<Cell>) -> Standing {
 
 fn Model.plan_number(self) -> Text { @plan_numbers[@plan_numbers.size - 1] }
 
-fn Model.is_planning(self) -> Bool { @has_unseen_work or not @marked.is_empty() }
+fn Model.is_planning(self) -> Bool {
+  @has_unseen_work or not @marked.is_empty() or not @covered.has_all(@refills())
+}
 
 fn Model.is_ready(self, cell: Cell) -> Bool {
   @unsound.has(cell)
@@ -435,6 +438,7 @@ fn Model.confirm(edit self, edit session: Session) {
 
   expect session.send("CONFIRM {@plan_number()}").starts_with("OK") == @is_planning()
   if not @is_planning() { return }
+  @covered = @plan().union(@refills())
   @spoil(@affected(@marked))
   @touched.add_all(@marked)
   @marked = Set()

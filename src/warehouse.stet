@@ -27,6 +27,7 @@ pub data Slice {
   status: Status = :untouched,
   is_marked: Bool = false,   // A source's slice was wrong, and the plan for it isn't confirmed yet.
   is_expired: Bool = false,  // Its data has been deleted, so nothing can be built from it.
+  is_covered: Bool = false,  // The last confirmed plan had it to rebuild or to refill.
 }
 
 pub type Slices = List<List<Slice>>  // by table, and then by position
@@ -558,6 +559,26 @@ pub fn Warehouse.accept_marks(edit self) {
   })
 }
 
+// Records which slices the plan that's being confirmed has.
+pub fn Warehouse.cover_plan(edit self) {
+  claim @catalog == old @catalog and not @has_uncovered_refill()
+  claim every t, row in old @slices {
+    every i, slice in row {
+      is_covered = (old self).planned()[t][i] or (old self).refills()[t][i]
+      @slices[t][i] == Slice { ..slice, is_covered }
+    }
+  }
+
+  covered = combine(@planned(), @refills(), (is_planned, is_refill) => is_planned or is_refill)
+  @slices = combine(@slices, covered, (slice, is_covered) => Slice { ..slice, is_covered })
+}
+
+pub fn Warehouse.has_uncovered_refill(self) -> Bool {
+  any t, row in @refills() {
+    any i, is_refill in row { is_refill and not @slices[t][i].is_covered }
+  }
+}
+
 // What happens to a slice when something that it's built from changes. One that's out stays out
 // until it's reported, or the old job could overwrite the result of a new one.
 fn spoil(slice: Slice) -> Slice {
@@ -643,6 +664,7 @@ pub spec fn Slice.reported(self, outcome: Outcome, was_purged: Bool) -> Slice {
     ..self,
     status: if is_rebuilt { :redone } else { :stale },
     is_expired: @is_expired and (was_purged or not is_rebuilt),
+    is_covered: @is_covered or is_rebuilt,
   }
 }
 
@@ -666,8 +688,12 @@ pub fn Warehouse.report(edit self, part: Part, outcome: Outcome, was_purged: Boo
 
 fn after_report(slice: Slice, outcome: Outcome, was_purged: Bool) -> Slice {
   match (slice.status, outcome) {
-    (:offered, :done) if was_purged => Slice { ..slice, status: :redone }
-    (:offered, :done) => Slice { ..slice, status: :redone, is_expired: false }
+    (:offered, :done) => Slice {
+      ..slice,
+      status: :redone,
+      is_expired: slice.is_expired and was_purged,
+      is_covered: true,  // It already is, unless its plan was confirmed under an earlier build.
+    }
     (:offered, :failed) | (:outdated, _) => Slice { ..slice, status: :stale }
     (:untouched | :stale | :redone, _) => panic("a batch's slices stay out until it's reported")
   }
