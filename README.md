@@ -78,7 +78,7 @@ A *slice* is one day of a daily table, or one month of a monthly one. Dates are 
 | `RESTORE table dates` | Says that you've brought expired slices back. |
 | `HOLD table`, `RELEASE table` | Says that you've switched that table's purge off, or on again. Nothing in it expires while it's held, and nothing comes back. A hold lasts until `RELEASE` or `DROP`, even through `CLOSE`. After `RELEASE`, the table's next new slice purges it as usual. |
 | `CONFIRM number` | Accepts that plan, and says that the marked sources have been corrected. |
-| `NEXT [count] [table]` | Hands out a batch of up to `count` (31) consecutive slices of one table. |
+| `NEXT [count] [table]` | Hands out a batch of up to `count` (31) consecutive slices of one table, to rebuild or to refill. |
 | `DONE batch`, `FAILED batch` | Reports the outcome. A failed batch's slices are offered again. |
 | `BATCHES` | Lists the batches that are out. |
 | `PAUSE`, `RESUME` | Stops or restarts the offering of batches. |
@@ -93,6 +93,30 @@ Inputs are separated by commas, as in `orders,rates:7`.
 The settings are `running`, for a running total whose slices also read the one before; `cost=N` for rebuilding one slice (1 by default); and `keep=N`, if only the newest N slices are kept.
 
 The quotas are 500 tables, 16 inputs for each, 20,000 days of history, 1,000 batches out, and 4,096 bytes in a line. With 200 tables of ten years, a request takes under 50 ms. At the quotas, the slowest take about 8 s and 250 MB. Four queries run at a time and the rest wait their turn, so a crowd needs about 550 MB.
+
+## Refills
+An expired slice is *refillable* if it isn't a source's, isn't to be rebuilt, and each of its inputs is unexpired or refillable. The *refills* are those that a slice to rebuild reads, directly or through other refills. Here `stg` is kept for ten days, and `avg3` reads `stg:3`.
+
+    > MARK orders 2026-03-10
+    OK marked orders 2026-03-10
+    > PLAN
+      marked orders 2026-03-10
+      rebuild stg 2026-03-10 (1 slice, cost 2)
+      rebuild avg3 2026-03-10..2026-03-12 (3 slices, cost 15)
+      refill stg 2026-03-08..2026-03-09,2026-03-11..2026-03-12 (4 slices, cost 8)
+      expired stg 2026-03-08..2026-03-12
+    OK plan 5: 4 slices, cost 17; 4 to refill, cost 8
+    > CONFIRM 5
+    OK confirmed plan 5
+    > NEXT
+    OK batch 1 stg 2026-03-08..2026-03-09 (2 slices, cost 4) refill
+    > DONE 1
+    OK batch 1 done: 2 refilled, 0 expired
+
+- A batch is all refills or all rebuilds, and the table's earliest ready slice decides which.
+- A refill stays `trusted` or `redone`, and spoils nothing. It's expired until DONE, and can't be restored while it's out.
+- While PLAN lists a refill that the last confirmed plan had neither to rebuild nor to refill, the plan waits for CONFIRM. That includes a rebuild that an earlier build saved.
+- DONE leaves a slice expired if, while it was out, its table was purged, one of its inputs expired, or a confirmed correction spoiled it. **Delete the rows that the job wrote for such a slice, and never RESTORE them,** since they may be wrong. TRUST shows which of the batch's slices are still `expired`.
 
 ## Two limits that you have to know
 - **RESTORE is believed.** The copy must be newer than any correction or rebuild of that slice, or its old figures will be trusted.

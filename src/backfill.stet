@@ -3,8 +3,8 @@ import ./calendar { Day, SliceCount, Span }
 import ./catalog { Catalog, Declaration, Name, Part }
 import ./rejection { Rejection }
 import ./warehouse {
-  adds_no_work, is_consistent, is_cut, is_drop, is_hold, is_purge, is_ready, is_resize, is_update,
-  Outcome, Slice, Warehouse,
+  adds_no_work, can_offer, is_consistent, is_cut, is_drop, is_hold, is_purge, is_ready, is_resize,
+  is_update, Outcome, Slice, Warehouse, Work,
 }
 
 const max_open_batches = 1_000
@@ -29,6 +29,7 @@ pub data Batch {
   // Its table has been purged since it was handed out, if that now has more slices than this.
   // So 0 means that it has, or that an earlier build didn't save its size.
   table_size: Size = 0,
+  is_refill: Bool = false,
 }
 
 pub spec fn Batch.has(self, table: Name, position: Int) -> Bool {
@@ -54,6 +55,12 @@ pub type Backfill { pub readonly warehouse: Warehouse, pub readonly progress: Pr
   // Only a report makes a slice sound, and nothing revives a slice that has been outdated.
   claim every pub method except [report, go_back] {
     if (old self).is_valid() { forgets_no_work(old @warehouse, @warehouse) }
+  }
+  // Nor does anything revive a refill that has been outdated.
+  claim every pub method except [report] {
+    if (old self).is_valid() {
+      keeps_true(old @warehouse, @warehouse, slice => slice.refill is :outdated)
+    }
   }
   // **Days.** A table only loses a slice by going back.
   claim every pub method except [go_back] {
@@ -200,7 +207,7 @@ pub spec fn Backfill.batches_are_apart(self) -> Bool {
   }
 }
 
-// Each batch names slices that exist, and a slice is out just when it's in a batch.
+// Each batch names slices that exist, and a slice is out just when it's in a batch of that kind.
 pub spec fn Backfill.batches_match_slices(self) -> Bool {
   tables = @warehouse.catalog.tables
   are_in_range = every batch in @progress.batches {
@@ -211,9 +218,14 @@ pub spec fn Backfill.batches_match_slices(self) -> Bool {
 
   are_in_range and every t, row in @warehouse.slices {
     every i, slice in row {
-      slice.status.is_out() == any batch in @progress.batches { batch.has(tables[t].name, i) }
+      slice.status.is_out() == @has_batch_with(tables[t].name, i, is_refill: false)
+        and (slice.refill is not :idle) == @has_batch_with(tables[t].name, i, is_refill: true)
     }
   }
+}
+
+spec fn Backfill.has_batch_with(self, table: Name, position: Int, is_refill: Bool) -> Bool {
+  any batch in @progress.batches { batch.is_refill == is_refill and batch.has(table, position) }
 }
 
 // With no rebuild open, nothing is out, anything that's stale waits to be confirmed, and only one
@@ -239,7 +251,8 @@ pub fn Backfill.mode(self) -> Mode {
     :closed => :idle
     :remembered => :finished
     :paused => :paused
-    :running => if @warehouse.is_sound() { :finished } else { :rebuilding }
+    :running if @warehouse.is_sound() and @progress.batches.is_empty() => :finished
+    :running => :rebuilding
   }
 }
 
@@ -310,8 +323,9 @@ pub fn Backfill.go_back(edit self, day: Day) {
     every batch in @progress.batches {
       every t, table in before.tables {
         if table.name == batch.table {
+          last = (old @warehouse).slices[t][batch.span.end - 1]
           batch.has(table.name, batch.span.end - 1)
-            and (old @warehouse).slices[t][batch.span.end - 1].status.is_out()
+            and (last.status.is_out() or last.refill is not :idle)
             and batch.span.end <= @warehouse.catalog.tables[t].timeline.size
         }
       }
@@ -434,7 +448,10 @@ pub fn Backfill.set_marks(edit self, part: Part, is_marked: Bool) {
 
 pub fn Backfill.restore(edit self, part: Part) {
   require @warehouse.has(part)
-  claim is_update(old @warehouse, @warehouse, part, slice => Slice { ..slice, is_expired: false })
+  claim fails == (old @warehouse).is_refilling(part)
+  claim if succeeds {
+    is_update(old @warehouse, @warehouse, part, slice => Slice { ..slice, is_expired: false })
+  }
 
   @warehouse.restore(part)
   @progress.revision += 1
@@ -550,8 +567,11 @@ pub fn Backfill.next_batch(edit self, only_table: Size?, limit: SliceCount) -> B
 
   claim if succeeds and result is none {
     identical(self, old self) and every t, row in @warehouse.slices {
-      every i in 0..row.size {
-        if (only_table else t) == t { not is_ready(@warehouse, t, i) }
+      every i, slice in row {
+        if (only_table else t) == t
+            and (slice.status is :stale or (old @warehouse).refills()[t][i]) {
+          not can_offer(@warehouse, t, i)
+        }
       }
     }
   }
@@ -564,13 +584,21 @@ pub fn Backfill.next_batch(edit self, only_table: Size?, limit: SliceCount) -> B
   }
 
   // The batch names slices that were ready, and it's made when there are no marks to spoil them.
+  // **Need.** A refill is one of the plan's, and the last confirmed plan covers it.
   claim if succeeds and result is some(batch) {
     any t, table in (old self).warehouse.catalog.tables {
       table.name == batch.table
         and (only_table else t) == t
         and batch.span.end <= table.timeline.size
         and batch.table_size == table.timeline.size
-        and every i in batch.span.start..batch.span.end { is_ready((old self).warehouse, t, i) }
+        and every i in batch.span.start..batch.span.end {
+          can_offer(old @warehouse, t, i)
+            and if batch.is_refill {
+              (old @warehouse).refills()[t][i] and (old @warehouse).slices[t][i].is_covered
+            } else {
+              is_ready(old @warehouse, t, i)
+            }
+        }
     }
   }
 
@@ -587,20 +615,21 @@ pub fn Backfill.next_batch(edit self, only_table: Size?, limit: SliceCount) -> B
     fail Rejection(:limit, "{max_open_batches} batches are out, so report some first")
   }
 
-  part = try @warehouse.find_ready(only_table, limit)
+  Work { part, is_refill } = try @warehouse.find_ready(only_table, limit)
 
   // Two spans that overlap both have the later of their starts.
   prove if @is_valid() {
     every other in @progress.batches {
       start = max(other.span.start, part.span.start)
       if start < part.span.end {
-        is_ready(@warehouse, part.table, start)
+        can_offer(@warehouse, part.table, start)
+          and not @warehouse.slices[part.table][start].status.is_out()
           and not other.has(@warehouse.catalog.tables[part.table].name, start)
       }
     }
   }
 
-  @warehouse.offer(part)
+  if is_refill { @warehouse.offer_refill(part) } else { @warehouse.offer(part) }
   @progress.last_batch_number += 1
   table = @catalog().tables[part.table]
   batch = Batch {
@@ -608,14 +637,15 @@ pub fn Backfill.next_batch(edit self, only_table: Size?, limit: SliceCount) -> B
     table: table.name,
     span: part.span,
     table_size: table.timeline.size,
+    is_refill,
   }
 
   @progress.batches.push(batch)
   batch
 }
 
-// Returns the batch's slices.
-pub fn Backfill.report(edit self, number: Int, outcome: Outcome) -> Part {
+// Returns the batch's slices, and its kind.
+pub fn Backfill.report(edit self, number: Int, outcome: Outcome) -> Work {
   // Any batch that's out can be reported, once, and the others stay out.
   claim succeeds == any batch in old @progress.batches { batch.number == number }
   claim if (old self).is_valid() {
@@ -627,20 +657,20 @@ pub fn Backfill.report(edit self, number: Int, outcome: Outcome) -> Part {
 
   // **Reporting.** Only that batch's slices change. They become sound if it's done, unless a
   // correction has outdated them, and otherwise they're stale. An expired one only comes back if
-  // its table hasn't been purged since the batch was handed out.
+  // its table hasn't been purged since the batch was handed out. A refill changes no status.
   claim if succeeds {
-    table = @warehouse.catalog.tables[result.table]
+    table = @warehouse.catalog.tables[result.part.table]
     any batch in old @progress.batches {
       was_purged = table.timeline.size > batch.table_size
       batch.number == number
         and batch.table == table.name
-        and batch.span == result.span
-        and is_update(
-          old @warehouse,
-          @warehouse,
-          result,
-          slice => slice.reported(outcome, was_purged),
-        )
+        and batch.span == result.part.span
+        and batch.is_refill == result.is_refill
+        and is_update(old @warehouse, @warehouse, result.part, slice => if batch.is_refill {
+          slice.refill_reported(outcome, was_purged)
+        } else {
+          slice.reported(outcome, was_purged)
+        })
     }
   }
 
@@ -649,8 +679,13 @@ pub fn Backfill.report(edit self, number: Int, outcome: Outcome) -> Part {
   batch = @progress.batches.remove(at)
   part = @part_of(batch)
   was_purged = @catalog().tables[part.table].timeline.size > batch.table_size
-  @warehouse.report(part, outcome, was_purged)
-  part
+  if batch.is_refill {
+    @warehouse.report_refill(part, outcome, was_purged)
+  } else {
+    @warehouse.report(part, outcome, was_purged)
+  }
+
+  Work { part, is_refill: batch.is_refill }
 }
 
 // An earlier build didn't outdate a slice whose input expired while it was out. Returns whether
@@ -675,7 +710,8 @@ pub fn Backfill.part_of(self, batch: Batch) -> Part {
   Part { table, span: batch.span }
 }
 
-// This is only here to be proved: the panics in `part_of` and `after_report` can't be reached.
+// This is only here to be proved: the panics in `part_of`, `after_report` and `after_refill` can't
+// be reached.
 pub fn report_never_panics(edit backfill: Backfill, number: Int, outcome: Outcome) {
   proved require backfill.is_valid()
   claim never panics

@@ -192,17 +192,17 @@ test "STATUS leads an analyst from start to finish" {
 
 test "closing a blocked rebuild leaves its slices stale, for a later plan" {
   var session = short_memory()
-  session.run(["MARK clicks 2026-03-05"])
+  session.run(["MARK clicks 2026-02-15"])
   session.confirm()
   _ = session.rebuild()
   expect session.send("NEXT") == "OK nothing is ready; RESTORE the inputs that the PLAN lists"
   expect session.send("CLOSE") == "OK closed, with slices still stale"
-  expect session.send("TRUST traffic 2026-03").starts_with("  2026-03 stale\n")
+  expect session.send("TRUST traffic 2026-02").starts_with("  2026-02 stale\n")
 
-  session.run(["RESTORE visits 2026-03"])
+  session.run(["RESTORE visits 2026-02"])
   expect session.send("NEXT") == "ERR mode"
   session.confirm()
-  expect session.rebuild() == ["traffic 2026-03", "ever 2026-03", "ever 2026-04"]
+  expect session.rebuild() == ["traffic 2026-02", "ever 2026-02", "ever 2026-03", "ever 2026-04"]
 }
 
 test "a table that's declared again is stale, until a CLOSE leaves nothing to rebuild" {

@@ -83,9 +83,8 @@ pub fn run(edit backfill: Backfill, command: Command) -> Text {
       "OK {reports.describe_batch(backfill, batch)}"
     }
     :report(number, outcome) => {
-      part = backfill.report(number, outcome)
-      trusted = backfill.warehouse.standings_of(part).count(standing => standing.is_trusted)
-      "OK batch {number} {outcome.name}: {trusted} trusted, {part.span.size() - trusted} stale"
+      work = backfill.report(number, outcome)
+      "OK batch {number} {outcome.name}: {reports.describe_result(backfill.warehouse, work)}"
     }
     :pause => {
       backfill.set_paused(true)

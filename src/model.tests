@@ -30,9 +30,11 @@ type Model {
   touched: Set<Cell> = Set(),  // by the rebuild that's open or remembered
   expired: Set<Cell> = Set(),
   batches: Map<Text, List<Cell>> = Map(),
-  hopeful: Set<Cell> = Set(),  // out in a batch, with the same inputs as when it was offered
-  purged: Set<Cell> = Set(),   // in a table that has been purged since it was last offered
-  covered: Set<Cell> = Set(),  // by the last confirmed plan
+  hopeful: Set<Cell> = Set(),    // out in a batch, with the same inputs as when it was offered
+  purged: Set<Cell> = Set(),     // in a table that has been purged since it was last offered
+  refilling: Set<Cell> = Set(),  // out in a refill batch
+  ruined: Set<Cell> = Set(),     // spoiled or short of an input since it was last offered
+  covered: Set<Cell> = Set(),    // by the last confirmed plan
   held: Set<Int> = Set(),
   has_rebuild: Bool = false,
   is_remembered: Bool = false,  // The last CLOSE left stale slices.
@@ -130,16 +132,20 @@ fn Model.is_planning(self) -> Bool {
   @has_unseen_work or not @marked.is_empty() or not @covered.has_all(@refills())
 }
 
-fn Model.is_ready(self, cell: Cell) -> Bool {
-  @unsound.has(cell)
-    and not @batches.any((_, cells) => cells.has(cell))
-    and @inputs_of(cell).all(input => not @unsound.has(input) and not @expired.has(input))
+fn Model.ready(self) -> List<Cell> {
+  wanted = @unsound.union(@refills())
+  @inputs.keys().filter(cell => {
+    wanted.has(cell)
+      and not @batches.any((_, cells) => cells.has(cell))
+      and @inputs_of(cell).all(input => not @unsound.has(input) and not @expired.has(input))
+  })
 }
 
 fn Model.spoil(edit self, cells: Set<Cell>) {
   @unsound.add_all(cells)
   @touched.add_all(cells)
   @hopeful = @hopeful.difference(cells)
+  @ruined.add_all(cells)
 }
 
 // Catches up with a change to the tables or the days.
@@ -175,7 +181,12 @@ fn Model.reshape(edit self) {
 
   if not added.is_empty() { @has_unseen_work = true }
   @spoil(added.union(@affected(added)))
-  @spoil(Set.of(@hopeful.keys().filter(cell => @inputs_of(cell).any(input => @expired.has(input)))))
+  @spoil(Set.of(@hopeful.keys().filter(cell => @lacks_input(cell))))
+  @ruined.extend(@refilling.keys().filter(cell => @lacks_input(cell)))
+}
+
+fn Model.lacks_input(self, cell: Cell) -> Bool {
+  @inputs_of(cell).any(input => @expired.has(input))
 }
 
 // ## Reading replies
@@ -292,8 +303,8 @@ fn Model.stage(self) -> (Text, Text) {
 
   if not @has_rebuild { return ("idle", "MARK any dates that were wrong") }
   if @is_paused { return ("paused", "RESUME to go on") }
-  if @unsound.is_empty() { return ("finished", "CLOSE the rebuild") }
-  if @inputs.keys().first_where(cell => @is_ready(cell)) is some(ready) {
+  if @unsound.is_empty() and @batches.is_empty() { return ("finished", "CLOSE the rebuild") }
+  if @ready().first() is some(ready) {
     return ("rebuilding", "ask for the NEXT batch, of t{ready.table}")
   }
 
@@ -307,7 +318,8 @@ fn Model.stage(self) -> (Text, Text) {
 fn Model.describe_batch(self, number: Str, cells: [Cell]) -> Text {
   table = cells[0].table
   cost = cells.size * @tables[table].cost
-  "batch {number} t{table} {@dates(cells)} ({slices(cells.size)}, cost {cost})"
+  kind = if @refilling.has(cells[0]) { " refill" } else { "" }
+  "batch {number} t{table} {@dates(cells)} ({slices(cells.size)}, cost {cost}){kind}"
 }
 
 fn Model.check_batches(self, reply: Str) {
@@ -416,6 +428,11 @@ fn Model.any_source(self) -> Int {
   sim.one_of(@tables.keys().filter(t => @tables[t].inputs.is_empty()))
 }
 
+fn Model.any_cells(self, table: Int, most: Int) -> List<Cell> {
+  all = @cells[table]
+  copy all[Sim.below(all.size)..].first_items(1 + Sim.below(most))
+}
+
 // Sends a command about some of a table's slices, and returns them.
 fn Model.send_about(
   edit self,
@@ -424,10 +441,21 @@ fn Model.send_about(
   table: Int,
   most: Int,
 ) -> List<Cell> {
-  all = @cells[table]
-  cells = copy all[Sim.below(all.size)..].first_items(1 + Sim.below(most))
+  cells = @any_cells(table, most)
   @revise(edit session, "{verb} t{table} {@dates(cells)}")
   cells
+}
+
+fn Model.restore(edit self, edit session: Session, table: Int) {
+  cells = @any_cells(table, 30)
+  request = "RESTORE t{table} {@dates(cells)}"
+  if cells.any(cell => @refilling.has(cell)) {
+    expect session.send(request) == "ERR used"
+    return
+  }
+
+  @revise(edit session, request)
+  @expired = @expired.difference(Set.of(cells))
 }
 
 fn Model.confirm(edit self, edit session: Session) {
@@ -452,23 +480,24 @@ fn Model.next(edit self, edit session: Session, only_table: Int?) {
   expect (reply == "ERR mode") == (@is_planning() or @is_paused or not @has_rebuild)
   if reply == "ERR mode" { return }
 
-  ready =
-    @inputs.keys().filter(cell => (only_table else cell.table) == cell.table and @is_ready(cell))
+  ready = @ready().filter(cell => (only_table else cell.table) == cell.table)
   ["OK", "batch", number, ..] = reply.words().list()[..] else {
     expect ready.is_empty() and reply == "OK nothing is ready; {@stage().1}"
     return
   }
 
+  is_refill = not @unsound.has(ready[0])
   var cells = List<Cell>()
   for cell in @cells[ready[0].table].filter(cell => cell.first >= ready[0].first) {
-    if cells.size == limit or not ready.has(cell) { break }
+    if cells.size == limit or not ready.has(cell) or @unsound.has(cell) == is_refill { break }
     cells.push(cell)
   }
 
+  if is_refill { @refilling.extend(cells) } else { @hopeful.extend(cells) }
   expect reply == "OK {@describe_batch(number, cells)}"
   expect not @batch_numbers.has(number)
   @batch_numbers.push(number)
-  @hopeful.extend(cells)
+  @ruined = @ruined.difference(Set.of(cells))
   @purged = @purged.difference(Set.of(cells))
   @batches[number] = cells
 }
@@ -483,6 +512,16 @@ fn Model.report(edit self, edit session: Session, numbers: [Text], outcome: Str)
   }
 
   @batches.retain((other, _) => other != number)
+  if @refilling.has(cells[0]) {
+    back =
+      cells.filter(cell => outcome == "done" and not @purged.has(cell) and not @ruined.has(cell))
+    @expired = @expired.difference(Set.of(back))
+    @refilling = @refilling.difference(Set.of(cells))
+    expect reply
+      == "OK batch {number} {outcome}: {back.size} refilled, {cells.size - back.size} expired"
+    return
+  }
+
   for cell in cells {
     if outcome == "done" and @hopeful.has(cell) {
       @unsound.swap_remove(cell)
@@ -549,10 +588,7 @@ fn Model.step(edit self, edit session: Session, step: Step) {
       right = @send_about(edit session, "UNMARK", @any_source(), 30)
       @marked = @marked.difference(Set.of(right))
     }
-    :restore => {
-      restored = @send_about(edit session, "RESTORE", @any_table(), 30)
-      @expired = @expired.difference(Set.of(restored))
-    }
+    :restore => @restore(edit session, @any_table())
     :load => @load(edit session, shifted(@loaded, Sim.below(5)), Sim.below(4) == 0)
     :load_earlier => @load(edit session, shifted(@loaded, -1 - Sim.below(5)), Sim.below(4) > 0)
     :mistype => @mistype(edit session)

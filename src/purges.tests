@@ -1,4 +1,4 @@
-// Tests rules 2 and 9 against what a warehouse really holds. The claims and the model only know
+// Tests rules 2, 9 and 11 against what a warehouse really holds. The claims and the model only know
 // what the console has been told, but here a job runs at any time between its NEXT and its report.
 import sim
 import ./calendar { Dates, Grain }
@@ -13,7 +13,7 @@ table Table | window: Int | keep: Int {
 }
 
 // Days are counted from 1970-01-01, when all of the tables begin.
-data Job { number: Text, table: Table, dates: Dates }
+data Job { number: Text, table: Table, dates: Dates, is_refill: Bool }
 
 type Site {
   session: Session,
@@ -21,7 +21,7 @@ type Site {
   stored: Set<(Table, Int)> = Set(),  // the slices that really have data
   short: Set<(Table, Int)> = Set(),   // the slices whose last job lacked an input
   jobs: List<Job> = [],               // handed out, and not yet run
-  reports: List<Text> = [],           // of jobs that have run, and not yet sent
+  finished: List<Job> = [],           // run, and not yet reported
 }
 
 fn date(day: Int) -> Text { Grain.daily.format(day) }
@@ -61,6 +61,19 @@ fn Site.has_inputs(self, table: Table, day: Int) -> Bool {
   every read in max(day - table.window + 1, 0)..=day { @stored.has((table.input(), read)) }
 }
 
+fn Site.is_refilling(self, table: Table, dates: Dates) -> Bool {
+  (@jobs + @finished).any(job => {
+    job.is_refill
+      and job.table == table
+      and job.dates.first <= dates.last
+      and dates.first <= job.dates.last
+  })
+}
+
+fn Site.is_shown_expired(edit self, table: Table, day: Int) -> Bool {
+  @session.send("TRUST {table.name} {date(day)}").contains(" expired")
+}
+
 fn Site.load_a_day(edit self) {
   @today += 1
   @add_and_purge(@today)
@@ -85,8 +98,13 @@ fn Site.take_back_a_day(edit self) {
 fn Site.follow_plan(edit self) {
   plan = @session.send("PLAN")
   for line in plan.lines() {
-    ["restore" | "refill", name, ranges, ..] = line.words().list()[..] else continue
+    ["restore", name, ranges] = line.words().list()[..] else continue
     for range in ranges.split(',') {
+      if @is_refilling(table_named(name), dates_named(range)) {
+        expect @session.send("RESTORE {name} {range}") == "ERR used"
+        continue
+      }
+
       @store(table_named(name), dates_named(range))
       @session.run(["RESTORE {name} {range}"])
     }
@@ -98,7 +116,13 @@ fn Site.follow_plan(edit self) {
 fn Site.ask_for_job(edit self) {
   reply = @session.send("NEXT")
   ["OK", "batch", number, name, dates, ..] = reply.words().list()[..] else return
-  job = Job { number, table: table_named(name), dates: dates_named(dates) }
+  job = Job {
+    number,
+    table: table_named(name),
+    dates: dates_named(dates),
+    is_refill: reply.ends_with(" refill"),
+  }
+
   for day in job.dates.first..=job.dates.last { expect @has_inputs(job.table, day) }
   @jobs.push(job)
 }
@@ -112,13 +136,30 @@ fn Site.run_job(edit self) {
   }
 
   @store(job.table, job.dates)
-  @reports.push("DONE {job.number}")
+  @finished.push(job)
 }
 
 fn Site.send_report(edit self) {
-  if @reports.pop() is some(report) { @session.run([report]) }
-  for (table, day) in @short {
-    expect @session.send("TRUST {table.name} {date(day)}").contains("OK untrusted")
+  if @finished.pop() is some(job) {
+    @session.run(["DONE {job.number}"])
+    if job.is_refill { @delete_expired_rows(job) }
+  }
+
+  for (table, day) in copy @short {
+    if @is_refilling(table, Dates { first: day, last: day }) {
+      expect @is_shown_expired(table, day)
+    } else {
+      expect @session.send("TRUST {table.name} {date(day)}").contains("OK untrusted")
+    }
+  }
+}
+
+// README.md says to do this.
+fn Site.delete_expired_rows(edit self, job: Job) {
+  for day in job.dates.first..=job.dates.last {
+    if not @is_shown_expired(job.table, day) { continue }
+    @stored.swap_remove((job.table, day))
+    @short.swap_remove((job.table, day))
   }
 }
 

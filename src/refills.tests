@@ -1,4 +1,4 @@
-import ./console { staged_orders }
+import ./console { Session, staged_orders }
 
 test "the plan refills the expired inputs that it doesn't rebuild" {
   var session = staged_orders()
@@ -47,6 +47,7 @@ test "the plan waits for CONFIRM for as long as it has a refill that wasn't conf
 
   session.run(["RESTORE stg 2026-02-24"])
   expect session.send("STATUS").contains("OK rebuilding")
+  expect session.send("NEXT") == "OK batch 1 stg 2026-02-25 (1 slice, cost 2) refill"
 }
 
 test "refills that a purge adds after a hold wait for CONFIRM" {
@@ -73,4 +74,84 @@ test "only the last confirmed plan covers a refill" {
   if is_confirmed_again { session.run(["MARK orders 2026-04-06", "CONFIRM 7"]) }
   session.run(["LOADED 2026-04-11"])
   expect session.send("STATUS").contains("OK planning") == is_confirmed_again
+}
+
+// Refill batch 1 is out, with March 8 and 9 of stg.
+fn refilling() -> Session {
+  var session = staged_orders()
+  session.run(["MARK orders 2026-03-10", "CONFIRM 5"])
+  expect session.send("NEXT") == "OK batch 1 stg 2026-03-08..2026-03-09 (2 slices, cost 4) refill"
+  session
+}
+
+test "refills come in batches of their own, keep their standing, and are expired until DONE" {
+  var session = refilling()
+  expect session.send("NEXT") == "OK batch 2 stg 2026-03-10 (1 slice, cost 2)"
+  expect session.send("NEXT") == "OK batch 3 stg 2026-03-11..2026-03-12 (2 slices, cost 4) refill"
+  expect session.send("BATCHES").ends_with("(2 slices, cost 4) refill\nOK 3 batches out")
+  expect session.send("TRUST stg 2026-03-09") == "  2026-03-09 trusted expired\nOK trusted"
+  expect session.send("RESTORE stg 2026-03-09") == "ERR used"
+  expect session.send("DONE 1") == "OK batch 1 done: 2 refilled, 0 expired"
+  expect session.send("FAILED 3") == "OK batch 3 failed: 0 refilled, 2 expired"
+
+  session.run(["DONE 2", "NEXT", "DONE 4"])
+  expect session.send("TRUST stg 2026-03-08..2026-03-12") == """
+      2026-03-08..2026-03-09 trusted
+      2026-03-10 redone
+      2026-03-11..2026-03-12 trusted
+    OK trusted
+    """
+  expect session.send("NEXT") == "OK batch 5 avg3 2026-03-10..2026-03-12 (3 slices, cost 15)"
+}
+
+test "a refill that a confirmed correction spoils stays expired, and is rebuilt after its report" {
+  var session = refilling()
+  session.run(["MARK orders 2026-03-09", "CONFIRM 6"])
+  expect session.send("NEXT") == "OK batch 2 stg 2026-03-07 (1 slice, cost 2) refill"
+  expect session.send("DONE 1") == "OK batch 1 done: 1 refilled, 1 expired"
+  expect session.send("TRUST stg")
+    .contains("  2026-03-08 trusted\n  2026-03-09..2026-03-10 stale expired\n")
+  expect session.send("NEXT") == "OK batch 3 stg 2026-03-09..2026-03-10 (2 slices, cost 4)"
+}
+
+test "a spoiled refill is still out, so it can't be rebuilt, restored or taken back" {
+  var session = refilling()
+  session.run(["MARK orders 2026-03-09", "CONFIRM 6", "NEXT"])
+  expect session.send(each("RESTORE stg 2026-03-09", "LOADED 2026-03-08 force")) == "ERR used"
+  expect session.send("NEXT") == "OK batch 3 stg 2026-03-10 (1 slice, cost 2)"
+}
+
+test "a mark that isn't confirmed doesn't stop a refill" {
+  var session = refilling()
+  session.run(["MARK orders 2026-03-09"])
+  expect session.send("DONE 1") == "OK batch 1 done: 2 refilled, 0 expired"
+  expect session.send("TRUST stg").contains("  2026-03-08 trusted\n  2026-03-09 stale\n")
+}
+
+test "a purge undoes a refill, which is offered again with no CONFIRM" {
+  var session = refilling()
+  session.run(["NEXT", "LOADED 2026-04-11"])
+  expect session.send("DONE 1") == "OK batch 1 done: 0 refilled, 2 expired"
+  expect session.send("DONE 2") == "OK batch 2 done: 1 trusted, 0 stale"
+  expect session.send("NEXT") == "OK batch 3 stg 2026-03-08..2026-03-12 (5 slices, cost 10) refill"
+}
+
+test "a refill whose input expires while it's out stays expired, even if that input is restored" {
+  var session = staged_orders()
+  session.run(["MARK orders 2026-02-27", "HOLD stg", "CONFIRM 5", "NEXT", "LOADED 2026-04-11"])
+  session.run(["RESTORE orders 2026-02-25"])
+  expect session.send("DONE 1") == "OK batch 1 done: 1 refilled, 1 expired"
+  expect session.send("NEXT") == "OK batch 2 stg 2026-02-25 (1 slice, cost 2) refill"
+}
+
+test "a refill that's no longer needed isn't offered, but one that's out has to be reported" {
+  var session = refilling()
+  session.run(["DROP avg3"])
+  expect session.rebuild() == ["stg 2026-03-10"]
+  expect session.send("STATUS")
+    .ends_with("OK rebuilding: 0 slices untrusted; report the BATCHES that are out")
+  expect session.send("CLOSE") == "ERR mode"
+  expect session.send("DROP stg") == "ERR used"
+  expect session.send("DONE 1") == "OK batch 1 done: 2 refilled, 0 expired"
+  expect session.send("CLOSE") == "OK closed"
 }

@@ -5,7 +5,7 @@ import ./catalog { Catalog, Input, Selection, Table }
 import ./lineage { Flags }
 import ./plan { Plan, Step, total_cost, total_slices }
 import ./protocol { Query, Verb }
-import ./warehouse { Standing, Warehouse }
+import ./warehouse { Standing, Warehouse, Work }
 
 // A line of a plan lists this many ranges of dates. TRUST shows them all.
 const max_spans_shown = 20
@@ -71,8 +71,8 @@ pub fn advice(backfill: Backfill) -> Text {
     :planning => "look at the PLAN, and CONFIRM it"
     :paused => "RESUME to go on"
     :finished => "CLOSE the rebuild"
-    :rebuilding if backfill.warehouse.find_ready(none, 1) is some(part) =>
-      "ask for the NEXT batch, of {backfill.catalog().tables[part.table].name}"
+    :rebuilding if backfill.warehouse.find_ready(none, 1) is some(work) =>
+      "ask for the NEXT batch, of {backfill.catalog().tables[work.part.table].name}"
     :rebuilding if backfill.progress.batches.is_empty() => "RESTORE the inputs that the PLAN lists"
     :rebuilding => "report the BATCHES that are out"
   }
@@ -163,7 +163,21 @@ pub fn describe_batch(backfill: Backfill, batch: Batch) -> Text {
   part = backfill.part_of(batch)
   size = part.span.size()
   cost = size * backfill.catalog().tables[part.table].settings.cost
-  "batch {batch.number} {backfill.catalog().format(part)} ({slices(size)}, cost {cost})"
+  line = "batch {batch.number} {backfill.catalog().format(part)} ({slices(size)}, cost {cost})"
+  if batch.is_refill { "{line} refill" } else { line }
+}
+
+// Counts how the slices of a batch that has just been reported have ended up.
+pub fn describe_result(warehouse: Warehouse, work: Work) -> Text {
+  span = work.part.span
+  if work.is_refill {
+    row = warehouse.slices[work.part.table]
+    expired = row[span.start..span.end].count(slice => slice.is_expired)
+    return "{span.size() - expired} refilled, {expired} expired"
+  }
+
+  trusted = warehouse.standings_of(work.part).count(standing => standing.is_trusted)
+  "{trusted} trusted, {span.size() - trusted} stale"
 }
 
 // ## TRUST

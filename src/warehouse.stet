@@ -23,11 +23,18 @@ pub spec fn Status.spoiled(self) -> Status {
   if @is_out() { :outdated } else { :stale }
 }
 
+// Whether a slice is out in a refill batch. That's apart from its status, which a refill keeps.
+pub type Refill =
+  | idle
+  | offered
+  | outdated  // It's out, but one of its inputs has changed or expired.
+
 pub data Slice {
   status: Status = :untouched,
   is_marked: Bool = false,   // A source's slice was wrong, and the plan for it isn't confirmed yet.
   is_expired: Bool = false,  // Its data has been deleted, so nothing can be built from it.
   is_covered: Bool = false,  // The last confirmed plan had it to rebuild or to refill.
+  refill: Refill = :idle,
 }
 
 pub type Slices = List<List<Slice>>  // by table, and then by position
@@ -57,12 +64,16 @@ pub spec fn Warehouse.is_valid(self) -> Bool {
   @catalog.is_valid() and is_consistent(self) and is_supplied(self)
 }
 
-// **Supply.** A slice that its batch could still make sound has all of its inputs. Since an
-// outdated slice stays so until it's reported, it has had them ever since it was offered.
+// **Supply.** A slice that its batch could still make sound or bring back has all of its inputs.
+// Since an outdated slice stays so until it's reported, it has had them ever since it was offered.
+// Such a refill is sound, so its inputs are too.
 pub spec fn is_supplied(warehouse: Warehouse) -> Bool {
   every t, row in warehouse.slices {
     every i, slice in row {
-      if slice.status is :offered { not has_expired_input(warehouse, t, i) }
+      (slice.refill is not :offered or slice.status.is_sound)
+        and if slice.status is :offered or slice.refill is :offered {
+          not has_expired_input(warehouse, t, i)
+        }
     }
   }
 }
@@ -159,6 +170,7 @@ pub fn Warehouse.reached(self) -> Flags {
 
 // **Growth.** New days and tables spoil a slice just when it reads an unsound one, it's new and
 // reads a suspect, or it's out and reads an expired one. They change no other status, and no mark.
+// They outdate a refill just when it reads an unsound slice or an expired one.
 pub spec fn is_resize(before: Warehouse, after: Warehouse, suspects: Flags) -> Bool {
   every t, row in after.slices {
     every i, slice in row {
@@ -167,7 +179,9 @@ pub spec fn is_resize(before: Warehouse, after: Warehouse, suspects: Flags) -> B
       is_affected = not has_sound_inputs(after, t, i)
         or (is_new and reads_any(after.catalog, t, i, suspects))
         or (was.status is :offered and has_expired_input(after, t, i))
+      is_refill_lost = was.refill is :offered and (is_affected or has_expired_input(after, t, i))
       slice.is_marked == was.is_marked
+        and slice.refill == (if is_refill_lost { :outdated } else { was.refill })
         and slice.status == if is_affected { was.status.spoiled() } else { was.status }
     }
   }
@@ -277,7 +291,7 @@ pub spec fn is_cut(before: Warehouse, after: Warehouse, day: Day) -> Bool {
         if i < after.slices[t].size {
           after.slices[t][i] == slice
         } else {
-          not slice.is_marked and not slice.status.is_out()
+          not slice.is_marked and not slice.status.is_out() and slice.refill is :idle
         }
       }
     }
@@ -300,7 +314,7 @@ fn cut_row(row: [Slice], table: Table) -> List<Slice> {
       fail Rejection(:used, "a later slice of {table.name} is marked")
     }
 
-    if slice.status is :offered | :outdated {
+    if slice.status is :offered | :outdated or slice.refill is not :idle {
       fail Rejection(:used, "a later slice of {table.name} is in a batch that's out")
     }
   }
@@ -392,20 +406,30 @@ pub fn Warehouse.outdate_unsupplied(edit self) {
   claim @catalog == old @catalog and is_supplied(self)
   claim every t, row in old @slices {
     every i, slice in row {
-      is_lost = slice.status is :offered and has_expired_input(old self, t, i)
-      @slices[t][i] == if is_lost { Slice { ..slice, status: :outdated } } else { slice }
+      is_lost = has_expired_input(old self, t, i)
+      @slices[t][i] == Slice {
+        ..slice,
+        status: if is_lost and slice.status is :offered { :outdated } else { slice.status },
+        refill: if is_lost and slice.refill is :offered { :outdated } else { slice.refill },
+      }
     }
   }
 
   expired = @expired()
   @slices = List.filled_by(@slices.size, t => {
     row = @slices[t]
-    if not row.any(slice => slice.status is :offered) { return row }
+    if not row.any(slice => slice.status is :offered or slice.refill is :offered) { return row }
     lacks_input = reads_flagged(@catalog, t, expired)
-    List.filled_by(row.size, i => {
-      if row[i].status is :offered and lacks_input[i] { spoil(row[i]) } else { row[i] }
-    })
+    List.filled_by(row.size, i => if lacks_input[i] { outdate(row[i]) } else { row[i] })
   })
+}
+
+// Does nothing to a slice that isn't out.
+fn outdate(slice: Slice) -> Slice {
+  var outdated = slice
+  if slice.status is :offered { outdated.status = :outdated }
+  if slice.refill is :offered { outdated.refill = :outdated }
+  outdated
 }
 
 // The warehouse purges a table when it adds to it, and doesn't spare what had been restored.
@@ -434,11 +458,23 @@ pub fn Warehouse.set_held(edit self, t: Size, is_held: Bool) {
   @catalog.tables[t].is_held = is_held
 }
 
+pub spec fn Warehouse.is_refilling(self, part: Part) -> Bool {
+  any i in part.span.start..part.span.end { @slices[part.table][i].refill is not :idle }
+}
+
 pub fn Warehouse.restore(edit self, part: Part) {
   require @has(part)
+  claim fails == (old self).is_refilling(part)
 
   // An old copy of a stale slice is still stale.
-  claim is_update(old self, self, part, slice => Slice { ..slice, is_expired: false })
+  claim if succeeds {
+    is_update(old self, self, part, slice => Slice { ..slice, is_expired: false })
+  }
+
+  // The job could still overwrite the restored rows with bad ones.
+  if @slices[part.table][part.span.start..part.span.end].any(slice => slice.refill is not :idle) {
+    fail Rejection(:used, "one of those slices is in a refill batch that's out")
+  }
 
   update_part(edit @slices, part, slice => Slice { ..slice, is_expired: false })
 }
@@ -582,66 +618,90 @@ pub fn Warehouse.has_uncovered_refill(self) -> Bool {
 // What happens to a slice when something that it's built from changes. One that's out stays out
 // until it's reported, or the old job could overwrite the result of a new one.
 fn spoil(slice: Slice) -> Slice {
-  Slice { ..slice, status: if slice.status is :offered | :outdated { :outdated } else { :stale } }
+  Slice {
+    ..outdate(slice),
+    status: if slice.status is :offered | :outdated { :outdated } else { :stale },
+  }
 }
 
 // ## Batches
 
-pub spec fn is_ready(warehouse: Warehouse, t: Int, i: Int) -> Bool {
-  warehouse.slices[t][i].status is :stale and every u, row in warehouse.slices {
+// What one batch does.
+pub data Work { part: Part, is_refill: Bool }
+
+// Whether a slice's inputs are sound and unexpired, and no refill of it is out.
+pub spec fn can_offer(warehouse: Warehouse, t: Int, i: Int) -> Bool {
+  warehouse.slices[t][i].refill is :idle and every u, row in warehouse.slices {
     every j, input in row {
       if reads(warehouse.catalog, t, i, u, j) { input.status.is_sound and not input.is_expired }
     }
   }
 }
 
-// Finds up to `limit` consecutive slices to rebuild, in the first table that has any.
-pub fn Warehouse.find_ready(self, only_table: Size?, limit: SliceCount) -> Part? {
-  claim if result is some(part) {
+pub spec fn is_ready(warehouse: Warehouse, t: Int, i: Int) -> Bool {
+  warehouse.slices[t][i].status is :stale and can_offer(warehouse, t, i)
+}
+
+// Finds up to `limit` consecutive slices to rebuild or to refill, in the first table that has any.
+pub fn Warehouse.find_ready(self, only_table: Size?, limit: SliceCount) -> Work? {
+  claim if result is some(Work { part, .. }) {
     @has(part) and 1 <= part.span.size() <= limit and (only_table else part.table) == part.table
   }
 
   // **Order.** A slice is only offered once its inputs are sound, and none has expired.
-  claim if result is some(part) {
-    every i in part.span.start..part.span.end { is_ready(self, part.table, i) }
+  claim if result is some(Work { part, is_refill }) {
+    every i in part.span.start..part.span.end {
+      can_offer(self, part.table, i)
+        and if is_refill { @refills()[part.table][i] } else { is_ready(self, part.table, i) }
+    }
   }
 
   // Work is never held back.
   claim if result is none {
     every t, row in @slices {
-      every i in 0..row.size {
-        if (only_table else t) == t { not is_ready(self, t, i) }
+      every i, slice in row {
+        if (only_table else t) == t and (slice.status is :stale or @refills()[t][i]) {
+          not can_offer(self, t, i)
+        }
       }
     }
   }
 
+  refills = @refills()
   unusable = @flags(slice => slice.is_expired or not slice.status.is_sound)
   for t, row in @slices {
     invariant every s in 0..t {
-      every i in 0..@slices[s].size {
-        if (only_table else s) == s { not is_ready(self, s, i) }
+      every i, slice in @slices[s] {
+        if (only_table else s) == s and (slice.status is :stale or refills[s][i]) {
+          not can_offer(self, s, i)
+        }
       }
     }
 
-    if (only_table else t) != t or not row.any(slice => slice.status is :stale) { continue }
+    if (only_table else t) != t { continue }
+    wanted = List.filled_by(row.size, i => row[i].status is :stale or refills[t][i])
+    if not wanted.has(true) { continue }
     is_waiting = reads_flagged(@catalog, t, unusable)
-    ready = List.filled_by(row.size, i => row[i].status is :stale and not is_waiting[i])
-    prove every i in 0..row.size { ready[i] == is_ready(self, t, i) }
-    if first_span(ready, limit) is some(span) { return Part { table: t, span } }
+    ready =
+      List.filled_by(row.size, i => wanted[i] and row[i].refill is :idle and not is_waiting[i])
+    prove every i in 0..row.size { ready[i] == (wanted[i] and can_offer(self, t, i)) }
+
+    // The earliest ready slice decides which kind of batch this is.
+    earliest = ready.find(true) else continue
+    is_refill = refills[t][earliest]
+    alike = List.filled_by(row.size, i => ready[i] and refills[t][i] == is_refill)
+    return Work { part: Part { table: t, span: span_from(earliest, alike, limit) }, is_refill }
   }
 
   none
 }
 
-fn first_span(flags: [Bool], limit: SliceCount) -> Span? {
-  claim (result is none) == not flags.has(true)
-  claim if result is some(span) {
-    1 <= span.size() <= limit
-      and span.end <= flags.size
-      and every i in span.start..span.end { flags[i] }
-  }
+fn span_from(start: Size, flags: [Bool], limit: SliceCount) -> Span {
+  require start < flags.size and flags[start]
+  claim 1 <= result.size() <= limit
+    and result.end <= flags.size
+    and every i in result.start..result.end { flags[i] }
 
-  start = try flags.find(true)
   var end = start + 1
   while end < flags.size and end - start < limit and flags[end] { end += 1 }
   Span { start, end }
@@ -653,6 +713,17 @@ pub fn Warehouse.offer(edit self, part: Part) {
   claim is_update(old self, self, part, slice => Slice { ..slice, status: :offered })
 
   update_part(edit @slices, part, slice => Slice { ..slice, status: :offered })
+}
+
+pub fn Warehouse.offer_refill(edit self, part: Part) {
+  require @has(part)
+  proved require every i in part.span.start..part.span.end {
+    @slices[part.table][i].status.is_sound and can_offer(self, part.table, i)
+  }
+
+  claim is_update(old self, self, part, slice => Slice { ..slice, refill: :offered })
+
+  update_part(edit @slices, part, slice => Slice { ..slice, refill: :offered })
 }
 
 pub type Outcome = done | failed
@@ -696,6 +767,27 @@ fn after_report(slice: Slice, outcome: Outcome, was_purged: Bool) -> Slice {
     }
     (:offered, :failed) | (:outdated, _) => Slice { ..slice, status: :stale }
     (:untouched | :stale | :redone, _) => panic("a batch's slices stay out until it's reported")
+  }
+}
+
+// What a report has to do to each slice of a refill batch.
+pub spec fn Slice.refill_reported(self, outcome: Outcome, was_purged: Bool) -> Slice {
+  is_back = outcome is :done and @refill is :offered and not was_purged
+  Slice { ..self, refill: :idle, is_expired: @is_expired and not is_back }
+}
+
+pub fn Warehouse.report_refill(edit self, part: Part, outcome: Outcome, was_purged: Bool) {
+  require @has(part)
+  claim is_update(old self, self, part, slice => slice.refill_reported(outcome, was_purged))
+
+  update_part(edit @slices, part, slice => after_refill(slice, outcome, was_purged))
+}
+
+fn after_refill(slice: Slice, outcome: Outcome, was_purged: Bool) -> Slice {
+  match (slice.refill, outcome) {
+    (:offered, :done) if not was_purged => Slice { ..slice, refill: :idle, is_expired: false }
+    (:offered | :outdated, _) => Slice { ..slice, refill: :idle }
+    (:idle, _) => panic("a batch's slices stay out until it's reported")
   }
 }
 

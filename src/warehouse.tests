@@ -54,16 +54,17 @@ test "slices expire as days are loaded, even those that were restored" {
   expect session.send("TRUST visits").starts_with("  2026-01-01..2026-04-01 trusted expired\n")
 }
 
-test "a slice waits until each expired input has been rebuilt or restored" {
+test "a slice waits until each expired input has been rebuilt, refilled or restored" {
   var session = short_memory()
-  session.run(["MARK clicks 2026-03-05"])
+  session.run(["MARK clicks 2026-02-15"])
   session.confirm()
-  expect session.rebuild() == ["visits 2026-03-05"]
+  expect session.rebuild()
+    == ["visits 2026-02-10..2026-02-14", "visits 2026-02-15", "visits 2026-02-16..2026-02-28"]
 
-  session.run(["RESTORE visits 2026-03-01..2026-03-04", "RESTORE visits 2026-03-06..2026-03-30"])
+  session.run(["RESTORE visits 2026-02-01..2026-02-08"])
   expect session.rebuild().is_empty()
-  session.run(["RESTORE visits 2026-03-31"])
-  expect session.rebuild() == ["traffic 2026-03", "ever 2026-03", "ever 2026-04"]
+  session.run(["RESTORE visits 2026-02-09"])
+  expect session.rebuild() == ["traffic 2026-02", "ever 2026-02", "ever 2026-03", "ever 2026-04"]
 }
 
 test "restoring a stale slice doesn't make it sound" {
@@ -81,7 +82,7 @@ test "taking back loaded days doesn't bring back what has expired" {
   if each(false, true) { session.run(["LOADED 2026-04-09"]) }
   session.run(["MARK clicks 2026-02-09"])
   session.confirm()
-  expect session.rebuild() == []
+  expect session.rebuild() == ["visits 2026-02-10..2026-02-28"]
   expect session.send("PLAN").contains("  restore clicks 2026-02-09\n")
 }
 
