@@ -47,7 +47,7 @@
 - NEXT takes from the first declared table that has something ready. To get past a batch that keeps failing, name another table, or leave that batch out.
 - Batches can be reported during a pause or while planning. Confirming doesn't end a pause, but CLOSE does.
 - CLOSE is refused while a batch is out, and so is dropping that batch's table.
-- A line of PLAN lists at most 20 ranges of dates. Its totals count them all, and TRUST shows them all.
+- A line of PLAN or HOLDS lists at most 20 ranges of dates. PLAN's totals count them all, and TRUST shows them all.
 - Commands can be in either case, but names and settings are case-sensitive. Blank lines get no reply.
 - A connection is closed if its first line isn't a command, if a line is too long, or after an idle hour.
 

@@ -77,6 +77,7 @@ A *slice* is one day of a daily table, or one month of a monthly one. Dates are 
 | `PLAN` | Shows what to `rebuild` and `refill`, and the costs. It then shows the `expired` inputs of what's rebuilt, which of those you have to `restore` because the plan won't bring them back, and what's `blocked` until then. |
 | `RESTORE table dates` | Says that you've brought expired slices back. |
 | `HOLD table`, `RELEASE table` | Says that you've switched that table's purge off, or on again. Nothing in it expires while it's held, and nothing comes back. A hold lasts until `RELEASE` or `DROP`, even through `CLOSE`. After `RELEASE`, the table's next new slice purges it as usual. |
+| `HOLDS` | Shows the tables that are `held`. Any other is `needed` if a rebuild or a refill reads slices of it, expired or not, that one more slice would leave past its `keep`. |
 | `CONFIRM number` | Accepts that plan, and says that the marked sources have been corrected. |
 | `NEXT [count] [table]` | Hands out a batch of up to `count` (31) consecutive slices of one table, to rebuild or to refill. |
 | `DONE batch`, `FAILED batch` | Reports the outcome. A failed batch's slices are offered again. |

@@ -258,4 +258,5 @@ test "a correction affects a new table through a day that came in trusted, but n
 test "HELP lists the commands" {
   var session = Session([])
   expect session.send("help").contains("\n  MARK source dates - say that these dates were wrong\n")
+  expect session.send("help").contains("\n  {each("HOLD table", "RELEASE table", "HOLDS")} - ")
 }

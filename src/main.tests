@@ -77,6 +77,27 @@ test "a correction that CLOSE left unfinished is remembered after a power failur
   })
 }
 
+test "a hold survives a power failure, and protects only its own table" {
+  with_server(() => {
+    run([
+      "LOADED 2026-04-10",
+      "SOURCE orders daily 2026-01-01 keep=45",
+      "TABLE stg daily 2026-01-01 orders keep=10 cost=2",
+      "TABLE avg3 daily 2026-01-01 stg:3 cost=5",
+    ])
+    run(["MARK orders 2026-02-27", "HOLD stg"])
+    power_loss()
+    start([])
+    expect send("after", "HOLDS") == "  needed orders 2026-02-25\n  held stg\nOK 1 held, 1 needed"
+    expect send("after", "CONFIRM 5") == "OK confirmed plan 5"
+    expect send("after", "NEXT")
+      == "OK batch 1 stg 2026-02-25..2026-02-26 (2 slices, cost 4) refill"
+    expect send("after", "LOADED 2026-04-11") == "OK loaded through 2026-04-11"
+    expect send("after", "DONE 1") == "OK batch 1 done: 1 refilled, 1 expired"
+    expect send("after", "PLAN").contains("  restore stg 2026-02-25\n")
+  })
+}
+
 // Saves what an earlier build would have: batch 1 is out, and its first slice is still offered
 // though an input has expired.
 fn save_old_data() {

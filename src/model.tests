@@ -260,6 +260,23 @@ fn Model.check_plan(self, plan: Set<Cell>, reply: Str) {
   expect reply.ends_with(summary)
 }
 
+fn Model.check_holds(self, reply: Str) {
+  read = Set.of(@plan().union(@refills()).keys().flat_map(cell => @inputs_of(cell)))
+  var expected = ""
+  for t, table in @tables {
+    if @held.has(t) {
+      expected.add("  held t{t}\n")
+    } else if table.keep is some(keep) {
+      doomed = @cells[t].first_items(max(@cells[t].size + 1 - keep, 0))
+      needed = doomed.chunks_by(cell => read.has(cell)).filter(run => read.has(run[0]))
+      dates = needed.map(run => @dates(run)).join(",")
+      if not needed.is_empty() { expected.add("  needed t{t} {dates}\n") }
+    }
+  }
+
+  expect reply == "{expected}OK {@held.size} held, {expected.count("needed")} needed"
+}
+
 fn Model.check_trust(self, table: Int, spoiled: Set<Cell>, reply: Str) {
   cells = @cells[table]
   var expected = "", untrusted = 0
@@ -331,6 +348,7 @@ fn Model.check(self, edit session: Session) {
   spoiled = @affected(@marked)
   @check_plan(@unsound.union(spoiled), session.send("PLAN"))
   @check_status(spoiled, session.send("STATUS"))
+  @check_holds(session.send("HOLDS"))
   @check_batches(session.send("BATCHES"))
   for t, _ in @tables { @check_trust(t, spoiled, session.send("TRUST t{t}")) }
 }

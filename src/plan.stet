@@ -2,7 +2,7 @@
 import ./calendar { cover_just, flagged_spans, Span }
 import ./catalog { Catalog }
 import ./lineage {
-  affected_by, combine, fits, Flags, read_by_flagged, reads, reads_flagged, without,
+  affected_by, combine, fits, Flags, is_read_by_any, read_by_flagged, reads, reads_flagged, without,
 }
 import ./refills { find_refills }
 import ./warehouse { Warehouse }
@@ -98,3 +98,27 @@ pub fn total_slices(steps: [Step]) -> Int { steps.sum(step => step.slices) }
 pub fn total_cost(steps: [Step]) -> Int { steps.sum(step => step.cost) }
 
 pub fn Plan.blocked_slices(self) -> Int { @blocked.sum(row => row.count(is_blocked => is_blocked)) }
+
+// The slices that the plan reads, and that their tables' next purges wouldn't keep.
+pub fn find_at_risk(warehouse: Warehouse) -> Flags {
+  claim fits(warehouse.catalog, result)
+
+  // **What to hold.** They're exactly those that a rebuild or a refill reads, expired or not, and
+  // that one more slice would leave past their table's `keep`.
+  claim every u, table in warehouse.catalog.tables {
+    every j, is_at_risk in result[u] {
+      is_read = is_read_by_any(warehouse.catalog, u, j, warehouse.planned())
+        or is_read_by_any(warehouse.catalog, u, j, warehouse.refills())
+      is_at_risk
+        == (is_read and table.settings.keep is some(keep) and j < table.timeline.size + 1 - keep)
+    }
+  }
+
+  work = warehouse.planned_or_refills()
+  List.filled_by(work.size, u => {
+    size = work[u].size
+    keep = warehouse.catalog.tables[u].settings.keep else return List.filled(size, false)
+    is_read = read_by_flagged(warehouse.catalog, u, work)
+    List.filled_by(size, j => is_read[j] and j <= size - keep)
+  })
+}

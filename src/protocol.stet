@@ -10,7 +10,7 @@ const default_batch_size = 31
 pub type Request = query(Query) | command(Command)
 
 // A query only reads.
-pub type Query = help | status | tables | plan | batches | trust(Selection)
+pub type Query = help | status | tables | plan | holds | batches | trust(Selection)
 
 pub type Command =
   | loaded(day: Day, is_forced: Bool)
@@ -40,6 +40,7 @@ pub table Verb | usage: Str                                 | purpose: Str {
   restore      | "RESTORE table dates"                      | "say that these expired slices are back"
   hold         | "HOLD table"                               | "say that its purge is switched off"
   release      | "RELEASE table"                            | "say that its purge is on again"
+  holds        | "HOLDS"                                    | "show the tables that are held, or need to be"
   confirm      | "CONFIRM plan-number"                      | "start, once the sources are corrected"
   next         | "NEXT [count] [table]"                     | "get a batch to rebuild"
   done         | "DONE batch"                               | "report that a batch was rebuilt"
@@ -73,6 +74,7 @@ pub fn parse(line: [u8]) -> Request {
     (:restore, [name, dates]) => :command(:restore(parse_selection(name, dates)))
     (:hold, [name]) => :command(:hold(parse_name(name)))
     (:release, [name]) => :command(:release(parse_name(name)))
+    (:holds, []) => :query(:holds)
     (:confirm, [revision]) => :command(:confirm(parse_number(revision)))
     (:next, []) => :command(:next(default_batch_size, none))
     (:next, [count]) if count[0].is_digit() => :command(:next(parse_count(count), none))

@@ -3,7 +3,7 @@ import ./backfill { Backfill, Batch }
 import ./calendar { flagged_spans, max_days, runs, Span }
 import ./catalog { Catalog, Input, Selection, Table }
 import ./lineage { Flags }
-import ./plan { Plan, Step, total_cost, total_slices }
+import ./plan { find_at_risk, Plan, Step, total_cost, total_slices }
 import ./protocol { Query, Verb }
 import ./warehouse { Standing, Warehouse, Work }
 
@@ -16,6 +16,7 @@ pub fn answer(backfill: Backfill, query: Query) -> Text {
     :status => show_status(backfill)
     :tables => list_tables(backfill.catalog())
     :plan => show_plan(backfill)
+    :holds => show_holds(backfill.warehouse)
     :batches => list_batches(backfill)
     :trust(selection) => show_trust(backfill.warehouse, selection)
   }
@@ -150,6 +151,23 @@ fn describe_spans(table: Table, spans: [Span]) -> Text {
   hidden = spans.size - shown.size
   line = "{table.name} {shown.join(",")}"
   if hidden == 0 { line } else { "{line} and {counted(hidden, "more range", "more ranges")}" }
+}
+
+// ## HOLDS
+
+fn show_holds(warehouse: Warehouse) -> Text {
+  at_risk = find_at_risk(warehouse)
+  var details = List<Text>()
+  for t, table in warehouse.catalog.tables {
+    if table.is_held {
+      details.push("held {table.name}")
+    } else if at_risk[t].has(true) {
+      details.push("needed {describe_spans(table, flagged_spans(at_risk[t]))}")
+    }
+  }
+
+  held = warehouse.catalog.tables.count(table => table.is_held)
+  reply(details, "{held} held, {details.size - held} needed")
 }
 
 // ## BATCHES

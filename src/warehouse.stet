@@ -527,6 +527,17 @@ pub fn Warehouse.planned(self) -> Flags {
 // The expired slices that have to be computed again before those can be rebuilt.
 pub fn Warehouse.refills(self) -> Flags { find_refills(@catalog, @expired(), @planned()) }
 
+pub fn Warehouse.planned_or_refills(self) -> Flags {
+  claim fits(@catalog, result)
+  claim every t, row in result {
+    every i in 0..row.size { row[i] == (@planned()[t][i] or @refills()[t][i]) }
+  }
+
+  planned = @planned()
+  refills = find_refills(@catalog, @expired(), planned)
+  combine(planned, refills, (is_planned, is_refill) => is_planned or is_refill)
+}
+
 // Whether the tables are the same, and no slice is newly marked, unsound or expired.
 pub spec fn adds_no_work(before: Warehouse, after: Warehouse) -> Bool {
   after.catalog == before.catalog and every t, row in after.slices {
@@ -605,7 +616,7 @@ pub fn Warehouse.cover_plan(edit self) {
     }
   }
 
-  covered = combine(@planned(), @refills(), (is_planned, is_refill) => is_planned or is_refill)
+  covered = @planned_or_refills()
   @slices = combine(@slices, covered, (slice, is_covered) => Slice { ..slice, is_covered })
 }
 
