@@ -34,7 +34,7 @@ fn main() {
   system.private_file_modes()
   options = cli.read<Options>("backfill")
   folder: Path = options.data?.path() else "data"
-  with saved_state.Store = database.open_in(folder, saved_state.Options {}),
+  with saved_state.Store = database.open_in(folder, state.options),
       talk.QueryTurns = Semaphore.new(talk.max_running_queries) {
     state.upgrade()
     database.upkeep().run(() => serve(options.port))

@@ -53,6 +53,9 @@ pub spec fn State.is_valid(self) -> Bool {
 
 pub const database = saved_state.Database<State>.new()
 
+// At the quotas, one command can rewrite ten million slices, of nine bytes each.
+pub const options = saved_state.Options { max_change_bytes: 128 << 20 }
+
 // A new store starts from the fields' defaults.
 pub proof fn new_state_is_valid() {
   claim State {}.is_valid()

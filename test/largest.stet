@@ -35,6 +35,14 @@ fn Client.read_line(edit self) -> Text {
   }
 }
 
+// Each table reads those just before it.
+fn Client.declare_tables(edit self, table_settings: Str) {
+  for t in 1..500 {
+    inputs = List.filled_by(min(t, 16), back => "t{t - 1 - back}:7").join(",")
+    @check("TABLE t{t} daily 2000-01 {inputs} {table_settings}", "OK")
+  }
+}
+
 // Sixty analysts ask at once.
 fn check_crowd(request: Str, expected: Str) {
   var crowd = List.filled_by(60, _ => Client())
@@ -63,11 +71,7 @@ fn main() {
   with_server(client => {
     client.check("LOADED 2000-01-01", "OK")
     client.check("SOURCE t0 daily 2000-01 keep=10", "OK")
-    for t in 1..500 {
-      inputs = List.filled_by(min(t, 16), back => "t{t - 1 - back}:7").join(",")
-      client.check("TABLE t{t} daily 2000-01 {inputs} cost=1000000000", "OK")
-    }
-
+    client.declare_tables("cost=1000000000")
     client.check("LOADED 2054-10-03 force", "OK")
     client.check("MARK t0 2000-01-01..2054-10-03", "OK")
 
@@ -100,5 +104,25 @@ fn main() {
     client.check("NEXT", "OK batch 3 t1 2000-01-01..2000-01-07")
     client.check("LOADED 2054-10-03 force", "OK")
     client.check("DONE 3", "OK batch 3 done: 0 trusted, 7 stale")
+  })
+
+  with_server(client => {
+    client.check("LOADED 2000-01-01 force", "OK")
+    for t in reverse 1..500 { client.check("DROP t{t}", "OK") }
+    client.check("CLOSE", "OK closed")
+
+    // These running totals keep one day, so correcting the last day refills all of the others.
+    client.declare_tables("running keep=1")
+    client.check("LOADED 2054-10-03 force", "OK")
+    client.check("RESTORE t0 2000-01-01..2054-10-03", "OK")
+    client.check("MARK t0 2054-10-03", "OK")
+    client.check("PLAN", "OK plan 1513: 499 slices, cost 499; 9979501 to refill, cost 9979501")
+    client.check("HOLD t1", "OK")
+    client.check("HOLDS", "OK 1 held, 499 needed")
+    client.check("CONFIRM 1513", "OK")
+    client.check("NEXT", "OK batch 4 t1 2000-01-01 (1 slice, cost 1) refill")
+    check_crowd("STATUS", "OK rebuilding: 499 slices untrusted")
+    client.check("RESTORE t1 2000-01-01..2054-10-03", "ERR used")
+    client.check("DONE 4", "OK batch 4 done: 1 refilled, 0 expired")
   })
 }
