@@ -142,6 +142,7 @@ pub spec fn cover_just(spans: [Span], flags: [Bool]) -> Bool {
 // The longest spans of flagged slices, in order.
 pub fn flagged_spans(flags: [Bool]) -> List<Span> {
   claim cover_just(result, flags)
+  claim every span in result { span.start < span.end }
 
   runs(flags).filter(span => flags[span.start])
 }
@@ -194,28 +195,51 @@ pub spec fn is_in_window(
   slice_start < window_end and window_start < slice_end
 }
 
-// The input's slices that are in the window of the slice at `position`.
-pub fn Timeline.window_on(self, position: Position, window: SliceCount, input: Timeline) -> Span {
+// The input's slices that are in the window of any of these slices.
+pub fn Timeline.window_on(self, span: Span, window: SliceCount, input: Timeline) -> Span {
+  require span.start < span.end <= @size
   claim result.end <= input.size
   claim every other in 0..input.size {
-    result.has(other) == is_in_window(self, position, window, input, other)
+    result.has(other)
+      == any i in span.start..span.end { is_in_window(self, i, window, input, other) }
   }
 
-  newest = @first + position
-  (first, last) = convert(newest - window + 1, newest, @grain, input.grain)
-  input.span_of_periods(first, last)
+  (oldest, newest) = (@first + span.start, @first + span.end - 1)
+  (first, last) = convert(oldest - window + 1, newest, @grain, input.grain)
+  found = input.span_of_periods(first, last)
+  prove every other in 0..input.size {
+    if found.has(other) {
+      is_in_window(self, @nearest_in(span, input, other), window, input, other)
+    }
+  }
+
+  found
 }
 
-// The reader's slices that have the slice at `position` in their windows.
-pub fn Timeline.readers_in(self, position: Position, window: SliceCount, reader: Timeline) -> Span {
+// The reader's slices that have any of these slices in their windows.
+pub fn Timeline.readers_in(self, span: Span, window: SliceCount, reader: Timeline) -> Span {
+  require span.start < span.end <= @size
   claim result.end <= reader.size
   claim every other in 0..reader.size {
-    result.has(other) == is_in_window(reader, other, window, self, position)
+    result.has(other)
+      == any j in span.start..span.end { is_in_window(reader, other, window, self, j) }
   }
 
-  period = @first + position
-  (first, last) = convert(period, period, @grain, reader.grain)
-  reader.span_of_periods(first, last + window - 1)
+  (first, last) = convert(@first + span.start, @first + span.end - 1, @grain, reader.grain)
+  found = reader.span_of_periods(first, last + window - 1)
+  prove every other in 0..reader.size {
+    if found.has(other) {
+      is_in_window(reader, other, window, self, @nearest_in(span, reader, other))
+    }
+  }
+
+  found
+}
+
+// The slice in the span that's nearest to the start of another table's slice.
+spec fn Timeline.nearest_in(self, span: Span, other: Timeline, position: Position) -> Int {
+  period = other.first + position
+  max(span.start, min(span.end - 1, convert(period, period, other.grain, @grain).0 - @first))
 }
 
 // The first and the last period of the grain `to` that share a day with these periods.

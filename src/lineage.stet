@@ -1,5 +1,5 @@
 // Follows the declared inputs, to find the slices that a change reaches.
-import ./calendar { is_in_window, Position, SliceCount, Timeline }
+import ./calendar { flagged_spans, is_in_window, Position, SliceCount, Span, Timeline }
 import ./catalog { Catalog }
 
 // A flag for each slice of each table.
@@ -264,11 +264,7 @@ fn flag_windows(
   }
 
   if not flags.has(true) { return }
-  latest = latest_flags(flags)
-  for i in 0..reader.size {
-    span = reader.window_on(i, window, input)
-    if latest[span.end] >= span.start { found[i] = true }
-  }
+  flag_spans(edit found, flagged_spans(flags).map(span => input.readers_in(span, window, reader)))
 }
 
 // For each slice of table `u`, whether a flagged slice reads it.
@@ -319,28 +315,21 @@ fn flag_inputs(
   }
 
   if not flags.has(true) { return }
-  latest = latest_flags(flags)
-  for j in 0..input.size {
-    span = input.readers_in(j, window, reader)
-    if latest[span.end] >= span.start { found[j] = true }
-  }
+  flag_spans(edit found, flagged_spans(flags).map(span => reader.window_on(span, window, input)))
 }
 
-// For each position and for the end, the last flagged position before it, or -1.
-fn latest_flags(flags: [Bool]) -> List<Int> {
-  claim result.size == flags.size + 1
-  claim every end, last in result { is_latest_flag(flags, end, last) }
-
-  var latest: List<Int> = [-1]
-  for at, is_flagged in flags {
-    latest.push(if is_flagged { at } else { latest[at] })
+// If the spans are in order, the time doesn't depend on how much they overlap.
+fn flag_spans(edit found: List<Bool>, spans: [Span]) {
+  require every span in spans { span.end <= found.size }
+  claim found.size == old found.size
+  claim every i in 0..found.size {
+    found[i] == ((old found)[i] or any span in spans { span.has(i) })
   }
 
-  latest
-}
-
-spec fn is_latest_flag(flags: [Bool], end: Int, last: Int) -> Bool {
-  -1 <= last < end <= flags.size
-    and (last == -1 or flags[last])
-    and every j in last + 1..end { not flags[j] }
+  var previous = Span { start: 0, end: 0 }
+  for span in spans {
+    start = if previous.has(span.start) { previous.end } else { span.start }
+    for i in start..span.end { found[i] = true }
+    previous = span
+  }
 }
