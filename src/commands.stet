@@ -79,7 +79,7 @@ pub fn run(edit backfill: Backfill, command: Command) -> Text {
     :next(limit, name) => {
       only_table = name.map(table => backfill.catalog().find(table))
       batch = backfill.next_batch(only_table, limit)
-        else return "OK nothing is ready; {reports.advice(backfill)}"
+        else return "OK nothing is ready; {reports.advice(backfill, backfill.mode())}"
       "OK {reports.describe_batch(backfill, batch)}"
     }
     :report(number, outcome) => {

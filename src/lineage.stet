@@ -15,6 +15,10 @@ pub fn combine<T, R>(grid: [List<T>], flags: Flags, f: pure fn(T, Bool) -> R) ->
   List.filled_by(grid.size, t => List.filled_by(grid[t].size, i => f(grid[t][i], flags[t][i])))
 }
 
+pub fn no_flags(catalog: Catalog) -> Flags {
+  catalog.tables.map(table => List.filled(table.timeline.size, false))
+}
+
 pub fn without(flags: Flags, others: Flags) -> Flags {
   combine(flags, others, (is_flagged, is_other) => is_flagged and not is_other)
 }

@@ -1,7 +1,7 @@
 // Finds the expired slices that a rebuild needs, and that can be computed again from their inputs.
 import ./catalog { Catalog }
 import ./lineage {
-  fits, Flags, is_read_by_any, reads, spread_to_inputs, spread_to_readers, without,
+  fits, Flags, is_read_by_any, no_flags, reads, spread_to_inputs, spread_to_readers, without,
 }
 
 pub fn find_refillable(catalog: Catalog, expired: Flags, planned: Flags) -> Flags {
@@ -46,6 +46,7 @@ pub fn find_refills(catalog: Catalog, expired: Flags, planned: Flags) -> Flags {
     }
   }
 
+  if not planned.any(row => row.has(true)) { return no_flags(catalog) }
   refillable = find_refillable(catalog, expired, planned)
   without(spread_to_inputs(catalog, planned, refillable), planned)
 }

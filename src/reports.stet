@@ -1,5 +1,5 @@
 // The replies to the requests that only read.
-import ./backfill { Backfill, Batch }
+import ./backfill { Backfill, Batch, Mode }
 import ./calendar { flagged_spans, max_days, runs, Span }
 import ./catalog { Catalog, Input, Selection, Table }
 import ./lineage { Flags }
@@ -61,12 +61,13 @@ fn show_status(backfill: Backfill) -> Text {
     }
   }
 
-  reply(details, "{backfill.mode().name}: {slices(untrusted)} untrusted; {advice(backfill)}")
+  mode = backfill.mode()
+  reply(details, "{mode.name}: {slices(untrusted)} untrusted; {advice(backfill, mode)}")
 }
 
 // What the analyst should do next.
-pub fn advice(backfill: Backfill) -> Text {
-  match backfill.mode() {
+pub fn advice(backfill: Backfill, mode: Mode) -> Text {
+  match mode {
     :idle if backfill.catalog().tables.is_empty() => "begin with LOADED, SOURCE and TABLE"
     :idle => "MARK any dates that were wrong"
     :planning => "look at the PLAN, and CONFIRM it"

@@ -1,7 +1,9 @@
 // The state of every slice, and the rules for how it changes.
 import ./calendar { Day, SliceCount, Span }
 import ./catalog { Catalog, Declaration, Part, place_before_drop, Table }
-import ./lineage { affected_by, combine, fits, Flags, padded, reads, reads_any, reads_flagged }
+import ./lineage {
+  affected_by, combine, fits, Flags, no_flags, padded, reads, reads_any, reads_flagged,
+}
 import ./refills { find_refills }
 import ./rejection { Rejection }
 
@@ -525,7 +527,16 @@ pub fn Warehouse.planned(self) -> Flags {
 }
 
 // The expired slices that have to be computed again before those can be rebuilt.
-pub fn Warehouse.refills(self) -> Flags { find_refills(@catalog, @expired(), @planned()) }
+pub fn Warehouse.refills(self) -> Flags {
+  claim result == find_refills(@catalog, @expired(), @planned())
+
+  // Every NEXT and STATUS asks, and often only sources have expired.
+  has_candidate = any t, table in @catalog.tables {
+    not table.inputs.is_empty() and @slices[t].any(slice => slice.is_expired)
+  }
+
+  if has_candidate { find_refills(@catalog, @expired(), @planned()) } else { no_flags(@catalog) }
+}
 
 pub fn Warehouse.planned_or_refills(self) -> Flags {
   claim fits(@catalog, result)
@@ -622,7 +633,7 @@ pub fn Warehouse.cover_plan(edit self) {
 
 pub fn Warehouse.has_uncovered_refill(self) -> Bool {
   any t, row in @refills() {
-    any i, is_refill in row { is_refill and not @slices[t][i].is_covered }
+    row.has(true) and any i, is_refill in row { is_refill and not @slices[t][i].is_covered }
   }
 }
 
