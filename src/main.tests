@@ -152,7 +152,7 @@ test "whatever fails, a confirmation happens whole or not at all, and an answere
   })
 }
 
-// A session that has every command, each of which succeeds and changes something.
+// These two sessions have every command, each of which succeeds and changes something.
 const whole_session: [Str] = [
   "LOADED 2026-04-30",
   "SOURCE orders daily 2026-01 keep=40",
@@ -175,8 +175,23 @@ const whole_session: [Str] = [
   "CLOSE",
 ]
 
-// Between them, these show all that's saved of that session.
-const overview: [Str] = ["TABLES", "STATUS", "PLAN", "BATCHES", "TRUST orders", "TRUST sales"]
+const refill_session: [Str] = [
+  "LOADED 2026-04-20",
+  "SOURCE orders daily 2026-04",
+  "TABLE sales daily 2026-04 orders running keep=5",
+  "MARK orders 2026-04-03",
+  "CONFIRM 4",
+  "NEXT",
+  "HOLD sales",
+  "LOADED 2026-04-21",
+  "RELEASE sales",
+  "DONE 1",
+]
+
+// Between them, these show all that's saved of those sessions.
+const overview: [Str] = [
+  "TABLES", "STATUS", "PLAN", "HOLDS", "BATCHES", "TRUST orders", "TRUST sales",
+]
 
 // Cuts a refusal down to its code, as a `Session` does.
 fn ask(connection: Str, request: Str) -> Text {
@@ -193,23 +208,25 @@ fn look_after(requests: [Str]) -> List<Text> {
 }
 
 test "every kind of change survives a power failure just after its reply" {
+  requests = each(whole_session, refill_session)
   with_server(() => {
-    for at, request in whole_session {
+    for at, request in requests {
       expect send("writer-{at}", request).starts_with("OK ")
       power_loss()
       start([])
-      expect look("reader-{at}") == look_after(whole_session[..=at])
+      expect look("reader-{at}") == look_after(requests[..=at])
     }
   })
 }
 
-// Sends one of the session's requests through `send_with_faults`, which returns its reply.
-fn check_whole_or_nothing(at: Size, send_with_faults: fn(Str) -> Text) {
-  (before, after) = (look_after(whole_session[..at]), look_after(whole_session[..=at]))
+// Sends the last of the requests through `send_with_faults`, which returns its reply.
+fn check_whole_or_nothing(requests: [Str], send_with_faults: fn(Str) -> Text) {
+  at = requests.size - 1
+  (before, after) = (look_after(requests[..at]), look_after(requests))
   expect before != after
   with_server(() => {
-    run(whole_session[..at])
-    is_answered = send_with_faults(whole_session[at]).starts_with("OK")
+    run(requests[..at])
+    is_answered = send_with_faults(requests[at]).starts_with("OK")
 
     // A change that lost its connection may still be being saved, and land between two queries.
     if not is_answered { wait(10s) }
@@ -221,12 +238,18 @@ fn check_whole_or_nothing(at: Size, send_with_faults: fn(Str) -> Text) {
 test "whatever fails, every kind of change happens whole or not at all, and an answered one is kept" {
   set_time_limit(120s)
   at = each(0..whole_session.size)
-  check_whole_or_nothing(at, request => simulate(() => send("writer", request)))
+  check_whole_or_nothing(whole_session[..=at], request => simulate(() => send("writer", request)))
+}
+
+test "whatever fails, each step of a refill or a hold happens whole or not at all" {
+  set_time_limit(120s)
+  at = each(4..refill_session.size)
+  check_whole_or_nothing(refill_session[..=at], request => simulate(() => send("writer", request)))
 }
 
 test "a change stays whole if its connection is reset during a slow flush" {
   check_whole_or_nothing(
-    3,
+    whole_session[..=3],
     request => simulate(
       replay: "random_fault(step, 1), random_fault(step, 2), random_fault(step, 6), order(3439025472), dice(54450)",
       () => send("writer", request),
@@ -287,6 +310,21 @@ test "two commands that race have the replies and the effect of one after the ot
     ["DONE 1", "LOADED 2026-04-21"],
   )
 
+  check_race(setup, requests)
+}
+
+test "two commands that race while a refill is out are served one after the other" {
+  requests = each(
+    ["DONE 1", "RESTORE sales 2026-04-01"],
+    ["DONE 1", "LOADED 2026-04-21"],
+    ["DONE 1", "NEXT"],
+    ["HOLD sales", "LOADED 2026-04-21"],
+  )
+
+  check_race(refill_session[..6], requests)
+}
+
+fn check_race(setup: [Str], requests: [Str]) {
   outcomes = [[0, 1], [1, 0]].map(order => {
     var session = Session(setup), replies: List<Text> = ["", ""]
     for i in order { replies[i] = session.send(requests[i]) }

@@ -21,6 +21,7 @@ data ModelTable {
 type Standing = trusted | redone | wrong | rebuilding | stale
 
 type Model {
+  keep_share: Int,  // how many tables in four have a `keep`
   loaded: Date = first_loaded,
   tables: Map<Int, ModelTable> = Map(),   // by the number in the name, in the order declared
   cells: Map<Int, List<Cell>> = Map(),    // by table
@@ -400,7 +401,7 @@ fn Model.declare(edit self, edit session: Session, is_source: Bool) {
     }),
     is_running: not is_source and Sim.below(4) == 0,
     cost: Sim.below(9),
-    keep: if Sim.below(4) == 0 { 1 + Sim.below(9) } else { none },
+    keep: if Sim.below(4) < @keep_share { 1 + Sim.below(9) } else { none },
   }
 
   var request = "t{id} {if table.is_monthly { "monthly" } else { "daily" }} {table.since}"
@@ -623,9 +624,9 @@ fn Model.step(edit self, edit session: Session, step: Step) {
   }
 }
 
-fn run_session(weight: fn(Step) -> Size) {
+fn run_session(weight: fn(Step) -> Size, keep_share: Int = 1) {
   steps = Step.all.flat_map(step => List.filled(weight(step), step))
-  var model = Model {}, session = Session([])
+  var model = Model { keep_share }, session = Session([])
   model.revise(edit session, "LOADED {first_loaded}")
   for t in 0..5 { model.declare(edit session, t < 2) }
   for _ in 0..90 {
@@ -642,4 +643,9 @@ test "the console agrees with a slow model through long rebuilds" {
 test "the console agrees with a slow model while tables and days come and go" {
   set_time_limit(120s)
   simulate(() => run_session(step => step.reshaping))
+}
+
+test "the console agrees with a slow model when most tables are purged, and need refills" {
+  set_time_limit(120s)
+  simulate(() => run_session(step => step.rebuilding, keep_share: 3))
 }

@@ -1,5 +1,6 @@
-// Tests rules 2, 9 and 11 against what a warehouse really holds. The claims and the model only know
-// what the console has been told, but here a job runs at any time between its NEXT and its report.
+// Tests rules 2, 9, 11 and 13 against what a warehouse really holds. The claims and the model only
+// know what the console has been told, but here a job runs at any time between its NEXT and its
+// report.
 import sim
 import ./calendar { Dates, Grain }
 import ./console { Session }
@@ -20,6 +21,7 @@ type Site {
   today: Int = 10,
   stored: Set<(Table, Int)> = Set(),  // the slices that really have data
   short: Set<(Table, Int)> = Set(),   // the slices whose last job lacked an input
+  held: Set<Table> = Set(),           // the tables whose purge is switched off
   jobs: List<Job> = [],               // handed out, and not yet run
   finished: List<Job> = [],           // run, and not yet reported
 }
@@ -50,7 +52,7 @@ fn Site.new() -> Site {
 
 fn Site.add_and_purge(edit self, newest: Int) {
   for table in Table.all { @stored.add((table, newest)) }
-  @stored.retain(((table, day)) => day > newest - table.keep)
+  @stored.retain(((table, day)) => @held.has(table) or day > newest - table.keep)
 }
 
 fn Site.store(edit self, table: Table, dates: Dates) {
@@ -92,6 +94,24 @@ fn Site.take_back_a_day(edit self) {
   }
 
   @today -= 1
+}
+
+// Holds some of the tables that HOLDS asks for, and releases some of those that are held.
+fn Site.change_holds(edit self) {
+  reply = @session.send("HOLDS")
+  for line in reply.lines() {
+    match line.words().list()[..] {
+      ["needed", name, ..] if Sim.below(3) < 2 => {
+        @held.add(table_named(name))
+        @session.run(["HOLD {name}"])
+      }
+      ["held", name] if Sim.below(3) == 2 => {
+        @held.swap_remove(table_named(name))
+        @session.run(["RELEASE {name}"])
+      }
+      else => {}
+    }
+  }
 }
 
 // Restores what the plan lists, and confirms it if it's waiting.
@@ -177,7 +197,7 @@ fn Site.finish(edit self) {
 
 fn Site.mark_a_day(edit self) { @session.run(["MARK orders {date(Sim.below(@today + 1))}"]) }
 
-type Event = mark | load | take_back | follow_plan | ask | run | report
+type Event = mark | load | take_back | change_holds | follow_plan | ask | run | report
 
 test "a batch's inputs are really there, no short figure is trusted, and the plan gets finished" {
   simulate(() => {
@@ -190,6 +210,7 @@ test "a batch's inputs are really there, no short figure is trusted, and the pla
           :mark => site.mark_a_day()
           :load => site.load_a_day()
           :take_back => site.take_back_a_day()
+          :change_holds => site.change_holds()
           :follow_plan => site.follow_plan()
           :ask => site.ask_for_job()
           :run => site.run_job()

@@ -1,4 +1,6 @@
+import ./backfill { Backfill }
 import ./console { Session, staged_orders }
+import ./warehouse { Slice, Warehouse }
 
 test "the plan refills the expired inputs that it doesn't rebuild" {
   var session = staged_orders()
@@ -76,6 +78,32 @@ test "only the last confirmed plan covers a refill" {
   expect session.send("STATUS").contains("OK planning") == is_confirmed_again
 }
 
+// An earlier build didn't record what a confirmed plan covers.
+fn confirmed_by_earlier_build(day: Str) -> Session {
+  var session = staged_orders()
+  session.run(["MARK orders {day}", "CONFIRM 5"])
+  current = session.state.load()
+  slices =
+    current.warehouse.slices.map(row => row.map(slice => Slice { ..slice, is_covered: false }))
+  session.state.save(Backfill(Warehouse(current.catalog(), slices), current.progress))
+  session
+}
+
+test "a rebuild that an earlier build saved waits for its refills to be confirmed" {
+  var session = confirmed_by_earlier_build("2026-03-10")
+  expect session.send("NEXT") == "ERR mode"
+  session.confirm()
+  expect session.send("NEXT").ends_with(" refill")
+}
+
+test "what an earlier build's plan had to rebuild can be refilled with no CONFIRM" {
+  var session = confirmed_by_earlier_build("2026-04-03")
+  session.run(["NEXT", "DONE 1", "LOADED 2026-04-13", "RESTORE stg 2026-04-01..2026-04-02"])
+  expect session.send("NEXT") == "OK batch 2 stg 2026-04-03 (1 slice, cost 2) refill"
+  session.run(["DONE 2"])
+  expect session.send("TRUST stg 2026-04-03") == "  2026-04-03 redone\nOK trusted"
+}
+
 // Refill batch 1 is out, with March 8 and 9 of stg.
 fn refilling() -> Session {
   var session = staged_orders()
@@ -142,6 +170,23 @@ test "a refill whose input expires while it's out stays expired, even if that in
   session.run(["RESTORE orders 2026-02-25"])
   expect session.send("DONE 1") == "OK batch 1 done: 1 refilled, 1 expired"
   expect session.send("NEXT") == "OK batch 2 stg 2026-02-25 (1 slice, cost 2) refill"
+}
+
+test "a refill that a new day spoils stays expired" {
+  var session = Session([
+    "LOADED 2026-05-01",
+    "SOURCE orders daily 2026-04",
+    "TABLE weekly daily 2026-04 orders:7",
+    "TABLE peak monthly 2026-04 weekly keep=1",
+    "TABLE share daily 2026-04 peak",
+  ])
+
+  // This leaves the current month of peak expired and sound, and its next day suspect.
+  session.run(["MARK orders 2026-04-10", "CONFIRM 6", "NEXT", "DONE 1", "NEXT"])
+  session.run(["LOADED 2026-06-01 force", "DONE 2", "LOADED 2026-04-10 force"])
+  expect session.send("NEXT") == "OK batch 3 peak 2026-04 (1 slice, cost 1) refill"
+  session.run(["LOADED 2026-04-11"])
+  expect session.send("DONE 3") == "OK batch 3 done: 0 refilled, 1 expired"
 }
 
 test "a refill that's no longer needed isn't offered, but one that's out has to be reported" {
