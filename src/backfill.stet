@@ -3,8 +3,8 @@ import ./calendar { Day, SliceCount, Span }
 import ./catalog { Catalog, Declaration, Name, Part }
 import ./rejection { Rejection }
 import ./warehouse {
-  adds_no_work, can_offer, is_consistent, is_cut, is_drop, is_hold, is_purge, is_ready, is_resize,
-  is_update, Outcome, Slice, Warehouse, Work,
+  adds_no_work, are_refills_sound, can_offer, is_consistent, is_cut, is_drop, is_hold, is_purge,
+  is_ready, is_resize, is_update, Outcome, Slice, Warehouse, Work,
 }
 
 const max_open_batches = 1_000
@@ -694,6 +694,7 @@ pub fn Backfill.outdate_unsupplied(edit self) -> Bool {
   // Data that has no other fault is then valid.
   claim if (old @warehouse).catalog.is_valid()
       and is_consistent(old @warehouse)
+      and are_refills_sound(old @warehouse)
       and (old self).batches_are_apart()
       and (old self).batches_match_slices()
       and (old self).is_at_rest_if_closed() {

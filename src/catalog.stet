@@ -80,6 +80,12 @@ pub spec fn Catalog.keeps_tables_of(self, earlier: Catalog) -> Bool {
   }
 }
 
+pub spec fn Catalog.differs_only_in_holds(self, other: Catalog) -> Bool {
+  @loaded == other.loaded
+    and @tables.size == other.tables.size
+    and every t, table in @tables { table == Table { ..other.tables[t], is_held: table.is_held } }
+}
+
 pub fn Catalog.find(self, name: Name) -> Size {
   @tables.find_where(table => table.name == name)
     else fail Rejection(:missing, "there's no table named {name}")

@@ -20,6 +20,12 @@ pub fn no_flags(catalog: Catalog) -> Flags {
 }
 
 pub fn without(flags: Flags, others: Flags) -> Flags {
+  claim result.size == flags.size
+  claim every t, row in flags {
+    result[t].size == row.size
+      and every i, is_flagged in row { result[t][i] == (is_flagged and not others[t][i]) }
+  }
+
   combine(flags, others, (is_flagged, is_other) => is_flagged and not is_other)
 }
 

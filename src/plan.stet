@@ -4,7 +4,6 @@ import ./catalog { Catalog }
 import ./lineage {
   affected_by, combine, fits, Flags, is_read_by_any, read_by_flagged, reads, reads_flagged, without,
 }
-import ./refills { find_refills }
 import ./warehouse { Warehouse }
 
 // One table's share of the plan.
@@ -24,7 +23,7 @@ pub fn Plan.new(warehouse: Warehouse) -> Plan {
   claim result.expired_inputs == find_expired_inputs(warehouse, warehouse.planned())
 
   planned = warehouse.planned()
-  refills = find_refills(warehouse.catalog, warehouse.expired(), planned)
+  refills = warehouse.refills()
   expired_inputs = find_expired_inputs(warehouse, planned)
   to_restore = without(without(expired_inputs, planned), refills)
   Plan {

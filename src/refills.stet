@@ -24,12 +24,20 @@ pub fn find_refillable(catalog: Catalog, expired: Flags, planned: Flags) -> Flag
     }
   }
 
+  // Every NEXT and STATUS asks, and there's often nothing to look for.
+  has_candidate = any t, table in catalog.tables {
+    not table.inputs.is_empty() and expired[t].has(true)
+  }
+
+  if not has_candidate { return no_flags(catalog) }
   candidates = List.filled_by(expired.size, t => {
     is_derived = not catalog.tables[t].inputs.is_empty()
     List.filled_by(expired[t].size, i => expired[t][i] and is_derived and not planned[t][i])
   })
 
-  lost = spread_to_readers(catalog, without(expired, candidates), candidates)
+  others = without(expired, candidates)
+  prove fits(catalog, candidates) and fits(catalog, others)
+  lost = spread_to_readers(catalog, others, candidates)
   without(expired, lost)
 }
 

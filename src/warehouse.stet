@@ -1,9 +1,7 @@
 // The state of every slice, and the rules for how it changes.
 import ./calendar { Day, SliceCount, Span }
 import ./catalog { Catalog, Declaration, Part, place_before_drop, Table }
-import ./lineage {
-  affected_by, combine, fits, Flags, no_flags, padded, reads, reads_any, reads_flagged,
-}
+import ./lineage { affected_by, combine, fits, Flags, padded, reads, reads_any, reads_flagged }
 import ./refills { find_refills }
 import ./rejection { Rejection }
 
@@ -63,19 +61,26 @@ pub type Warehouse { pub readonly catalog: Catalog = Catalog {}, pub readonly sl
   }
 
 pub spec fn Warehouse.is_valid(self) -> Bool {
-  @catalog.is_valid() and is_consistent(self) and is_supplied(self)
+  @catalog.is_valid() and is_consistent(self) and is_supplied(self) and are_refills_sound(self)
 }
 
 // **Supply.** A slice that its batch could still make sound or bring back has all of its inputs.
 // Since an outdated slice stays so until it's reported, it has had them ever since it was offered.
-// Such a refill is sound, so its inputs are too.
 pub spec fn is_supplied(warehouse: Warehouse) -> Bool {
   every t, row in warehouse.slices {
     every i, slice in row {
-      (slice.refill is not :offered or slice.status.is_sound)
-        and if slice.status is :offered or slice.refill is :offered {
-          not has_expired_input(warehouse, t, i)
-        }
+      if slice.status is :offered or slice.refill is :offered {
+        not has_expired_input(warehouse, t, i)
+      }
+    }
+  }
+}
+
+// A refill that could still bring its slice back is sound, and so its inputs are too.
+pub spec fn are_refills_sound(warehouse: Warehouse) -> Bool {
+  every row in warehouse.slices {
+    every slice in row {
+      if slice.refill is :offered { slice.status.is_sound }
     }
   }
 }
@@ -183,6 +188,7 @@ pub spec fn is_resize(before: Warehouse, after: Warehouse, suspects: Flags) -> B
         or (was.status is :offered and has_expired_input(after, t, i))
       is_refill_lost = was.refill is :offered and (is_affected or has_expired_input(after, t, i))
       slice.is_marked == was.is_marked
+        and slice.is_covered == was.is_covered
         and slice.refill == (if is_refill_lost { :outdated } else { was.refill })
         and slice.status == if is_affected { was.status.spoiled() } else { was.status }
     }
@@ -254,6 +260,16 @@ pub fn Warehouse.declare(edit self, declaration: Declaration) -> Bool {
   catalog.declare(declaration)
   suspects = @reached()
   has_plan_grown = @resize_to(catalog, suspects)
+  prove every t, row in old @slices {
+    every i, slice in row { @slices[t][i].is_expired == slice.is_expired }
+  }
+
+  prove every t, row in old @slices {
+    every i in 0..row.size {
+      if has_expired_input(self, t, i) { has_expired_input(old self, t, i) }
+    }
+  }
+
   prove every t, row in old @slices {
     every i, slice in row {
       if (old self).is_valid() { @slices[t][i] == slice }
@@ -397,7 +413,40 @@ fn Warehouse.resize_to(edit self, take catalog: Catalog, suspects: Flags) -> Boo
   @slices =
     combine(extended, undermined, (slice, is_hit) => if is_hit { spoil(slice) } else { slice })
   @catalog = catalog
+  spec spread = self
+  prove every t, row in @slices {
+    every i in 0..row.size { undermined[t][i] == not has_sound_inputs(self, t, i) }
+  }
+
+  prove every t, row in @slices {
+    every i, slice in row {
+      was = (old self).slice_or_new(t, i)
+      is_new = t >= old @slices.size or i >= (old @slices)[t].size
+      is_hit = undermined[t][i] or (is_new and reads_any(@catalog, t, i, suspects))
+      slice.status == (if is_hit { was.status.spoiled() } else { was.status })
+        and slice.refill == if is_hit and was.refill is :offered { :outdated } else { was.refill }
+    }
+  }
+
   @outdate_unsupplied()
+  prove every t, row in @slices {
+    every i, slice in row {
+      slice.is_expired == spread.slices[t][i].is_expired
+        and slice.is_expired == resized[t][i].is_expired
+        and slice.status.is_sound == spread.slices[t][i].status.is_sound
+    }
+  }
+
+  prove every t, row in @slices {
+    every i in 0..row.size { undermined[t][i] == not has_sound_inputs(self, t, i) }
+  }
+
+  prove every t, row in @slices {
+    every i in 0..row.size {
+      has_expired_input(self, t, i) == has_expired_input(spread, t, i)
+    }
+  }
+
   any t, row in @slices {
     any i, slice in row { resized[t][i].status.is_sound and not slice.status.is_sound }
   }
@@ -528,14 +577,15 @@ pub fn Warehouse.planned(self) -> Flags {
 
 // The expired slices that have to be computed again before those can be rebuilt.
 pub fn Warehouse.refills(self) -> Flags {
+  claim fits(@catalog, result)
   claim result == find_refills(@catalog, @expired(), @planned())
-
-  // Every NEXT and STATUS asks, and often only sources have expired.
-  has_candidate = any t, table in @catalog.tables {
-    not table.inputs.is_empty() and @slices[t].any(slice => slice.is_expired)
+  claim every t, row in @slices {
+    every i, slice in row {
+      if result[t][i] { slice.is_expired and slice.status.is_sound }
+    }
   }
 
-  if has_candidate { find_refills(@catalog, @expired(), @planned()) } else { no_flags(@catalog) }
+  find_refills(@catalog, @expired(), @planned())
 }
 
 pub fn Warehouse.planned_or_refills(self) -> Flags {
@@ -544,14 +594,13 @@ pub fn Warehouse.planned_or_refills(self) -> Flags {
     every i in 0..row.size { row[i] == (@planned()[t][i] or @refills()[t][i]) }
   }
 
-  planned = @planned()
-  refills = find_refills(@catalog, @expired(), planned)
-  combine(planned, refills, (is_planned, is_refill) => is_planned or is_refill)
+  combine(@planned(), @refills(), (is_planned, is_refill) => is_planned or is_refill)
 }
 
-// Whether the tables are the same, and no slice is newly marked, unsound or expired.
+// Whether the tables are the same apart from their holds, and no slice is newly marked, unsound or
+// expired.
 pub spec fn adds_no_work(before: Warehouse, after: Warehouse) -> Bool {
-  after.catalog == before.catalog and every t, row in after.slices {
+  after.catalog.differs_only_in_holds(before.catalog) and every t, row in after.slices {
     every i, slice in row {
       was = before.slices[t][i]
       (was.is_marked or not slice.is_marked)
@@ -599,7 +648,11 @@ pub fn Warehouse.accept_marks(edit self) {
 
   // A slice that's out stays out, so that it isn't offered twice.
   claim every t, row in @slices {
-    every i, slice in row { slice.status.is_out() == (old @slices)[t][i].status.is_out() }
+    every i, slice in row {
+      was = (old @slices)[t][i]
+      slice.status.is_out() == was.status.is_out()
+        and (slice.refill is :idle) == (was.refill is :idle)
+    }
   }
 
   // Work that the marks don't affect is left alone, and nothing expires or comes back.
@@ -610,11 +663,30 @@ pub fn Warehouse.accept_marks(edit self) {
     }
   }
 
+  // Each correction is recorded.
+  claim every t, row in old @slices {
+    every i, slice in row {
+      if slice.is_marked { @slices[t][i].status is not :untouched }
+    }
+  }
+
+  // The plan is the one that was shown.
+  claim @planned() == (old self).planned()
+  claim @refills() == (old self).refills()
+
   @slices = combine(@slices, @spoiled(), (slice, is_spoiled) => {
     var accepted = Slice { ..slice, is_marked: false }
     if slice.is_marked and slice.status is :untouched { accepted.status = :redone }
     if is_spoiled { spoil(accepted) } else { accepted }
   })
+
+  prove every t, row in @slices {
+    every i in 0..row.size { not @spoiled()[t][i] }
+  } by {
+    no_marks_spoil_nothing(self, t, i)
+  }
+
+  proof same_plan_has_same_refills(old self, self)
 }
 
 // Records which slices the plan that's being confirmed has.
@@ -629,9 +701,15 @@ pub fn Warehouse.cover_plan(edit self) {
 
   covered = @planned_or_refills()
   @slices = combine(@slices, covered, (slice, is_covered) => Slice { ..slice, is_covered })
+  proof same_marks_spoil_the_same(old self, self)
+  proof same_plan_has_same_refills(old self, self)
 }
 
 pub fn Warehouse.has_uncovered_refill(self) -> Bool {
+  claim result == any t, row in @slices {
+    any i, slice in row { @refills()[t][i] and not slice.is_covered }
+  }
+
   any t, row in @refills() {
     row.has(true) and any i, is_refill in row { is_refill and not @slices[t][i].is_covered }
   }

@@ -54,3 +54,45 @@ proof fn cut_stays_supplied(before: Warehouse, after: Warehouse, day: Day) {
   require is_cut(before, after, day)
   claim if is_supplied(before) { is_supplied(after) }
 }
+
+proof fn no_marks_spoil_nothing(warehouse: Warehouse, t: Size, i: Size) {
+  require t < warehouse.slices.size and i < warehouse.slices[t].size
+  require every row in warehouse.slices {
+    every slice in row { not slice.is_marked }
+  }
+
+  claim not warehouse.spoiled()[t][i]
+  decreases (t, i)
+
+  prove every u, row in warehouse.spoiled() {
+    every j, is_spoiled in row {
+      if reads(warehouse.catalog, t, i, u, j) { not is_spoiled }
+    }
+  } by {
+    no_marks_spoil_nothing(warehouse, u, j)
+  }
+}
+
+proof fn same_marks_spoil_the_same(before: Warehouse, after: Warehouse) {
+  require after.catalog == before.catalog and every t, row in after.slices {
+    every i, slice in row { slice.is_marked == before.slices[t][i].is_marked }
+  }
+
+  claim after.spoiled() == before.spoiled()
+
+  prove after.flags(slice => slice.is_marked) == before.flags(slice => slice.is_marked)
+}
+
+proof fn same_plan_has_same_refills(before: Warehouse, after: Warehouse) {
+  require after.catalog == before.catalog and every t, row in after.slices {
+    every i, slice in row {
+      slice.is_expired == before.slices[t][i].is_expired
+        and after.planned()[t][i] == before.planned()[t][i]
+    }
+  }
+
+  claim after.refills() == before.refills()
+
+  prove after.expired() == before.expired()
+  prove after.planned() == before.planned()
+}
