@@ -3,8 +3,8 @@ import ./calendar { Day, SliceCount, Span }
 import ./catalog { Catalog, Declaration, Name, Part }
 import ./rejection { Rejection }
 import ./warehouse {
-  adds_no_work, are_refills_sound, can_offer, is_consistent, is_cut, is_drop, is_hold, is_purge,
-  is_ready, is_resize, is_update, Outcome, Slice, Warehouse, Work,
+  adds_no_refill, adds_no_work, are_refills_sound, can_offer, is_consistent, is_cut, is_drop,
+  is_hold, is_purge, is_ready, is_resize, is_update, Outcome, Slice, Warehouse, Work,
 }
 
 const max_open_batches = 1_000
@@ -96,8 +96,15 @@ pub type Backfill { pub readonly warehouse: Warehouse, pub readonly progress: Pr
     @progress.revision > old @progress.revision
       or (@progress.revision == old @progress.revision and adds_no_work(old @warehouse, @warehouse))
   }
+  claim every pub method except [confirm] {
+    if (old self).is_valid() and @progress.revision == old @progress.revision {
+      adds_no_refill(old @warehouse, @warehouse)
+    }
+  }
   // Only a confirmation adds to the work that counts as confirmed.
   claim every pub method except [confirm] { confirms_nothing(old self, self) }
+  // Only a confirmation covers a slice, or the report that a confirmed rebuild of it is done.
+  claim every pub method except [confirm, report] { covers_nothing(old @warehouse, @warehouse) }
   // A batch's number is never used again, so a late report can't be taken for another batch's.
   claim every pub method {
     @progress.last_batch_number >= old @progress.last_batch_number
@@ -120,6 +127,18 @@ spec fn confirms_nothing(before: Backfill, after: Backfill) -> Bool {
           and any u, was in before.warehouse.catalog.tables {
             was.name == table.name and not before.warehouse.slice_or_new(u, i).status.is_sound
           }
+      }
+    }
+  }
+}
+
+spec fn covers_nothing(before: Warehouse, after: Warehouse) -> Bool {
+  every t, table in after.catalog.tables {
+    every i, slice in after.slices[t] {
+      if slice.is_covered {
+        any u, was in before.catalog.tables {
+          was.name == table.name and before.slice_or_new(u, i).is_covered
+        }
       }
     }
   }
@@ -492,9 +511,9 @@ pub fn Backfill.confirm(edit self, revision: Int) {
 
   // It covers just what its plan has to rebuild or to refill.
   claim if succeeds {
-    every t, row in @warehouse.slices {
-      every i, slice in row {
-        slice.is_covered == ((old @warehouse).planned()[t][i] or (old @warehouse).refills()[t][i])
+    every t, row in (old @warehouse).refills() {
+      every i, is_refill in row {
+        @warehouse.slices[t][i].is_covered == (is_refill or (old @warehouse).planned()[t][i])
       }
     }
   }
@@ -608,6 +627,11 @@ pub fn Backfill.next_batch(edit self, only_table: Size?, limit: SliceCount) -> B
     }
   }
 
+  // Offering a refill leaves every slice's standing as it was.
+  claim if succeeds and result is some(batch) and batch.is_refill {
+    @warehouse.standings() == (old @warehouse).standings()
+  }
+
   if @is_planning() { fail Rejection(:mode, "the plan has to be confirmed first") }
   @check_has_rebuild()
   if @progress.phase is :paused { fail Rejection(:mode, "the rebuild is paused") }
@@ -673,6 +697,9 @@ pub fn Backfill.report(edit self, number: Int, outcome: Outcome) -> Work {
         })
     }
   }
+
+  // **Standing.** Reporting a refill leaves every slice's standing as it was.
+  claim if succeeds and result.is_refill { @warehouse.standings() == (old @warehouse).standings() }
 
   at = @progress.batches.find_where(batch => batch.number == number)
     else fail Rejection(:missing, "batch {number} isn't out")

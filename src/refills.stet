@@ -1,28 +1,38 @@
 // Finds the expired slices that a rebuild needs, and that can be computed again from their inputs.
 import ./catalog { Catalog }
 import ./lineage {
-  fits, Flags, is_read_by_any, no_flags, reads, spread_to_inputs, spread_to_readers, without,
+  fits, Flags, is_read_by_any, no_flags, reads, reads_any, spread_to_inputs, spread_to_readers,
+  without,
+}
+
+part proofs/refills
+
+// An expired slice is refillable if it isn't a source's, isn't to be rebuilt, and each of its
+// inputs is unexpired or refillable.
+pub spec fn are_refillable(
+  catalog: Catalog,
+  expired: Flags,
+  planned: Flags,
+  refillable: Flags,
+) -> Bool {
+  every t, row in refillable {
+    every i, is_refillable in row {
+      has_inputs = every u, inputs in expired {
+        every j, is_expired in inputs {
+          if is_expired and reads(catalog, t, i, u, j) { refillable[u][j] }
+        }
+      }
+
+      is_source = catalog.tables[t].inputs.is_empty()
+      is_refillable == (expired[t][i] and not is_source and not planned[t][i] and has_inputs)
+    }
+  }
 }
 
 pub fn find_refillable(catalog: Catalog, expired: Flags, planned: Flags) -> Flags {
   require fits(catalog, expired) and fits(catalog, planned)
   claim fits(catalog, result)
-
-  // An expired slice is refillable if it isn't a source's, isn't to be rebuilt, and each of its
-  // inputs is unexpired or refillable.
-  claim every t, row in result {
-    every i, is_refillable in row {
-      is_refillable
-        == (expired[t][i]
-          and not catalog.tables[t].inputs.is_empty()
-          and not planned[t][i]
-          and every u, inputs in expired {
-            every j, is_expired in inputs {
-              if is_expired and reads(catalog, t, i, u, j) { result[u][j] }
-            }
-          })
-    }
-  }
+  claim are_refillable(catalog, expired, planned, result)
 
   // Every NEXT and STATUS asks, and there's often nothing to look for.
   has_candidate = any t, table in catalog.tables {
@@ -41,18 +51,25 @@ pub fn find_refillable(catalog: Catalog, expired: Flags, planned: Flags) -> Flag
   without(expired, lost)
 }
 
+// **Refills.** They're the refillable slices that a planned slice or another refill reads.
+pub spec fn are_refills(
+  catalog: Catalog,
+  planned: Flags,
+  refillable: Flags,
+  refills: Flags,
+) -> Bool {
+  every u, row in refills {
+    every j, is_refill in row {
+      is_needed = is_read_by_any(catalog, u, j, planned) or is_read_by_any(catalog, u, j, refills)
+      is_refill == (refillable[u][j] and is_needed)
+    }
+  }
+}
+
 pub fn find_refills(catalog: Catalog, expired: Flags, planned: Flags) -> Flags {
   require fits(catalog, expired) and fits(catalog, planned)
   claim fits(catalog, result)
-
-  // **Refills.** They're the refillable slices that a planned slice or another refill reads.
-  claim every u, row in result {
-    every j, is_refill in row {
-      is_refill
-        == (find_refillable(catalog, expired, planned)[u][j]
-          and (is_read_by_any(catalog, u, j, planned) or is_read_by_any(catalog, u, j, result)))
-    }
-  }
+  claim are_refills(catalog, planned, find_refillable(catalog, expired, planned), result)
 
   if not planned.any(row => row.has(true)) { return no_flags(catalog) }
   refillable = find_refillable(catalog, expired, planned)

@@ -2,7 +2,7 @@
 import ./calendar { Day, SliceCount, Span }
 import ./catalog { Catalog, Declaration, Part, place_before_drop, Table }
 import ./lineage { affected_by, combine, fits, Flags, padded, reads, reads_any, reads_flagged }
-import ./refills { find_refills }
+import ./refills { find_refillable, find_refills, is_progress, Outlook, was_in_the_plan }
 import ./rejection { Rejection }
 
 part proofs/warehouse
@@ -76,11 +76,11 @@ pub spec fn is_supplied(warehouse: Warehouse) -> Bool {
   }
 }
 
-// A refill that could still bring its slice back is sound, and so its inputs are too.
+// A slice that a refill could still bring back isn't a source's. It's sound, so its inputs are too.
 pub spec fn are_refills_sound(warehouse: Warehouse) -> Bool {
-  every row in warehouse.slices {
-    every slice in row {
-      if slice.refill is :offered { slice.status.is_sound }
+  every t, table in warehouse.catalog.tables {
+    every slice in warehouse.slices[t] {
+      if slice.refill is :offered { slice.status.is_sound and not table.inputs.is_empty() }
     }
   }
 }
@@ -581,7 +581,9 @@ pub fn Warehouse.refills(self) -> Flags {
   claim result == find_refills(@catalog, @expired(), @planned())
   claim every t, row in @slices {
     every i, slice in row {
-      if result[t][i] { slice.is_expired and slice.status.is_sound }
+      if result[t][i] {
+        slice.is_expired and slice.status.is_sound and not @catalog.tables[t].inputs.is_empty()
+      }
     }
   }
 
@@ -625,6 +627,18 @@ pub proof fn plan_does_not_grow(before: Warehouse, after: Warehouse) {
     }
   } by {
     fewer_marks_spoil_less(before, after, t, i)
+  }
+}
+
+// Whether each sound slice that has come back was derived, and had no expired input.
+// `refills_do_not_grow` shows why that's enough.
+pub spec fn adds_no_refill(before: Warehouse, after: Warehouse) -> Bool {
+  adds_no_work(before, after) and every t, row in before.slices {
+    every i, was in row {
+      if was.status.is_sound and was.is_expired and not after.slices[t][i].is_expired {
+        not before.catalog.tables[t].inputs.is_empty() and not has_expired_input(before, t, i)
+      }
+    }
   }
 }
 
@@ -817,13 +831,16 @@ pub fn Warehouse.offer(edit self, part: Part) {
 
 pub fn Warehouse.offer_refill(edit self, part: Part) {
   require @has(part)
+  proved require not @catalog.tables[part.table].inputs.is_empty()
   proved require every i in part.span.start..part.span.end {
     @slices[part.table][i].status.is_sound and can_offer(self, part.table, i)
   }
 
   claim is_update(old self, self, part, slice => Slice { ..slice, refill: :offered })
+  claim @standings() == (old self).standings()
 
   update_part(edit @slices, part, slice => Slice { ..slice, refill: :offered })
+  proof same_marks_spoil_the_same(old self, self)
 }
 
 pub type Outcome = done | failed
@@ -879,8 +896,21 @@ pub spec fn Slice.refill_reported(self, outcome: Outcome, was_purged: Bool) -> S
 pub fn Warehouse.report_refill(edit self, part: Part, outcome: Outcome, was_purged: Bool) {
   require @has(part)
   claim is_update(old self, self, part, slice => slice.refill_reported(outcome, was_purged))
+  claim @standings() == (old self).standings()
+
+  // A slice only comes back if it's sound, and its inputs are sound and unexpired.
+  claim every t, row in old @slices {
+    every i, was in row {
+      if (old self).is_valid() and was.is_expired and not @slices[t][i].is_expired {
+        was.status.is_sound
+          and has_sound_inputs(old self, t, i)
+          and not has_expired_input(old self, t, i)
+      }
+    }
+  }
 
   update_part(edit @slices, part, slice => after_refill(slice, outcome, was_purged))
+  proof same_marks_spoil_the_same(old self, self)
 }
 
 fn after_refill(slice: Slice, outcome: Outcome, was_purged: Bool) -> Slice {

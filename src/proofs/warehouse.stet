@@ -1,4 +1,4 @@
-// Lemmas about the warehouse. Each goes by induction, from a slice's inputs to the slice.
+// Lemmas about the warehouse. Most go by induction, from a slice's inputs to the slice.
 part of warehouse
 
 proof fn nothing_is_reached(warehouse: Warehouse, t: Size, i: Size) {
@@ -95,4 +95,87 @@ proof fn same_plan_has_same_refills(before: Warehouse, after: Warehouse) {
 
   prove after.expired() == before.expired()
   prove after.planned() == before.planned()
+}
+
+// Only proofs call this.
+fn Warehouse.outlook(self) -> Outlook {
+  claim result.is_valid() and result.catalog == @catalog
+  claim result.expired == @expired()
+    and result.planned == @planned()
+    and result.refills == @refills()
+
+  Outlook {
+    catalog: @catalog,
+    expired: @expired(),
+    planned: @planned(),
+    refillable: find_refillable(@catalog, @expired(), @planned()),
+    refills: @refills(),
+  }
+}
+
+proof fn supplied_is_refillable(warehouse: Warehouse, outlook: Outlook, t: Size, i: Size) {
+  require outlook.is_valid() and outlook.catalog == warehouse.catalog
+  require every u, row in warehouse.slices {
+    every j, slice in row { outlook.expired[u][j] == slice.is_expired }
+  }
+
+  require t < warehouse.slices.size and i < warehouse.slices[t].size
+  claim if outlook.expired[t][i] and not outlook.planned[t][i] and not outlook.refillable[t][i] {
+    warehouse.catalog.tables[t].inputs.is_empty() or has_expired_input(warehouse, t, i)
+  }
+}
+
+// After a change that `adds_no_refill`, each refill is one that the plan already had to rebuild or
+// to refill.
+pub proof fn refills_do_not_grow(before: Warehouse, after: Warehouse) {
+  require is_consistent(before) and adds_no_refill(before, after)
+  claim if before.outlook() returns earlier and after.outlook() returns later {
+    every t, row in later.refills {
+      every i, is_refill in row {
+        if is_refill { earlier.planned[t][i] or earlier.refills[t][i] }
+      }
+    }
+  }
+
+  plan_does_not_grow(before, after)
+  if before.outlook() returns earlier and after.outlook() returns later {
+    prove every t, row in earlier.planned {
+      every i, was_planned in row {
+        was_planned or not reads_any(before.catalog, t, i, earlier.planned)
+      }
+    }
+
+    prove every t, row in before.slices {
+      every i, was in row {
+        earlier.expired[t][i] == was.is_expired
+          and later.expired[t][i] == after.slices[t][i].is_expired
+          and (earlier.planned[t][i] or was.status.is_sound)
+      }
+    }
+
+    prove every t, row in before.slices {
+      every i, was in row {
+        if was.is_expired and not after.slices[t][i].is_expired and not earlier.planned[t][i] {
+          earlier.refillable[t][i]
+        }
+      }
+    } by {
+      supplied_is_refillable(before, earlier, t, i)
+    }
+
+    prove every t, row in earlier.planned {
+      every i, was_planned in row {
+        was_planned or later.expired[t][i] == earlier.expired[t][i] or earlier.refillable[t][i]
+      }
+    }
+
+    prove is_progress(earlier, later)
+    prove every t, row in later.refills {
+      every i, is_refill in row {
+        if is_refill { earlier.planned[t][i] or earlier.refills[t][i] }
+      }
+    } by {
+      was_in_the_plan(earlier, later, t, i)
+    }
+  }
 }
