@@ -39,12 +39,6 @@ proof fn was_refillable(before: Outlook, after: Outlook, t: Size, i: Size) {
   claim if after.refillable[t][i] { before.planned[t][i] or before.refillable[t][i] }
   decreases (t, i)
 
-  prove every u, row in before.expired {
-    every j in 0..row.size {
-      reads(after.catalog, t, i, u, j) == reads(before.catalog, t, i, u, j)
-    }
-  }
-
   prove every u, row in after.refillable {
     every j, is_refillable in row {
       if reads(after.catalog, t, i, u, j) and is_refillable {
@@ -63,11 +57,6 @@ pub proof fn was_in_the_plan(before: Outlook, after: Outlook, u: Size, j: Size) 
   decreases (after.planned.size - u, after.planned[u].size - j)
 
   was_refillable(before, after, u, j)
-  prove every t, row in after.planned {
-    every i in 0..row.size {
-      reads(after.catalog, t, i, u, j) == reads(before.catalog, t, i, u, j)
-    }
-  }
 
   prove every t, row in after.refills {
     every i, is_refill in row {

@@ -94,7 +94,6 @@ proof fn same_plan_has_same_refills(before: Warehouse, after: Warehouse) {
   claim after.refills() == before.refills()
 
   prove after.expired() == before.expired()
-  prove after.planned() == before.planned()
 }
 
 // Only proofs call this.
