@@ -93,7 +93,7 @@ Inputs are separated by commas, as in `orders,rates:7`.
 
 The settings are `running`, for a running total whose slices also read the one before; `cost=N` for rebuilding one slice (1 by default); and `keep=N`, if only the newest N slices are kept.
 
-The quotas are 500 tables, 16 inputs for each, 20,000 days of history, 1,000 batches out, and 4,096 bytes in a line. With 200 tables of ten years, a request takes under 50 ms. At the quotas, the slowest take about 8 s and 250 MB. Four queries run at a time and the rest wait their turn, so a crowd needs about 550 MB.
+The quotas are 500 tables, 16 inputs for each, 20,000 days of history, 1,000 batches out, and 4,096 bytes in a line. With 200 tables of ten years, a request takes up to about 0.1 s. At the quotas, one that has to find refills takes about 1 s, and with thousands of separate marks the slowest take about 9 s and 300 MB. Four queries run at a time and the rest wait their turn, so a crowd needs about 700 MB.
 
 ## Refills
 An expired slice is *refillable* if it isn't a source's, isn't to be rebuilt, and each of its inputs is unexpired or refillable. The *refills* are those that a slice to rebuild reads, directly or through other refills. Here `stg` is kept for ten days, and `avg3` reads `stg:3`.
@@ -126,20 +126,24 @@ An expired slice is *refillable* if it isn't a source's, isn't to be rebuilt, an
 ## What's proved
 The numbers are those of the rules in NOTES.md.
 
-1. **The plan is exact.** Marks spoil a slice exactly when it reads one that's marked or spoiled, where a window reads the slices that share a day with it. The plan is those slices and any that are still unsound, and each table's step has just those, with their count and cost. Its expired inputs are exactly the expired slices that it reads.
-   - Apart from what marks spoil, a new day adds a slice to the plan only if it reads one that a rebuild has touched, and a new table only if it's built from one, however indirectly. A new table changes no other table's slices.
+1. **The plan is exact.** Marks spoil a slice exactly when it reads one that's marked or spoiled, where a window reads the slices that share a day with it. The plan rebuilds those slices and any that are still unsound, and each table's step has just those, with their count and cost. Its expired inputs are exactly the expired slices that it reads.
+   - Apart from what marks spoil, a new day adds a slice to rebuild only if it reads one that a rebuild has touched, and a new table only if it's built from one, however indirectly. A new table changes no other table's slices.
+   - Its refills are exactly those that are defined above, and their steps have their count and cost too.
    - After a DROP, each other table has the same slices, which read what they read before.
-2. **Inputs come first.** Every slice in a batch was stale, and all of its inputs were sound and unexpired.
-   - A table that gains a slice loses those that are past its `keep`. An expired slice only comes back by RESTORE, or by a batch that's done before its table gains another.
-3. **A correction undoes finished work.** A slice is trusted exactly when it's neither marked nor in the plan. A mark stays until it's taken back or confirmed. Confirming leaves just the plan's slices unsound. From then on, only reporting its own batch as done makes one sound again, and not if a confirmed correction spoiled it while it was out. Any batch that's out can be reported, once, without a panic.
+2. **Inputs come first.** Every slice in a batch was stale or a refill, and all of its inputs were sound and unexpired.
+   - A table that gains a slice loses those that are past its `keep`, unless it's held. An expired slice only comes back by RESTORE, or by a batch that's done before its table's next purge.
+3. **A correction undoes finished work.** A slice is trusted exactly when it's neither marked nor to be rebuilt. A mark stays until it's taken back or confirmed. Confirming leaves just the slices to rebuild unsound. From then on, only reporting its own batch as done makes one sound again, and not if a confirmed correction spoiled it while it was out. Any batch that's out can be reported, once, without a panic.
 4. **A trusted slice reads only trusted slices.**
-5. **Nothing is offered while a plan waits to be confirmed or the rebuild is paused.** Only the current plan number confirms, and that goes up whenever the plan may have gained a slice. Work that a new day or table adds, or that CLOSE leaves, waits for CONFIRM. Only RESUME or CLOSE ends a pause.
+5. **Nothing is offered while a plan waits to be confirmed or the rebuild is paused.** Only the current plan number confirms, and that goes up whenever a request may have given the plan a slice that it had neither to rebuild nor to refill. A rebuild that a new day or table adds, or that CLOSE leaves, waits for CONFIRM. Only RESUME or CLOSE ends a pause.
    - In a rebuild that's confirmed and isn't paused, a batch is handed out whenever a slice is ready, up to the quota.
 6. **No slice is in two batches at once,** and the batches have exactly the slices that are out.
 7. Surviving a crash is only tested.
-8. **A new table is stale wherever a correction affects it,** however indirectly. Confirming records each corrected slice. For as long as that slice exists, only CLOSE forgets it, and only if nothing is stale apart from what unconfirmed marks spoil.
+8. **A new table is stale wherever a correction affects it,** however indirectly. Confirming records each corrected slice. For as long as that slice exists, only CLOSE forgets it, and only if nothing is stale apart from what unconfirmed marks spoil. A source that has a `redone` slice can't be dropped.
 9. **A batch can't make a slice sound if one of its inputs expired while it was out,** even if that input has been restored.
 10. **Only a LOADED with `force` takes slices from a table.** Going back takes none that's marked or out, and leaves the state of the others as it was.
+11. **Offering or reporting a refill changes no slice's standing.** DONE brings a slice back only if it and its inputs have been sound, and its inputs unexpired, ever since NEXT, and its table hasn't been purged. A slice can't be restored while its refill is out.
+12. **A refill is only offered if the plan has it at that moment,** and the last confirmed plan had it to rebuild or to refill. The plan waits for CONFIRM while it has any other refill.
+13. **Nothing in a held table expires,** and a slice that it gains is no purge for its batches. It stays held until RELEASE or DROP. HOLD and RELEASE change nothing else. The slices that HOLDS takes its `needed` lines from are exactly those that the plan reads and one more slice would leave past their `keep`.
 
 Several of those rely on the state being valid (`Backfill.is_valid`). That's proved too: a new store is valid, every request keeps it so, what's loaded is what was saved, and queries are answered from that. In data from an earlier build, a slice may be out with an expired input, so the server makes any such slice stale as it starts. It can't tell if that input has already been restored.
 
@@ -156,14 +160,16 @@ Each load checks at run time that the tables are numbered in order, read only ea
 - That analysts who race are served one after the other.
 - Parsing requests and writing replies, including whether an untrusted slice is called `wrong`, `stale` or `rebuilding`, and the advice in STATUS.
 - That each command calls the right operation with its arguments. It's proved of DONE, FAILED and PAUSE, and that nothing but CONFIRM confirms.
-- When LOADED, SOURCE, TABLE and DROP are refused, apart from rule 10.
-- That an expired input alone needs no CONFIRM, and that an earlier build's data is mended at startup.
+- When LOADED, SOURCE, TABLE and DROP are refused, apart from rules 8 and 10.
+- That an expired input needs no CONFIRM unless it adds a refill, and that an earlier build's data is mended at startup.
+- Which of the ready slices NEXT takes, and so which kind of batch comes first.
 - A plan's totals, what it says to restore, and what's blocked.
 
-src/model.tests compares random sessions with a slow model. They use every command that changes something, and check PLAN, STATUS, BATCHES and TRUST after each step. src/purges.tests checks each batch, and the figures that it makes trusted, against what a simulated warehouse really holds. src/main.tests simulates crashes during each such command, and races between some pairs of them. test/largest.stet runs the built server at its quotas, with 1 GB and up to 60 clients.
+src/model.tests compares random sessions with a slow model. They use every command that changes something, and check PLAN, HOLDS, STATUS, BATCHES and TRUST after each step. src/purges.tests checks each batch, and the figures that it makes trusted, against what a simulated warehouse really holds. src/main.tests simulates crashes during each such command, and races between some pairs of them. test/largest.stet runs the built server at its quotas, with 1 GB and up to 60 clients.
 
 ## The code
 - **calendar**, **catalog** and **lineage** say what each slice reads, and follow that to what a change affects.
+- **refills** finds the expired slices that a plan can compute again.
 - **warehouse** has the state of each slice, **backfill** has confirmation, pauses and batches, and **plan** adds up the work.
 - **protocol** parses a request, and **commands** or **reports** answers it.
 - **talk** handles a connection, and **state** saves the data.

@@ -7,7 +7,7 @@ import ./plan { find_at_risk, Plan, Step, total_cost, total_slices }
 import ./protocol { Query, Verb }
 import ./warehouse { Standing, Warehouse, Work }
 
-// A line of a plan lists this many ranges of dates. TRUST shows them all.
+// A line of PLAN or HOLDS lists this many ranges of dates. TRUST shows them all.
 const max_spans_shown = 20
 
 pub fn answer(backfill: Backfill, query: Query) -> Text {
