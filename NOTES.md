@@ -1,7 +1,8 @@
 # Notes
 
 ## Open questions
-- **Should the upgrade that adds refills change the plan number?** Here it doesn't, as no restart does. So a number that the earlier build showed also confirms the refills that PLAN now lists under it. Look at PLAN again after upgrading.
+- **Should EXPIRE work on a held table?** Its ticket doesn't mention holds, and rule 13 says that nothing in a held table expires. So it's `ERR used` there, unless every slice that it names has already expired. Send RELEASE, EXPIRE and HOLD, with no LOADED between them. If rule 13 only means the purge, the refusal can go.
+- **Should DONE bring back a slice that EXPIRE named while it was out?** Here it doesn't, since the job may have run before the rows were deleted (rule 2). That goes for a slice that had already expired too, so naming one can cost a second refill.
 
 ## Rules that must always hold
 1. The plan rebuilds every slice whose declared inputs are affected, and no other.
@@ -17,6 +18,8 @@
 11. A refill never changes any slice's standing, and brings a slice back only if all of its inputs stayed sound and unexpired from NEXT to DONE.
 12. I'm only offered a refill that the remaining rebuild needs, and that a plan I confirmed covers.
 13. Nothing in a table expires while it's held.
+14. EXPIRE makes no slice expire but those that I name.
+15. A slice that I've expired only comes back by RESTORE, a rebuild or a refill.
 
 ## Other rules
 - We can't know when a new table was built. So while a rebuild is open or remembered, it's stale wherever the correction affects it, even through finished slices or days that came in trusted. The plan then needs confirming again.
@@ -29,13 +32,16 @@
 - Dates that are partly outside a table are refused, and not trimmed. A day given for a monthly table means its month.
 - Whenever a table that isn't held gains a slice, everything older than its `keep` expires, even if it had been restored, rebuilt or refilled.
 - We can't know when a batch's job ran. So if its table is purged while it's out, even for a slice that's taken back or was there before, DONE leaves its expired slices expired. A later HOLD doesn't undo that. If a rebuild's slices are still there, say so with RESTORE, but never a refill's.
+- A table with no `keep` is never purged, so a new day is no purge for its batches.
+- EXPIRE can name a slice that's out. DONE then makes a rebuild's `redone expired`, and leaves a refill's expired. The batch's other slices come back as usual.
+- A slice that I've expired is forgotten like any other if its day is taken back or its table is dropped. One that's loaded or declared in its place is new.
 - Restoring a stale slice doesn't make it sound.
 - Given a month or a range, a table begins with its first day. LOADED refuses both, with `ERR syntax`.
 - A LOADED that needs `force` and lacks it is `ERR dates`. A needless `force` is harmless, and none is needed while there are no tables.
 - LOADED can go back at any stage. The later slices are forgotten, and are new if they're loaded again. The rest keep their standing and their expiry, and need no CONFIRM for that.
 - Going back is `ERR dates` if a table would have no slice, and otherwise `ERR used` if it would remove one that's marked or in a batch that's out.
 - If a new day, a new table or CLOSE left work to confirm, removing that work by DROP or by going back only spares the CONFIRM if nothing else is left to rebuild.
-- The plan number changes with every MARK, UNMARK, RESTORE, LOADED, SOURCE, TABLE, DROP and CLOSE. Batches don't change it, since they only make the plan smaller.
+- The plan number changes with every MARK, UNMARK, RESTORE, EXPIRE, LOADED, SOURCE, TABLE, DROP and CLOSE. Batches don't change it, since they only make the plan smaller.
 - A batch never times out, and belongs to no connection. Anyone can report it, once.
 - A slice that's spoiled while it's out isn't offered again until its batch is reported, so an old job can't overwrite a new one.
 - A slice is stale as soon as one of its inputs expires while it's out, and DONE leaves it so, even after a RESTORE. It's offered again once its batch is reported and its inputs are back, with no CONFIRM for that alone.
@@ -61,4 +67,5 @@
 - If only unconfirmed marks make slices stale, CLOSE answers a plain `OK closed` and forgets the earlier correction. The marks stay, and so does all that they spoil.
 - A stale day that's taken back and loaded again is new. So between a CLOSE and the next CONFIRM, or if the corrected day was taken back too, it can come in trusted. Only go back over days that really don't exist.
 - RESTORE is taken to say that the copy is up to date.
+- An upgrade doesn't change the plan number.
 - There's no sign-in, and the server listens only on the loopback address.
