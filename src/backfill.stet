@@ -476,6 +476,13 @@ pub fn Backfill.restore(edit self, part: Part) {
   @progress.revision += 1
 }
 
+pub fn Backfill.expire(edit self, part: Part) {
+  require @warehouse.has(part)
+
+  @warehouse.expire(part)
+  @progress.revision += 1
+}
+
 pub fn Backfill.confirm(edit self, revision: Int) {
   // **Confirmation.** Only the latest plan can be confirmed, and it always can be.
   claim succeeds == (old @is_planning() and revision == old @progress.revision)

@@ -64,6 +64,11 @@ pub fn run(edit backfill: Backfill, command: Command) -> Text {
       backfill.restore(part)
       "OK restored {backfill.catalog().format(part)}"
     }
+    :expire(selection) => {
+      part = backfill.catalog().select(selection)
+      backfill.expire(part)
+      "OK expired {backfill.catalog().format(part)}"
+    }
     :hold(name) => {
       backfill.set_held(name, true)
       "OK held {name}"

@@ -77,14 +77,18 @@ test "a correction that CLOSE left unfinished is remembered after a power failur
   })
 }
 
+fn declare_staged_orders() {
+  run([
+    "LOADED 2026-04-10",
+    "SOURCE orders daily 2026-01-01 keep=45",
+    "TABLE stg daily 2026-01-01 orders keep=10 cost=2",
+    "TABLE avg3 daily 2026-01-01 stg:3 cost=5",
+  ])
+}
+
 test "a hold survives a power failure, and protects only its own table" {
   with_server(() => {
-    run([
-      "LOADED 2026-04-10",
-      "SOURCE orders daily 2026-01-01 keep=45",
-      "TABLE stg daily 2026-01-01 orders keep=10 cost=2",
-      "TABLE avg3 daily 2026-01-01 stg:3 cost=5",
-    ])
+    declare_staged_orders()
     run(["MARK orders 2026-02-27", "HOLD stg"])
     power_loss()
     start([])
@@ -95,6 +99,24 @@ test "a hold survives a power failure, and protects only its own table" {
     expect send("after", "LOADED 2026-04-11") == "OK loaded through 2026-04-11"
     expect send("after", "DONE 1") == "OK batch 1 done: 1 refilled, 1 expired"
     expect send("after", "PLAN").contains("  restore stg 2026-02-25\n")
+  })
+}
+
+test "slices that EXPIRE named stay expired through a power failure and a new day" {
+  with_server(() => {
+    declare_staged_orders()
+    run(["EXPIRE stg 2026-04-03..2026-04-04"])
+    power_loss()
+    start([])
+    expect send("after", "LOADED 2026-04-11") == "OK loaded through 2026-04-11"
+    expect send("after", "RESTORE stg 2026-04-04") == "OK restored stg 2026-04-04"
+    expect send("after", "TRUST stg") == """
+        2026-01-01..2026-04-01 trusted expired
+        2026-04-02 trusted
+        2026-04-03 trusted expired
+        2026-04-04..2026-04-11 trusted
+      OK trusted
+      """
   })
 }
 

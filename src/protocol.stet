@@ -19,6 +19,7 @@ pub type Command =
   | mark(Selection)
   | unmark(Selection)
   | restore(Selection)
+  | expire(Selection)
   | hold(Name)
   | release(Name)
   | confirm(revision: Int)
@@ -38,6 +39,7 @@ pub table Verb | usage: Str                                 | purpose: Str {
   unmark       | "UNMARK source [dates]"                    | "take back marks that aren't confirmed"
   plan         | "PLAN"                                     | "show the cost and the expired inputs"
   restore      | "RESTORE table dates"                      | "say that these expired slices are back"
+  expire       | "EXPIRE table dates"                       | "say that these slices are gone"
   hold         | "HOLD table"                               | "say that its purge is switched off"
   release      | "RELEASE table"                            | "say that its purge is on again"
   holds        | "HOLDS"                                    | "show the tables that are held, or need to be"
@@ -72,6 +74,7 @@ pub fn parse(line: [u8]) -> Request {
     (:unmark, [name] | [name, _]) => :command(:unmark(parse_selection(name, words.get(2))))
     (:plan, []) => :query(:plan)
     (:restore, [name, dates]) => :command(:restore(parse_selection(name, dates)))
+    (:expire, [name, dates]) => :command(:expire(parse_selection(name, dates)))
     (:hold, [name]) => :command(:hold(parse_name(name)))
     (:release, [name]) => :command(:release(parse_name(name)))
     (:holds, []) => :query(:holds)

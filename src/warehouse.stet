@@ -530,6 +530,13 @@ pub fn Warehouse.restore(edit self, part: Part) {
   update_part(edit @slices, part, slice => Slice { ..slice, is_expired: false })
 }
 
+pub fn Warehouse.expire(edit self, part: Part) {
+  require @has(part)
+
+  update_part(edit @slices, part, slice => Slice { ..slice, is_expired: true })
+  @outdate_unsupplied()
+}
+
 // ## Corrections
 
 pub fn Warehouse.set_marks(edit self, part: Part, is_marked: Bool) {
