@@ -96,3 +96,15 @@ test "a refill can't bring a slice back if EXPIRE named its input, even if that'
   expect session.send("DONE 1") == "OK batch 1 done: 1 refilled, 1 expired"
   expect session.send("NEXT") == "OK batch 2 stg 2026-03-09 (1 slice, cost 2) refill"
 }
+
+test "EXPIRE is refused in a held table, unless its slices have all expired already" {
+  var session = staged_orders()
+  session.run(["HOLD stg"])
+  expect session.send("EXPIRE stg 2026-03-31..2026-04-01") == "ERR used"
+  expect session.send("TRUST stg 2026-04-01") == "  2026-04-01 trusted\nOK trusted"
+  expect session.plan_number() == "4"
+
+  session.run(["EXPIRE stg 2026-03", "EXPIRE orders 2026-04-01"])
+  session.run(["RELEASE stg", "EXPIRE stg 2026-03-31..2026-04-01", "HOLD stg"])
+  expect session.send("TRUST stg").starts_with("  2026-01-01..2026-04-01 trusted expired\n")
+}

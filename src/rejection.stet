@@ -9,7 +9,7 @@ pub type Code =
   | derived  // Only a source can be marked.
   | mode     // The backfill isn't at a stage where that can be done.
   | changed  // The plan has changed since it was shown.
-  | used     // It's read by another table, marked, corrected, or in a batch that's out.
+  | used     // It's read by another table, marked, corrected, held, or in a batch that's out.
   | limit    // One of the server's quotas would be exceeded.
 
 pub data Rejection { code: Code, message: Text }

@@ -533,6 +533,13 @@ pub fn Warehouse.restore(edit self, part: Part) {
 pub fn Warehouse.expire(edit self, part: Part) {
   require @has(part)
 
+  // Nothing in a held table may expire.
+  table = @catalog.tables[part.table]
+  named = @slices[part.table][part.span.start..part.span.end]
+  if table.is_held and named.any(slice => not slice.is_expired) {
+    fail Rejection(:used, "{table.name} is held, so RELEASE it first")
+  }
+
   update_part(edit @slices, part, slice => Slice { ..slice, is_expired: true })
   @outdate_unsupplied()
 }
