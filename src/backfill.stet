@@ -363,27 +363,29 @@ spec fn keeps_batches(before: Backfill, after: Backfill) -> Bool {
     }
 }
 
-// A batch's table counts as purged just if it did before, or has now gained a slice with no hold.
+// A batch's table counts as purged just if it did before, or has now gained a slice with a `keep`
+// and no hold.
 spec fn notes_purges(before: Backfill, after: Backfill) -> Bool {
   every at, batch in after.progress.batches {
     every t, table in after.warehouse.catalog.tables {
       old_size = before.warehouse.slices[t].size
+      has_grown = table.timeline.size > old_size
       if table.name == batch.table {
         (table.timeline.size > batch.table_size)
           == (old_size > before.progress.batches[at].table_size
-            or (table.timeline.size > old_size and not table.is_held))
+            or (has_grown and table.settings.keep is not none and not table.is_held))
       }
     }
   }
 }
 
-// Going back doesn't undo a purge, and a held table grows without one.
+// Going back doesn't undo a purge, and a table that's held or has no `keep` grows without one.
 fn Backfill.note_table_sizes(edit self, before: Catalog) {
   @progress.batches = @progress.batches.map(batch => {
     t = @part_of(batch).table
     table = @catalog().tables[t]
     (old_size, size) = (before.tables[t].timeline.size, table.timeline.size)
-    was_purged = old_size > batch.table_size or (size > old_size and not table.is_held)
+    was_purged = old_size > batch.table_size or (size > old_size and table.has_purge())
     Batch { ..batch, table_size: if was_purged { 0 } else { size } }
   })
 }

@@ -40,6 +40,9 @@ pub fn Table.is_past_retention(self, position: Int) -> Bool {
   @settings.keep is some(keep) and position < @timeline.size - keep
 }
 
+// Whether gaining a slice purges it.
+pub fn Table.has_purge(self) -> Bool { @settings.keep is not none and not @is_held }
+
 // Some of a table's slices, as a request names them. With no dates, it means all of them.
 pub data Selection { name: Name, dates: Dates? }
 

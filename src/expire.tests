@@ -1,4 +1,4 @@
-import ./console { staged_orders }
+import ./console { shop, staged_orders }
 
 test "EXPIRE makes just the named slices expire, and spoils nothing" {
   var session = staged_orders()
@@ -107,4 +107,15 @@ test "EXPIRE is refused in a held table, unless its slices have all expired alre
   session.run(["EXPIRE stg 2026-03", "EXPIRE orders 2026-04-01"])
   session.run(["RELEASE stg", "EXPIRE stg 2026-03-31..2026-04-01", "HOLD stg"])
   expect session.send("TRUST stg").starts_with("  2026-01-01..2026-04-01 trusted expired\n")
+}
+
+test "a new day doesn't undo a rebuild or a refill in a table with no keep" {
+  var session = shop()
+  session.run(["EXPIRE sales 2026-03-01..2026-03-02", "MARK orders 2026-03-02"])
+  session.confirm()
+  expect session.send("NEXT") == "OK batch 1 sales 2026-03-01 (1 slice, cost 4) refill"
+  expect session.send("NEXT") == "OK batch 2 sales 2026-03-02 (1 slice, cost 4)"
+  session.run(["LOADED 2026-04-11", "DONE 1", "DONE 2"])
+  expect session.send("TRUST sales 2026-03-01..2026-03-02")
+    == "  2026-03-01 trusted\n  2026-03-02 redone\nOK trusted"
 }
