@@ -118,7 +118,7 @@ An expired slice is *refillable* if it isn't a source's, isn't to be rebuilt, an
 - A batch is all refills or all rebuilds, and the table's earliest ready slice decides which.
 - A refill stays `trusted` or `redone`, and spoils nothing. It's expired until DONE, and can't be restored while it's out.
 - While PLAN lists a refill that the last confirmed plan had neither to rebuild nor to refill, the plan waits for CONFIRM. That includes a rebuild that an earlier build saved.
-- DONE leaves a slice expired if, while it was out, its table was purged, one of its inputs expired, or a confirmed correction spoiled it. **Delete the rows that the job wrote for such a slice, and never RESTORE them,** since they may be wrong. TRUST shows which of the batch's slices are still `expired`.
+- DONE leaves a slice expired if, while it was out, its table was purged, EXPIRE named it, one of its inputs expired, or a confirmed correction spoiled it. **Delete the rows that the job wrote for such a slice, and never RESTORE them,** since they may be wrong. TRUST shows which of the batch's slices are still `expired`.
 
 ## Two limits that you have to know
 - **RESTORE is believed.** The copy must be newer than any correction or rebuild of that slice, or its old figures will be trusted.

@@ -119,3 +119,48 @@ test "a new day doesn't undo a rebuild or a refill in a table with no keep" {
   expect session.send("TRUST sales 2026-03-01..2026-03-02")
     == "  2026-03-01 trusted\n  2026-03-02 redone\nOK trusted"
 }
+
+test "a late report doesn't bring back a rebuilt slice that EXPIRE named" {
+  var session = staged_orders()
+  day = each("2026-03-10", "2026-04-05")  // The first has expired already.
+  session.run(["MARK orders {day}", "CONFIRM 5", "RESTORE stg 2026-03-08..2026-03-09", "NEXT"])
+  session.run(each(["DONE 1", "EXPIRE stg {day}"], ["EXPIRE stg {day}", "DONE 1"]))
+  expect session.send("TRUST stg {day}") == "  {day} redone expired\nOK trusted"
+  expect session.send("NEXT 1") == "OK batch 2 stg {day} (1 slice, cost 2) refill"
+}
+
+test "EXPIRE leaves the rest of a batch alone, and RESTORE can take it back" {
+  var session = staged_orders()
+  session.run(["DROP avg3", "MARK orders 2026-03-10..2026-03-12", "CONFIRM 6", "NEXT"])
+  session.run(["EXPIRE stg 2026-03-11..2026-03-12", "RESTORE stg 2026-03-12"])
+  expect session.send("TRUST stg")
+    .contains("  2026-03-10..2026-03-11 rebuilding expired\n  2026-03-12 rebuilding\n")
+  expect session.send("DONE 1") == "OK batch 1 done: 3 trusted, 0 stale"
+  expect session.send("TRUST stg")
+    .contains("  2026-03-10 redone\n  2026-03-11 redone expired\n  2026-03-12 redone\n")
+}
+
+test "a slice that EXPIRE named is still out, and is stale if its input is corrected or expires" {
+  var session = staged_orders()
+  session.run(["MARK orders 2026-04-05", "CONFIRM 5", "NEXT", "EXPIRE stg 2026-04-05"])
+  expect session.send("NEXT") == "OK nothing is ready; report the BATCHES that are out"
+  expect session.send("LOADED 2026-04-04 force") == "ERR used"
+  session.run(
+    each(
+      ["MARK orders 2026-04-05", "CONFIRM 7"],
+      ["EXPIRE orders 2026-04-05", "RESTORE orders 2026-04-05"],
+    )
+  )
+  expect session.send("DONE 1") == "OK batch 1 done: 0 trusted, 1 stale"
+
+  session.run(["NEXT", "DONE 2"])
+  expect session.send("TRUST stg 2026-04-05") == "  2026-04-05 redone\nOK trusted"
+}
+
+test "a refill doesn't bring back a slice that EXPIRE named while it was out" {
+  var session = staged_orders()
+  session.run(["MARK orders 2026-03-10", "CONFIRM 5", "NEXT", "EXPIRE stg 2026-03-09"])
+  expect session.send("DONE 1") == "OK batch 1 done: 1 refilled, 1 expired"
+  expect session.send("NEXT") == "OK batch 2 stg 2026-03-09 (1 slice, cost 2) refill"
+  expect session.send("DONE 2") == "OK batch 2 done: 1 refilled, 0 expired"
+}

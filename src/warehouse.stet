@@ -8,15 +8,16 @@ import ./rejection { Rejection }
 part proofs/warehouse
 
 // How far the confirmed rebuild has got with a slice.
-pub table Status | is_sound: Bool {
-  untouched      | true
-  stale          | false
-  offered        | false  // It's out in a batch.
-  outdated       | false  // It's out in a batch, but one of its inputs has changed or expired.
-  redone         | true   // It has been rebuilt or, in a source, corrected.
+pub table Status | is_sound: Bool | is_rebuilding: Bool {
+  untouched      | true           | false
+  stale          | false          | false
+  offered        | false          | true   // It's out in a batch.
+  emptied        | false          | true   // It's out, and EXPIRE has named it since.
+  outdated       | false          | false  // It's out, but an input has changed or expired.
+  redone         | true           | false  // It has been rebuilt or, in a source, corrected.
 }
 
-pub spec fn Status.is_out(self) -> Bool { self is :offered | :outdated }
+pub spec fn Status.is_out(self) -> Bool { self is :offered | :emptied | :outdated }
 
 // What a slice's status has to become when something that it's built from changes.
 pub spec fn Status.spoiled(self) -> Status {
@@ -27,7 +28,7 @@ pub spec fn Status.spoiled(self) -> Status {
 pub type Refill =
   | idle
   | offered
-  | outdated  // It's out, but one of its inputs has changed or expired.
+  | outdated  // It's out, but one of its inputs has changed or expired, or EXPIRE has named it.
 
 pub data Slice {
   status: Status = :untouched,
@@ -69,7 +70,7 @@ pub spec fn Warehouse.is_valid(self) -> Bool {
 pub spec fn is_supplied(warehouse: Warehouse) -> Bool {
   every t, row in warehouse.slices {
     every i, slice in row {
-      if slice.status is :offered or slice.refill is :offered {
+      if slice.status.is_rebuilding or slice.refill is :offered {
         not has_expired_input(warehouse, t, i)
       }
     }
@@ -95,7 +96,7 @@ pub spec fn has_expired_input(warehouse: Warehouse, t: Int, i: Int) -> Bool {
 pub spec fn is_consistent(warehouse: Warehouse) -> Bool {
   every t, row in warehouse.slices {
     every i, slice in row {
-      if slice.status.is_sound or slice.status is :offered { has_sound_inputs(warehouse, t, i) }
+      if slice.status.is_sound or slice.status.is_rebuilding { has_sound_inputs(warehouse, t, i) }
     }
   }
 }
@@ -185,7 +186,7 @@ pub spec fn is_resize(before: Warehouse, after: Warehouse, suspects: Flags) -> B
       is_new = t >= before.slices.size or i >= before.slices[t].size
       is_affected = not has_sound_inputs(after, t, i)
         or (is_new and reads_any(after.catalog, t, i, suspects))
-        or (was.status is :offered and has_expired_input(after, t, i))
+        or (was.status.is_rebuilding and has_expired_input(after, t, i))
       is_refill_lost = was.refill is :offered and (is_affected or has_expired_input(after, t, i))
       slice.is_marked == was.is_marked
         and slice.is_covered == was.is_covered
@@ -332,7 +333,7 @@ fn cut_row(row: [Slice], table: Table) -> List<Slice> {
       fail Rejection(:used, "a later slice of {table.name} is marked")
     }
 
-    if slice.status is :offered | :outdated or slice.refill is not :idle {
+    if slice.status is :offered | :emptied | :outdated or slice.refill is not :idle {
       fail Rejection(:used, "a later slice of {table.name} is in a batch that's out")
     }
   }
@@ -460,7 +461,7 @@ pub fn Warehouse.outdate_unsupplied(edit self) {
       is_lost = has_expired_input(old self, t, i)
       @slices[t][i] == Slice {
         ..slice,
-        status: if is_lost and slice.status is :offered { :outdated } else { slice.status },
+        status: if is_lost and slice.status.is_rebuilding { :outdated } else { slice.status },
         refill: if is_lost and slice.refill is :offered { :outdated } else { slice.refill },
       }
     }
@@ -469,7 +470,7 @@ pub fn Warehouse.outdate_unsupplied(edit self) {
   expired = @expired()
   @slices = List.filled_by(@slices.size, t => {
     row = @slices[t]
-    if not row.any(slice => slice.status is :offered or slice.refill is :offered) { return row }
+    if not row.any(slice => slice.status.is_rebuilding or slice.refill is :offered) { return row }
     lacks_input = reads_flagged(@catalog, t, expired)
     List.filled_by(row.size, i => if lacks_input[i] { outdate(row[i]) } else { row[i] })
   })
@@ -478,7 +479,7 @@ pub fn Warehouse.outdate_unsupplied(edit self) {
 // Does nothing to a slice that isn't out.
 fn outdate(slice: Slice) -> Slice {
   var outdated = slice
-  if slice.status is :offered { outdated.status = :outdated }
+  if slice.status.is_rebuilding { outdated.status = :outdated }
   if slice.refill is :offered { outdated.refill = :outdated }
   outdated
 }
@@ -540,8 +541,16 @@ pub fn Warehouse.expire(edit self, part: Part) {
     fail Rejection(:used, "{table.name} is held, so RELEASE it first")
   }
 
-  update_part(edit @slices, part, slice => Slice { ..slice, is_expired: true })
+  update_part(edit @slices, part, after_expire)
   @outdate_unsupplied()
+}
+
+// If the slice is out, its job may already have run. So DONE mustn't bring it back.
+fn after_expire(slice: Slice) -> Slice {
+  var expired = Slice { ..slice, is_expired: true }
+  if slice.status is :offered { expired.status = :emptied }
+  if slice.refill is :offered { expired.refill = :outdated }
+  expired
 }
 
 // ## Corrections
@@ -748,7 +757,7 @@ pub fn Warehouse.has_uncovered_refill(self) -> Bool {
 fn spoil(slice: Slice) -> Slice {
   Slice {
     ..outdate(slice),
-    status: if slice.status is :offered | :outdated { :outdated } else { :stale },
+    status: if slice.status is :offered | :emptied | :outdated { :outdated } else { :stale },
   }
 }
 
@@ -861,11 +870,11 @@ pub type Outcome = done | failed
 
 // What a report has to do to each slice of its batch.
 pub spec fn Slice.reported(self, outcome: Outcome, was_purged: Bool) -> Slice {
-  is_rebuilt = outcome is :done and @status is :offered
+  is_rebuilt = outcome is :done and @status.is_rebuilding
   Slice {
     ..self,
     status: if is_rebuilt { :redone } else { :stale },
-    is_expired: @is_expired and (was_purged or not is_rebuilt),
+    is_expired: @is_expired and (was_purged or @status is :emptied or not is_rebuilt),
     is_covered: @is_covered or is_rebuilt,
   }
 }
@@ -880,7 +889,7 @@ pub fn Warehouse.report(edit self, part: Part, outcome: Outcome, was_purged: Boo
   claim every t, row in old @slices {
     every i, slice in row {
       is_finished =
-        t == part.table and part.span.has(i) and outcome is :done and slice.status is :offered
+        t == part.table and part.span.has(i) and outcome is :done and slice.status.is_rebuilding
       @slices[t][i].status.is_sound == (slice.status.is_sound or is_finished)
     }
   }
@@ -890,13 +899,13 @@ pub fn Warehouse.report(edit self, part: Part, outcome: Outcome, was_purged: Boo
 
 fn after_report(slice: Slice, outcome: Outcome, was_purged: Bool) -> Slice {
   match (slice.status, outcome) {
-    (:offered, :done) => Slice {
+    (:offered | :emptied, :done) => Slice {
       ..slice,
       status: :redone,
-      is_expired: slice.is_expired and was_purged,
+      is_expired: slice.is_expired and (was_purged or slice.status is :emptied),
       is_covered: true,  // It already is, unless its plan was confirmed under an earlier build.
     }
-    (:offered, :failed) | (:outdated, _) => Slice { ..slice, status: :stale }
+    (:offered | :emptied, :failed) | (:outdated, _) => Slice { ..slice, status: :stale }
     (:untouched | :stale | :redone, _) => panic("a batch's slices stay out until it's reported")
   }
 }
@@ -998,7 +1007,7 @@ fn standing_of(slice: Slice, is_spoiled: Bool) -> Standing {
   match slice.status {
     :untouched => :trusted
     :stale | :outdated => :stale
-    :offered => :rebuilding
+    :offered | :emptied => :rebuilding
     :redone => :redone
   }
 }
