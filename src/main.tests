@@ -208,6 +208,11 @@ const refill_session: [Str] = [
   "LOADED 2026-04-21",
   "RELEASE sales",
   "DONE 1",
+  "RESTORE sales 2026-04-02",
+  "CONFIRM 6",
+  "NEXT",
+  "EXPIRE sales 2026-04-03",
+  "DONE 2",
 ]
 
 // Between them, these show all that's saved of those sessions.
@@ -263,7 +268,7 @@ test "whatever fails, every kind of change happens whole or not at all, and an a
   check_whole_or_nothing(whole_session[..=at], request => simulate(() => send("writer", request)))
 }
 
-test "whatever fails, each step of a refill or a hold happens whole or not at all" {
+test "whatever fails, each step of a refill, a hold or an EXPIRE happens whole or not at all" {
   set_time_limit(120s)
   at = each(4..refill_session.size)
   check_whole_or_nothing(refill_session[..=at], request => simulate(() => send("writer", request)))
@@ -330,6 +335,9 @@ test "two commands that race have the replies and the effect of one after the ot
     ["NEXT sales", "DROP spare"],
     ["NEXT", "LOADED 2026-03-03 force"],
     ["DONE 1", "LOADED 2026-04-21"],
+    ["DONE 1", "EXPIRE orders 2026-03-02"],
+    ["DONE 1", "EXPIRE sales 2026-03-02"],
+    ["NEXT", "EXPIRE orders 2026-03-03"],
   )
 
   check_race(setup, requests)
@@ -341,6 +349,8 @@ test "two commands that race while a refill is out are served one after the othe
     ["DONE 1", "LOADED 2026-04-21"],
     ["DONE 1", "NEXT"],
     ["HOLD sales", "LOADED 2026-04-21"],
+    ["DONE 1", "EXPIRE sales 2026-04-01"],
+    ["HOLD sales", "EXPIRE sales 2026-04-20"],
   )
 
   check_race(refill_session[..6], requests)

@@ -33,6 +33,7 @@ type Model {
   batches: Map<Text, List<Cell>> = Map(),
   hopeful: Set<Cell> = Set(),    // out in a batch, with the same inputs as when it was offered
   purged: Set<Cell> = Set(),     // in a table that has been purged since it was last offered
+  deleted: Set<Cell> = Set(),    // named by EXPIRE since it was last offered
   refilling: Set<Cell> = Set(),  // out in a refill batch
   ruined: Set<Cell> = Set(),     // spoiled or short of an input since it was last offered
   covered: Set<Cell> = Set(),    // by the last confirmed plan
@@ -172,6 +173,7 @@ fn Model.reshape(edit self) {
   @unsound = @unsound.intersection(existing)
   @touched = @touched.intersection(existing)
   @expired = @expired.intersection(existing)
+  @covered = @covered.intersection(existing)
 
   affected = @affected(@touched)
   suspect = if @has_rebuild { @touched } else { @unsound }
@@ -182,6 +184,10 @@ fn Model.reshape(edit self) {
 
   if not added.is_empty() { @has_unseen_work = true }
   @spoil(added.union(@affected(added)))
+  @note_lost_inputs()
+}
+
+fn Model.note_lost_inputs(edit self) {
   @spoil(Set.of(@hopeful.keys().filter(cell => @lacks_input(cell))))
   @ruined.extend(@refilling.keys().filter(cell => @lacks_input(cell)))
 }
@@ -477,6 +483,27 @@ fn Model.restore(edit self, edit session: Session, table: Int) {
   @expired = @expired.difference(Set.of(cells))
 }
 
+fn Model.expire(edit self, edit session: Session, cells: [Cell]) {
+  request = "EXPIRE t{cells[0].table} {@dates(cells)}"
+  if @held.has(cells[0].table) and not @expired.has_all(Set.of(cells)) {
+    expect session.send(request) == "ERR used"
+    return
+  }
+
+  @revise(edit session, request)
+  @expired.extend(cells)
+  @deleted.extend(cells)
+  @note_lost_inputs()
+}
+
+// Names a slice that's out, or one of its inputs.
+fn Model.expire_in_use(edit self, edit session: Session) {
+  out = @batches.values().flat_map(cells => cells)
+  if out.is_empty() { return }
+  cell = sim.one_of(out)
+  @expire(edit session, [sim.one_of([cell] + @inputs_of(cell).last_items(2))])
+}
+
 fn Model.confirm(edit self, edit session: Session) {
   for outdated in @plan_numbers[..@plan_numbers.size - 1].last_items(2) {
     expect session.send("CONFIRM {outdated}")
@@ -518,6 +545,7 @@ fn Model.next(edit self, edit session: Session, only_table: Int?) {
   @batch_numbers.push(number)
   @ruined = @ruined.difference(Set.of(cells))
   @purged = @purged.difference(Set.of(cells))
+  @deleted = @deleted.difference(Set.of(cells))
   @batches[number] = cells
 }
 
@@ -531,9 +559,9 @@ fn Model.report(edit self, edit session: Session, numbers: [Text], outcome: Str)
   }
 
   @batches.retain((other, _) => other != number)
+  lost = @purged.union(@deleted)
   if @refilling.has(cells[0]) {
-    back =
-      cells.filter(cell => outcome == "done" and not @purged.has(cell) and not @ruined.has(cell))
+    back = cells.filter(cell => outcome == "done" and not lost.has(cell) and not @ruined.has(cell))
     @expired = @expired.difference(Set.of(back))
     @refilling = @refilling.difference(Set.of(cells))
     expect reply
@@ -544,7 +572,7 @@ fn Model.report(edit self, edit session: Session, numbers: [Text], outcome: Str)
   for cell in cells {
     if outcome == "done" and @hopeful.has(cell) {
       @unsound.swap_remove(cell)
-      if not @purged.has(cell) { @expired.swap_remove(cell) }
+      if not lost.has(cell) { @expired.swap_remove(cell) }
     }
 
     @hopeful.swap_remove(cell)
@@ -579,6 +607,8 @@ table Step        | rebuilding: Size | reshaping: Size {
   mark            | 3                | 3
   unmark          | 1                | 1
   restore         | 2                | 1
+  expire          | 2                | 1
+  expire_in_use   | 2                | 1
   load            | 1                | 3
   load_earlier    | 1                | 3
   mistype         | 1                | 1
@@ -608,6 +638,8 @@ fn Model.step(edit self, edit session: Session, step: Step) {
       @marked = @marked.difference(Set.of(right))
     }
     :restore => @restore(edit session, @any_table())
+    :expire => @expire(edit session, @any_cells(@any_table(), 9))
+    :expire_in_use => @expire_in_use(edit session)
     :load => @load(edit session, shifted(@loaded, Sim.below(5)), Sim.below(4) == 0)
     :load_earlier => @load(edit session, shifted(@loaded, -1 - Sim.below(5)), Sim.below(4) > 0)
     :mistype => @mistype(edit session)

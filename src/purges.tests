@@ -96,6 +96,21 @@ fn Site.take_back_a_day(edit self) {
   @today -= 1
 }
 
+// Deletes a slice by hand. If a job is out, it's often one that the job writes or reads.
+fn Site.delete_a_slice(edit self) {
+  var choices = Table.all.map(table => (table, Sim.below(@today + 1)))
+  for job in @jobs + @finished {
+    choices += [(job.table, job.dates.last), (job.table.input(), job.dates.last)]
+  }
+
+  (table, day) = sim.one_of(choices)
+  @stored.swap_remove((table, day))
+  @short.swap_remove((table, day))
+  if @held.has(table) { @session.run(["RELEASE {table.name}"]) }
+  @session.run(["EXPIRE {table.name} {date(day)}"])
+  if @held.has(table) { @session.run(["HOLD {table.name}"]) }
+}
+
 // Holds some of the tables that HOLDS asks for, and releases some of those that are held.
 fn Site.change_holds(edit self) {
   reply = @session.send("HOLDS")
@@ -197,7 +212,7 @@ fn Site.finish(edit self) {
 
 fn Site.mark_a_day(edit self) { @session.run(["MARK orders {date(Sim.below(@today + 1))}"]) }
 
-type Event = mark | load | take_back | change_holds | follow_plan | ask | run | report
+type Event = mark | load | take_back | delete | change_holds | follow_plan | ask | run | report
 
 test "a batch's inputs are really there, no short figure is trusted, and the plan gets finished" {
   simulate(() => {
@@ -210,6 +225,7 @@ test "a batch's inputs are really there, no short figure is trusted, and the pla
           :mark => site.mark_a_day()
           :load => site.load_a_day()
           :take_back => site.take_back_a_day()
+          :delete => site.delete_a_slice()
           :change_holds => site.change_holds()
           :follow_plan => site.follow_plan()
           :ask => site.ask_for_job()

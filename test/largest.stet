@@ -124,5 +124,11 @@ fn main() {
     check_crowd("STATUS", "OK rebuilding: 499 slices untrusted")
     client.check("RESTORE t1 2000-01-01..2054-10-03", "ERR used")
     client.check("DONE 4", "OK batch 4 done: 1 refilled, 0 expired")
+
+    // With the source gone, none of what the rebuild reads can be refilled.
+    client.check("NEXT", "OK batch 5 t1 2000-01-02 (1 slice, cost 1) refill")
+    client.check("EXPIRE t0 2000-01-01..2054-10-03", "OK expired t0 2000-01-01..2054-10-03")
+    client.check("DONE 5", "OK batch 5 done: 0 refilled, 1 expired")
+    client.check("PLAN", "OK plan 1514: 499 slices, cost 499, 499 blocked")
   })
 }
