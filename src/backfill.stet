@@ -3,8 +3,8 @@ import ./calendar { Day, SliceCount, Span }
 import ./catalog { Catalog, Declaration, Name, Part }
 import ./rejection { Rejection }
 import ./warehouse {
-  adds_no_refill, adds_no_work, are_refills_sound, can_offer, is_consistent, is_cut, is_drop,
-  is_hold, is_purge, is_ready, is_resize, is_update, Outcome, Slice, Warehouse, Work,
+  adds_no_refill, adds_no_work, are_refills_sound, can_offer, is_consistent, is_cut, is_deletion,
+  is_drop, is_hold, is_purge, is_ready, is_resize, is_update, Outcome, Slice, Warehouse, Work,
 }
 
 const max_open_batches = 1_000
@@ -60,6 +60,12 @@ pub type Backfill { pub readonly warehouse: Warehouse, pub readonly progress: Pr
   claim every pub method except [report] {
     if (old self).is_valid() {
       keeps_true(old @warehouse, @warehouse, slice => slice.refill is :outdated)
+    }
+  }
+  // Nothing lets a rebuild bring back a slice that EXPIRE has named since it was handed out.
+  claim every pub method except [report] {
+    if (old self).is_valid() {
+      keeps_true(old @warehouse, @warehouse, slice => slice.status is :emptied | :outdated)
     }
   }
   // **Days.** A table only loses a slice by going back.
@@ -172,7 +178,7 @@ pub spec fn removes_no_slice(before: Warehouse, after: Warehouse) -> Bool {
 }
 
 // Each slice that passed the test still does, unless its table or its day has gone.
-spec fn keeps_true(before: Warehouse, after: Warehouse, test: pure fn(Slice) -> Bool) -> Bool {
+pub spec fn keeps_true(before: Warehouse, after: Warehouse, test: pure fn(Slice) -> Bool) -> Bool {
   every t, was in before.catalog.tables {
     every u, table in after.catalog.tables {
       every i, slice in before.slices[t] {
@@ -336,23 +342,35 @@ pub fn Backfill.go_back(edit self, day: Day) {
 
   before = copy @catalog()
   @warehouse.go_back(day)
-
-  // Each batch's last slice was out, so it's still there.
-  prove if (old self).is_valid() {
-    every batch in @progress.batches {
-      every t, table in before.tables {
-        if table.name == batch.table {
-          last = (old @warehouse).slices[t][batch.span.end - 1]
-          batch.has(table.name, batch.span.end - 1)
-            and (last.status.is_out() or last.refill is not :idle)
-            and batch.span.end <= @warehouse.catalog.tables[t].timeline.size
-        }
+  prove every batch in @progress.batches {
+    every t, table in @warehouse.catalog.tables {
+      if (old self).is_valid() and table.name == batch.table {
+        batch.span.end <= table.timeline.size
       }
     }
+  } by {
+    cut_spares_batch(old self, @warehouse, day, batch, t)
   }
 
   @note_table_sizes(before)
   @note_removal()
+}
+
+// A batch's last slice was out, so it's still there.
+proof fn cut_spares_batch(before: Backfill, after: Warehouse, day: Day, batch: Batch, t: Size) {
+  require is_cut(before.warehouse, after, day)
+  require before.warehouse.catalog.is_valid() and before.batches_match_slices()
+  require before.progress.batches.has(batch)
+  require t < after.slices.size and after.catalog.tables[t].name == batch.table
+  claim batch.span.end <= after.catalog.tables[t].timeline.size
+
+  row = before.warehouse.slices[t]
+  last = batch.span.end - 1
+  prove before.warehouse.catalog.tables[t].name == batch.table
+  prove batch.span.start <= last < row.size
+  prove before.has_batch_with(batch.table, last, batch.is_refill)
+  prove row[last].status.is_out() or row[last].refill is not :idle
+  prove last < after.slices[t].size
 }
 
 // The batches are as they were, apart from their tables' sizes.
@@ -480,6 +498,21 @@ pub fn Backfill.restore(edit self, part: Part) {
 
 pub fn Backfill.expire(edit self, part: Part) {
   require @warehouse.has(part)
+  claim fails == (old @warehouse).is_holding(part)
+  claim if succeeds { is_deletion(old @warehouse, @warehouse, part) }
+  claim if succeeds {
+    @progress == Progress { ..old @progress, revision: old @progress.revision + 1 }
+  }
+
+  // It isn't a correction, so it leaves just the same slices to rebuild.
+  claim @warehouse.planned() == (old @warehouse).planned()
+
+  // No job that may have run before the deletion can make those slices count as back.
+  claim if succeeds {
+    every i in part.span.start..part.span.end {
+      not @warehouse.slices[part.table][i].can_come_back()
+    }
+  }
 
   @warehouse.expire(part)
   @progress.revision += 1
@@ -704,6 +737,16 @@ pub fn Backfill.report(edit self, number: Int, outcome: Outcome) -> Work {
         } else {
           slice.reported(outcome, was_purged)
         })
+    }
+  }
+
+  // Only DONE brings data back, and never data that EXPIRE has named since the batch was handed
+  // out.
+  claim every t, row in (old @warehouse).slices {
+    every i, was in row {
+      if was.is_expired and not @warehouse.slices[t][i].is_expired {
+        outcome is :done and was.can_come_back()
+      }
     }
   }
 

@@ -1,8 +1,9 @@
 // The requests that change something. If one fails, its caller discards what it had changed.
-import ./backfill { Backfill, removes_no_slice }
+import ./backfill { Backfill, keeps_true, removes_no_slice }
 import ./calendar { Grain }
 import ./protocol { Command }
 import ./reports
+import ./warehouse { is_deletion }
 
 // Returns the reply.
 pub fn run(edit backfill: Backfill, command: Command) -> Text {
@@ -26,6 +27,17 @@ pub fn run(edit backfill: Backfill, command: Command) -> Text {
   // Only a LOADED with force takes slices from a table.
   claim if (old backfill).is_valid() and command is not :loaded(_, true) {
     removes_no_slice(old backfill.warehouse, backfill.warehouse)
+  }
+
+  // EXPIRE makes just the slices that it names expire.
+  claim if succeeds and command is :expire(selection) {
+    (old backfill).warehouse.catalog.select(selection) returns named
+      and is_deletion(old backfill.warehouse, backfill.warehouse, named)
+  }
+
+  // Only RESTORE and DONE bring an expired slice back.
+  claim if (old backfill).is_valid() and command is not :restore(_) | :report(_, :done) {
+    keeps_true(old backfill.warehouse, backfill.warehouse, slice => slice.is_expired)
   }
 
   // A command can't get around the claims on Backfill's methods by making another.

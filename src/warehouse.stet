@@ -531,8 +531,39 @@ pub fn Warehouse.restore(edit self, part: Part) {
   update_part(edit @slices, part, slice => Slice { ..slice, is_expired: false })
 }
 
+// Whether a hold is keeping one of these slices.
+pub spec fn Warehouse.is_holding(self, part: Part) -> Bool {
+  @catalog.tables[part.table].is_held
+    and any i in part.span.start..part.span.end { not @slices[part.table][i].is_expired }
+}
+
+// **Deletion.** The named slices have expired, no other has, and none has come back. Apart from
+// that, a slice only changes if it's out, and it's named or reads an expired one.
+pub spec fn is_deletion(before: Warehouse, after: Warehouse, part: Part) -> Bool {
+  after.catalog == before.catalog and every t, row in before.slices {
+    every i, was in row {
+      is_named = t == part.table and part.span.has(i)
+      is_lost = has_expired_input(after, t, i)
+      is_hit = is_named or is_lost
+      hit_status: Status = if is_lost { :outdated } else { :emptied }
+      after.slices[t][i] == Slice {
+        ..was,
+        is_expired: was.is_expired or is_named,
+        status: if is_hit and was.status.is_rebuilding { hit_status } else { was.status },
+        refill: if is_hit and was.refill is :offered { :outdated } else { was.refill },
+      }
+    }
+  }
+}
+
+// Whether a batch that's out could bring the slice's data back.
+pub spec fn Slice.can_come_back(self) -> Bool { @status is :offered or @refill is :offered }
+
 pub fn Warehouse.expire(edit self, part: Part) {
   require @has(part)
+  claim fails == (old self).is_holding(part)
+  claim if succeeds { is_deletion(old self, self, part) }
+  claim @planned() == (old self).planned()
 
   // Nothing in a held table may expire.
   table = @catalog.tables[part.table]
@@ -543,6 +574,7 @@ pub fn Warehouse.expire(edit self, part: Part) {
 
   update_part(edit @slices, part, after_expire)
   @outdate_unsupplied()
+  proof same_marks_spoil_the_same(old self, self)
 }
 
 // If the slice is out, its job may already have run. So DONE mustn't bring it back.
