@@ -364,13 +364,8 @@ proof fn cut_spares_batch(before: Backfill, after: Warehouse, day: Day, batch: B
   require t < after.slices.size and after.catalog.tables[t].name == batch.table
   claim batch.span.end <= after.catalog.tables[t].timeline.size
 
-  row = before.warehouse.slices[t]
   last = batch.span.end - 1
-  prove before.warehouse.catalog.tables[t].name == batch.table
-  prove batch.span.start <= last < row.size
   prove before.has_batch_with(batch.table, last, batch.is_refill)
-  prove row[last].status.is_out() or row[last].refill is not :idle
-  prove last < after.slices[t].size
 }
 
 // The batches are as they were, apart from their tables' sizes.
