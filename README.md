@@ -120,6 +120,11 @@ An expired slice is *refillable* if it isn't a source's, isn't to be rebuilt, an
 - While PLAN lists a refill that the last confirmed plan had neither to rebuild nor to refill, the plan waits for CONFIRM. That includes a rebuild that an earlier build saved.
 - DONE leaves a slice expired if, while it was out, its table was purged, EXPIRE named it, one of its inputs expired, or a confirmed correction spoiled it. **Delete the rows that the job wrote for such a slice, and never RESTORE them,** since they may be wrong. TRUST shows which of the batch's slices are still `expired`.
 
+## Slices that are gone
+- If a batch that's out reads a slice that you EXPIRE, DONE leaves its readers stale, or expired if they're refills. They're offered again once that slice is back.
+- If the slice is itself out, DONE doesn't bring it back, since the job may have run before the deletion. It's refilled if the plan needs it.
+- EXPIRE doesn't undo a DONE. If a reported batch was built from missing rows, MARK the source dates behind it.
+
 ## Two limits that you have to know
 - **RESTORE is believed.** The copy must be newer than any correction or rebuild of that slice, or its old figures will be trusted.
 - **A day that was built before the rebuild ended must be LOADED before CLOSE.** After that, it comes in trusted unless it reads a slice that's still stale.
@@ -132,7 +137,7 @@ The numbers are those of the rules in NOTES.md.
    - Its refills are exactly those that are defined above, and their steps have their count and cost too.
    - After a DROP, each other table has the same slices, which read what they read before.
 2. **Inputs come first.** Every slice in a batch was stale or a refill, and all of its inputs were sound and unexpired.
-   - A table that gains a slice loses those that are past its `keep`, unless it's held. An expired slice only comes back by RESTORE, or by a batch that's done before its table's next purge.
+   - A table that gains a slice loses those that are past its `keep`, unless it's held. An expired slice only comes back by RESTORE, or by a batch that's done before its table's next purge. A table with no `keep` is never purged.
 3. **A correction undoes finished work.** A slice is trusted exactly when it's neither marked nor to be rebuilt. A mark stays until it's taken back or confirmed. Confirming leaves just the slices to rebuild unsound. From then on, only reporting its own batch as done makes one sound again, and not if a confirmed correction spoiled it while it was out. Any batch that's out can be reported, once, without a panic.
 4. **A trusted slice reads only trusted slices.**
 5. **Nothing is offered while a plan waits to be confirmed or the rebuild is paused.** Only the current plan number confirms, and that goes up whenever a request may have given the plan a slice that it had neither to rebuild nor to refill. A rebuild that a new day or table adds, or that CLOSE leaves, waits for CONFIRM. Only RESUME or CLOSE ends a pause.
@@ -144,7 +149,9 @@ The numbers are those of the rules in NOTES.md.
 10. **Only a LOADED with `force` takes slices from a table.** Going back takes none that's marked or out, and leaves the state of the others as it was.
 11. **Offering or reporting a refill changes no slice's standing.** DONE brings a slice back only if it and its inputs have been sound, and its inputs unexpired, ever since NEXT, and its table hasn't been purged. A slice can't be restored while its refill is out.
 12. **A refill is only offered if the plan has it at that moment,** and the last confirmed plan had it to rebuild or to refill. The plan waits for CONFIRM while it has any other refill.
-13. **Nothing in a held table expires,** and a slice that it gains is no purge for its batches. It stays held until RELEASE or DROP. HOLD and RELEASE change nothing else. The slices that HOLDS takes its `needed` lines from are exactly those that the plan reads and one more slice would leave past their `keep`.
+13. **Nothing in a held table expires,** even by EXPIRE, and a slice that it gains is no purge for its batches. It stays held until RELEASE or DROP. HOLD and RELEASE change nothing else. The slices that HOLDS takes its `needed` lines from are exactly those that the plan reads and one more slice would leave past their `keep`.
+14. **EXPIRE makes exactly the named slices expire,** and leaves the same slices marked and to rebuild. Given slices that exist, it's only refused if their table is held and one of them hasn't expired.
+15. **An expired slice only comes back by a RESTORE that names it, or by DONE of a batch that has it.** DONE doesn't bring back one that EXPIRE has named since that batch was handed out.
 
 Several of those rely on the state being valid (`Backfill.is_valid`). That's proved too: a new store is valid, every request keeps it so, what's loaded is what was saved, and queries are answered from that. In data from an earlier build, a slice may be out with an expired input, so the server makes any such slice stale as it starts. It can't tell if that input has already been restored.
 
