@@ -132,42 +132,45 @@ An expired slice is *refillable* if it isn't a source's, isn't to be rebuilt, an
 ## What's proved
 The numbers are those of the rules in NOTES.md.
 
-1. **The plan is exact.** Marks spoil a slice exactly when it reads one that's marked or spoiled, where a window reads the slices that share a day with it. The plan rebuilds those slices and any that are still unsound, and each table's step has just those, with their count and cost. Its expired inputs are exactly the expired slices that it reads.
-   - Apart from what marks spoil, a new day adds a slice to rebuild only if it reads one that a rebuild has touched, and a new table only if it's built from one, however indirectly. A new table changes no other table's slices.
-   - Its refills are exactly those that are defined above, and their steps have their count and cost too.
+1. **The plan is exact.** Marks spoil a slice exactly when it reads one that's marked or spoiled, where a window reads the slices that share a day with it. The plan rebuilds just those slices and any that were already left to rebuild, with the right count and cost for each table. Its expired inputs are exactly the expired slices that those read.
+   - Apart from what marks spoil, a new day or table adds a slice to rebuild only if that's built, however indirectly, from one that has been corrected, spoiled or rebuilt. A new table changes no other table's slices.
+   - The plan's refills are exactly those that are defined under Refills, with the right count and cost for each table.
    - After a DROP, each other table has the same slices, which read what they read before.
-2. **Inputs come first.** Every slice in a batch was stale or a refill, and all of its inputs were sound and unexpired.
-   - A table that gains a slice loses those that are past its `keep`, unless it's held. An expired slice only comes back by RESTORE, or by a batch that's done before its table's next purge. A table with no `keep` is never purged.
-3. **A correction undoes finished work.** A slice is trusted exactly when it's neither marked nor to be rebuilt. A mark stays until it's taken back or confirmed. Confirming leaves just the slices to rebuild unsound. From then on, only reporting its own batch as done makes one sound again, and not if a confirmed correction spoiled it while it was out. Any batch that's out can be reported, once, without a panic.
-4. **A trusted slice reads only trusted slices.**
-5. **Nothing is offered while a plan waits to be confirmed or the rebuild is paused.** Only the current plan number confirms, and that goes up whenever a request may have given the plan a slice that it had neither to rebuild nor to refill. A rebuild that a new day or table adds, or that CLOSE leaves, waits for CONFIRM. Only RESUME or CLOSE ends a pause.
+2. **Inputs come first.** When a batch is handed out, each of its slices is stale or a refill, and all of their inputs are trusted and unexpired.
+   - A table that gains a slice loses those that are past its `keep`, unless it's held. A table with no `keep` is never purged.
+3. **A correction undoes finished work.** A slice is trusted exactly when it's neither marked nor to be rebuilt. A mark stays until it's taken back or confirmed. After CONFIRM, just the slices to rebuild are untrusted. Only DONE of its own batch makes one of them trusted again, and not if a confirmed correction spoiled it while it was out. Any batch that's out can be reported, once.
+4. **A trusted slice reads only trusted slices,** though they may have expired.
+5. **Nothing is offered while a plan waits to be confirmed or the rebuild is paused.** Only the current plan number confirms, and that goes up whenever a request may have given the plan a slice that it had neither to rebuild nor to refill. Work that a new day or table adds, or that CLOSE leaves, waits for CONFIRM. Only RESUME or CLOSE ends a pause.
    - In a rebuild that's confirmed and isn't paused, a batch is handed out whenever a slice is ready, up to the quota.
 6. **No slice is in two batches at once,** and the batches have exactly the slices that are out.
 7. Surviving a crash is only tested.
-8. **A new table is stale wherever a correction affects it,** however indirectly. Confirming records each corrected slice. For as long as that slice exists, only CLOSE forgets it, and only if nothing is stale apart from what unconfirmed marks spoil. A source that has a `redone` slice can't be dropped.
-9. **A batch can't make a slice sound if one of its inputs expired while it was out,** even if that input has been restored.
+8. **A new table is stale wherever a correction affects it,** however indirectly, until that correction is forgotten. Only CLOSE forgets a confirmed one, and only if nothing is stale apart from what unconfirmed marks spoil. A source that has a `redone` slice can't be dropped.
+9. **A batch can't make a slice trusted if one of its inputs expired while it was out,** even if that input has been restored.
 10. **Only a LOADED with `force` takes slices from a table.** Going back takes none that's marked or out, and leaves the state of the others as it was.
-11. **Offering or reporting a refill changes no slice's standing.** DONE brings a slice back only if it and its inputs have been sound, and its inputs unexpired, ever since NEXT, and its table hasn't been purged. A slice can't be restored while its refill is out.
+11. **Offering or reporting a refill changes nothing that TRUST shows but `expired`.** DONE brings a slice back only if, since NEXT, none of its inputs has expired, and no confirmed correction or new day has spoiled it. If only an unconfirmed mark spoils it, it can come back, and shows as `stale`. A slice can't be restored while its refill is out.
 12. **A refill is only offered if the plan has it at that moment,** and the last confirmed plan had it to rebuild or to refill. The plan waits for CONFIRM while it has any other refill.
-13. **Nothing in a held table expires,** even by EXPIRE, and a slice that it gains is no purge for its batches. It stays held until RELEASE or DROP. HOLD and RELEASE change nothing else. The slices that HOLDS takes its `needed` lines from are exactly those that the plan reads and one more slice would leave past their `keep`.
-14. **EXPIRE makes exactly the named slices expire,** and leaves the same slices marked and to rebuild. Given slices that exist, it's only refused if their table is held and one of them hasn't expired.
-15. **An expired slice only comes back by a RESTORE that names it, or by DONE of a batch that has it.** DONE doesn't bring back one that EXPIRE has named since that batch was handed out.
+13. **Nothing in a held table expires,** even by EXPIRE, and a slice that it gains is no purge for its batches. It stays held until RELEASE or DROP. HOLD and RELEASE change nothing else. In a table that isn't held, the slices that HOLDS calls `needed` are exactly those that the plan reads and one more slice would leave past their `keep`.
+14. **EXPIRE makes exactly the named slices expire,** and leaves the same slices marked and to rebuild. Once its table and dates are accepted, it's only refused if the table is held and one of those slices hasn't expired.
+15. **An expired slice only comes back by a RESTORE that names it, or by DONE of a batch that has it.** DONE doesn't bring it back if, since NEXT, EXPIRE has named it or its table has been purged.
 
-Several of those rely on the state being valid (`Backfill.is_valid`). That's proved too: a new store is valid, every request keeps it so, what's loaded is what was saved, and queries are answered from that. In data from an earlier build, a slice may be out with an expired input, so the server makes any such slice stale as it starts. It can't tell if that input has already been restored.
+Several of those rely on the state being valid (`Backfill.is_valid`). That's proved too: a new store is valid, every request keeps it so, what's read back is what was saved, and queries are answered from that. In data from an earlier build, a slice may be out with an expired input, so the server makes any such slice stale as it starts. It can't tell if that input has already been restored.
 
 ### Where the proofs stop
-- They run from a parsed request to the values that its reply is written from. They're about the calls that return, and only the change that a report makes is proved not to panic, not its reply.
+- They're about the console's record, which is only as true as what it's told. So rule 4 doesn't prove that a figure was built from good rows. See the two limits above. A new day can also come in trusted when a slice that it reads has already expired.
+- They're about the operations behind the requests. Getting from a request to its operation, and from there to the saved change and the reply, is mostly only tested.
+- They don't rule out a panic, except in the change that DONE or FAILED makes.
 - They follow a slice only while it exists. A table that's dropped and declared again is a new one, and so is a day that's taken back and loaded again.
 - They take the store's word that its tables hold what was put in them. Validity isn't tested as the server runs, so a data folder that something else wrote could break it.
 - The day on which each month starts is shared by the code and the claims. It's tested against the time library for every month.
 
-Each load checks at run time that the tables are numbered in order, read only earlier ones, and have the right number of slices.
+Whenever the server reads its saved state, it checks that the tables are numbered in order, read only earlier ones, and have the right number of slices.
 
 ## What's only tested
 - Rule 7: an answered change survives a crash, and any other happens whole or not at all.
 - That analysts who race are served one after the other.
 - Parsing requests and writing replies, including whether an untrusted slice is called `wrong`, `stale` or `rebuilding`, and the advice in STATUS.
-- That each command calls the right operation with its arguments. It's proved of DONE, FAILED and PAUSE, and that nothing but CONFIRM confirms.
+- That each request calls the right operation with its arguments, so that MARK and RESTORE change the slices that you named. That's proved of DONE, FAILED, PAUSE and EXPIRE, and it's proved that nothing but CONFIRM confirms.
+- That a table and dates are accepted whenever they exist, and that a command's change is saved.
 - When LOADED, SOURCE, TABLE and DROP are refused, apart from rules 8 and 10.
 - That an expired input needs no CONFIRM unless it adds a refill, and that an earlier build's data is mended at startup.
 - Which of the ready slices NEXT takes, and so which kind of batch comes first.
