@@ -30,3 +30,27 @@ None of these breaks a written rule, but each could hurt. I saw each one. Cases 
 9. **The store's log has two limits.**
    - If it's cut short after a crash, the server starts without the answered changes that were cut, and only logs that it removed some bytes. After a clean stop, it refuses to start.
    - It can be far larger than the data. With 200 tables of ten years (7 MB), 1,000 LOADEDs with no pause took the folder to 8 GB, and it was still 4 GB after 80 idle seconds. In a run of 365, a restart took it from 5 GB to 8 MB.
+
+## 2027-01-08, a second review, of 6fa7592
+**No bug found.** The code is the same as above, so I looked where that review didn't.
+
+### What I tried
+All of it was on the built server.
+- **Upgrades from four earlier builds:** c685f8f, 83a4075, 31a0983 and c9bb377. Each wrote 100 random sessions and one warehouse at the quotas, and was then stopped or killed. In the random ones, the tables, batches, plan number and standings were kept, apart from a few slices that were out and became stale at startup. After more random requests, following the advice in STATUS always finished the rebuild. At the quotas, an upgrade took 0.6 s.
+- **Going back to c9bb377.** It refuses to start if EXPIRE has named a slice that's out for a rebuild, and nothing is lost.
+- **500 random sessions against a simulated warehouse,** whose jobs ran at any time between NEXT and DONE. TRUST never called a bad figure good, or a missing slice present. It left out the gaps that the first review listed, and did catch the known fault of 83a4075.
+- **Writes that really fail,** at five limits on a file's size. Each gave `ERR down`, queries went on, and no answered change was lost.
+- **Crowds of 60 at the quotas, with 1 GB,** sending commands, queries or both. All were answered, and memory peaked at about 620 MB. Sixty NEXTs took 27 s in all. With 10,000 separate days both marked and expired, the slowest request took 5 s.
+- A client that stops sending before its slow replies come, and one that's silent for its first 150 s.
+
+### For the owner to decide
+Each of these could hurt, and I saw each one. The numbers go on from the list above, and cases 10 to 13 start with the same four requests.
+
+10. **DROP loses a mark that isn't confirmed.** Send `MARK orders 2026-04-05`, drop `avg3`, `stg` and `orders`, and declare `orders` and `stg` again, as you must to change a source's `keep`. April 5 of both is `trusted`, and STATUS says `idle`. NOTES.md says that dropping a source mustn't lose its correction, but that ticket only asked to refuse a source with a `redone` slice. LOADED does refuse to remove a marked day. Should DROP?
+11. **RESTORE is accepted for a slice whose rebuild is out,** though not for a refill's. Send `MARK orders 2026-04-05`, `CONFIRM 5`, `NEXT`, `EXPIRE stg 2026-04-05`, `RESTORE stg 2026-04-01..2026-04-10` and `DONE 1`. April 5 is plain `redone`, and NEXT offers `avg3` from it. If the job ran before the deletion, its rows are now the backup's. Should that RESTORE be `ERR used`?
+12. **HOLDS looks one slice ahead, but LOADED can go 14 days.** After `MARK orders 2026-02-28` and `HOLD stg`, HOLDS says `0 needed`. Send `CONFIRM 5`, and after a weekend `LOADED 2026-04-13`. `stg 2026-02-26..2026-02-27` can no longer be refilled, and two slices are blocked until a restore.
+13. **UNMARK answers OK when it's too late.** After `MARK orders 2026-04-05` and `CONFIRM 5`, `UNMARK orders 2026-04-05` says `OK unmarked`. The day stays `redone`, and four slices stay stale.
+14. **One day speaks for a monthly table's whole month** (a rule in NOTES.md). With `SOURCE budget monthly 2026-01`, mark `2026-03-02` and `2026-03-20`, and unmark just the second. March is `trusted`. Likewise, `RESTORE budget 2026-03-02` brings back all of an expired March.
+15. **Nothing shows what to restore after the 20th range.** Declare daily tables from January 1, through April 10: the sources `orders` and `rates`, the second with `keep=10`, and `usd`, which reads both. Mark every other day of `orders`, 25 in all. PLAN's `restore rates` line ends `and 5 more ranges`. NOTES.md says that TRUST shows them all, but it only says `2026-01-01..2026-03-31 trusted expired`.
+16. **Batch numbers are used again once an older copy of the data folder is put back.** I copied the folder, got `batch 2 stg 2026-04-07`, and put the copy back. `NEXT avg3` was then batch 2 as well, and the first job's `DONE 2` made three days of `avg3` trusted. README.md doesn't warn of that.
+17. **Two gaps remain for data from 83a4075** (README.md and NOTES.md name them). If a batch's input was purged and restored before the upgrade, DONE trusts all of its slices. And a table that the old CLOSE left stale is trusted once it's dropped and declared again.
