@@ -1,8 +1,7 @@
 # Notes
 
 ## Open questions
-- **Should EXPIRE work on a held table?** Its ticket doesn't mention holds, and rule 13 says that nothing in a held table expires. So it's `ERR used` there, unless every slice that it names has already expired. Send RELEASE, EXPIRE and HOLD, with no LOADED between them. If rule 13 only means the purge, the refusal can go.
-- **Should DONE bring back a slice that EXPIRE named while it was out?** Here it doesn't, since the job may have run before the rows were deleted (rule 2). That goes for a slice that had already expired too, so naming one can cost a second refill.
+None.
 
 ## Rules that must always hold
 1. The plan rebuilds every slice whose declared inputs are affected, and no other.
@@ -67,5 +66,7 @@
 - If only unconfirmed marks make slices stale, CLOSE answers a plain `OK closed` and forgets the earlier correction. The marks stay, and so does all that they spoil.
 - A stale day that's taken back and loaded again is new. So between a CLOSE and the next CONFIRM, or if the corrected day was taken back too, it can come in trusted. Only go back over days that really don't exist.
 - RESTORE is taken to say that the copy is up to date.
+- EXPIRE on a held table is `ERR used`, unless every slice that it names has already expired. Send RELEASE, EXPIRE and HOLD, with no LOADED between them.
+- DONE doesn't bring back a slice that EXPIRE named while it was out, even one that had already expired, since the job may have run before the rows were deleted.
 - An upgrade doesn't change the plan number.
 - There's no sign-in, and the server listens only on the loopback address.
