@@ -164,3 +164,19 @@ test "a refill doesn't bring back a slice that EXPIRE named while it was out" {
   expect session.send("NEXT") == "OK batch 2 stg 2026-03-09 (1 slice, cost 2) refill"
   expect session.send("DONE 2") == "OK batch 2 done: 1 refilled, 0 expired"
 }
+
+test "RESTORE makes stale just those of a batch's slices that it brings back" {
+  var session = staged_orders()
+  session.run(["MARK orders 2026-04-05..2026-04-06", "CONFIRM 5", "NEXT"])
+  session.run(["EXPIRE stg 2026-04-05", "RESTORE stg 2026-04-01..2026-04-10"])
+  expect session.send("NEXT") == "OK nothing is ready; report the BATCHES that are out"
+  expect session.send("DONE 1") == "OK batch 1 done: 1 trusted, 1 stale"
+  expect session.send("NEXT") == "OK batch 2 stg 2026-04-05 (1 slice, cost 2)"
+}
+
+test "a RESTORE of slices that hadn't expired changes nothing for their batch" {
+  var session = staged_orders()
+  session.run(["MARK orders 2026-04-05..2026-04-06", "CONFIRM 5", "NEXT"])
+  session.run(["RESTORE stg 2026-04-01..2026-04-10"])
+  expect session.send("DONE 1") == "OK batch 1 done: 2 trusted, 0 stale"
+}

@@ -120,6 +120,18 @@ test "slices that EXPIRE named stay expired through a power failure and a new da
   })
 }
 
+test "a slice that's restored while it's out is stale, even after a power failure and DONE" {
+  with_server(() => {
+    declare_staged_orders()
+    run(["MARK orders 2026-03-10", "CONFIRM 5", "NEXT", "DONE 1", "NEXT", "RESTORE stg 2026-03"])
+    expect send("before", "TRUST stg 2026-03-10").starts_with("  2026-03-10 stale\n")
+    power_loss()
+    start([])
+    expect send("after", "DONE 2") == "OK batch 2 done: 0 trusted, 1 stale"
+    expect send("after", "NEXT") == "OK batch 3 stg 2026-03-10 (1 slice, cost 2)"
+  })
+}
+
 // Saves what an earlier build would have: batch 1 is out, and its first slice is still offered
 // though an input has expired.
 fn save_old_data() {
