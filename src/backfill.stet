@@ -68,6 +68,15 @@ pub type Backfill { pub readonly warehouse: Warehouse, pub readonly progress: Pr
       keeps_true(old @warehouse, @warehouse, slice => slice.status is :emptied | :outdated)
     }
   }
+  // **Backups.** A slice that's out only gets its data back from its own batch. Otherwise its rows
+  // may not be the job's, so it's outdated.
+  claim every pub method except [report] {
+    if (old self).is_valid() {
+      keeps_true(old @warehouse, @warehouse, slice => {
+        slice.status is :outdated or (slice.status.is_out() and slice.is_expired)
+      })
+    }
+  }
   // **Days.** A table only loses a slice by going back.
   claim every pub method except [go_back] {
     if (old self).is_valid() { removes_no_slice(old @warehouse, @warehouse) }

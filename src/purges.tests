@@ -20,7 +20,7 @@ type Site {
   session: Session,
   today: Int = 10,
   stored: Set<(Table, Int)> = Set(),  // the slices that really have data
-  short: Set<(Table, Int)> = Set(),   // the slices whose last job lacked an input
+  bad: Set<(Table, Int)> = Set(),     // from an old backup, or from a job that lacked an input
   held: Set<Table> = Set(),           // the tables whose purge is switched off
   jobs: List<Job> = [],               // handed out, and not yet run
   finished: List<Job> = [],           // run, and not yet reported
@@ -90,7 +90,7 @@ fn Site.take_back_a_day(edit self) {
   expect reply.starts_with("OK")
   for table in Table.all {
     @stored.swap_remove((table, @today))
-    @short.swap_remove((table, @today))
+    @bad.swap_remove((table, @today))
   }
 
   @today -= 1
@@ -105,10 +105,24 @@ fn Site.delete_a_slice(edit self) {
 
   (table, day) = sim.one_of(choices)
   @stored.swap_remove((table, day))
-  @short.swap_remove((table, day))
+  @bad.swap_remove((table, day))
   if @held.has(table) { @session.run(["RELEASE {table.name}"]) }
   @session.run(["EXPIRE {table.name} {date(day)}"])
   if @held.has(table) { @session.run(["HOLD {table.name}"]) }
+}
+
+// Restores a rebuild's expired slices from a backup that's older than the correction.
+fn Site.restore_over_a_job(edit self) {
+  rebuilds = (@jobs + @finished).filter(job => not job.is_refill)
+  if rebuilds.is_empty() { return }
+  job = sim.one_of(rebuilds)
+  for day in job.dates.first..=job.dates.last {
+    if not @is_shown_expired(job.table, day) { continue }
+    @stored.add((job.table, day))
+    @bad.add((job.table, day))
+  }
+
+  @session.run(["RESTORE {job.table.name} {date(job.dates.first)}..{date(job.dates.last)}"])
 }
 
 // Holds some of the tables that HOLDS asks for, and releases some of those that are held.
@@ -166,8 +180,8 @@ fn Site.ask_for_job(edit self) {
 fn Site.run_job(edit self) {
   job = @jobs.pop() else return
   for day in job.dates.first..=job.dates.last {
-    @short.swap_remove((job.table, day))
-    if not @has_inputs(job.table, day) { @short.add((job.table, day)) }
+    @bad.swap_remove((job.table, day))
+    if not @has_inputs(job.table, day) { @bad.add((job.table, day)) }
   }
 
   @store(job.table, job.dates)
@@ -180,7 +194,7 @@ fn Site.send_report(edit self) {
     if job.is_refill { @delete_expired_rows(job) }
   }
 
-  for (table, day) in copy @short {
+  for (table, day) in copy @bad {
     if @is_refilling(table, Dates { first: day, last: day }) {
       expect @is_shown_expired(table, day)
     } else {
@@ -194,7 +208,7 @@ fn Site.delete_expired_rows(edit self, job: Job) {
   for day in job.dates.first..=job.dates.last {
     if not @is_shown_expired(job.table, day) { continue }
     @stored.swap_remove((job.table, day))
-    @short.swap_remove((job.table, day))
+    @bad.swap_remove((job.table, day))
   }
 }
 
@@ -212,9 +226,19 @@ fn Site.finish(edit self) {
 
 fn Site.mark_a_day(edit self) { @session.run(["MARK orders {date(Sim.below(@today + 1))}"]) }
 
-type Event = mark | load | take_back | delete | change_holds | follow_plan | ask | run | report
+type Event =
+  | mark
+  | load
+  | take_back
+  | delete
+  | restore
+  | change_holds
+  | follow_plan
+  | ask
+  | run
+  | report
 
-test "a batch's inputs are really there, no short figure is trusted, and the plan gets finished" {
+test "a batch's inputs are really there, no bad figure is trusted, and the plan gets finished" {
   simulate(() => {
     var site = Site()
     for _ in 0..3 {
@@ -226,6 +250,7 @@ test "a batch's inputs are really there, no short figure is trusted, and the pla
           :load => site.load_a_day()
           :take_back => site.take_back_a_day()
           :delete => site.delete_a_slice()
+          :restore => site.restore_over_a_job()
           :change_holds => site.change_holds()
           :follow_plan => site.follow_plan()
           :ask => site.ask_for_job()
