@@ -19,6 +19,7 @@ None.
 13. Nothing in a table expires while it's held.
 14. EXPIRE makes no slice expire but those that I name.
 15. A slice that I've expired only comes back by RESTORE, a rebuild or a refill.
+16. DONE never makes a slice trusted if it was restored from expiry while it was out.
 
 ## Other rules
 - We can't know when a new table was built. So while a rebuild is open or remembered, it's stale wherever the correction affects it, even through finished slices or days that came in trusted. The plan then needs confirming again.
@@ -30,11 +31,12 @@ None.
 - A window reads nothing from before its input's first slice.
 - Dates that are partly outside a table are refused, and not trimmed. A day given for a monthly table means its month.
 - Whenever a table that isn't held gains a slice, everything older than its `keep` expires, even if it had been restored, rebuilt or refilled.
-- We can't know when a batch's job ran. So if its table is purged while it's out, even for a slice that's taken back or was there before, DONE leaves its expired slices expired. A later HOLD doesn't undo that. If a rebuild's slices are still there, say so with RESTORE, but never a refill's.
+- We can't know when a batch's job ran. So if its table is purged while it's out, even for a slice that's taken back or was there before, DONE leaves its expired slices expired. A later HOLD doesn't undo that. If a rebuild's slices are still there, say so with RESTORE after the DONE, but never a refill's.
 - A table with no `keep` is never purged, so a new day is no purge for its batches.
 - EXPIRE can name a slice that's out. DONE then makes a rebuild's `redone expired`, and leaves a refill's expired. The batch's other slices come back as usual.
 - A slice that I've expired is forgotten like any other if its day is taken back or its table is dropped. One that's loaded or declared in its place is new.
 - Restoring a stale slice doesn't make it sound.
+- A slice that RESTORE brings back while it's out for rebuilding is stale at once, and DONE leaves it so. It's offered again once its batch is reported, with no CONFIRM for that alone.
 - Given a month or a range, a table begins with its first day. LOADED refuses both, with `ERR syntax`.
 - A LOADED that needs `force` and lacks it is `ERR dates`. A needless `force` is harmless, and none is needed while there are no tables.
 - LOADED can go back at any stage. The later slices are forgotten, and are new if they're loaded again. The rest keep their standing and their expiry, and need no CONFIRM for that.

@@ -75,7 +75,7 @@ A *slice* is one day of a daily table, or one month of a monthly one. Dates are 
 | `TABLES`, `DROP table` | Lists the tables, or forgets one that nothing reads. A source can't be dropped while it has a `redone` slice. |
 | `MARK source dates`, `UNMARK source [dates]` | Says that those dates were wrong, or takes that back before it's confirmed. |
 | `PLAN` | Shows what to `rebuild` and `refill`, and the costs. It then shows the `expired` inputs of what's rebuilt, which of those you have to `restore` because the plan won't bring them back, and what's `blocked` until then. |
-| `RESTORE table dates` | Says that you've brought expired slices back. |
+| `RESTORE table dates` | Says that you've brought expired slices back. If one of those is out for rebuilding, it's stale at once, since the copy may have overwritten the job's rows. Naming one that hadn't expired changes nothing for its batch. |
 | `EXPIRE table dates` | Says that those slices' data is gone, as when a restore failed or you deleted them by hand. They're then expired like any others, in a source or not, with or without a `keep`. It isn't a correction, so what was already built from them stays as it is. Nothing in a held table can expire, so `RELEASE` it first. |
 | `HOLD table`, `RELEASE table` | Says that you've switched that table's purge off, or on again. Nothing in it expires while it's held, and nothing comes back. A hold lasts until `RELEASE` or `DROP`, even through `CLOSE`. After `RELEASE`, the table's next new slice purges it as usual. |
 | `HOLDS` | Shows the tables that are `held`. Any other is `needed` if a rebuild or a refill reads slices of it, expired or not, that one more slice would leave past its `keep`. |

@@ -493,7 +493,7 @@ pub fn Backfill.restore(edit self, part: Part) {
   require @warehouse.has(part)
   claim fails == (old @warehouse).is_refilling(part)
   claim if succeeds {
-    is_update(old @warehouse, @warehouse, part, slice => Slice { ..slice, is_expired: false })
+    is_update(old @warehouse, @warehouse, part, slice => slice.restored())
   }
 
   @warehouse.restore(part)

@@ -129,15 +129,15 @@ test "a late report doesn't bring back a rebuilt slice that EXPIRE named" {
   expect session.send("NEXT 1") == "OK batch 2 stg {day} (1 slice, cost 2) refill"
 }
 
-test "EXPIRE leaves the rest of a batch alone, and RESTORE can take it back" {
+test "EXPIRE leaves the rest of a batch alone, and a slice that's then restored is stale" {
   var session = staged_orders()
   session.run(["DROP avg3", "MARK orders 2026-03-10..2026-03-12", "CONFIRM 6", "NEXT"])
   session.run(["EXPIRE stg 2026-03-11..2026-03-12", "RESTORE stg 2026-03-12"])
   expect session.send("TRUST stg")
-    .contains("  2026-03-10..2026-03-11 rebuilding expired\n  2026-03-12 rebuilding\n")
-  expect session.send("DONE 1") == "OK batch 1 done: 3 trusted, 0 stale"
+    .contains("  2026-03-10..2026-03-11 rebuilding expired\n  2026-03-12 stale\n")
+  expect session.send("DONE 1") == "OK batch 1 done: 2 trusted, 1 stale"
   expect session.send("TRUST stg")
-    .contains("  2026-03-10 redone\n  2026-03-11 redone expired\n  2026-03-12 redone\n")
+    .contains("  2026-03-10 redone\n  2026-03-11 redone expired\n  2026-03-12 stale\n")
 }
 
 test "a slice that EXPIRE named is still out, and is stale if its input is corrected or expires" {

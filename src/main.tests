@@ -368,6 +368,10 @@ test "two commands that race while a refill is out are served one after the othe
   check_race(refill_session[..6], requests)
 }
 
+test "a RESTORE that races with the DONE of its slice is served before it or after it" {
+  check_race(refill_session[..13], ["DONE 2", "RESTORE sales 2026-04-03"])
+}
+
 fn check_race(setup: [Str], requests: [Str]) {
   outcomes = [[0, 1], [1, 0]].map(order => {
     var session = Session(setup), replies: List<Text> = ["", ""]

@@ -31,7 +31,7 @@ type Model {
   touched: Set<Cell> = Set(),  // by the rebuild that's open or remembered
   expired: Set<Cell> = Set(),
   batches: Map<Text, List<Cell>> = Map(),
-  hopeful: Set<Cell> = Set(),    // out in a batch, with the same inputs as when it was offered
+  hopeful: Set<Cell> = Set(),    // out in a batch that can still make it trusted
   purged: Set<Cell> = Set(),     // in a table that has been purged since it was last offered
   deleted: Set<Cell> = Set(),    // named by EXPIRE since it was last offered
   refilling: Set<Cell> = Set(),  // out in a refill batch
@@ -471,16 +471,21 @@ fn Model.send_about(
   cells
 }
 
-fn Model.restore(edit self, edit session: Session, table: Int) {
-  cells = @any_cells(table, 30)
-  request = "RESTORE t{table} {@dates(cells)}"
+fn Model.restore(edit self, edit session: Session, cells: [Cell]) {
+  request = "RESTORE t{cells[0].table} {@dates(cells)}"
   if cells.any(cell => @refilling.has(cell)) {
     expect session.send(request) == "ERR used"
     return
   }
 
   @revise(edit session, request)
-  @expired = @expired.difference(Set.of(cells))
+  back = @expired.intersection(Set.of(cells))
+  @expired = @expired.difference(back)
+  @spoil(@hopeful.intersection(back))
+}
+
+fn Model.restore_batch(edit self, edit session: Session) {
+  if not @batches.is_empty() { @restore(edit session, sim.one_of(@batches.values())) }
 }
 
 fn Model.expire(edit self, edit session: Session, cells: [Cell]) {
@@ -607,6 +612,7 @@ table Step        | rebuilding: Size | reshaping: Size {
   mark            | 3                | 3
   unmark          | 1                | 1
   restore         | 2                | 1
+  restore_batch   | 1                | 1
   expire          | 2                | 1
   expire_in_use   | 2                | 1
   load            | 1                | 3
@@ -637,7 +643,8 @@ fn Model.step(edit self, edit session: Session, step: Step) {
       right = @send_about(edit session, "UNMARK", @any_source(), 30)
       @marked = @marked.difference(Set.of(right))
     }
-    :restore => @restore(edit session, @any_table())
+    :restore => @restore(edit session, @any_cells(@any_table(), 30))
+    :restore_batch => @restore_batch(edit session)
     :expire => @expire(edit session, @any_cells(@any_table(), 9))
     :expire_in_use => @expire_in_use(edit session)
     :load => @load(edit session, shifted(@loaded, Sim.below(5)), Sim.below(4) == 0)

@@ -13,7 +13,7 @@ pub table Status | is_sound: Bool | is_rebuilding: Bool {
   stale          | false          | false
   offered        | false          | true   // It's out in a batch.
   emptied        | false          | true   // It's out, and EXPIRE has named it since.
-  outdated       | false          | false  // It's out, but an input has changed or expired.
+  outdated       | false          | false  // It's out, but its job can't make it sound.
   redone         | true           | false  // It has been rebuilt or, in a source, corrected.
 }
 
@@ -514,21 +514,31 @@ pub spec fn Warehouse.is_refilling(self, part: Part) -> Bool {
   any i in part.span.start..part.span.end { @slices[part.table][i].refill is not :idle }
 }
 
+// What RESTORE has to do to each slice that it names. An old copy of a stale slice is still stale.
+pub spec fn Slice.restored(self) -> Slice {
+  Slice {
+    ..self,
+    status: if @is_expired and @status.is_out() { :outdated } else { @status },
+    is_expired: false,
+  }
+}
+
 pub fn Warehouse.restore(edit self, part: Part) {
   require @has(part)
   claim fails == (old self).is_refilling(part)
-
-  // An old copy of a stale slice is still stale.
-  claim if succeeds {
-    is_update(old self, self, part, slice => Slice { ..slice, is_expired: false })
-  }
+  claim if succeeds { is_update(old self, self, part, slice => slice.restored()) }
 
   // The job could still overwrite the restored rows with bad ones.
   if @slices[part.table][part.span.start..part.span.end].any(slice => slice.refill is not :idle) {
     fail Rejection(:used, "one of those slices is in a refill batch that's out")
   }
 
-  update_part(edit @slices, part, slice => Slice { ..slice, is_expired: false })
+  update_part(edit @slices, part, after_restore)
+}
+
+// If the slice is out, the copy may have overwritten its job's rows.
+fn after_restore(slice: Slice) -> Slice {
+  if slice.is_expired { Slice { ..outdate(slice), is_expired: false } } else { slice }
 }
 
 // Whether a hold is keeping one of these slices.
