@@ -81,6 +81,10 @@ pub type Backfill { pub readonly warehouse: Warehouse, pub readonly progress: Pr
   claim every pub method except [go_back] {
     if (old self).is_valid() { removes_no_slice(old @warehouse, @warehouse) }
   }
+  // **Whole periods.** No batch can make a slice sound or bring it back once it has gained a day.
+  claim every pub method {
+    if (old self).is_valid() { adds_no_day_to_work(old @warehouse, @warehouse) }
+  }
   // **Expiry.** Data that's gone only comes back if it's restored or rebuilt.
   claim every pub method except [restore, report] {
     if (old self).is_valid() {
@@ -181,6 +185,21 @@ pub spec fn removes_no_slice(before: Warehouse, after: Warehouse) -> Bool {
     every table in after.catalog.tables {
       if table.name == was.name {
         table.timeline.first == was.timeline.first and table.timeline.size >= was.timeline.size
+      }
+    }
+  }
+}
+
+// If a batch could still make a slice sound or bring it back, its days were all loaded before.
+spec fn adds_no_day_to_work(before: Warehouse, after: Warehouse) -> Bool {
+  every t, table in after.catalog.tables {
+    every i, slice in after.slices[t] {
+      if slice.status.is_rebuilding or slice.refill is :offered {
+        every day: Int {
+          if table.timeline.has_day(i, day) and after.catalog.has_loaded(day) {
+            before.catalog.has_loaded(day)
+          }
+        }
       }
     }
   }
@@ -332,6 +351,34 @@ pub fn Backfill.load_through(edit self, day: Day, is_forced: Bool) {
   before = copy @catalog()
   @note_growth(@warehouse.load_through(day, suspects))
   @note_table_sizes(before)
+  prove if (old self).is_valid() { @batches_match_slices() } by {
+    growth_spares_batches(old self, self)
+  }
+}
+
+// The same slices are out after new days, so the batches still match them.
+proof fn growth_spares_batches(before: Backfill, after: Backfill) {
+  require before.warehouse.catalog.is_valid() and before.batches_match_slices()
+  require keeps_batches(before, after)
+  require after.warehouse.catalog.keeps_tables_of(before.warehouse.catalog)
+  require after.warehouse.slices.size == before.warehouse.slices.size
+  require every t, row in after.warehouse.slices {
+    before.warehouse.slices[t].size <= row.size and every i, slice in row {
+      was = before.warehouse.slice_or_new(t, i)
+      slice.status.is_out() == was.status.is_out()
+        and (slice.refill is :idle) == (was.refill is :idle)
+    }
+  }
+
+  claim after.batches_match_slices()
+
+  prove every name: Name {
+    every i: Int {
+      every is_refill: Bool {
+        after.has_batch_with(name, i, is_refill) == before.has_batch_with(name, i, is_refill)
+      }
+    }
+  }
 }
 
 // Says that the days after this one don't exist, as when a later one was mistyped.

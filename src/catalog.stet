@@ -209,6 +209,8 @@ fn renumber(input: Input, dropped: Size) -> Input {
   if input.table > dropped { Input { ..input, table: input.table - 1 } } else { input }
 }
 
+pub spec fn Catalog.has_loaded(self, day: Int) -> Bool { @loaded is some(loaded) and day <= loaded }
+
 pub fn Catalog.is_loaded_past(self, day: Day) -> Bool { @loaded is some(loaded) and day < loaded }
 
 // Gives every table its slices through this day.
