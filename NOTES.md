@@ -19,7 +19,7 @@ None.
 13. Nothing in a table expires while it's held.
 14. EXPIRE makes no slice expire but those that I name.
 15. A slice that I've expired only comes back by RESTORE, a rebuild or a refill.
-16. DONE never makes a slice trusted if it was restored from expiry while it was out.
+16. DONE never makes a slice trusted, or brings it back, if it was restored from expiry or gained a day while it was out.
 
 ## Other rules
 - We can't know when a new table was built. So while a rebuild is open or remembered, it's stale wherever the correction affects it, even through finished slices or days that came in trusted. The plan then needs confirming again.
@@ -28,6 +28,8 @@ None.
 - Between a CLOSE and the next CONFIRM, NEXT, PAUSE and RESUME are refused. If the correction is remembered and nothing is stale or marked, STATUS says `finished`.
 - A correction that was forgotten by an earlier build's CLOSE stays forgotten. Its stale slices still wait for CONFIRM.
 - The current month has a slice as soon as its first day is loaded.
+- A month that gains a day while it's out for rebuilding is stale at once, whatever it reads, and DONE leaves it so. If it's a refill, it keeps its standing, and DONE leaves it expired. It's offered again once its batch is reported, with no CONFIRM for that alone.
+- Taking the day back doesn't undo that, and a day that's taken back and loaded again is gained.
 - A window reads nothing from before its input's first slice.
 - Dates that are partly outside a table are refused, and not trimmed. A day given for a monthly table means its month.
 - Whenever a table that isn't held gains a slice, everything older than its `keep` expires, even if it had been restored, rebuilt or refilled.

@@ -120,6 +120,7 @@ pub fn Catalog.format(self, part: Part) -> Text {
 
 pub fn Catalog.declare(edit self, declaration: Declaration) {
   claim if (old self).is_valid() { @is_valid() }
+  claim @loaded == old @loaded
   claim if succeeds {
     @tables.size == old @tables.size + 1 and (old @tables).is_prefix_of(@tables)
   }
@@ -210,6 +211,27 @@ fn renumber(input: Input, dropped: Size) -> Input {
 }
 
 pub spec fn Catalog.has_loaded(self, day: Int) -> Bool { @loaded is some(loaded) and day <= loaded }
+
+// Whether a slice has a day that the earlier catalog hadn't loaded. A month can, without being new.
+pub spec fn Catalog.has_gained_day(self, earlier: Catalog, t: Int, i: Int) -> Bool {
+  timeline = @tables[t].timeline
+  earlier.loaded is some(last)
+    and @has_loaded(last + 1)
+    and last + 1 < timeline.grain.first_day(timeline.first + i + 1)
+}
+
+// The position from which a table's slices have gained a day.
+pub fn Catalog.first_to_gain_day(self, earlier: Catalog, t: Size) -> Int {
+  require t < @tables.size
+  claim every i in 0..@tables[t].timeline.size { (i >= result) == @has_gained_day(earlier, t, i) }
+
+  timeline = @tables[t].timeline
+  if earlier.loaded is some(last) and @is_loaded_past(last) {
+    timeline.grain.period_of(last + 1) - timeline.first
+  } else {
+    timeline.size
+  }
+}
 
 pub fn Catalog.is_loaded_past(self, day: Day) -> Bool { @loaded is some(loaded) and day < loaded }
 

@@ -31,12 +31,12 @@ type Model {
   touched: Set<Cell> = Set(),  // by the rebuild that's open or remembered
   expired: Set<Cell> = Set(),
   batches: Map<Text, List<Cell>> = Map(),
-  hopeful: Set<Cell> = Set(),    // out in a batch that can still make it trusted
-  purged: Set<Cell> = Set(),     // in a table that has been purged since it was last offered
-  deleted: Set<Cell> = Set(),    // named by EXPIRE since it was last offered
+  hopeful: Set<Cell> = Set(),  // out in a batch that can still make it trusted
+  purged: Set<Cell> = Set(),  // in a table that has been purged since it was last offered
+  deleted: Set<Cell> = Set(),  // named by EXPIRE since it was last offered
   refilling: Set<Cell> = Set(),  // out in a refill batch
-  ruined: Set<Cell> = Set(),     // spoiled or short of an input since it was last offered
-  covered: Set<Cell> = Set(),    // by the last confirmed plan
+  ruined: Set<Cell> = Set(),  // spoiled, or short of an input or a day, since it was last offered
+  covered: Set<Cell> = Set(),  // by the last confirmed plan
   held: Set<Int> = Set(),
   has_rebuild: Bool = false,
   is_remembered: Bool = false,  // The last CLOSE left stale slices.
@@ -190,6 +190,12 @@ fn Model.reshape(edit self) {
 fn Model.note_lost_inputs(edit self) {
   @spoil(Set.of(@hopeful.keys().filter(cell => @lacks_input(cell))))
   @ruined.extend(@refilling.keys().filter(cell => @lacks_input(cell)))
+}
+
+fn Model.note_new_days(edit self, days: [Date]) {
+  grown = Set.of(@inputs.keys().filter(cell => days.any(day => cell.first <= day <= cell.last)))
+  @spoil(@hopeful.intersection(grown))
+  @ruined.add_all(@refilling.intersection(grown))
 }
 
 fn Model.lacks_input(self, cell: Cell) -> Bool {
@@ -381,6 +387,7 @@ fn Model.load(edit self, edit session: Session, day: Date, is_forced: Bool) {
     expect session.send(request) == "ERR used"
   } else {
     @revise(edit session, request)
+    if day > @loaded { @note_new_days(shifted(@loaded, 1).through(day)) }
     @loaded = day
     @reshape()
     if is_earlier and @unsound.is_empty() { @has_unseen_work = false }

@@ -177,17 +177,19 @@ pub fn Warehouse.reached(self) -> Flags {
 }
 
 // **Growth.** New days and tables spoil a slice just when it reads an unsound one, it's new and
-// reads a suspect, or it's out and reads an expired one. They change no other status, and no mark.
-// They outdate a refill just when it reads an unsound slice or an expired one.
+// reads a suspect, or it's out and either reads an expired one or has gained a day. They change no
+// other status, and no mark. They outdate a refill for just the same reasons.
 pub spec fn is_resize(before: Warehouse, after: Warehouse, suspects: Flags) -> Bool {
   every t, row in after.slices {
     every i, slice in row {
       was = before.slice_or_new(t, i)
       is_new = t >= before.slices.size or i >= before.slices[t].size
+      is_job_short =
+        has_expired_input(after, t, i) or after.catalog.has_gained_day(before.catalog, t, i)
       is_affected = not has_sound_inputs(after, t, i)
         or (is_new and reads_any(after.catalog, t, i, suspects))
-        or (was.status.is_rebuilding and has_expired_input(after, t, i))
-      is_refill_lost = was.refill is :offered and (is_affected or has_expired_input(after, t, i))
+        or (was.status.is_rebuilding and is_job_short)
+      is_refill_lost = was.refill is :offered and (is_affected or is_job_short)
       slice.is_marked == was.is_marked
         and slice.is_covered == was.is_covered
         and slice.refill == (if is_refill_lost { :outdated } else { was.refill })
@@ -396,8 +398,13 @@ fn Warehouse.resize_to(edit self, take catalog: Catalog, suspects: Flags) -> Boo
     }
   }
 
-  resized =
-    List.filled_by(catalog.tables.size, t => resize_row(@slices.get(t) else [], catalog.tables[t]))
+  resized = List.filled_by(catalog.tables.size, t => {
+    row = resize_row(@slices.get(t) else [], catalog.tables[t])
+
+    // If a month is out, its job may have run without the new days.
+    outdate_from(row, catalog.first_to_gain_day(@catalog, t))
+  })
+
   flags = padded(catalog, suspects)
   extended = List.filled_by(resized.size, t => {
     row = resized[t]
@@ -421,7 +428,7 @@ fn Warehouse.resize_to(edit self, take catalog: Catalog, suspects: Flags) -> Boo
 
   prove every t, row in @slices {
     every i, slice in row {
-      was = (old self).slice_or_new(t, i)
+      was = resized[t][i]
       is_new = t >= old @slices.size or i >= (old @slices)[t].size
       is_hit = undermined[t][i] or (is_new and reads_any(@catalog, t, i, suspects))
       slice.status == (if is_hit { was.status.spoiled() } else { was.status })
@@ -482,6 +489,16 @@ fn outdate(slice: Slice) -> Slice {
   if slice.status.is_rebuilding { outdated.status = :outdated }
   if slice.refill is :offered { outdated.refill = :outdated }
   outdated
+}
+
+fn outdate_from(take row: List<Slice>, start: Int) -> List<Slice> {
+  claim result.size == old row.size
+  claim every i, slice in old row {
+    result[i] == if i >= start { outdate(slice) } else { slice }
+  }
+
+  for i in max(start, 0)..row.size { row[i] = outdate(row[i]) }
+  row
 }
 
 // The warehouse purges a table when it adds to it, and doesn't spare what had been restored.

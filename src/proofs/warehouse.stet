@@ -23,6 +23,7 @@ proof fn resize_spares(before: Warehouse, after: Warehouse, suspects: Flags, t: 
     or (before.is_valid()
       and is_purge(before, after)
       and t < before.slices.size
+      and after.catalog.loaded == before.catalog.loaded
       and before.catalog.tables.is_prefix_of(after.catalog.tables))
   claim after.slices[t][i].status == before.slice_or_new(t, i).status
   decreases (t, i)
