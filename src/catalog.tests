@@ -156,6 +156,16 @@ test "a corrected source can't be dropped until CLOSE forgets its correction" {
   expect session.send("DROP orders") == "OK dropped orders"
 }
 
+test "a source can't be dropped while it has a mark" {
+  var session = staged_orders()
+  session.run(["MARK orders 2026-04-05", "DROP avg3", "DROP stg"])
+  expect session.send("DROP orders") == "ERR used"
+  expect session.send("TRUST orders 2026-04-05").starts_with("  2026-04-05 wrong\n")
+
+  session.run(["UNMARK orders"])
+  expect session.send("DROP orders") == "OK dropped orders"
+}
+
 test "a monthly table can begin with the current month, given as a day that's still to come" {
   var session = shop()
   expect session.send("SOURCE budget monthly 2026-04-30") == "OK declared budget"
