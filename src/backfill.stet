@@ -100,9 +100,7 @@ pub type Backfill { pub readonly warehouse: Warehouse, pub readonly progress: Pr
   }
   // A correction isn't forgotten: a mark stays until it's taken back or confirmed.
   claim every pub method except [set_marks, confirm] {
-    if (old self).is_valid() {
-      keeps_true(old @warehouse, @warehouse, slice => slice.is_marked)
-    }
+    if (old self).is_valid() { keeps_marks(old @warehouse, @warehouse) }
   }
   // **Memory.** Only CLOSE forgets that a slice has been corrected, spoiled or rebuilt.
   claim every pub method except [close] {
@@ -212,6 +210,21 @@ pub spec fn keeps_true(before: Warehouse, after: Warehouse, test: pure fn(Slice)
       every i, slice in before.slices[t] {
         if table.name == was.name and i < table.timeline.size and test(slice) {
           table.timeline.first == was.timeline.first and test(after.slices[u][i])
+        }
+      }
+    }
+  }
+}
+
+// Each slice that was marked is still there, and still marked.
+pub spec fn keeps_marks(before: Warehouse, after: Warehouse) -> Bool {
+  every t, was in before.catalog.tables {
+    every i, slice in before.slices[t] {
+      if slice.is_marked {
+        any u, table in after.catalog.tables {
+          table.name == was.name
+            and table.timeline.first == was.timeline.first
+            and after.slice_or_new(u, i).is_marked
         }
       }
     }

@@ -1,5 +1,5 @@
 // The requests that change something. If one fails, its caller discards what it had changed.
-import ./backfill { Backfill, keeps_true, removes_no_slice }
+import ./backfill { Backfill, keeps_marks, keeps_true, removes_no_slice }
 import ./calendar { Grain }
 import ./protocol { Command }
 import ./reports
@@ -27,6 +27,11 @@ pub fn run(edit backfill: Backfill, command: Command) -> Text {
   // Only a LOADED with force takes slices from a table.
   claim if (old backfill).is_valid() and command is not :loaded(_, true) {
     removes_no_slice(old backfill.warehouse, backfill.warehouse)
+  }
+
+  // Only UNMARK and CONFIRM take a mark away.
+  claim if (old backfill).is_valid() and command is not :unmark(_) | :confirm(_) {
+    keeps_marks(old backfill.warehouse, backfill.warehouse)
   }
 
   // EXPIRE makes just the slices that it names expire.
