@@ -20,6 +20,7 @@ None.
 14. EXPIRE makes no slice expire but those that I name.
 15. A slice that I've expired only comes back by RESTORE, a rebuild or a refill.
 16. DONE never makes a slice trusted, or brings it back, if it was restored from expiry or gained a day while it was out.
+17. A mark only goes when I take it back or confirm it.
 
 ## Other rules
 - We can't know when a new table was built. So while a rebuild is open or remembered, it's stale wherever the correction affects it, even through finished slices or days that came in trusted. The plan then needs confirming again.

@@ -72,7 +72,7 @@ A *slice* is one day of a daily table, or one month of a monthly one. Dates are 
 | `LOADED day [force]` | Sets the last day that the warehouse has. Every table has slices through it. Once there's a table, going more than 14 days ahead needs `force`. So does going back, which forgets the later slices, and brings back nothing that has expired. |
 | `SOURCE name daily\|monthly since [keep=N]` | Declares a table that has no inputs. |
 | `TABLE name daily\|monthly since inputs [settings]` | Declares a table that reads earlier ones. |
-| `TABLES`, `DROP table` | Lists the tables, or forgets one that nothing reads. A source can't be dropped while it has a `redone` slice. |
+| `TABLES`, `DROP table` | Lists the tables, or forgets one that nothing reads. A source can't be dropped while it has a slice that's marked or `redone`. |
 | `MARK source dates`, `UNMARK source [dates]` | Says that those dates were wrong, or takes that back before it's confirmed. |
 | `PLAN` | Shows what to `rebuild` and `refill`, and the costs. It then shows the `expired` inputs of what's rebuilt, which of those you have to `restore` because the plan won't bring them back, and what's `blocked` until then. |
 | `RESTORE table dates` | Says that you've brought expired slices back. If one of those is out for rebuilding, it's stale at once, since the copy may have overwritten the job's rows. Naming one that hadn't expired changes nothing for its batch. |

@@ -149,10 +149,16 @@ test "a corrected source can't be dropped until CLOSE forgets its correction" {
     expect session.send("CLOSE") == "OK closed, with slices still stale"
   }
 
-  if each(false, true) { session.run(["MARK orders 2026-03-10"]) }
+  is_marked_again = each(false, true)
+  if is_marked_again { session.run(["MARK orders 2026-03-10"]) }
   session.run(["DROP avg3", "DROP stg"])
   expect session.send("DROP orders") == "ERR used"
   expect session.send("CLOSE") == "OK closed"
+  if is_marked_again {
+    expect session.send("DROP orders") == "ERR used"
+    session.run(["UNMARK orders"])
+  }
+
   expect session.send("DROP orders") == "OK dropped orders"
 }
 

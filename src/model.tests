@@ -432,7 +432,8 @@ fn Model.declare(edit self, edit session: Session, is_source: Bool) {
 fn Model.drop(edit self, edit session: Session, table: Int) {
   is_read = @tables.any((_, other) => other.inputs.any(((input, _)) => input == table))
   is_corrected = @tables[table].inputs.is_empty() and @touched.any(cell => cell.table == table)
-  if is_read or is_corrected or @batches.any((_, cells) => cells[0].table == table) {
+  is_marked = @marked.any(cell => cell.table == table)
+  if is_read or is_corrected or is_marked or @batches.any((_, cells) => cells[0].table == table) {
     expect session.send("DROP t{table}") == "ERR used"
     return
   }

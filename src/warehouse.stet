@@ -365,9 +365,14 @@ pub spec fn Warehouse.is_corrected_source(self, t: Int) -> Bool {
   @catalog.tables[t].inputs.is_empty() and any slice in @slices[t] { slice.status is :redone }
 }
 
+pub spec fn Warehouse.has_mark(self, t: Int) -> Bool {
+  any slice in @slices[t] { slice.is_marked }
+}
+
 pub fn Warehouse.drop(edit self, t: Size) {
   require t < @slices.size
-  claim fails == ((old @catalog).has_reader(t) or (old self).is_corrected_source(t))
+  claim fails
+    == ((old @catalog).has_reader(t) or (old self).is_corrected_source(t) or (old self).has_mark(t))
   claim if succeeds { is_drop(old self, self, t) }
 
   var catalog = copy @catalog
@@ -375,6 +380,10 @@ pub fn Warehouse.drop(edit self, t: Size) {
   table = @catalog.tables[t]
   if table.inputs.is_empty() and @slices[t].any(slice => slice.status is :redone) {
     fail Rejection(:used, "{table.name} has been corrected, so finish and CLOSE the rebuild first")
+  }
+
+  if @slices[t].any(slice => slice.is_marked) {
+    fail Rejection(:used, "{table.name} has a marked slice, so CONFIRM or UNMARK that first")
   }
 
   @catalog = catalog
