@@ -97,6 +97,16 @@ pub fn weekly_orders() -> Session {
   ])
 }
 
+// The orders begin on March 1, but the tables that are built from them go back to January.
+pub fn late_orders() -> Session {
+  Session([
+    "LOADED 2026-04-10",
+    "SOURCE orders daily 2026-03-01 keep=45",
+    "TABLE stg daily 2026-01-01 orders keep=10 cost=2",
+    "TABLE avg3 daily 2026-01-01 stg:3 cost=5",
+  ])
+}
+
 // The orders are kept from February 25, and their staging table from April 1.
 pub fn staged_orders() -> Session {
   Session([

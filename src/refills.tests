@@ -1,5 +1,5 @@
 import ./backfill { Backfill }
-import ./console { Session, staged_orders }
+import ./console { late_orders, Session, staged_orders }
 import ./warehouse { Slice, Warehouse }
 
 test "the plan refills the expired inputs that it doesn't rebuild" {
@@ -25,6 +25,55 @@ test "a slice whose source has expired isn't refilled, and blocks its readers" {
       blocked avg3 2026-02-26
     OK plan 5: 4 slices, cost 17, 1 blocked; 3 to refill, cost 6
     """)
+}
+
+test "a slice that ends before its input begins has to be restored, and isn't refilled" {
+  var session = late_orders()
+  session.run(["MARK orders 2026-03-01"])
+  expect session.send("PLAN") == """
+      marked orders 2026-03-01
+      rebuild stg 2026-03-01 (1 slice, cost 2)
+      rebuild avg3 2026-03-01..2026-03-03 (3 slices, cost 15)
+      refill stg 2026-03-02..2026-03-03 (2 slices, cost 4)
+      expired stg 2026-02-27..2026-03-03
+      restore stg 2026-02-27..2026-02-28
+      blocked avg3 2026-03-01..2026-03-02
+    OK plan 5: 4 slices, cost 17, 2 blocked; 2 to refill, cost 4
+    """
+
+  session.confirm()
+  expect session.rebuild() == ["stg 2026-03-01", "stg 2026-03-02..2026-03-03", "avg3 2026-03-03"]
+  session.run(["RESTORE stg 2026-02-27..2026-02-28"])
+  expect session.rebuild() == ["avg3 2026-03-01..2026-03-02"]
+}
+
+test "any one input that begins after a slice's last day stops its refill, in either grain" {
+  (grain, late, to_restore) = each(
+    ("daily", "daily 2026-02-28", "2026-01-01..2026-02-27"),
+    ("daily", "monthly 2026-02-28", "2026-01-01..2026-01-31"),
+    ("monthly", "daily 2026-02-28", "2026-01"),
+    ("monthly", "daily 2026-03-01", "2026-01..2026-02"),
+    ("monthly", "monthly 2026-02", "2026-01"),
+  )
+
+  var session = Session([
+    "LOADED 2026-04-10",
+    "SOURCE early daily 2025-12",
+    "SOURCE late {late}",
+    "TABLE both {grain} 2026-01 {each("early,late", "late:3,early", "early,late:all")} keep=1",
+    "TABLE ever monthly 2026-04 both:all",
+    "MARK early 2026-04-10",
+  ])
+  expect session.send("PLAN").contains("  restore both {to_restore}\n")
+}
+
+test "an expired slice from before its input began stops the refills that would read it" {
+  var session = late_orders()
+  session.run(["TABLE total daily 2026-02 orders running keep=1", "MARK orders 2026-04-10"])
+  expect session.send("PLAN").contains("  restore total 2026-04-09\n")
+
+  session.run(["RESTORE total 2026-02-28"])
+  expect session.send("PLAN").contains("  refill total 2026-03-01..2026-04-09 ")
 }
 
 test "a running total is refilled from its last slice that's still there" {
