@@ -709,7 +709,8 @@ pub fn Backfill.next_batch(edit self, only_table: Size?, limit: SliceCount) -> B
   }
 
   // The batch names slices that were ready, and it's made when there are no marks to spoil them.
-  // **Need.** A refill is one of the plan's, and the last confirmed plan covers it.
+  // **Need.** A refill is one of the plan's, and the last confirmed plan covers it. Each of its
+  // table's inputs has something to compute it from.
   claim if succeeds and result is some(batch) {
     any t, table in (old self).warehouse.catalog.tables {
       table.name == batch.table
@@ -719,7 +720,9 @@ pub fn Backfill.next_batch(edit self, only_table: Size?, limit: SliceCount) -> B
         and every i in batch.span.start..batch.span.end {
           can_offer(old @warehouse, t, i)
             and if batch.is_refill {
-              (old @warehouse).refills()[t][i] and (old @warehouse).slices[t][i].is_covered
+              (old @warehouse).refills()[t][i]
+                and (old @warehouse).slices[t][i].is_covered
+                and (old @warehouse).catalog.have_inputs_begun(t, i)
             } else {
               is_ready(old @warehouse, t, i)
             }

@@ -97,6 +97,11 @@ pub spec fn Timeline.has_day(self, position: Position, day: Int) -> Bool {
   @grain.first_day(@first + position) <= day < @grain.first_day(@first + position + 1)
 }
 
+// Whether the slice at this position is over before the other timeline's first day.
+pub spec fn Timeline.ends_before(self, position: Position, other: Timeline) -> Bool {
+  @grain.first_day(@first + position + 1) <= other.grain.first_day(other.first)
+}
+
 // Returns none if that history is too long. A month has a slice as soon as it has begun.
 pub fn Timeline.covering(grain: Grain, dates: Dates) -> Timeline? {
   claim if result is some(timeline) {

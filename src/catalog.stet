@@ -89,6 +89,13 @@ pub spec fn Catalog.differs_only_in_holds(self, other: Catalog) -> Bool {
     and every t, table in @tables { table == Table { ..other.tables[t], is_held: table.is_held } }
 }
 
+// Whether each of a table's inputs has begun by the last day of its slice.
+pub spec fn Catalog.have_inputs_begun(self, t: Int, i: Int) -> Bool {
+  every input in @tables[t].inputs {
+    not @tables[t].timeline.ends_before(i, @tables[input.table].timeline)
+  }
+}
+
 pub fn Catalog.find(self, name: Name) -> Size {
   @tables.find_where(table => table.name == name)
     else fail Rejection(:missing, "there's no table named {name}")
