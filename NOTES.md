@@ -21,6 +21,7 @@ None.
 15. A slice that I've expired only comes back by RESTORE, a rebuild or a refill.
 16. DONE never makes a slice trusted, or brings it back, if it was restored from expiry or gained a day while it was out.
 17. A mark only goes when I take it back or confirm it.
+18. I'm never offered a refill of a slice that ends before one of its inputs begins.
 
 ## Other rules
 - We can't know when a new table was built. So while a rebuild is open or remembered, it's stale wherever the correction affects it, even through finished slices or days that came in trusted. The plan then needs confirming again.
@@ -53,6 +54,7 @@ None.
 - A mark that isn't confirmed doesn't stop DONE from refilling a slice, which is stale for as long as the mark spoils it. A new day that spoils the slice does stop it.
 - A refill batch stays out, and can still refill its slices, when nothing needs them any more. STATUS doesn't say `finished` until it's reported.
 - An earlier build didn't save which plan a finished slice was in. So refilling one that it had already rebuilt waits for CONFIRM.
+- If an earlier build handed out a refill of a slice that ends before one of its inputs begins, DONE leaves that slice expired.
 - A corrected slice that's marked again shows as `wrong`, and still stops its source from being dropped.
 - NEXT takes from the first declared table that has something ready. To get past a batch that keeps failing, name another table, or leave that batch out.
 - Batches can be reported during a pause or while planning. Confirming doesn't end a pause, but CLOSE does.

@@ -97,7 +97,7 @@ The settings are `running`, for a running total whose slices also read the one b
 The quotas are 500 tables, 16 inputs for each, 20,000 days of history, 1,000 batches out, and 4,096 bytes in a line. With 200 tables of ten years, a request takes up to about 0.1 s. At the quotas, one that has to find refills takes about 1 s, and with thousands of separate marks the slowest take about 9 s and 300 MB. Four queries run at a time and the rest wait their turn, so a crowd needs about 700 MB.
 
 ## Refills
-An expired slice is *refillable* if it isn't a source's, isn't to be rebuilt, and each of its inputs is unexpired or refillable. The *refills* are those that a slice to rebuild reads, directly or through other refills. Here `stg` is kept for ten days, and `avg3` reads `stg:3`.
+An expired slice is *refillable* if it isn't a source's, isn't to be rebuilt, doesn't end before any one of its table's inputs begins, and each slice that it reads is unexpired or refillable. The *refills* are those that a slice to rebuild reads, directly or through other refills. Here `stg` is kept for ten days, and `avg3` reads `stg:3`.
 
     > MARK orders 2026-03-10
     OK marked orders 2026-03-10
@@ -125,9 +125,10 @@ An expired slice is *refillable* if it isn't a source's, isn't to be rebuilt, an
 - If the slice is itself out, DONE doesn't bring it back, since the job may have run before the deletion. It's refilled if the plan needs it.
 - EXPIRE doesn't undo a DONE. If a reported batch was built from missing rows, MARK the source dates behind it.
 
-## Two limits that you have to know
+## Three limits that you have to know
 - **RESTORE is believed.** The copy must be newer than any correction or rebuild of that slice, or its old figures will be trusted.
 - **A day that was built before the rebuild ended must be LOADED before CLOSE.** After that, it comes in trusted unless it reads a slice that's still stale.
+- **A window or a month that's only partly before its input's start is still refilled,** from the days that the input has. If it once had rows from earlier days, RESTORE it before it's offered. A slice that a correction affects is rebuilt wherever its inputs begin.
 
 ## What's proved
 The numbers are those of the rules in NOTES.md.
@@ -156,7 +157,7 @@ The numbers are those of the rules in NOTES.md.
 Several of those rely on the state being valid (`Backfill.is_valid`). That's proved too: a new store is valid, every request keeps it so, what's read back is what was saved, and queries are answered from that. In data from an earlier build, a slice may be out with an expired input, so the server makes any such slice stale as it starts. It can't tell if that input has already been restored.
 
 ### Where the proofs stop
-- They're about the console's record, which is only as true as what it's told. So rule 4 doesn't prove that a figure was built from good rows. See the two limits above. A new day can also come in trusted when a slice that it reads has already expired.
+- They're about the console's record, which is only as true as what it's told. So rule 4 doesn't prove that a figure was built from good rows. See the three limits above. A new day can also come in trusted when a slice that it reads has already expired.
 - They're about the operations behind the requests. Getting from a request to its operation, and from there to the saved change and the reply, is mostly only tested.
 - They don't rule out a panic, except in the change that DONE or FAILED makes.
 - They follow a slice only while it exists. A table that's dropped and declared again is a new one, and so is a day that's taken back and loaded again.

@@ -834,9 +834,8 @@ pub fn Backfill.report(edit self, number: Int, outcome: Outcome) -> Work {
   Work { part, is_refill: batch.is_refill }
 }
 
-// An earlier build didn't outdate a slice whose input expired while it was out. Returns whether
-// there was such a slice.
-pub fn Backfill.outdate_unsupplied(edit self) -> Bool {
+// Mends what an earlier build saved. Returns whether there was anything to mend.
+pub fn Backfill.upgrade(edit self) -> Bool {
   // Data that has no other fault is then valid.
   claim if (old @warehouse).catalog.is_valid()
       and is_consistent(old @warehouse)
@@ -848,7 +847,7 @@ pub fn Backfill.outdate_unsupplied(edit self) -> Bool {
   }
 
   before = @warehouse
-  @warehouse.outdate_unsupplied()
+  @warehouse.upgrade()
   @warehouse != before
 }
 

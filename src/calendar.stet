@@ -99,7 +99,15 @@ pub spec fn Timeline.has_day(self, position: Position, day: Int) -> Bool {
 
 // Whether the slice at this position is over before the other timeline's first day.
 pub spec fn Timeline.ends_before(self, position: Position, other: Timeline) -> Bool {
+  opaque
   @grain.first_day(@first + position + 1) <= other.grain.first_day(other.first)
+}
+
+// The position at which the other timeline begins. It's negative if that's before this one does.
+pub fn Timeline.start_of(self, other: Timeline) -> Int {
+  claim every i in 0..@size { (i < result) == @ends_before(i, other) }
+
+  convert(other.first, other.first, other.grain, @grain).0 - @first
 }
 
 // Returns none if that history is too long. A month has a slice as soon as it has begun.

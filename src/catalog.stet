@@ -91,9 +91,19 @@ pub spec fn Catalog.differs_only_in_holds(self, other: Catalog) -> Bool {
 
 // Whether each of a table's inputs has begun by the last day of its slice.
 pub spec fn Catalog.have_inputs_begun(self, t: Int, i: Int) -> Bool {
+  opaque
   every input in @tables[t].inputs {
     not @tables[t].timeline.ends_before(i, @tables[input.table].timeline)
   }
+}
+
+// The position by which all of a table's inputs have begun.
+pub fn Catalog.start_of_inputs(self, t: Size) -> Int {
+  require t < @tables.size
+  claim every i in 0..@tables[t].timeline.size { (i >= result) == @have_inputs_begun(t, i) }
+
+  table = @tables[t]
+  table.inputs.map(input => table.timeline.start_of(@tables[input.table].timeline)).max() else 0
 }
 
 pub fn Catalog.find(self, name: Name) -> Size {
@@ -247,6 +257,15 @@ pub fn Catalog.load_through(edit self, day: Day) {
   claim if (old self).is_valid() { @is_valid() }
   claim if succeeds {
     @loaded == day and @tables.size == old @tables.size and @keeps_tables_of(old self)
+  }
+
+  // No table's start moves.
+  claim if succeeds {
+    every t, table in old @tables {
+      every i in 0..table.timeline.size {
+        @have_inputs_begun(t, i) == (old self).have_inputs_begun(t, i)
+      }
+    }
   }
 
   // Only going back takes slices away.

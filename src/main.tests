@@ -5,8 +5,8 @@ import server/scenarios {
   checkpoint, power_loss, send_sigterm, set_disk_fault, start, wait, write_bytes,
 }
 import ./backfill { Backfill }
-import ./console { Session, weekly_orders }
-import ./warehouse { Warehouse }
+import ./console { late_orders, Session, staged_orders, weekly_orders }
+import ./warehouse { Slice, Warehouse }
 
 with scenarios
 
@@ -132,9 +132,21 @@ test "a slice that's restored while it's out is stale, even after a power failur
   })
 }
 
-// Saves what an earlier build would have: batch 1 is out, and its first slice is still offered
-// though an input has expired.
-fn save_old_data() {
+// Runs the server on what an earlier build would have saved.
+fn main_on_old_data(earlier: Backfill) -> u8 {
+  save_old_data(earlier) catch _ { return 1 }
+  main()
+}
+
+fn save_old_data(earlier: Backfill) {
+  with saved_state.Store = database.open_in("data", saved_state.Options {}) {
+    database.change(rules.no_caller(), (saved, _) => saved.save(earlier))
+    database.close()
+  }
+}
+
+// Batch 1 is out, and its first slice is still offered though an input has expired.
+fn main_on_lost_input() -> u8 {
   var session = weekly_orders()
   session.run(["MARK orders 2026-03-03", "CONFIRM 4", "NEXT", "LOADED 2026-04-11"])
   current = session.state.load()
@@ -143,22 +155,32 @@ fn save_old_data() {
     if slice.status is :outdated { slice.status = :offered }
   }
 
-  earlier = Backfill(Warehouse(current.catalog(), slices), current.progress)
-  with saved_state.Store = database.open_in("data", saved_state.Options {}) {
-    database.change(rules.no_caller(), (saved, _) => saved.save(earlier))
-    database.close()
-  }
-}
-
-fn main_on_old_data() -> u8 {
-  save_old_data() catch _ { return 1 }
-  main()
+  main_on_old_data(Backfill(Warehouse(current.catalog(), slices), current.progress))
 }
 
 test "a batch that lost an input under an earlier build can't make that slice trusted" {
-  scenarios.run(main_on_old_data, settings: ["--port", "8090"], () => {
+  scenarios.run(main_on_lost_input, settings: ["--port", "8090"], () => {
     run(["RESTORE orders 2026-02-25"])
     expect send("analyst", "DONE 1") == "OK batch 1 done: 6 trusted, 1 stale"
+  })
+}
+
+// Refill batch 1 is out, with February 28 and March 1, though the orders begin in March.
+fn main_on_early_refill() -> u8 {
+  var session = staged_orders()
+  session.run(["MARK orders 2026-03-02", "CONFIRM 5", "NEXT"])
+  current = session.state.load()
+  var slices = copy current.warehouse.slices
+  slices[0].remove_range(0, 31 + 28)
+  late = late_orders().state.load()
+  main_on_old_data(Backfill(Warehouse(late.catalog(), slices), current.progress))
+}
+
+test "a refill that an earlier build offered from before its input began doesn't come back" {
+  scenarios.run(main_on_early_refill, settings: ["--port", "8090"], () => {
+    expect send("analyst", "DONE 1") == "OK batch 1 done: 1 refilled, 1 expired"
+    plan = send("analyst", "PLAN")
+    expect plan.contains("  restore stg 2026-02-28\n") and plan.contains("OK plan 5: ")
   })
 }
 

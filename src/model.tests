@@ -104,6 +104,7 @@ fn Model.refills(self) -> Set<Cell> {
       continue
     }
 
+    if @tables[cell.table].inputs.any(((t, _)) => cell.last < @cells[t][0].first) { continue }
     if inputs.all(input => not @expired.has(input) or refillable.has(input)) {
       refillable.add(cell)
     }

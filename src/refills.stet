@@ -7,8 +7,8 @@ import ./lineage {
 
 part proofs/refills
 
-// An expired slice is refillable if it isn't a source's, isn't to be rebuilt, and each of its
-// inputs is unexpired or refillable.
+// An expired slice is refillable if it isn't a source's, isn't to be rebuilt, doesn't end before
+// one of its table's inputs begins, and each slice that it reads is unexpired or refillable.
 pub spec fn are_refillable(
   catalog: Catalog,
   expired: Flags,
@@ -24,7 +24,12 @@ pub spec fn are_refillable(
       }
 
       is_source = catalog.tables[t].inputs.is_empty()
-      is_refillable == (expired[t][i] and not is_source and not planned[t][i] and has_inputs)
+      is_refillable
+        == (expired[t][i]
+          and not is_source
+          and not planned[t][i]
+          and catalog.have_inputs_begun(t, i)
+          and has_inputs)
     }
   }
 }
@@ -42,7 +47,10 @@ pub fn find_refillable(catalog: Catalog, expired: Flags, planned: Flags) -> Flag
   if not has_candidate { return no_flags(catalog) }
   candidates = List.filled_by(expired.size, t => {
     is_derived = not catalog.tables[t].inputs.is_empty()
-    List.filled_by(expired[t].size, i => expired[t][i] and is_derived and not planned[t][i])
+    start = catalog.start_of_inputs(t)
+    List.filled_by(expired[t].size, i => {
+      expired[t][i] and is_derived and not planned[t][i] and i >= start
+    })
   })
 
   others = without(expired, candidates)

@@ -66,10 +66,10 @@ pub proof fn new_state_is_valid() {
 // Makes what an earlier build saved valid, before any request is served.
 pub fn upgrade() {
   var trial = database.state().load()
-  if not trial.outdate_unsupplied() { return }
+  if not trial.upgrade() { return }
   database.change(rules.no_caller(), (state, _) => {
     var backfill = state.load()
-    _ = backfill.outdate_unsupplied()
+    _ = backfill.upgrade()
     state.save(backfill)
   })
 }

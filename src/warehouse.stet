@@ -62,7 +62,11 @@ pub type Warehouse { pub readonly catalog: Catalog = Catalog {}, pub readonly sl
   }
 
 pub spec fn Warehouse.is_valid(self) -> Bool {
-  @catalog.is_valid() and is_consistent(self) and is_supplied(self) and are_refills_sound(self)
+  @catalog.is_valid()
+    and is_consistent(self)
+    and is_supplied(self)
+    and are_refills_sound(self)
+    and refills_have_inputs(self)
 }
 
 // **Supply.** A slice that its batch could still make sound or bring back has all of its inputs.
@@ -82,6 +86,15 @@ pub spec fn are_refills_sound(warehouse: Warehouse) -> Bool {
   every t, table in warehouse.catalog.tables {
     every slice in warehouse.slices[t] {
       if slice.refill is :offered { slice.status.is_sound and not table.inputs.is_empty() }
+    }
+  }
+}
+
+// Nor does it end before one of its table's inputs begins.
+spec fn refills_have_inputs(warehouse: Warehouse) -> Bool {
+  every t, row in warehouse.slices {
+    every i, slice in row {
+      if slice.refill is :offered { warehouse.catalog.have_inputs_begun(t, i) }
     }
   }
 }
@@ -492,6 +505,27 @@ pub fn Warehouse.outdate_unsupplied(edit self) {
   })
 }
 
+// Outdates the slices that an earlier build left for DONE to believe, and this one wouldn't have.
+pub fn Warehouse.upgrade(edit self) {
+  claim @catalog == old @catalog and is_supplied(self) and refills_have_inputs(self)
+  claim every t, row in old @slices {
+    every i, slice in row {
+      is_doubtful = has_expired_input(old self, t, i)
+        or (slice.refill is :offered and not @catalog.have_inputs_begun(t, i))
+      @slices[t][i] == if is_doubtful { outdate(slice) } else { slice }
+    }
+  }
+
+  @outdate_unsupplied()
+  @slices = List.filled_by(@slices.size, t => {
+    (row, start) = (@slices[t], @catalog.start_of_inputs(t))
+    List.filled_by(row.size, i => {
+      is_from_nothing = row[i].refill is :offered and i < start
+      if is_from_nothing { outdate(row[i]) } else { row[i] }
+    })
+  })
+}
+
 // Does nothing to a slice that isn't out.
 fn outdate(slice: Slice) -> Slice {
   var outdated = slice
@@ -673,7 +707,10 @@ pub fn Warehouse.refills(self) -> Flags {
   claim every t, row in @slices {
     every i, slice in row {
       if result[t][i] {
-        slice.is_expired and slice.status.is_sound and not @catalog.tables[t].inputs.is_empty()
+        slice.is_expired
+          and slice.status.is_sound
+          and not @catalog.tables[t].inputs.is_empty()
+          and @catalog.have_inputs_begun(t, i)
       }
     }
   }
@@ -721,13 +758,15 @@ pub proof fn plan_does_not_grow(before: Warehouse, after: Warehouse) {
   }
 }
 
-// Whether each sound slice that has come back was derived, and had no expired input.
+// Whether each sound slice that has come back was derived, and had all of its inputs.
 // `refills_do_not_grow` shows why that's enough.
 pub spec fn adds_no_refill(before: Warehouse, after: Warehouse) -> Bool {
   adds_no_work(before, after) and every t, row in before.slices {
     every i, was in row {
       if was.status.is_sound and was.is_expired and not after.slices[t][i].is_expired {
-        not before.catalog.tables[t].inputs.is_empty() and not has_expired_input(before, t, i)
+        not before.catalog.tables[t].inputs.is_empty()
+          and before.catalog.have_inputs_begun(t, i)
+          and not has_expired_input(before, t, i)
       }
     }
   }
@@ -924,7 +963,9 @@ pub fn Warehouse.offer_refill(edit self, part: Part) {
   require @has(part)
   proved require not @catalog.tables[part.table].inputs.is_empty()
   proved require every i in part.span.start..part.span.end {
-    @slices[part.table][i].status.is_sound and can_offer(self, part.table, i)
+    @slices[part.table][i].status.is_sound
+      and can_offer(self, part.table, i)
+      and @catalog.have_inputs_begun(part.table, i)
   }
 
   claim is_update(old self, self, part, slice => Slice { ..slice, refill: :offered })

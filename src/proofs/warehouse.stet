@@ -121,7 +121,9 @@ proof fn supplied_is_refillable(warehouse: Warehouse, outlook: Outlook, t: Size,
 
   require t < warehouse.slices.size and i < warehouse.slices[t].size
   claim if outlook.expired[t][i] and not outlook.planned[t][i] and not outlook.refillable[t][i] {
-    warehouse.catalog.tables[t].inputs.is_empty() or has_expired_input(warehouse, t, i)
+    warehouse.catalog.tables[t].inputs.is_empty()
+      or not warehouse.catalog.have_inputs_begun(t, i)
+      or has_expired_input(warehouse, t, i)
   }
 }
 
