@@ -165,6 +165,25 @@ test "a batch that lost an input under an earlier build can't make that slice tr
   })
 }
 
+// Batch 1 is out, and its first slice was expired and then restored.
+fn main_on_restored_slice() -> u8 {
+  var session = staged_orders()
+  session.run(["MARK orders 2026-04-05..2026-04-06", "CONFIRM 5", "NEXT", "EXPIRE stg 2026-04-05"])
+  current = session.state.load()
+  var slices = copy current.warehouse.slices
+  for edit slice in slices[1] {
+    if slice.status is :emptied { slice.is_expired = false }
+  }
+
+  main_on_old_data(Backfill(Warehouse(current.catalog(), slices), current.progress))
+}
+
+test "a slice that was expired and restored while it was out under an earlier build is stale" {
+  scenarios.run(main_on_restored_slice, settings: ["--port", "8090"], () => {
+    expect send("analyst", "DONE 1") == "OK batch 1 done: 1 trusted, 1 stale"
+  })
+}
+
 // Refill batch 1 is out, with February 28 and March 1, though the orders begin in March.
 fn main_on_early_refill() -> u8 {
   var session = staged_orders()

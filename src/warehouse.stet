@@ -512,6 +512,7 @@ pub fn Warehouse.upgrade(edit self) {
     every i, slice in row {
       is_doubtful = has_expired_input(old self, t, i)
         or (slice.refill is :offered and not @catalog.have_inputs_begun(t, i))
+        or (slice.status is :emptied and not slice.is_expired)
       @slices[t][i] == if is_doubtful { outdate(slice) } else { slice }
     }
   }
@@ -521,7 +522,8 @@ pub fn Warehouse.upgrade(edit self) {
     (row, start) = (@slices[t], @catalog.start_of_inputs(t))
     List.filled_by(row.size, i => {
       is_from_nothing = row[i].refill is :offered and i < start
-      if is_from_nothing { outdate(row[i]) } else { row[i] }
+      was_restored = row[i].status is :emptied and not row[i].is_expired
+      if is_from_nothing or was_restored { outdate(row[i]) } else { row[i] }
     })
   })
 }
