@@ -450,6 +450,15 @@ test "HELP and a refused LOADED both mention force" {
   })
 }
 
+test "an UNMARK that's too late says that the correction has been confirmed" {
+  with_server(() => {
+    mark_three_days()
+    run(["CONFIRM 5"])
+    expect send("analyst", "UNMARK orders")
+      == "ERR used the correction has been confirmed, so it can't be taken back"
+  })
+}
+
 test "a line that's too long is refused" {
   with_server(() => {
     expect send("analyst", "x".repeat(5_000)) == "ERR limit a line can have 4096 bytes"

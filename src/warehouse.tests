@@ -18,6 +18,29 @@ test "a mark spoils what's built from it at once, until it's taken back" {
   expect session.send("TRUST lifetime") == "  2026-01..2026-04 trusted\nOK trusted"
 }
 
+test "UNMARK is refused if it names a confirmed correction and no mark" {
+  var session = staged_orders()
+  session.run(["MARK orders 2026-04-05", "CONFIRM 5"])
+  expect session.send(each("UNMARK orders 2026-04-05", "UNMARK orders")) == "ERR used"
+  expect session.send("PLAN").ends_with("OK plan 5: 4 slices, cost 17")
+
+  session.run(["UNMARK orders 2026-04-06", "MARK orders 2026-04-07", "UNMARK orders"])
+  expect session.send("TRUST orders 2026-04-05..2026-04-07")
+    == "  2026-04-05 redone\n  2026-04-06..2026-04-07 trusted\nOK trusted"
+}
+
+test "UNMARK takes back a second mark, and is otherwise refused until CLOSE forgets the first" {
+  var session = staged_orders()
+  session.run(["MARK orders 2026-04-05", "CONFIRM 5", "MARK orders 2026-04-05", "UNMARK orders"])
+  session.run(["CLOSE"])
+  expect session.send("UNMARK orders") == "ERR used"
+
+  session.confirm()
+  _ = session.rebuild()
+  expect session.send("UNMARK stg") == "ERR derived"
+  session.run(["CLOSE", "UNMARK orders"])
+}
+
 test "only a source's loaded days can be marked" {
   var session = shop()
   expect session.send("MARK sales 2026-03-02") == "ERR derived"
