@@ -3,7 +3,7 @@ import ./backfill { Backfill, keeps_marks, keeps_true, removes_no_slice }
 import ./calendar { Grain }
 import ./protocol { Command }
 import ./reports
-import ./warehouse { is_deletion }
+import ./warehouse { is_deletion, is_retraction }
 
 // Returns the reply.
 pub fn run(edit backfill: Backfill, command: Command) -> Text {
@@ -32,6 +32,12 @@ pub fn run(edit backfill: Backfill, command: Command) -> Text {
   // Only UNMARK and CONFIRM take a mark away.
   claim if (old backfill).is_valid() and command is not :unmark(_) | :confirm(_) {
     keeps_marks(old backfill.warehouse, backfill.warehouse)
+  }
+
+  // If UNMARK says OK, it has taken a mark back, or there was no correction to take back.
+  claim if succeeds and command is :unmark(selection) {
+    (old backfill).warehouse.catalog.select(selection) returns named
+      and is_retraction(old backfill.warehouse, backfill.warehouse, named)
   }
 
   // EXPIRE makes just the slices that it names expire.

@@ -659,6 +659,15 @@ fn after_expire(slice: Slice) -> Slice {
 
 // ## Corrections
 
+// None of these slices is marked now. Either one of them was, or none has been corrected.
+pub spec fn is_retraction(before: Warehouse, after: Warehouse, part: Part) -> Bool {
+  had_mark = any i in part.span.start..part.span.end { before.slices[part.table][i].is_marked }
+  every i in part.span.start..part.span.end {
+    slice = after.slices[part.table][i]
+    not slice.is_marked and (had_mark or slice.status is not :redone)
+  }
+}
+
 pub fn Warehouse.set_marks(edit self, part: Part, is_marked: Bool) {
   require @has(part)
   claim succeeds == @catalog.tables[part.table].inputs.is_empty()
