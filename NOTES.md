@@ -56,7 +56,7 @@ None.
 - An earlier build didn't save which plan a finished slice was in. So refilling one that it had already rebuilt waits for CONFIRM.
 - If an earlier build handed out a refill of a slice that ends before one of its inputs begins, DONE leaves that slice expired.
 - An earlier build didn't save that a slice had gained a day while it was out, or had been restored, unless EXPIRE had named it too. Report such a batch as FAILED.
-- A corrected slice that's marked again shows as `wrong`, and still stops its source from being dropped.
+- A corrected slice that's marked again shows as `wrong`, and still stops its source from being dropped. UNMARK takes back just the new mark.
 - NEXT takes from the first declared table that has something ready. To get past a batch that keeps failing, name another table, or leave that batch out.
 - Batches can be reported during a pause or while planning. Confirming doesn't end a pause, but CLOSE does.
 - CLOSE is refused while a batch is out, and so is dropping that batch's table.

@@ -73,7 +73,7 @@ A *slice* is one day of a daily table, or one month of a monthly one. Dates are 
 | `SOURCE name daily\|monthly since [keep=N]` | Declares a table that has no inputs. |
 | `TABLE name daily\|monthly since inputs [settings]` | Declares a table that reads earlier ones. |
 | `TABLES`, `DROP table` | Lists the tables, or forgets one that nothing reads. A source can't be dropped while it has a slice that's marked or `redone`. |
-| `MARK source dates`, `UNMARK source [dates]` | Says that those dates were wrong, or takes that back before it's confirmed. |
+| `MARK source dates`, `UNMARK source [dates]` | Says that those dates were wrong, or takes that back before it's confirmed. With no dates, UNMARK names all of the source's slices. It's `ERR used` if it names a `redone` slice and no marked one. |
 | `PLAN` | Shows what to `rebuild` and `refill`, and the costs. It then shows the `expired` inputs of what's rebuilt, which of those you have to `restore` because the plan won't bring them back, and what's `blocked` until then. |
 | `RESTORE table dates` | Says that you've brought expired slices back. If one of those is out for rebuilding, it's stale at once, since the copy may have overwritten the job's rows. Naming one that hadn't expired changes nothing for its batch. |
 | `EXPIRE table dates` | Says that those slices' data is gone, as when a restore failed or you deleted them by hand. They're then expired like any others, in a source or not, with or without a `keep`. It isn't a correction, so what was already built from them stays as it is. Nothing in a held table can expire, so `RELEASE` it first. |

@@ -540,7 +540,9 @@ pub fn Backfill.is_planning(self) -> Bool {
 
 pub fn Backfill.set_marks(edit self, part: Part, is_marked: Bool) {
   require @warehouse.has(part)
-  claim succeeds == @warehouse.catalog.tables[part.table].inputs.is_empty()
+  claim succeeds
+    == (@warehouse.catalog.tables[part.table].inputs.is_empty()
+      and (is_marked or not (old @warehouse).is_past_unmarking(part)))
   claim if succeeds {
     is_update(old @warehouse, @warehouse, part, slice => Slice { ..slice, is_marked })
   }

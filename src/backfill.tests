@@ -8,7 +8,7 @@ test "confirming takes the source as corrected, and leaves the rest stale" {
   expect session.send("CONFIRM 7") == "ERR mode"
   expect session.send("TRUST orders 2026-03-02") == "  2026-03-02 redone\nOK trusted"
 
-  session.run(["UNMARK orders"])
+  expect session.send("UNMARK orders") == "ERR used"
   expect session.send("TRUST sales 2026-03-02").starts_with("  2026-03-02 stale\n")
 }
 

@@ -413,6 +413,10 @@ test "a RESTORE that races with the DONE of its slice is served before it or aft
   check_race(refill_session[..13], ["DONE 2", "RESTORE sales 2026-04-03"])
 }
 
+test "an UNMARK that races with CONFIRM is served before it or after it" {
+  check_race(whole_session[..8], ["CONFIRM 8", "UNMARK orders"])
+}
+
 fn check_race(setup: [Str], requests: [Str]) {
   outcomes = [[0, 1], [1, 0]].map(order => {
     var session = Session(setup), replies: List<Text> = ["", ""]

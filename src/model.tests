@@ -467,17 +467,23 @@ fn Model.any_cells(self, table: Int, most: Int) -> List<Cell> {
   copy all[Sim.below(all.size)..].first_items(1 + Sim.below(most))
 }
 
-// Sends a command about some of a table's slices, and returns them.
-fn Model.send_about(
-  edit self,
-  edit session: Session,
-  verb: Str,
-  table: Int,
-  most: Int,
-) -> List<Cell> {
-  cells = @any_cells(table, most)
-  @revise(edit session, "{verb} t{table} {@dates(cells)}")
-  cells
+fn Model.mark(edit self, edit session: Session, source: Int) {
+  cells = @any_cells(source, 3)
+  @revise(edit session, "MARK t{source} {@dates(cells)}")
+  @marked.extend(cells)
+}
+
+fn Model.unmark(edit self, edit session: Session, source: Int) {
+  has_dates = Sim.below(4) < 3
+  cells = if has_dates { @any_cells(source, 30) } else { @cells[source] }
+  request = if has_dates { "UNMARK t{source} {@dates(cells)}" } else { "UNMARK t{source}" }
+  if @touched.has_any(Set.of(cells)) and not @marked.has_any(Set.of(cells)) {
+    expect session.send(request) == "ERR used"
+    return
+  }
+
+  @revise(edit session, request)
+  @marked = @marked.difference(Set.of(cells))
 }
 
 fn Model.restore(edit self, edit session: Session, cells: [Cell]) {
@@ -644,14 +650,8 @@ table Step        | rebuilding: Size | reshaping: Size {
 fn Model.step(edit self, edit session: Session, step: Step) {
   if @tables.is_empty() { return @declare(edit session, true) }
   match step {
-    :mark => {
-      wrong = @send_about(edit session, "MARK", @any_source(), 3)
-      @marked.extend(wrong)
-    }
-    :unmark => {
-      right = @send_about(edit session, "UNMARK", @any_source(), 30)
-      @marked = @marked.difference(Set.of(right))
-    }
+    :mark => @mark(edit session, @any_source())
+    :unmark => @unmark(edit session, @any_source())
     :restore => @restore(edit session, @any_cells(@any_table(), 30))
     :restore_batch => @restore_batch(edit session)
     :expire => @expire(edit session, @any_cells(@any_table(), 9))

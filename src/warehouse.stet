@@ -668,9 +668,18 @@ pub spec fn is_retraction(before: Warehouse, after: Warehouse, part: Part) -> Bo
   }
 }
 
+// Whether these slices have a correction that's been confirmed, and no mark.
+pub spec fn Warehouse.is_past_unmarking(self, part: Part) -> Bool {
+  row = @slices[part.table]
+  has_correction = any i in part.span.start..part.span.end { row[i].status is :redone }
+  has_correction and every i in part.span.start..part.span.end { not row[i].is_marked }
+}
+
 pub fn Warehouse.set_marks(edit self, part: Part, is_marked: Bool) {
   require @has(part)
-  claim succeeds == @catalog.tables[part.table].inputs.is_empty()
+  claim succeeds
+    == (@catalog.tables[part.table].inputs.is_empty()
+      and (is_marked or not (old self).is_past_unmarking(part)))
   claim if succeeds {
     is_update(old self, self, part, slice => Slice { ..slice, is_marked })
   }
@@ -678,6 +687,12 @@ pub fn Warehouse.set_marks(edit self, part: Part, is_marked: Bool) {
   table = @catalog.tables[part.table]
   if not table.inputs.is_empty() {
     fail Rejection(:derived, "{table.name} is built from other tables, so mark its sources")
+  }
+
+  named = @slices[part.table][part.span.start..part.span.end]
+  has_correction = named.any(slice => slice.status is :redone)
+  if not is_marked and has_correction and not named.any(slice => slice.is_marked) {
+    fail Rejection(:used, "the correction has been confirmed, so it can't be taken back")
   }
 
   update_part(edit @slices, part, slice => Slice { ..slice, is_marked })
