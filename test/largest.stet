@@ -130,5 +130,22 @@ fn main() {
     client.check("EXPIRE t0 2000-01-01..2054-10-03", "OK expired t0 2000-01-01..2054-10-03")
     client.check("DONE 5", "OK batch 5 done: 0 refilled, 1 expired")
     client.check("PLAN", "OK plan 1514: 499 slices, cost 499, 499 blocked")
+    client.check("UNMARK t0", "ERR used")
+
+    // While two whole tables are out, one is restored, and the other's last month gains a day.
+    client.check("LOADED 2054-10-02 force", "OK")
+    for t in [499, 498] { client.check("DROP t{t}", "OK") }
+    client.check("TABLE days daily 2000-01 t0 keep=1", "OK")
+    client.check("TABLE months monthly 2000-01 t0", "OK")
+    client.check("HOLD t0", "OK")
+    client.check("RESTORE t0 2000-01-01..2054-10-02", "OK")
+    client.check("MARK t0 2000-01-01..2054-10-02", "OK")
+    client.check("CONFIRM 1521", "OK")
+    client.check("NEXT 20000 days", "OK batch 6 days 2000-01-01..2054-10-02")
+    client.check("NEXT 20000 months", "OK batch 7 months 2000-01..2054-10")
+    client.check("RESTORE days 2000-01-01..2054-10-02", "OK")
+    client.check("LOADED 2054-10-03", "OK")
+    client.check("DONE 6", "OK batch 6 done: 1 trusted, 19998 stale")
+    client.check("DONE 7", "OK batch 7 done: 657 trusted, 1 stale")
   })
 }
