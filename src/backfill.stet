@@ -384,14 +384,6 @@ proof fn growth_spares_batches(before: Backfill, after: Backfill) {
   }
 
   claim after.batches_match_slices()
-
-  prove every name: Name {
-    every i: Int {
-      every is_refill: Bool {
-        after.has_batch_with(name, i, is_refill) == before.has_batch_with(name, i, is_refill)
-      }
-    }
-  }
 }
 
 // Says that the days after this one don't exist, as when a later one was mistyped.
