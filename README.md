@@ -69,7 +69,7 @@ A *slice* is one day of a daily table, or one month of a monthly one. Dates are 
 
 | Request | What it does |
 |-|-|
-| `LOADED day [force]` | Sets the last day that the warehouse has. Every table has slices through it. Once there's a table, going more than 14 days ahead needs `force`. So does going back, which forgets the later slices, and brings back nothing that has expired. |
+| `LOADED day [force]` | Sets the last day that the warehouse has. Every table has slices through it. Once there's a table, going more than 14 days ahead needs `force`. So does going back, which forgets the later slices, and brings back nothing that has expired. A month that gains a day while it's out for rebuilding is stale at once, and is offered again after its batch is reported. |
 | `SOURCE name daily\|monthly since [keep=N]` | Declares a table that has no inputs. |
 | `TABLE name daily\|monthly since inputs [settings]` | Declares a table that reads earlier ones. |
 | `TABLES`, `DROP table` | Lists the tables, or forgets one that nothing reads. A source can't be dropped while it has a slice that's marked or `redone`. |
@@ -118,7 +118,7 @@ An expired slice is *refillable* if it isn't a source's, isn't to be rebuilt, do
 - A batch is all refills or all rebuilds, and the table's earliest ready slice decides which.
 - A refill stays `trusted` or `redone`, and spoils nothing. It's expired until DONE, and can't be restored while it's out.
 - While PLAN lists a refill that the last confirmed plan had neither to rebuild nor to refill, the plan waits for CONFIRM. That includes a rebuild that an earlier build saved.
-- DONE leaves a slice expired if, while it was out, its table was purged, EXPIRE named it, one of its inputs expired, or a confirmed correction spoiled it. **Delete the rows that the job wrote for such a slice, and never RESTORE them,** since they may be wrong. TRUST shows which of the batch's slices are still `expired`.
+- DONE leaves a slice expired if, while it was out, its table was purged, EXPIRE named it, it gained a day, one of its inputs expired, or a confirmed correction spoiled it. **Delete the rows that the job wrote for such a slice, and never RESTORE them,** since they may be wrong. TRUST shows which of the batch's slices are still `expired`.
 
 ## Slices that are gone
 - If a batch that's out reads a slice that you EXPIRE, DONE leaves its readers stale, or expired if they're refills. They're offered again once that slice is back.
@@ -139,7 +139,7 @@ The numbers are those of the rules in NOTES.md.
    - After a DROP, each other table has the same slices, which read what they read before.
 2. **Inputs come first.** When a batch is handed out, each of its slices is stale or a refill, and all of their inputs are trusted and unexpired.
    - A table that gains a slice loses those that are past its `keep`, unless it's held. A table with no `keep` is never purged.
-3. **A correction undoes finished work.** A slice is trusted exactly when it's neither marked nor to be rebuilt. A mark stays until it's taken back or confirmed. After CONFIRM, just the slices to rebuild are untrusted. Only DONE of its own batch makes one of them trusted again, and not if a confirmed correction spoiled it while it was out. Any batch that's out can be reported, once.
+3. **A correction undoes finished work.** A slice is trusted exactly when it's neither marked nor to be rebuilt. After CONFIRM, just the slices to rebuild are untrusted. Only DONE of its own batch makes one of them trusted again, and not if a confirmed correction spoiled it while it was out. Any batch that's out can be reported, once.
 4. **A trusted slice reads only trusted slices,** though they may have expired.
 5. **Nothing is offered while a plan waits to be confirmed or the rebuild is paused.** Only the current plan number confirms, and that goes up whenever a request may have given the plan a slice that it had neither to rebuild nor to refill. Work that a new day or table adds, or that CLOSE leaves, waits for CONFIRM. Only RESUME or CLOSE ends a pause.
    - In a rebuild that's confirmed and isn't paused, a batch is handed out whenever a slice is ready, up to the quota.
@@ -153,14 +153,19 @@ The numbers are those of the rules in NOTES.md.
 13. **Nothing in a held table expires,** even by EXPIRE, and a slice that it gains is no purge for its batches. It stays held until RELEASE or DROP. HOLD and RELEASE change nothing else. In a table that isn't held, the slices that HOLDS calls `needed` are exactly those that the plan reads and one more slice would leave past their `keep`.
 14. **EXPIRE makes exactly the named slices expire,** and leaves the same slices marked and to rebuild. Once its table and dates are accepted, it's only refused if the table is held and one of those slices hasn't expired.
 15. **An expired slice only comes back by a RESTORE that names it, or by DONE of a batch that has it.** DONE doesn't bring it back if, since NEXT, EXPIRE has named it or its table has been purged.
+16. **DONE doesn't make a slice trusted, or bring it back, if it was restored from expiry or gained a day while it was out.** RESTORE changes nothing about a slice that hadn't expired.
+17. **Only UNMARK and CONFIRM take a mark away.** After any other request, each marked slice is still there, and still marked. Once its source and dates are accepted, UNMARK is refused exactly when it names a `redone` slice and no marked one.
+18. **No refill is planned or offered for a slice that ends before one of its table's inputs begins.**
 
-Several of those rely on the state being valid (`Backfill.is_valid`). That's proved too: a new store is valid, every request keeps it so, what's read back is what was saved, and queries are answered from that. In data from an earlier build, a slice may be out with an expired input, so the server makes any such slice stale as it starts. It can't tell if that input has already been restored.
+Several of those rely on the state being valid (`Backfill.is_valid`). That's proved too: a new store is valid, every request keeps it so, what's read back is what was saved, and queries are answered from that.
+
+The server mends an earlier build's data as it starts, so that DONE won't believe a slice that's out with an expired input, one that EXPIRE and then RESTORE named while it was out, or a refill from before its input began. It can't tell if that input has already been restored, if a purged slice was restored while it was out, or if a month has gained a day. Report such a batch as FAILED.
 
 ### Where the proofs stop
 - They're about the console's record, which is only as true as what it's told. So rule 4 doesn't prove that a figure was built from good rows. See the three limits above. A new day can also come in trusted when a slice that it reads has already expired.
 - They're about the operations behind the requests. Getting from a request to its operation, and from there to the saved change and the reply, is mostly only tested.
 - They don't rule out a panic, except in the change that DONE or FAILED makes.
-- They follow a slice only while it exists. A table that's dropped and declared again is a new one, and so is a day that's taken back and loaded again.
+- Apart from rule 17, they follow a slice only while it exists. A table that's dropped and declared again is a new one, and so is a day that's taken back and loaded again.
 - They take the store's word that its tables hold what was put in them. Validity isn't tested as the server runs, so a data folder that something else wrote could break it.
 - The day on which each month starts is shared by the code and the claims. It's tested against the time library for every month.
 
@@ -172,8 +177,8 @@ Whenever the server reads its saved state, it checks that the tables are numbere
 - Parsing requests and writing replies, including whether an untrusted slice is called `wrong`, `stale` or `rebuilding`, and the advice in STATUS.
 - That each request calls the right operation with its arguments, so that MARK and RESTORE change the slices that you named. That's proved of DONE, FAILED, PAUSE and EXPIRE, and it's proved that nothing but CONFIRM confirms.
 - That a table and dates are accepted whenever they exist, and that a command's change is saved.
-- When LOADED, SOURCE, TABLE and DROP are refused, apart from rules 8 and 10.
-- That an expired input needs no CONFIRM unless it adds a refill, and that an earlier build's data is mended at startup.
+- When LOADED, SOURCE, TABLE and DROP are refused, apart from rules 8, 10 and 17.
+- That an expired input, a RESTORE or a month's new day needs no CONFIRM unless it adds work to the plan, and that an earlier build's data is mended at startup.
 - Which of the ready slices NEXT takes, and so which kind of batch comes first.
 - A plan's totals, what it says to restore, and what's blocked.
 

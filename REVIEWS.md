@@ -1,4 +1,5 @@
 # Reviews
+Cases 6, 8, 10, 11 and 13 have since been fixed. The owner has chosen to leave the others as they are.
 
 ## 2027-01-08, of 36c4208
 **No bug found.**

@@ -28,7 +28,7 @@ pub spec fn Status.spoiled(self) -> Status {
 pub type Refill =
   | idle
   | offered
-  | outdated  // It's out, but one of its inputs has changed or expired, or EXPIRE has named it.
+  | outdated  // It's out, but its job can't bring it back.
 
 pub data Slice {
   status: Status = :untouched,
