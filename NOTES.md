@@ -54,8 +54,6 @@ None.
 - A mark that isn't confirmed doesn't stop DONE from refilling a slice, which is stale for as long as the mark spoils it. A new day that spoils the slice does stop it.
 - A refill batch stays out, and can still refill its slices, when nothing needs them any more. STATUS doesn't say `finished` until it's reported.
 - An earlier build didn't save which plan a finished slice was in. So refilling one that it had already rebuilt waits for CONFIRM.
-- If an earlier build handed out a refill of a slice that ends before one of its inputs begins, DONE leaves that slice expired.
-- An earlier build didn't save that a slice had gained a day while it was out, or had been restored, unless EXPIRE had named it too. Report such a batch as FAILED.
 - A corrected slice that's marked again shows as `wrong`, and still stops its source from being dropped. UNMARK takes back just the new mark.
 - NEXT takes from the first declared table that has something ready. To get past a batch that keeps failing, name another table, or leave that batch out.
 - Batches can be reported during a pause or while planning. Confirming doesn't end a pause, but CLOSE does.
