@@ -89,13 +89,13 @@ pub fn short_memory() -> Session {
 }
 
 // A rolling window on a source that's kept for 45 days.
-pub fn weekly_orders() -> Session {
-  Session([
-    "LOADED 2026-04-10",
-    "SOURCE orders daily 2026-01-01 keep=45",
-    "TABLE weekly daily 2026-01-01 orders:7 cost=2",
-  ])
-}
+pub const weekly_setup: [Str] = [
+  "LOADED 2026-04-10",
+  "SOURCE orders daily 2026-01-01 keep=45",
+  "TABLE weekly daily 2026-01-01 orders:7 cost=2",
+]
+
+pub fn weekly_orders() -> Session { Session(weekly_setup) }
 
 // The orders begin on March 1, but the tables that are built from them go back to January.
 pub fn late_orders() -> Session {
@@ -108,11 +108,11 @@ pub fn late_orders() -> Session {
 }
 
 // The orders are kept from February 25, and their staging table from April 1.
-pub fn staged_orders() -> Session {
-  Session([
-    "LOADED 2026-04-10",
-    "SOURCE orders daily 2026-01-01 keep=45",
-    "TABLE stg daily 2026-01-01 orders keep=10 cost=2",
-    "TABLE avg3 daily 2026-01-01 stg:3 cost=5",
-  ])
-}
+pub const staged_setup: [Str] = [
+  "LOADED 2026-04-10",
+  "SOURCE orders daily 2026-01-01 keep=45",
+  "TABLE stg daily 2026-01-01 orders keep=10 cost=2",
+  "TABLE avg3 daily 2026-01-01 stg:3 cost=5",
+]
+
+pub fn staged_orders() -> Session { Session(staged_setup) }

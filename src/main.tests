@@ -5,7 +5,7 @@ import server/scenarios {
   checkpoint, power_loss, send_sigterm, set_disk_fault, start, wait, write_bytes,
 }
 import ./backfill { Backfill }
-import ./console { late_orders, Session, staged_orders, weekly_orders }
+import ./console { late_orders, Session, staged_orders, staged_setup, weekly_orders, weekly_setup }
 import ./warehouse { Slice, Warehouse }
 
 with scenarios
@@ -61,11 +61,7 @@ test "a rebuild carries on from where it was after a power failure" {
 
 test "a correction that CLOSE left unfinished is remembered after a power failure" {
   with_server(() => {
-    run([
-      "LOADED 2026-04-10",
-      "SOURCE orders daily 2026-01-01 keep=45",
-      "TABLE weekly daily 2026-01-01 orders:7 cost=2",
-    ])
+    run(weekly_setup)
     run(["MARK orders 2026-04-01", "CONFIRM 4", "CLOSE", "DROP weekly"])
     power_loss()
     start([])
@@ -77,18 +73,9 @@ test "a correction that CLOSE left unfinished is remembered after a power failur
   })
 }
 
-fn declare_staged_orders() {
-  run([
-    "LOADED 2026-04-10",
-    "SOURCE orders daily 2026-01-01 keep=45",
-    "TABLE stg daily 2026-01-01 orders keep=10 cost=2",
-    "TABLE avg3 daily 2026-01-01 stg:3 cost=5",
-  ])
-}
-
 test "a hold survives a power failure, and protects only its own table" {
   with_server(() => {
-    declare_staged_orders()
+    run(staged_setup)
     run(["MARK orders 2026-02-27", "HOLD stg"])
     power_loss()
     start([])
@@ -104,7 +91,7 @@ test "a hold survives a power failure, and protects only its own table" {
 
 test "slices that EXPIRE named stay expired through a power failure and a new day" {
   with_server(() => {
-    declare_staged_orders()
+    run(staged_setup)
     run(["EXPIRE stg 2026-04-03..2026-04-04"])
     power_loss()
     start([])
@@ -122,7 +109,7 @@ test "slices that EXPIRE named stay expired through a power failure and a new da
 
 test "a slice that's restored while it's out is stale, even after a power failure and DONE" {
   with_server(() => {
-    declare_staged_orders()
+    run(staged_setup)
     run(["MARK orders 2026-03-10", "CONFIRM 5", "NEXT", "DONE 1", "NEXT", "RESTORE stg 2026-03"])
     expect send("before", "TRUST stg 2026-03-10").starts_with("  2026-03-10 stale\n")
     power_loss()
@@ -227,18 +214,26 @@ test "whatever fails, a confirmation happens whole or not at all, and an answere
   })
 }
 
-// These two sessions have every command, each of which succeeds and changes something.
-const whole_session: [Str] = [
+// `whole_session` and `refill_session` have every command, each of which succeeds and changes
+// something. They're written in stages, so that a test can stop at one.
+const sales_declared: List<Str> = [
   "LOADED 2026-04-30",
   "SOURCE orders daily 2026-01 keep=40",
   "SOURCE spare daily 2026-01",
   "TABLE sales daily 2026-01 orders",
+]
+
+const plan_8_waiting: List<Str> = sales_declared + [
   "LOADED 2026-04-20 force",
   "MARK orders 2026-03-02..2026-03-05",
   "UNMARK orders 2026-03-05",
   "RESTORE orders 2026-03",
-  "CONFIRM 8",
-  "NEXT 1",
+]
+
+// Batch 1 has March 2 of sales, and two more slices are ready.
+const first_batch_out: List<Str> = plan_8_waiting + ["CONFIRM 8", "NEXT 1"]
+
+const whole_session: List<Str> = first_batch_out + [
   "DROP spare",
   "PAUSE",
   "DONE 1",
@@ -250,13 +245,18 @@ const whole_session: [Str] = [
   "CLOSE",
 ]
 
-const refill_session: [Str] = [
+const running_total_marked: List<Str> = [
   "LOADED 2026-04-20",
   "SOURCE orders daily 2026-04",
   "TABLE sales daily 2026-04 orders running keep=5",
   "MARK orders 2026-04-03",
-  "CONFIRM 4",
-  "NEXT",
+]
+
+// Batch 1 refills April 1 of sales.
+const refill_out: List<Str> = running_total_marked + ["CONFIRM 4", "NEXT"]
+
+// Batch 2 rebuilds April 3 of sales, which has expired.
+const expired_rebuild_out: List<Str> = refill_out + [
   "HOLD sales",
   "LOADED 2026-04-21",
   "RELEASE sales",
@@ -264,9 +264,9 @@ const refill_session: [Str] = [
   "RESTORE sales 2026-04-02",
   "CONFIRM 6",
   "NEXT",
-  "EXPIRE sales 2026-04-03",
-  "DONE 2",
 ]
+
+const refill_session: List<Str> = expired_rebuild_out + ["EXPIRE sales 2026-04-03", "DONE 2"]
 
 // Between them, these show all that's saved of those sessions.
 const overview: [Str] = [
@@ -323,13 +323,13 @@ test "whatever fails, every kind of change happens whole or not at all, and an a
 
 test "whatever fails, each step of a refill, a hold or an EXPIRE happens whole or not at all" {
   set_time_limit(120s)
-  at = each(4..refill_session.size)
+  at = each(running_total_marked.size..refill_session.size)
   check_whole_or_nothing(refill_session[..=at], request => simulate(() => send("writer", request)))
 }
 
 test "a change stays whole if its connection is reset during a slow flush" {
   check_whole_or_nothing(
-    whole_session[..=3],
+    sales_declared,
     request => simulate(
       replay: "random_fault(step, 1), random_fault(step, 2), random_fault(step, 6), order(3439025472), dice(54450)",
       () => send("writer", request),
@@ -375,7 +375,6 @@ test "a correction that races with a report and a confirmation always leaves its
 }
 
 test "two commands that race have the replies and the effect of one after the other" {
-  setup = whole_session[..10]  // Batch 1 is out, and two more slices are ready.
   requests = each(
     ["DONE 1", "DONE 1"],
     ["DONE 1", "FAILED 1"],
@@ -393,7 +392,7 @@ test "two commands that race have the replies and the effect of one after the ot
     ["NEXT", "EXPIRE orders 2026-03-03"],
   )
 
-  check_race(setup, requests)
+  check_race(first_batch_out, requests)
 }
 
 test "two commands that race while a refill is out are served one after the other" {
@@ -406,15 +405,15 @@ test "two commands that race while a refill is out are served one after the othe
     ["HOLD sales", "EXPIRE sales 2026-04-20"],
   )
 
-  check_race(refill_session[..6], requests)
+  check_race(refill_out, requests)
 }
 
 test "a RESTORE that races with the DONE of its slice is served before it or after it" {
-  check_race(refill_session[..13], ["DONE 2", "RESTORE sales 2026-04-03"])
+  check_race(expired_rebuild_out, ["DONE 2", "RESTORE sales 2026-04-03"])
 }
 
 test "an UNMARK that races with CONFIRM is served before it or after it" {
-  check_race(whole_session[..8], ["CONFIRM 8", "UNMARK orders"])
+  check_race(plan_8_waiting, ["CONFIRM 8", "UNMARK orders"])
 }
 
 fn check_race(setup: [Str], requests: [Str]) {
