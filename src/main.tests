@@ -5,19 +5,35 @@ import server/scenarios {
   checkpoint, power_loss, send_sigterm, set_disk_fault, start, wait, write_bytes,
 }
 import ./backfill { Backfill }
-import ./console { late_orders, Session, staged_orders, staged_setup, weekly_orders, weekly_setup }
-import ./warehouse { Slice, Warehouse }
+import ./console { Session, staged_setup, weekly_setup }
 
 with scenarios
 
 fn with_server(scenario: fn()) { scenarios.run(main, settings: ["--port", "8090"], scenario) }
 
+// Starts the server on a data folder that already has this in it.
+pub fn with_server_on(saved: Backfill, scenario: fn()) {
+  scenarios.run(() => main_on(saved), settings: ["--port", "8090"], scenario)
+}
+
+fn main_on(saved: Backfill) -> u8 {
+  save_to_data_folder(saved) catch _ { return 1 }
+  main()
+}
+
+fn save_to_data_folder(saved: Backfill) {
+  with saved_state.Store = database.open_in("data", saved_state.Options {}) {
+    database.change(rules.no_caller(), (stored, _) => stored.save(saved))
+    database.close()
+  }
+}
+
 // Sends a request on the named connection, which stays open. The reply is empty if none came.
-fn send(connection: Str, request: Str) -> Text {
+pub fn send(connection: Str, request: Str) -> Text {
   write_bytes(connection, "{request}\n", 10s).bytes().utf8_lossy().trim_end()
 }
 
-fn run(requests: [Str]) {
+pub fn run(requests: [Str]) {
   for request in requests { expect send("setup", request).starts_with("OK ") }
 }
 
@@ -116,77 +132,6 @@ test "a slice that's restored while it's out is stale, even after a power failur
     start([])
     expect send("after", "DONE 2") == "OK batch 2 done: 0 trusted, 1 stale"
     expect send("after", "NEXT") == "OK batch 3 stg 2026-03-10 (1 slice, cost 2)"
-  })
-}
-
-// Runs the server on what an earlier build would have saved.
-fn main_on_old_data(earlier: Backfill) -> u8 {
-  save_old_data(earlier) catch _ { return 1 }
-  main()
-}
-
-fn save_old_data(earlier: Backfill) {
-  with saved_state.Store = database.open_in("data", saved_state.Options {}) {
-    database.change(rules.no_caller(), (saved, _) => saved.save(earlier))
-    database.close()
-  }
-}
-
-// Batch 1 is out, and its first slice is still offered though an input has expired.
-fn main_on_lost_input() -> u8 {
-  var session = weekly_orders()
-  session.run(["MARK orders 2026-03-03", "CONFIRM 4", "NEXT", "LOADED 2026-04-11"])
-  current = session.state.load()
-  var slices = copy current.warehouse.slices
-  for edit slice in slices[1] {
-    if slice.status is :outdated { slice.status = :offered }
-  }
-
-  main_on_old_data(Backfill(Warehouse(current.catalog(), slices), current.progress))
-}
-
-test "a batch that lost an input under an earlier build can't make that slice trusted" {
-  scenarios.run(main_on_lost_input, settings: ["--port", "8090"], () => {
-    run(["RESTORE orders 2026-02-25"])
-    expect send("analyst", "DONE 1") == "OK batch 1 done: 6 trusted, 1 stale"
-  })
-}
-
-// Batch 1 is out, and its first slice was expired and then restored.
-fn main_on_restored_slice() -> u8 {
-  var session = staged_orders()
-  session.run(["MARK orders 2026-04-05..2026-04-06", "CONFIRM 5", "NEXT", "EXPIRE stg 2026-04-05"])
-  current = session.state.load()
-  var slices = copy current.warehouse.slices
-  for edit slice in slices[1] {
-    if slice.status is :emptied { slice.is_expired = false }
-  }
-
-  main_on_old_data(Backfill(Warehouse(current.catalog(), slices), current.progress))
-}
-
-test "a slice that was expired and restored while it was out under an earlier build is stale" {
-  scenarios.run(main_on_restored_slice, settings: ["--port", "8090"], () => {
-    expect send("analyst", "DONE 1") == "OK batch 1 done: 1 trusted, 1 stale"
-  })
-}
-
-// Refill batch 1 is out, with February 28 and March 1, though the orders begin in March.
-fn main_on_early_refill() -> u8 {
-  var session = staged_orders()
-  session.run(["MARK orders 2026-03-02", "CONFIRM 5", "NEXT"])
-  current = session.state.load()
-  var slices = copy current.warehouse.slices
-  slices[0].remove_range(0, 31 + 28)
-  late = late_orders().state.load()
-  main_on_old_data(Backfill(Warehouse(late.catalog(), slices), current.progress))
-}
-
-test "a refill that an earlier build offered from before its input began doesn't come back" {
-  scenarios.run(main_on_early_refill, settings: ["--port", "8090"], () => {
-    expect send("analyst", "DONE 1") == "OK batch 1 done: 1 refilled, 1 expired"
-    plan = send("analyst", "PLAN")
-    expect plan.contains("  restore stg 2026-02-28\n") and plan.contains("OK plan 5: ")
   })
 }
 

@@ -1,6 +1,4 @@
-import ./backfill { Backfill }
 import ./console { late_orders, Session, staged_orders }
-import ./warehouse { Slice, Warehouse }
 
 test "the plan refills the expired inputs that it doesn't rebuild" {
   var session = staged_orders()
@@ -125,32 +123,6 @@ test "only the last confirmed plan covers a refill" {
   if is_confirmed_again { session.run(["MARK orders 2026-04-06", "CONFIRM 7"]) }
   session.run(["LOADED 2026-04-11"])
   expect session.send("STATUS").contains("OK planning") == is_confirmed_again
-}
-
-// An earlier build didn't record what a confirmed plan covers.
-fn confirmed_by_earlier_build(day: Str) -> Session {
-  var session = staged_orders()
-  session.run(["MARK orders {day}", "CONFIRM 5"])
-  current = session.state.load()
-  slices =
-    current.warehouse.slices.map(row => row.map(slice => Slice { ..slice, is_covered: false }))
-  session.state.save(Backfill(Warehouse(current.catalog(), slices), current.progress))
-  session
-}
-
-test "a rebuild that an earlier build saved waits for its refills to be confirmed" {
-  var session = confirmed_by_earlier_build("2026-03-10")
-  expect session.send("NEXT") == "ERR mode"
-  session.confirm()
-  expect session.send("NEXT").ends_with(" refill")
-}
-
-test "what an earlier build's plan had to rebuild can be refilled with no CONFIRM" {
-  var session = confirmed_by_earlier_build("2026-04-03")
-  session.run(["NEXT", "DONE 1", "LOADED 2026-04-13", "RESTORE stg 2026-04-01..2026-04-02"])
-  expect session.send("NEXT") == "OK batch 2 stg 2026-04-03 (1 slice, cost 2) refill"
-  session.run(["DONE 2"])
-  expect session.send("TRUST stg 2026-04-03") == "  2026-04-03 redone\nOK trusted"
 }
 
 // Refill batch 1 is out, with March 8 and 9 of stg.
