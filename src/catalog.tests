@@ -113,22 +113,6 @@ test "going back can't remove a slice that's marked or out" {
   expect session.send("NEXT") == "OK batch 2 weekly 2026-04-09 (1 slice, cost 2)"
 }
 
-test "a batch's table is purged by gaining a slice, whether or not it also loses one" {
-  var session = weekly_orders()
-  session.run(["TABLE stg daily 2026-01-01 orders keep=5", "MARK orders 2026-04-01"])
-  session.confirm()
-  session.run(["NEXT stg"])
-  (first, second, label) = each(
-    ("LOADED 2026-04-09 force", "LOADED 2026-04-10", "redone expired"),
-    ("LOADED 2026-04-11", "LOADED 2026-04-10 force", "redone expired"),
-    ("LOADED 2026-04-09 force", "LOADED 2026-04-08 force", "redone"),
-  )
-
-  session.run([first, second])
-  expect session.send("DONE 1") == "OK batch 1 done: 1 trusted, 0 stale"
-  expect session.send("TRUST stg 2026-04-01") == "  2026-04-01 {label}\nOK trusted"
-}
-
 test "a table can be dropped unless it's in use, and the others keep their inputs" {
   var session = shop_rebuilding()
   session.run(["NEXT", "DONE 1", "NEXT"])

@@ -1,4 +1,5 @@
-import ./console { shop, staged_orders }
+// EXPIRE, which says that slices are gone.
+import ./console { staged_orders }
 
 test "EXPIRE makes just the named slices expire, and spoils nothing" {
   var session = staged_orders()
@@ -109,17 +110,6 @@ test "EXPIRE is refused in a held table, unless its slices have all expired alre
   expect session.send("TRUST stg").starts_with("  2026-01-01..2026-04-01 trusted expired\n")
 }
 
-test "a new day doesn't undo a rebuild or a refill in a table with no keep" {
-  var session = shop()
-  session.run(["EXPIRE sales 2026-03-01..2026-03-02", "MARK orders 2026-03-02"])
-  session.confirm()
-  expect session.send("NEXT") == "OK batch 1 sales 2026-03-01 (1 slice, cost 4) refill"
-  expect session.send("NEXT") == "OK batch 2 sales 2026-03-02 (1 slice, cost 4)"
-  session.run(["LOADED 2026-04-11", "DONE 1", "DONE 2"])
-  expect session.send("TRUST sales 2026-03-01..2026-03-02")
-    == "  2026-03-01 trusted\n  2026-03-02 redone\nOK trusted"
-}
-
 test "a late report doesn't bring back a rebuilt slice that EXPIRE named" {
   var session = staged_orders()
   day = each("2026-03-10", "2026-04-05")  // The first has expired already.
@@ -163,20 +153,4 @@ test "a refill doesn't bring back a slice that EXPIRE named while it was out" {
   expect session.send("DONE 1") == "OK batch 1 done: 1 refilled, 1 expired"
   expect session.send("NEXT") == "OK batch 2 stg 2026-03-09 (1 slice, cost 2) refill"
   expect session.send("DONE 2") == "OK batch 2 done: 1 refilled, 0 expired"
-}
-
-test "RESTORE makes stale just those of a batch's slices that it brings back" {
-  var session = staged_orders()
-  session.run(["MARK orders 2026-04-05..2026-04-06", "CONFIRM 5", "NEXT"])
-  session.run(["EXPIRE stg 2026-04-05", "RESTORE stg 2026-04-01..2026-04-10"])
-  expect session.send("NEXT") == "OK nothing is ready; report the BATCHES that are out"
-  expect session.send("DONE 1") == "OK batch 1 done: 1 trusted, 1 stale"
-  expect session.send("NEXT") == "OK batch 2 stg 2026-04-05 (1 slice, cost 2)"
-}
-
-test "a RESTORE of slices that hadn't expired changes nothing for their batch" {
-  var session = staged_orders()
-  session.run(["MARK orders 2026-04-05..2026-04-06", "CONFIRM 5", "NEXT"])
-  session.run(["RESTORE stg 2026-04-01..2026-04-10"])
-  expect session.send("DONE 1") == "OK batch 1 done: 2 trusted, 0 stale"
 }

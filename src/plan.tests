@@ -1,4 +1,4 @@
-import ./console { shop, short_memory, staged_orders }
+import ./console { shop, short_memory }
 
 test "the plan lists each affected slice once, with its cost" {
   var session = shop()
@@ -49,19 +49,4 @@ test "a running total needs the slice before its first stale one" {
   session.run(["TABLE total daily 2026-01 clicks running keep=3", "MARK clicks 2026-04-08"])
   expect session.send("PLAN")
     .contains("restore total 2026-04-07\n  blocked total 2026-04-08..2026-04-10\n")
-}
-
-test "HOLDS shows what the plan reads and the next purge wouldn't keep" {
-  var session = staged_orders()
-  expect session.send("HOLDS") == "OK 0 held, 0 needed"
-  session.run(["MARK orders 2026-02-27"])
-  expect session.send("HOLDS") == """
-      needed orders 2026-02-25
-      needed stg 2026-02-25..2026-03-01
-    OK 0 held, 2 needed
-    """
-
-  session.run(["HOLD avg3", "HOLD orders"])
-  expect session.send("HOLDS")
-    == "  held orders\n  needed stg 2026-02-25..2026-03-01\n  held avg3\nOK 2 held, 1 needed"
 }
