@@ -182,7 +182,7 @@ Whenever the server reads its saved state, it checks that the tables are numbere
 - Which of the ready slices NEXT takes, and so which kind of batch comes first.
 - A plan's totals, what it says to restore, and what's blocked.
 
-src/model.tests compares random sessions with a slow model. They use every command that changes something, and check PLAN, HOLDS, STATUS, BATCHES and TRUST after each step. src/purges.tests checks each batch, and the figures that it makes trusted, against what a simulated warehouse really holds. src/main.tests simulates crashes during each such command, and races between some pairs of them. test/largest.stet runs the built server at its quotas, with 1 GB and up to 60 clients.
+src/model.tests compares random sessions with a slow model. They use every command that changes something, and check PLAN, HOLDS, STATUS, BATCHES and TRUST after each step. src/site.tests checks each batch, and the figures that it makes trusted, against what a simulated warehouse really holds. src/main.tests simulates crashes during each such command, and races between some pairs of them. test/largest.stet runs the built server at its quotas, with 1 GB and up to 60 clients.
 
 ## The code
 - **calendar**, **catalog** and **lineage** say what each slice reads, and follow that to what a change affects.

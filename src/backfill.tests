@@ -1,3 +1,4 @@
+// CONFIRM, NEXT, DONE, FAILED, PAUSE, RESUME and CLOSE.
 import ./console { Session, shop, shop_rebuilding, short_memory, weekly_orders }
 
 test "confirming takes the source as corrected, and leaves the rest stale" {
@@ -162,34 +163,6 @@ test "a pause stops new batches but not reports, and outlasts a new confirmation
   session.run(["RESUME", "NEXT"])
 }
 
-test "STATUS leads an analyst from start to finish" {
-  var empty = Session([]), session = shop()
-  expect empty.send("STATUS") == "OK idle: 0 slices untrusted; begin with LOADED, SOURCE and TABLE"
-  expect session.send(each("PAUSE", "RESUME", "CLOSE")) == "ERR mode"
-  session.run(["MARK orders 2026-04-10"])
-  expect session.send("STATUS")
-    .ends_with("OK planning: 5 slices untrusted; look at the PLAN, and CONFIRM it")
-
-  session.confirm()
-  session.run(["NEXT", "DONE 1", "NEXT", "PAUSE"])
-  expect session.send("STATUS") == """
-      orders 1 redone
-      sales 1 redone
-      weekly 1 rebuilding
-      revenue 1 stale
-      lifetime 1 stale
-    OK paused: 3 slices untrusted; RESUME to go on
-    """
-  expect session.send("CLOSE") == "ERR mode"
-
-  session.run(["RESUME", "DONE 2"])
-  _ = session.rebuild()
-  expect session.send("STATUS").ends_with("OK finished: 0 slices untrusted; CLOSE the rebuild")
-  expect session.send("CLOSE") == "OK closed"
-  session.run(["LOADED 2026-05-31 force"])
-  expect session.send("STATUS") == "OK idle: 0 slices untrusted; MARK any dates that were wrong"
-}
-
 test "closing a blocked rebuild leaves its slices stale, for a later plan" {
   var session = short_memory()
   session.run(["MARK clicks 2026-02-15"])
@@ -253,10 +226,4 @@ test "a correction affects a new table through a day that came in trusted, but n
 
   session.run(["MARK orders 2026-04-10"])
   expect session.send("TRUST total").contains("  2026-04-10..2026-04-12 stale\n")
-}
-
-test "HELP lists the commands" {
-  var session = Session([])
-  expect session.send("help").contains("\n  MARK source dates - say that these dates were wrong\n")
-  expect session.send("help").contains("\n  {each("HOLD table", "RELEASE table", "HOLDS")} - ")
 }

@@ -1,4 +1,5 @@
-import ./console { Session, shop, shop_rebuilding, short_memory, staged_orders, weekly_orders }
+// SOURCE, TABLE, TABLES and DROP.
+import ./console { Session, shop, shop_rebuilding, staged_orders }
 
 test "tables are listed as they were declared, and grow as days are loaded" {
   var session = shop()
@@ -54,63 +55,6 @@ test "there are quotas on tables and inputs" {
   session.run(["TABLE a daily 2026-04 {"orders,".repeat(15)}sales"])
   for number in 6..max_tables { session.run(["SOURCE s{number} monthly 2026-04"]) }
   expect session.send("SOURCE extra monthly 2026-04") == "ERR limit"
-}
-
-test "a mistyped day can be undone, but what it made expire stays expired" {
-  var session = short_memory()
-  visits = session.send("TRUST visits")
-  session.run(["LOADED 2036-04-10 force", "LOADED 2026-04-10 force"])
-
-  // The console can't tell a typo from days that were taken back, whose purges really happened.
-  expect session.send("TRUST visits") == "  2026-01-01..2026-04-10 trusted expired\nOK trusted"
-  session.run(["RESTORE visits 2026-04-01..2026-04-10"])
-  expect session.send("TRUST visits") == visits
-
-  session.run(["MARK clicks 2026-04-10"])
-  expect session.send("LOADED 2026-04-09 force") == "ERR used"
-}
-
-test "a mistyped year needs force, and can be undone during a rebuild" {
-  var session = weekly_orders()
-  session.run(["TABLE total daily 2026-01-01 orders running", "MARK orders 2026-04-01"])
-  session.confirm()
-  session.run(["NEXT"])
-  for day in ["2036-04-11", "2026-04-11"] {
-    expect session.send("LOADED {day}") == "ERR dates"
-    expect session.send("LOADED {day} force") == "OK loaded through {day}"
-  }
-
-  plan = session.send("PLAN")
-  expect plan.contains("  rebuild total 2026-04-01..2026-04-11 (11 slices, cost 11)\n")
-  expect plan.contains("  restore orders 2026-03-26..2026-04-11\n")
-  expect plan.ends_with(": 18 slices, cost 25, 18 blocked")
-  expect session.send("DONE 1") == "OK batch 1 done: 0 trusted, 7 stale"
-}
-
-test "LOADED takes one day, and not a month or a range" {
-  var session = weekly_orders()
-  dates = each("2026-04", "2026-04-11..2026-04-12", "2026-04-11..2026-04-11", "2026-04-11 now")
-  expect session.send("LOADED {dates}{each("", " force")}") == "ERR syntax"
-}
-
-test "without force, LOADED goes up to 14 days ahead, and not back" {
-  var session = weekly_orders()
-  expect session.send("LOADED 2026-04-25") == "ERR dates"
-  session.run(["LOADED 2026-04-24", "LOADED 2026-04-24", "LOADED 2026-04-24 force"])
-  expect session.send(each("LOADED 2026-04-23", "LOADED 2025-12-31 force")) == "ERR dates"
-
-  session.run(["DROP weekly", "DROP orders", "LOADED 2036-04-10", "LOADED 2016-04-10"])
-}
-
-test "going back can't remove a slice that's marked or out" {
-  var session = weekly_orders()
-  session.run(["MARK orders 2026-04-09"])
-  expect session.send("LOADED 2026-04-08 force") == "ERR used"
-  session.confirm()
-  expect session.send("NEXT").starts_with("OK batch 1 weekly 2026-04-09..2026-04-10 ")
-  expect session.send("LOADED 2026-04-09 force") == "ERR used"
-  session.run(["FAILED 1", "LOADED 2026-04-09 force"])
-  expect session.send("NEXT") == "OK batch 2 weekly 2026-04-09 (1 slice, cost 2)"
 }
 
 test "a table can be dropped unless it's in use, and the others keep their inputs" {

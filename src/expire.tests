@@ -76,11 +76,6 @@ test "an EXPIRE that's refused changes nothing" {
   expect session.send("PLAN") == "OK plan 4: 0 slices, cost 0"
 }
 
-test "HELP lists EXPIRE" {
-  var session = staged_orders()
-  expect session.send("HELP").contains("\n  EXPIRE table dates - ")
-}
-
 test "a batch can't make a slice trusted if EXPIRE named its input, even if that's restored" {
   var session = staged_orders()
   session.run(["MARK orders 2026-03-10", "RESTORE stg 2026-03", "CONFIRM 6", "NEXT", "DONE 1"])

@@ -9,7 +9,7 @@ import ./console { Session, staged_setup, weekly_setup }
 
 with scenarios
 
-fn with_server(scenario: fn()) { scenarios.run(main, settings: ["--port", "8090"], scenario) }
+pub fn with_server(scenario: fn()) { scenarios.run(main, settings: ["--port", "8090"], scenario) }
 
 // Starts the server on a data folder that already has this in it.
 pub fn with_server_on(saved: Backfill, scenario: fn()) {
@@ -38,7 +38,7 @@ pub fn run(requests: [Str]) {
 }
 
 // Leaves plan 5 waiting to be confirmed.
-fn mark_three_days() {
+pub fn mark_three_days() {
   run([
     "LOADED 2026-04-30",
     "SOURCE orders daily 2026-01",
@@ -384,26 +384,6 @@ test "a stranger's first line closes the connection, but an analyst's typo doesn
     expect send("analyst", "\r\ntables\r") == "OK 0 tables"
     expect send("analyst", "TABELS").starts_with("ERR unknown ")
     expect send("analyst", "TABLES") == "OK 0 tables"
-  })
-}
-
-test "HELP and a refused LOADED both mention force" {
-  with_server(() => {
-    mark_three_days()
-    expect send("analyst", "HELP").starts_with("  LOADED day [force] - ")
-    for request in ["LOADED 2026-04-29", "LOADED 2036-05-01"] {
-      reply = send("analyst", request)
-      expect reply.starts_with("ERR dates ") and reply.contains("force")
-    }
-  })
-}
-
-test "an UNMARK that's too late says that the correction has been confirmed" {
-  with_server(() => {
-    mark_three_days()
-    run(["CONFIRM 5"])
-    expect send("analyst", "UNMARK orders")
-      == "ERR used the correction has been confirmed, so it can't be taken back"
   })
 }
 

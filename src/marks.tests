@@ -1,5 +1,9 @@
 // MARK and UNMARK.
+import server/scenarios
 import ./console { shop, staged_orders }
+import ./main { mark_three_days, run, send, with_server }
+
+with scenarios
 
 test "a mark spoils what's built from it at once, until it's taken back" {
   var session = shop()
@@ -61,4 +65,13 @@ test "a mark also spoils tables and days that are added later" {
   ])
   expect session.send("TRUST weekly").contains("2026-04-10..2026-04-16 stale")
   expect session.send("TRUST copy").starts_with("  2026-04 stale\n  2026-05 trusted\n")
+}
+
+test "an UNMARK that's too late says that the correction has been confirmed" {
+  with_server(() => {
+    mark_three_days()
+    run(["CONFIRM 5"])
+    expect send("analyst", "UNMARK orders")
+      == "ERR used the correction has been confirmed, so it can't be taken back"
+  })
 }
