@@ -1,5 +1,5 @@
 // CONFIRM, NEXT, DONE, FAILED, PAUSE, RESUME and CLOSE.
-import ./console { Session, shop, shop_rebuilding, short_memory, weekly_orders }
+import ./console { Session, shop, shop_rebuilding, short_memory, staged_orders, weekly_orders }
 
 test "confirming takes the source as corrected, and leaves the rest stale" {
   var session = shop()
@@ -69,6 +69,18 @@ test "nothing is offered before the plan is confirmed" {
   expect session.send("NEXT") == "ERR mode"
   session.run(["MARK orders 2026-03-02"])
   expect session.send("NEXT") == "ERR mode"
+}
+
+test "NEXT checks its arguments before the mode, and hands out 31 slices by default" {
+  var session = staged_orders()
+  expect session.send("NEXT nope") == "ERR missing"
+  expect session.send("NEXT 0") == "ERR syntax"
+  expect session.send("NEXT") == "ERR mode"
+
+  session.run(["MARK orders 2026-03-01..2026-04-10", "RESTORE stg 2026-02-27..2026-02-28"])
+  session.run(["CONFIRM 6"])
+  expect session.send("NEXT") == "OK batch 1 stg 2026-03-01..2026-03-31 (31 slices, cost 62)"
+  expect session.send("NEXT") == "OK batch 2 stg 2026-04-01..2026-04-10 (10 slices, cost 20)"
 }
 
 test "batches come in the order of their inputs, and a running total's come one at a time" {

@@ -1,5 +1,9 @@
 // SOURCE, TABLE, TABLES and DROP.
-import ./console { Session, shop, shop_rebuilding, staged_orders }
+import server/scenarios
+import ./console { Session, shop, shop_rebuilding, staged_orders, staged_setup }
+import ./main { run, send, with_server }
+
+with scenarios
 
 test "tables are listed as they were declared, and grow as days are loaded" {
   var session = shop()
@@ -98,6 +102,20 @@ test "a source can't be dropped while it has a mark" {
 
   session.run(["UNMARK orders"])
   expect session.send("DROP orders") == "OK dropped orders"
+}
+
+test "a refused DROP names a reader first, then a correction, and then a mark" {
+  with_server(() => {
+    run(staged_setup)
+    run(["MARK orders 2026-04-05", "CONFIRM 5", "MARK orders 2026-04-07"])
+    expect send("analyst", "DROP orders") == "ERR used stg reads orders"
+    run(["DROP avg3", "DROP stg"])
+    expect send("analyst", "DROP orders")
+      == "ERR used orders has been corrected, so finish and CLOSE the rebuild first"
+    run(["CLOSE"])
+    expect send("analyst", "DROP orders")
+      == "ERR used orders has a marked slice, so CONFIRM or UNMARK that first"
+  })
 }
 
 test "a monthly table can begin with the current month, given as a day that's still to come" {

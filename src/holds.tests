@@ -56,3 +56,23 @@ test "HOLDS shows what the plan reads and the next purge wouldn't keep" {
   expect session.send("HOLDS")
     == "  held orders\n  needed stg 2026-02-25..2026-03-01\n  held avg3\nOK 2 held, 1 needed"
 }
+
+test "HOLDS looks only one slice ahead, so a longer LOADED can still block the rebuild" {
+  var session = staged_orders()
+  session.run(["MARK orders 2026-02-28", "HOLD stg"])
+  expect session.send("HOLDS").ends_with("OK 1 held, 0 needed")
+
+  session.run(["CONFIRM 5", "LOADED 2026-04-13"])
+  plan = session.send("PLAN")
+  expect plan.contains("  restore stg 2026-02-26..2026-02-27\n")
+  expect plan.ends_with("OK plan 6: 4 slices, cost 17, 2 blocked; 2 to refill, cost 4")
+}
+
+test "a line of HOLDS is cut short after 20 ranges" {
+  var session = staged_orders()
+  for day in 1..=31 by 2 { session.run(["MARK orders 2026-01-{day.zero_pad(2)}"]) }
+  for day in 2..=10 by 2 { session.run(["MARK orders 2026-02-{day.zero_pad(2)}"]) }
+  holds = session.send("HOLDS")
+  line = holds.lines()[0]
+  expect line.starts_with("  needed orders ") and line.ends_with(",2026-02-08 and 1 more range")
+}

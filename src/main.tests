@@ -135,6 +135,35 @@ test "a slice that's restored while it's out is stale, even after a power failur
   })
 }
 
+test "a purge still counts for the batches that were out, after going back, a hold and a restart" {
+  with_server(() => {
+    run(staged_setup)
+    run(["MARK orders 2026-03-10", "CONFIRM 5", "NEXT", "NEXT"])
+    run(["LOADED 2026-04-11", "LOADED 2026-04-10 force", "HOLD stg"])
+    power_loss()
+    start([])
+    expect send("after", "DONE 1") == "OK batch 1 done: 0 refilled, 2 expired"
+    expect send("after", "DONE 2") == "OK batch 2 done: 1 trusted, 0 stale"
+    expect send("after", "TRUST stg 2026-03-10") == "  2026-03-10 redone expired\nOK trusted"
+    expect send("after", "NEXT")
+      == "OK batch 3 stg 2026-03-08..2026-03-12 (5 slices, cost 10) refill"
+  })
+}
+
+test "a rebuilt slice that's spoiled while its refill is out waits for that, through a restart" {
+  with_server(() => {
+    run(staged_setup)
+    run(["MARK orders 2026-04-05", "CONFIRM 5", "NEXT", "DONE 1", "EXPIRE stg 2026-04-05", "NEXT"])
+    run(["MARK orders 2026-04-05", "CONFIRM 7"])
+    expect send("before", "TRUST stg 2026-04-05").starts_with("  2026-04-05 stale expired\n")
+    expect send("before", "NEXT") == "OK nothing is ready; report the BATCHES that are out"
+    power_loss()
+    start([])
+    expect send("after", "FAILED 2") == "OK batch 2 failed: 0 refilled, 1 expired"
+    expect send("after", "NEXT") == "OK batch 3 stg 2026-04-05 (1 slice, cost 2)"
+  })
+}
+
 test "the server starts on a full disk, and answers queries" {
   with_server(() => {
     mark_three_days()

@@ -1,5 +1,5 @@
 import sim
-import ./console { shop_rebuilding }
+import ./console { shop_rebuilding, staged_orders }
 
 const odd_words: List<Text> = [
   "orders", "sales", "new", "daily", "monthly", "running", "keep=1", "cost=", "sales:all", ",",
@@ -21,4 +21,14 @@ test "every command answers odd arguments, and ends its reply with its only unin
       expect lines.find_where(line => not line.starts_with("  ")) == lines.size - 1
     }
   })
+}
+
+test "only a command can be in either case, and the last of a repeated setting counts" {
+  var session = staged_orders()
+  expect session.send("mark orders 2026-04-05") == "OK marked orders 2026-04-05"
+  expect session.send("MARK Orders 2026-04-05") == "ERR missing"
+  expect session.send("LOADED 2026-04-30 FORCE") == "ERR syntax"
+
+  session.run(["TABLE x daily 2026-04 stg cost=1 cost=7 keep=3 keep=4"])
+  expect session.send("TABLES").contains("\n  x daily 2026-04-01..2026-04-10 stg cost=7 keep=4\n")
 }
