@@ -2,9 +2,10 @@
 import ./calendar { Day, SliceCount, Span }
 import ./catalog { Catalog, Declaration, Name, Part }
 import ./rejection { Rejection }
+import ./slice { Outcome, Slice }
 import ./warehouse {
   adds_no_refill, adds_no_work, are_refills_sound, can_offer, is_consistent, is_cut, is_deletion,
-  is_drop, is_hold, is_purge, is_ready, is_resize, is_update, Outcome, Slice, Warehouse, Work,
+  is_drop, is_hold, is_purge, is_ready, is_resize, is_update, Warehouse, Work,
 }
 
 const max_open_batches = 1_000
@@ -192,7 +193,7 @@ pub spec fn removes_no_slice(before: Warehouse, after: Warehouse) -> Bool {
 spec fn adds_no_day_to_work(before: Warehouse, after: Warehouse) -> Bool {
   every t, table in after.catalog.tables {
     every i, slice in after.slices[t] {
-      if slice.status.is_rebuilding or slice.refill is :offered {
+      if slice.can_be_finished() {
         every day: Int {
           if table.timeline.has_day(i, day) and after.catalog.has_loaded(day) {
             before.catalog.has_loaded(day)
@@ -850,8 +851,8 @@ pub fn Backfill.part_of(self, batch: Batch) -> Part {
   Part { table, span: batch.span }
 }
 
-// This is only here to be proved: the panics in `part_of`, `after_report` and `after_refill` can't
-// be reached.
+// This is only here to be proved: the panics in `part_of`, `after_rebuild_report` and
+// `after_refill_report` can't be reached.
 pub fn report_never_panics(edit backfill: Backfill, number: Int, outcome: Outcome) {
   proved require backfill.is_valid()
   claim never panics

@@ -3,7 +3,7 @@ import time
 import ./calendar { Dates, Day, Grain, max_days, SliceCount }
 import ./catalog { Cost, Declaration, Name, NamedInput, Selection, Settings }
 import ./rejection { Rejection }
-import ./warehouse { Outcome }
+import ./slice { Outcome }
 
 const default_batch_size = 31
 

@@ -5,7 +5,8 @@ import server/store
 import ./backfill { Backfill, Progress }
 import ./calendar { Day }
 import ./catalog { Catalog, max_tables, Table }
-import ./warehouse { Slice, Warehouse }
+import ./slice { Slice }
+import ./warehouse { Warehouse }
 
 data Row { table: Table, slices: List<Slice> }
 

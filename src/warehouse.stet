@@ -4,39 +4,12 @@ import ./catalog { Catalog, Declaration, Part, place_before_drop, Table }
 import ./lineage { affected_by, combine, fits, Flags, padded, reads, reads_any, reads_flagged }
 import ./refills { find_refillable, find_refills, is_progress, Outlook, was_in_the_plan }
 import ./rejection { Rejection }
+import ./slice {
+  after_close, after_confirm, after_expire, after_rebuild_offer, after_rebuild_report,
+  after_refill_offer, after_refill_report, after_restore, Outcome, outdate, Slice, spoil, Status,
+}
 
 part proofs/warehouse
-
-// How far the confirmed rebuild has got with a slice.
-pub table Status | is_sound: Bool | is_rebuilding: Bool {
-  untouched      | true           | false
-  stale          | false          | false
-  offered        | false          | true   // It's out in a batch.
-  emptied        | false          | true   // It's out, and EXPIRE has named it since.
-  outdated       | false          | false  // It's out, but its job can't make it sound.
-  redone         | true           | false  // It has been rebuilt or, in a source, corrected.
-}
-
-pub spec fn Status.is_out(self) -> Bool { self is :offered | :emptied | :outdated }
-
-// What a slice's status has to become when something that it's built from changes.
-pub spec fn Status.spoiled(self) -> Status {
-  if @is_out() { :outdated } else { :stale }
-}
-
-// Whether a slice is out in a refill batch. That's apart from its status, which a refill keeps.
-pub type Refill =
-  | idle
-  | offered
-  | outdated  // It's out, but its job can't bring it back.
-
-pub data Slice {
-  status: Status = :untouched,
-  is_marked: Bool = false,   // A source's slice was wrong, and the plan for it isn't confirmed yet.
-  is_expired: Bool = false,  // Its data has been deleted, so nothing can be built from it.
-  is_covered: Bool = false,  // The last confirmed plan had it to rebuild or to refill.
-  refill: Refill = :idle,
-}
 
 pub type Slices = List<List<Slice>>  // by table, and then by position
 
@@ -74,9 +47,7 @@ pub spec fn Warehouse.is_valid(self) -> Bool {
 pub spec fn is_supplied(warehouse: Warehouse) -> Bool {
   every t, row in warehouse.slices {
     every i, slice in row {
-      if slice.status.is_rebuilding or slice.refill is :offered {
-        not has_expired_input(warehouse, t, i)
-      }
+      if slice.can_be_finished() { not has_expired_input(warehouse, t, i) }
     }
   }
 }
@@ -348,7 +319,7 @@ fn cut_row(row: [Slice], table: Table) -> List<Slice> {
       fail Rejection(:used, "a later slice of {table.name} is marked")
     }
 
-    if slice.status is :offered | :emptied | :outdated or slice.refill is not :idle {
+    if slice.is_in_batch() {
       fail Rejection(:used, "a later slice of {table.name} is in a batch that's out")
     }
   }
@@ -499,7 +470,7 @@ pub fn Warehouse.outdate_unsupplied(edit self) {
   expired = @expired()
   @slices = List.filled_by(@slices.size, t => {
     row = @slices[t]
-    if not row.any(slice => slice.status.is_rebuilding or slice.refill is :offered) { return row }
+    if not row.any(slice => slice.is_finishable()) { return row }
     lacks_input = reads_flagged(@catalog, t, expired)
     List.filled_by(row.size, i => if lacks_input[i] { outdate(row[i]) } else { row[i] })
   })
@@ -526,14 +497,6 @@ pub fn Warehouse.upgrade(edit self) {
       if is_from_nothing or was_restored { outdate(row[i]) } else { row[i] }
     })
   })
-}
-
-// Does nothing to a slice that isn't out.
-fn outdate(slice: Slice) -> Slice {
-  var outdated = slice
-  if slice.status.is_rebuilding { outdated.status = :outdated }
-  if slice.refill is :offered { outdated.refill = :outdated }
-  outdated
 }
 
 fn outdate_from(take row: List<Slice>, start: Int) -> List<Slice> {
@@ -576,31 +539,17 @@ pub spec fn Warehouse.is_refilling(self, part: Part) -> Bool {
   any i in part.span.start..part.span.end { @slices[part.table][i].refill is not :idle }
 }
 
-// What RESTORE has to do to each slice that it names. An old copy of a stale slice is still stale.
-pub spec fn Slice.restored(self) -> Slice {
-  Slice {
-    ..self,
-    status: if @is_expired and @status.is_out() { :outdated } else { @status },
-    is_expired: false,
-  }
-}
-
 pub fn Warehouse.restore(edit self, part: Part) {
   require @has(part)
   claim fails == (old self).is_refilling(part)
   claim if succeeds { is_update(old self, self, part, slice => slice.restored()) }
 
   // The job could still overwrite the restored rows with bad ones.
-  if @slices[part.table][part.span.start..part.span.end].any(slice => slice.refill is not :idle) {
+  if @slices[part.table][part.span.start..part.span.end].any(slice => slice.is_in_refill()) {
     fail Rejection(:used, "one of those slices is in a refill batch that's out")
   }
 
   update_part(edit @slices, part, after_restore)
-}
-
-// If the slice is out, the copy may have overwritten its job's rows.
-fn after_restore(slice: Slice) -> Slice {
-  if slice.is_expired { Slice { ..outdate(slice), is_expired: false } } else { slice }
 }
 
 // Whether a hold is keeping one of these slices.
@@ -628,9 +577,6 @@ pub spec fn is_deletion(before: Warehouse, after: Warehouse, part: Part) -> Bool
   }
 }
 
-// Whether a batch that's out could bring the slice's data back.
-pub spec fn Slice.can_come_back(self) -> Bool { @status is :offered or @refill is :offered }
-
 pub fn Warehouse.expire(edit self, part: Part) {
   require @has(part)
   claim fails == (old self).is_holding(part)
@@ -647,14 +593,6 @@ pub fn Warehouse.expire(edit self, part: Part) {
   update_part(edit @slices, part, after_expire)
   @outdate_unsupplied()
   proof same_marks_spoil_the_same(old self, self)
-}
-
-// If the slice is out, its job may already have run. So DONE mustn't bring it back.
-fn after_expire(slice: Slice) -> Slice {
-  var expired = Slice { ..slice, is_expired: true }
-  if slice.status is :offered { expired.status = :emptied }
-  if slice.refill is :offered { expired.refill = :outdated }
-  expired
 }
 
 // ## Corrections
@@ -844,12 +782,7 @@ pub fn Warehouse.accept_marks(edit self) {
   claim @planned() == (old self).planned()
   claim @refills() == (old self).refills()
 
-  @slices = combine(@slices, @spoiled(), (slice, is_spoiled) => {
-    var accepted = Slice { ..slice, is_marked: false }
-    if slice.is_marked and slice.status is :untouched { accepted.status = :redone }
-    if is_spoiled { spoil(accepted) } else { accepted }
-  })
-
+  @slices = combine(@slices, @spoiled(), after_confirm)
   prove every t, row in @slices {
     every i in 0..row.size { not @spoiled()[t][i] }
   } by {
@@ -882,15 +815,6 @@ pub fn Warehouse.has_uncovered_refill(self) -> Bool {
 
   any t, row in @refills() {
     row.has(true) and any i, is_refill in row { is_refill and not @slices[t][i].is_covered }
-  }
-}
-
-// What happens to a slice when something that it's built from changes. One that's out stays out
-// until it's reported, or the old job could overwrite the result of a new one.
-fn spoil(slice: Slice) -> Slice {
-  Slice {
-    ..outdate(slice),
-    status: if slice.status is :offered | :emptied | :outdated { :outdated } else { :stale },
   }
 }
 
@@ -953,7 +877,7 @@ pub fn Warehouse.find_ready(self, only_table: Size?, limit: SliceCount) -> Work?
     if not wanted.has(true) { continue }
     is_waiting = reads_flagged(@catalog, t, unusable)
     ready =
-      List.filled_by(row.size, i => wanted[i] and row[i].refill is :idle and not is_waiting[i])
+      List.filled_by(row.size, i => wanted[i] and not row[i].is_in_refill() and not is_waiting[i])
     prove every i in 0..row.size { ready[i] == (wanted[i] and can_offer(self, t, i)) }
 
     // The earliest ready slice decides which kind of batch this is.
@@ -982,7 +906,7 @@ pub fn Warehouse.offer(edit self, part: Part) {
   proved require every i in part.span.start..part.span.end { is_ready(self, part.table, i) }
   claim is_update(old self, self, part, slice => Slice { ..slice, status: :offered })
 
-  update_part(edit @slices, part, slice => Slice { ..slice, status: :offered })
+  update_part(edit @slices, part, after_rebuild_offer)
 }
 
 pub fn Warehouse.offer_refill(edit self, part: Part) {
@@ -997,25 +921,10 @@ pub fn Warehouse.offer_refill(edit self, part: Part) {
   claim is_update(old self, self, part, slice => Slice { ..slice, refill: :offered })
   claim @standings() == (old self).standings()
 
-  update_part(edit @slices, part, slice => Slice { ..slice, refill: :offered })
+  update_part(edit @slices, part, after_refill_offer)
   proof same_marks_spoil_the_same(old self, self)
 }
 
-pub type Outcome = done | failed
-
-// What a report has to do to each slice of its batch.
-pub spec fn Slice.reported(self, outcome: Outcome, was_purged: Bool) -> Slice {
-  is_rebuilt = outcome is :done and @status.is_rebuilding
-  Slice {
-    ..self,
-    status: if is_rebuilt { :redone } else { :stale },
-    is_expired: @is_expired and (was_purged or @status is :emptied or not is_rebuilt),
-    is_covered: @is_covered or is_rebuilt,
-  }
-}
-
-// If the table was purged while the batch was out, that may have been after the job had run. So
-// what has expired then stays expired.
 pub fn Warehouse.report(edit self, part: Part, outcome: Outcome, was_purged: Bool) {
   require @has(part)
   claim is_update(old self, self, part, slice => slice.reported(outcome, was_purged))
@@ -1029,26 +938,7 @@ pub fn Warehouse.report(edit self, part: Part, outcome: Outcome, was_purged: Boo
     }
   }
 
-  update_part(edit @slices, part, slice => after_report(slice, outcome, was_purged))
-}
-
-fn after_report(slice: Slice, outcome: Outcome, was_purged: Bool) -> Slice {
-  match (slice.status, outcome) {
-    (:offered | :emptied, :done) => Slice {
-      ..slice,
-      status: :redone,
-      is_expired: slice.is_expired and (was_purged or slice.status is :emptied),
-      is_covered: true,  // It already is, unless its plan was confirmed under an earlier build.
-    }
-    (:offered | :emptied, :failed) | (:outdated, _) => Slice { ..slice, status: :stale }
-    (:untouched | :stale | :redone, _) => panic("a batch's slices stay out until it's reported")
-  }
-}
-
-// What a report has to do to each slice of a refill batch.
-pub spec fn Slice.refill_reported(self, outcome: Outcome, was_purged: Bool) -> Slice {
-  is_back = outcome is :done and @refill is :offered and not was_purged
-  Slice { ..self, refill: :idle, is_expired: @is_expired and not is_back }
+  update_part(edit @slices, part, slice => after_rebuild_report(slice, outcome, was_purged))
 }
 
 pub fn Warehouse.report_refill(edit self, part: Part, outcome: Outcome, was_purged: Bool) {
@@ -1067,16 +957,8 @@ pub fn Warehouse.report_refill(edit self, part: Part, outcome: Outcome, was_purg
     }
   }
 
-  update_part(edit @slices, part, slice => after_refill(slice, outcome, was_purged))
+  update_part(edit @slices, part, slice => after_refill_report(slice, outcome, was_purged))
   proof same_marks_spoil_the_same(old self, self)
-}
-
-fn after_refill(slice: Slice, outcome: Outcome, was_purged: Bool) -> Slice {
-  match (slice.refill, outcome) {
-    (:offered, :done) if not was_purged => Slice { ..slice, refill: :idle, is_expired: false }
-    (:offered | :outdated, _) => Slice { ..slice, refill: :idle }
-    (:idle, _) => panic("a batch's slices stay out until it's reported")
-  }
 }
 
 // Forgets which slices the rebuild has redone.
@@ -1093,9 +975,7 @@ pub fn Warehouse.close_rebuild(edit self) {
     }
   }
 
-  @slices = @slices.map(row => row.map(slice => {
-    if slice.status is :redone { Slice { ..slice, status: :untouched } } else { slice }
-  }))
+  @slices = @slices.map(row => row.map(after_close))
 }
 
 // ## Trust
