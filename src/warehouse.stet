@@ -9,6 +9,7 @@ import ./slice {
   after_refill_offer, after_refill_report, after_restore, Outcome, outdate, Slice, spoil, Status,
 }
 
+part warehouse/expiry, warehouse/growth, warehouse/removal, warehouse/upgrade
 part proofs/warehouse
 
 pub type Slices = List<List<Slice>>  // by table, and then by position
@@ -137,72 +138,8 @@ fn update_part(edit slices: Slices, part: Part, update: pure fn(Slice) -> Slice)
     List.filled_by(row.size, i => if part.span.has(i) { update(row[i]) } else { row[i] })
 }
 
-// ## The catalog
-
 pub spec fn Warehouse.slice_or_new(self, t: Int, i: Int) -> Slice {
   if 0 <= t < @slices.size and 0 <= i < @slices[t].size { @slices[t][i] } else { Slice {} }
-}
-
-// The slices that the rebuild has corrected, spoiled or rebuilt.
-pub fn Warehouse.touched(self) -> Flags { @flags(slice => slice.status is not :untouched) }
-
-// The slices that the confirmed corrections affect. These include a day that came in trusted after
-// a CLOSE, if it's built from a slice that the rebuild has touched.
-pub fn Warehouse.reached(self) -> Flags {
-  claim fits(@catalog, result)
-  claim every t, row in @slices {
-    every i, slice in row {
-      result[t][i] == (slice.status is not :untouched or reads_any(@catalog, t, i, result))
-    }
-  }
-
-  touched = @touched()
-  combine(touched, affected_by(@catalog, touched), (is_touched, is_hit) => is_touched or is_hit)
-}
-
-// **Growth.** New days and tables spoil a slice just when it reads an unsound one, it's new and
-// reads a suspect, or it's out and either reads an expired one or has gained a day. They change no
-// other status, and no mark. They outdate a refill for just the same reasons.
-pub spec fn is_resize(before: Warehouse, after: Warehouse, suspects: Flags) -> Bool {
-  every t, row in after.slices {
-    every i, slice in row {
-      was = before.slice_or_new(t, i)
-      is_new = t >= before.slices.size or i >= before.slices[t].size
-      is_job_short =
-        has_expired_input(after, t, i) or after.catalog.has_gained_day(before.catalog, t, i)
-      is_affected = not has_sound_inputs(after, t, i)
-        or (is_new and reads_any(after.catalog, t, i, suspects))
-        or (was.status.is_rebuilding and is_job_short)
-      is_refill_lost = was.refill is :offered and (is_affected or is_job_short)
-      slice.is_marked == was.is_marked
-        and slice.is_covered == was.is_covered
-        and slice.refill == (if is_refill_lost { :outdated } else { was.refill })
-        and slice.status == if is_affected { was.status.spoiled() } else { was.status }
-    }
-  }
-}
-
-// **Retention.** A table that gains a slice loses all but its newest ones, unless it's held. No
-// other slice expires, and none comes back.
-pub spec fn is_purge(before: Warehouse, after: Warehouse) -> Bool {
-  every t, row in after.slices {
-    has_grown = t >= before.slices.size or before.slices[t].size < row.size
-    is_purged = has_grown and not after.catalog.tables[t].is_held
-    kept = after.catalog.tables[t].settings.keep else row.size
-    every i, slice in row {
-      slice.is_expired
-        == (before.slice_or_new(t, i).is_expired or (is_purged and i < row.size - kept))
-    }
-  }
-}
-
-// Whether one of the unsound slices is new, or was sound before.
-pub spec fn adds_unsound_slice(before: Warehouse, after: Warehouse) -> Bool {
-  any t, row in after.slices {
-    any i, slice in row {
-      before.slice_or_new(t, i).status.is_sound and not slice.status.is_sound
-    }
-  }
 }
 
 pub spec fn Warehouse.is_untouched(self) -> Bool {
@@ -228,371 +165,6 @@ pub proof fn growth_needs_a_rebuild(before: Warehouse, after: Warehouse, suspect
   } by {
     resize_spares(before, after, suspects, t, i)
   }
-}
-
-// We don't know when a new table was built. So it's stale wherever a correction affects it, even
-// through finished slices. Returns whether the plan grew.
-pub fn Warehouse.declare(edit self, declaration: Declaration) -> Bool {
-  claim if succeeds {
-    is_resize(old self, self, (old self).reached()) and result == adds_unsound_slice(old self, self)
-  }
-
-  claim if succeeds { is_purge(old self, self) }
-  claim (old @catalog).tables.is_prefix_of(@catalog.tables)
-
-  // A new table does nothing to the slices of the others.
-  claim if (old self).is_valid() { (old @slices).is_prefix_of(@slices) }
-
-  var catalog = copy @catalog
-  catalog.declare(declaration)
-  suspects = @reached()
-  has_plan_grown = @resize_to(catalog, suspects)
-  prove every t, row in old @slices {
-    every i, slice in row { @slices[t][i].is_expired == slice.is_expired }
-  }
-
-  prove every t, row in old @slices {
-    every i in 0..row.size {
-      if has_expired_input(self, t, i) { has_expired_input(old self, t, i) }
-    }
-  }
-
-  prove every t, row in old @slices {
-    every i, slice in row {
-      if (old self).is_valid() { @slices[t][i] == slice }
-    }
-  } by {
-    resize_spares(old self, self, suspects, t, i)
-  }
-
-  has_plan_grown
-}
-
-// A new slice is stale if it reads one of the suspects. Returns whether the plan grew.
-pub fn Warehouse.load_through(edit self, day: Day, suspects: Flags) -> Bool {
-  claim if succeeds {
-    is_resize(old self, self, suspects) and result == adds_unsound_slice(old self, self)
-  }
-
-  claim if succeeds { is_purge(old self, self) }
-  claim @slices.size == old @slices.size and @catalog.keeps_tables_of(old @catalog)
-  claim if (old self).is_valid() and old @catalog.loaded is some(before) and before <= day {
-    every t, row in old @slices { row.size <= @slices[t].size }
-  }
-
-  var catalog = copy @catalog
-  catalog.load_through(day)
-  @resize_to(catalog, suspects)
-}
-
-// **Going back.** The same tables end on this day. The slices that remain are just as they were,
-// and none that has gone was marked or out.
-pub spec fn is_cut(before: Warehouse, after: Warehouse, day: Day) -> Bool {
-  after.catalog.loaded == day
-    and after.catalog.keeps_tables_of(before.catalog)
-    and after.slices.size == before.slices.size
-    and every t, row in before.slices {
-      after.slices[t].size <= row.size and every i, slice in row {
-        if i < after.slices[t].size {
-          after.slices[t][i] == slice
-        } else {
-          not slice.is_marked and not slice.status.is_out() and slice.refill is :idle
-        }
-      }
-    }
-}
-
-pub fn Warehouse.go_back(edit self, day: Day) {
-  require @catalog.is_loaded_past(day)
-  claim if succeeds { is_cut(old self, self, day) }
-
-  var catalog = copy @catalog
-  catalog.load_through(day)
-  @slices = List.filled_by(@slices.size, t => cut_row(@slices[t], catalog.tables[t]))
-  @catalog = catalog
-  proof cut_stays_supplied(old self, self, day)
-}
-
-fn cut_row(row: [Slice], table: Table) -> List<Slice> {
-  for slice in row[table.timeline.size..] {
-    if slice.is_marked {
-      fail Rejection(:used, "a later slice of {table.name} is marked")
-    }
-
-    if slice.is_in_batch() {
-      fail Rejection(:used, "a later slice of {table.name} is in a batch that's out")
-    }
-  }
-
-  copy row[..table.timeline.size]
-}
-
-// Whether a table has gone, and each of the others has the same slices, which read the same ones.
-pub spec fn is_drop(before: Warehouse, after: Warehouse, dropped: Int) -> Bool {
-  after.slices.size == before.slices.size - 1 and every t, table in after.catalog.tables {
-    was = place_before_drop(t, dropped)
-    table.name == before.catalog.tables[was].name
-      and table.timeline == before.catalog.tables[was].timeline
-      and after.slices[t] == before.slices[was]
-      and every i in 0..table.timeline.size {
-        every u, row in after.slices {
-          every j in 0..row.size {
-            reads(after.catalog, t, i, u, j)
-              == reads(before.catalog, was, i, place_before_drop(u, dropped), j)
-          }
-        }
-      }
-  }
-}
-
-pub spec fn Warehouse.is_corrected_source(self, t: Int) -> Bool {
-  @catalog.tables[t].inputs.is_empty() and any slice in @slices[t] { slice.status is :redone }
-}
-
-pub spec fn Warehouse.has_mark(self, t: Int) -> Bool {
-  any slice in @slices[t] { slice.is_marked }
-}
-
-pub fn Warehouse.drop(edit self, t: Size) {
-  require t < @slices.size
-  claim fails
-    == ((old @catalog).has_reader(t) or (old self).is_corrected_source(t) or (old self).has_mark(t))
-  claim if succeeds { is_drop(old self, self, t) }
-
-  var catalog = copy @catalog
-  catalog.drop(t)
-  table = @catalog.tables[t]
-  if table.inputs.is_empty() and @slices[t].any(slice => slice.status is :redone) {
-    fail Rejection(:used, "{table.name} has been corrected, so finish and CLOSE the rebuild first")
-  }
-
-  if @slices[t].any(slice => slice.is_marked) {
-    fail Rejection(:used, "{table.name} has a marked slice, so CONFIRM or UNMARK that first")
-  }
-
-  @catalog = catalog
-  _ = @slices.remove(t)
-}
-
-fn Warehouse.resize_to(edit self, take catalog: Catalog, suspects: Flags) -> Bool {
-  claim @catalog == old catalog
-  claim is_consistent(self) and is_supplied(self)
-  claim is_resize(old self, self, suspects)
-  claim result == adds_unsound_slice(old self, self)
-  claim is_purge(old self, self)
-
-  // Loading days or declaring a table never makes a slice sound, or takes back a mark.
-  claim every t, row in old @slices {
-    every i, slice in row {
-      if t < @slices.size and i < @slices[t].size {
-        @slices[t][i].is_marked == slice.is_marked
-          and (slice.status.is_sound or not @slices[t][i].status.is_sound)
-      }
-    }
-  }
-
-  resized = List.filled_by(catalog.tables.size, t => {
-    row = resize_row(@slices.get(t) else [], catalog.tables[t])
-
-    // If a month is out, its job may have run without the new days.
-    outdate_from(row, catalog.first_to_gain_day(@catalog, t))
-  })
-
-  flags = padded(catalog, suspects)
-  extended = List.filled_by(resized.size, t => {
-    row = resized[t]
-    old_size = @slices.get(t)?.size else 0
-    if row.size <= old_size { return row }
-    is_reader = reads_flagged(catalog, t, flags)
-    List.filled_by(row.size, i => {
-      if i >= old_size and is_reader[i] { spoil(row[i]) } else { row[i] }
-    })
-  })
-
-  // A finished slice can read a new one, as the summary of a month that's still going on does.
-  undermined = affected_by(catalog, flags_of(extended, slice => not slice.status.is_sound))
-  @slices =
-    combine(extended, undermined, (slice, is_hit) => if is_hit { spoil(slice) } else { slice })
-  @catalog = catalog
-  spec spread = self
-  prove every t, row in @slices {
-    every i in 0..row.size { undermined[t][i] == not has_sound_inputs(self, t, i) }
-  }
-
-  prove every t, row in @slices {
-    every i, slice in row {
-      was = resized[t][i]
-      is_new = t >= old @slices.size or i >= (old @slices)[t].size
-      is_hit = undermined[t][i] or (is_new and reads_any(@catalog, t, i, suspects))
-      slice.status == (if is_hit { was.status.spoiled() } else { was.status })
-        and slice.refill == if is_hit and was.refill is :offered { :outdated } else { was.refill }
-    }
-  }
-
-  @outdate_unsupplied()
-  prove every t, row in @slices {
-    every i, slice in row {
-      slice.is_expired == spread.slices[t][i].is_expired
-        and slice.is_expired == resized[t][i].is_expired
-        and slice.status.is_sound == spread.slices[t][i].status.is_sound
-    }
-  }
-
-  prove every t, row in @slices {
-    every i in 0..row.size { undermined[t][i] == not has_sound_inputs(self, t, i) }
-  }
-
-  prove every t, row in @slices {
-    every i in 0..row.size {
-      has_expired_input(self, t, i) == has_expired_input(spread, t, i)
-    }
-  }
-
-  any t, row in @slices {
-    any i, slice in row { resized[t][i].status.is_sound and not slice.status.is_sound }
-  }
-}
-
-// A job over a missing input succeeds quietly, so its DONE can't be believed.
-pub fn Warehouse.outdate_unsupplied(edit self) {
-  claim @catalog == old @catalog and is_supplied(self)
-  claim every t, row in old @slices {
-    every i, slice in row {
-      is_lost = has_expired_input(old self, t, i)
-      @slices[t][i] == Slice {
-        ..slice,
-        status: if is_lost and slice.status.is_rebuilding { :outdated } else { slice.status },
-        refill: if is_lost and slice.refill is :offered { :outdated } else { slice.refill },
-      }
-    }
-  }
-
-  expired = @expired()
-  @slices = List.filled_by(@slices.size, t => {
-    row = @slices[t]
-    if not row.any(slice => slice.is_finishable()) { return row }
-    lacks_input = reads_flagged(@catalog, t, expired)
-    List.filled_by(row.size, i => if lacks_input[i] { outdate(row[i]) } else { row[i] })
-  })
-}
-
-// Outdates the slices that an earlier build left for DONE to believe, and this one wouldn't have.
-pub fn Warehouse.upgrade(edit self) {
-  claim @catalog == old @catalog and is_supplied(self) and refills_have_inputs(self)
-  claim every t, row in old @slices {
-    every i, slice in row {
-      is_doubtful = has_expired_input(old self, t, i)
-        or (slice.refill is :offered and not @catalog.have_inputs_begun(t, i))
-        or (slice.status is :emptied and not slice.is_expired)
-      @slices[t][i] == if is_doubtful { outdate(slice) } else { slice }
-    }
-  }
-
-  @outdate_unsupplied()
-  @slices = List.filled_by(@slices.size, t => {
-    (row, start) = (@slices[t], @catalog.start_of_inputs(t))
-    List.filled_by(row.size, i => {
-      is_from_nothing = row[i].refill is :offered and i < start
-      was_restored = row[i].status is :emptied and not row[i].is_expired
-      if is_from_nothing or was_restored { outdate(row[i]) } else { row[i] }
-    })
-  })
-}
-
-fn outdate_from(take row: List<Slice>, start: Int) -> List<Slice> {
-  claim result.size == old row.size
-  claim every i, slice in old row {
-    result[i] == if i >= start { outdate(slice) } else { slice }
-  }
-
-  for i in max(start, 0)..row.size { row[i] = outdate(row[i]) }
-  row
-}
-
-// The warehouse purges a table when it adds to it, and doesn't spare what had been restored.
-fn resize_row(row: [Slice], table: Table) -> List<Slice> {
-  if table.timeline.size <= row.size { return copy row[..table.timeline.size] }
-  List.filled_by(table.timeline.size, i => {
-    slice = row.get(i) else Slice {}
-    is_purged = not table.is_held and table.is_past_retention(i)
-    Slice { ..slice, is_expired: slice.is_expired or is_purged }
-  })
-}
-
-// Whether a table is now held or not, as given, and nothing else has changed.
-pub spec fn is_hold(before: Warehouse, after: Warehouse, t: Int, is_held: Bool) -> Bool {
-  after.slices == before.slices
-    and after.catalog.loaded == before.catalog.loaded
-    and every u, table in before.catalog.tables {
-      after.catalog.tables[u] == if u == t { Table { ..table, is_held } } else { table }
-    }
-}
-
-pub fn Warehouse.set_held(edit self, t: Size, is_held: Bool) {
-  require t < @slices.size
-  claim is_hold(old self, self, t, is_held)
-
-  @catalog.tables[t].is_held = is_held
-}
-
-pub spec fn Warehouse.is_refilling(self, part: Part) -> Bool {
-  any i in part.span.start..part.span.end { @slices[part.table][i].refill is not :idle }
-}
-
-pub fn Warehouse.restore(edit self, part: Part) {
-  require @has(part)
-  claim fails == (old self).is_refilling(part)
-  claim if succeeds { is_update(old self, self, part, slice => slice.restored()) }
-
-  // The job could still overwrite the restored rows with bad ones.
-  if @slices[part.table][part.span.start..part.span.end].any(slice => slice.is_in_refill()) {
-    fail Rejection(:used, "one of those slices is in a refill batch that's out")
-  }
-
-  update_part(edit @slices, part, after_restore)
-}
-
-// Whether a hold is keeping one of these slices.
-pub spec fn Warehouse.is_holding(self, part: Part) -> Bool {
-  @catalog.tables[part.table].is_held
-    and any i in part.span.start..part.span.end { not @slices[part.table][i].is_expired }
-}
-
-// **Deletion.** The named slices have expired, no other has, and none has come back. Apart from
-// that, a slice only changes if it's out, and it's named or reads an expired one.
-pub spec fn is_deletion(before: Warehouse, after: Warehouse, part: Part) -> Bool {
-  after.catalog == before.catalog and every t, row in before.slices {
-    every i, was in row {
-      is_named = t == part.table and part.span.has(i)
-      is_lost = has_expired_input(after, t, i)
-      is_hit = is_named or is_lost
-      hit_status: Status = if is_lost { :outdated } else { :emptied }
-      after.slices[t][i] == Slice {
-        ..was,
-        is_expired: was.is_expired or is_named,
-        status: if is_hit and was.status.is_rebuilding { hit_status } else { was.status },
-        refill: if is_hit and was.refill is :offered { :outdated } else { was.refill },
-      }
-    }
-  }
-}
-
-pub fn Warehouse.expire(edit self, part: Part) {
-  require @has(part)
-  claim fails == (old self).is_holding(part)
-  claim if succeeds { is_deletion(old self, self, part) }
-  claim @planned() == (old self).planned()
-
-  // Nothing in a held table may expire.
-  table = @catalog.tables[part.table]
-  named = @slices[part.table][part.span.start..part.span.end]
-  if table.is_held and named.any(slice => not slice.is_expired) {
-    fail Rejection(:used, "{table.name} is held, so RELEASE it first")
-  }
-
-  update_part(edit @slices, part, after_expire)
-  @outdate_unsupplied()
-  proof same_marks_spoil_the_same(old self, self)
 }
 
 // ## Corrections
