@@ -8,6 +8,9 @@ import ./warehouse {
   is_drop, is_hold, is_purge, is_ready, is_resize, is_update, Warehouse, Work,
 }
 
+part backfill/rules  // the Backfill type, and what every operation has to keep
+part proofs/backfill
+
 const max_open_batches = 1_000
 const max_unforced_days = 14  // A day that's further ahead than this may well be a typo.
 
@@ -33,10 +36,6 @@ pub data Batch {
   is_refill: Bool = false,
 }
 
-pub spec fn Batch.has(self, table: Name, position: Int) -> Bool {
-  @table == table and @span.start <= position < @span.end
-}
-
 // What's saved besides the warehouse.
 pub data Progress {
   phase: Phase = :closed,
@@ -44,268 +43,6 @@ pub data Progress {
   has_unconfirmed_slices: Bool = false,  // Some slices are stale that no confirmation covers.
   batches: List<Batch> = [],
   last_batch_number: Int = 0,
-}
-
-pub type Backfill { pub readonly warehouse: Warehouse, pub readonly progress: Progress }
-  claim every pub method {
-    if (old self).is_valid() { @is_valid() }
-  }
-  claim every pub method {
-    if fails { identical(self, old self) }
-  }
-  // Only a report makes a slice sound, and nothing revives a slice that has been outdated.
-  claim every pub method except [report, go_back] {
-    if (old self).is_valid() { forgets_no_work(old @warehouse, @warehouse) }
-  }
-  // Nor does anything revive a refill that has been outdated.
-  claim every pub method except [report] {
-    if (old self).is_valid() {
-      keeps_true(old @warehouse, @warehouse, slice => slice.refill is :outdated)
-    }
-  }
-  // Nothing lets a rebuild bring back a slice that EXPIRE has named since it was handed out.
-  claim every pub method except [report] {
-    if (old self).is_valid() {
-      keeps_true(old @warehouse, @warehouse, slice => slice.status is :emptied | :outdated)
-    }
-  }
-  // **Backups.** A slice that's out only gets its data back from its own batch. Otherwise its rows
-  // may not be the job's, so it's outdated.
-  claim every pub method except [report] {
-    if (old self).is_valid() {
-      keeps_true(old @warehouse, @warehouse, slice => {
-        slice.status is :outdated or (slice.status.is_out() and slice.is_expired)
-      })
-    }
-  }
-  // **Days.** A table only loses a slice by going back.
-  claim every pub method except [go_back] {
-    if (old self).is_valid() { removes_no_slice(old @warehouse, @warehouse) }
-  }
-  // **Whole periods.** No batch can make a slice sound or bring it back once it has gained a day.
-  claim every pub method {
-    if (old self).is_valid() { adds_no_day_to_work(old @warehouse, @warehouse) }
-  }
-  // **Expiry.** Data that's gone only comes back if it's restored or rebuilt.
-  claim every pub method except [restore, report] {
-    if (old self).is_valid() {
-      keeps_true(old @warehouse, @warehouse, slice => slice.is_expired)
-    }
-  }
-  // **Holds.** Nothing in a held table expires, and it stays held until it's released or dropped.
-  claim every pub method {
-    if (old self).is_valid() { spares_held_tables(old @warehouse, @warehouse) }
-  }
-  claim every pub method except [set_held] {
-    if (old self).is_valid() { keeps_holds(old @warehouse.catalog, @warehouse.catalog) }
-  }
-  // A correction isn't forgotten: a mark stays until it's taken back or confirmed.
-  claim every pub method except [set_marks, confirm] {
-    if (old self).is_valid() { keeps_marks(old @warehouse, @warehouse) }
-  }
-  // **Memory.** Only CLOSE forgets that a slice has been corrected, spoiled or rebuilt.
-  claim every pub method except [close] {
-    if (old self).is_valid() {
-      keeps_true(old @warehouse, @warehouse, slice => slice.status is not :untouched)
-    }
-  }
-  // **Plan numbers.** The number goes up whenever the plan may have grown, and never comes back.
-  claim every pub method except [confirm] {
-    @progress.revision > old @progress.revision
-      or (@progress.revision == old @progress.revision and adds_no_work(old @warehouse, @warehouse))
-  }
-  claim every pub method except [confirm] {
-    if (old self).is_valid() and @progress.revision == old @progress.revision {
-      adds_no_refill(old @warehouse, @warehouse)
-    }
-  }
-  // Only a confirmation adds to the work that counts as confirmed.
-  claim every pub method except [confirm] { confirms_nothing(old self, self) }
-  // Only a confirmation covers a slice, or the report that a confirmed rebuild of it is done.
-  claim every pub method except [confirm, report] { covers_nothing(old @warehouse, @warehouse) }
-  // A batch's number is never used again, so a late report can't be taken for another batch's.
-  claim every pub method {
-    @progress.last_batch_number >= old @progress.last_batch_number
-  }
-  // A batch stays as it was handed out until it's reported.
-  claim every pub method except [next_batch, report, load_through, go_back] {
-    @progress.batches == old @progress.batches
-  }
-  // A pause lasts until RESUME or CLOSE.
-  claim every pub method except [set_paused, close] {
-    if old @progress.phase is :paused { @progress.phase is :paused }
-  }
-
-// If the unsound slices count as confirmed, each of them was unsound and confirmed before.
-spec fn confirms_nothing(before: Backfill, after: Backfill) -> Bool {
-  after.progress.has_unconfirmed_slices or every t, table in after.warehouse.catalog.tables {
-    every i, slice in after.warehouse.slices[t] {
-      if not slice.status.is_sound {
-        not before.progress.has_unconfirmed_slices
-          and any u, was in before.warehouse.catalog.tables {
-            was.name == table.name and not before.warehouse.slice_or_new(u, i).status.is_sound
-          }
-      }
-    }
-  }
-}
-
-spec fn covers_nothing(before: Warehouse, after: Warehouse) -> Bool {
-  every t, table in after.catalog.tables {
-    every i, slice in after.slices[t] {
-      if slice.is_covered {
-        any u, was in before.catalog.tables {
-          was.name == table.name and before.slice_or_new(u, i).is_covered
-        }
-      }
-    }
-  }
-}
-
-// In each table that's still there, unsound slices are still unsound, and outdated ones outdated.
-spec fn forgets_no_work(before: Warehouse, after: Warehouse) -> Bool {
-  every t, was in before.catalog.tables {
-    every u, table in after.catalog.tables {
-      every i, slice in before.slices[t] {
-        if table.name == was.name and not slice.status.is_sound {
-          table.timeline.first == was.timeline.first
-            and i < table.timeline.size
-            and not after.slices[u][i].status.is_sound
-            and (slice.status is not :outdated or after.slices[u][i].status is :outdated)
-        }
-      }
-    }
-  }
-}
-
-// Each table that's still there has all of the slices that it had.
-pub spec fn removes_no_slice(before: Warehouse, after: Warehouse) -> Bool {
-  every was in before.catalog.tables {
-    every table in after.catalog.tables {
-      if table.name == was.name {
-        table.timeline.first == was.timeline.first and table.timeline.size >= was.timeline.size
-      }
-    }
-  }
-}
-
-// If a batch could still make a slice sound or bring it back, its days were all loaded before.
-spec fn adds_no_day_to_work(before: Warehouse, after: Warehouse) -> Bool {
-  every t, table in after.catalog.tables {
-    every i, slice in after.slices[t] {
-      if slice.can_be_finished() {
-        every day: Int {
-          if table.timeline.has_day(i, day) and after.catalog.has_loaded(day) {
-            before.catalog.has_loaded(day)
-          }
-        }
-      }
-    }
-  }
-}
-
-// Each slice that passed the test still does, unless its table or its day has gone.
-pub spec fn keeps_true(before: Warehouse, after: Warehouse, test: pure fn(Slice) -> Bool) -> Bool {
-  every t, was in before.catalog.tables {
-    every u, table in after.catalog.tables {
-      every i, slice in before.slices[t] {
-        if table.name == was.name and i < table.timeline.size and test(slice) {
-          table.timeline.first == was.timeline.first and test(after.slices[u][i])
-        }
-      }
-    }
-  }
-}
-
-// Each slice that was marked is still there, and still marked.
-pub spec fn keeps_marks(before: Warehouse, after: Warehouse) -> Bool {
-  every t, was in before.catalog.tables {
-    every i, slice in before.slices[t] {
-      if slice.is_marked {
-        any u, table in after.catalog.tables {
-          table.name == was.name
-            and table.timeline.first == was.timeline.first
-            and after.slice_or_new(u, i).is_marked
-        }
-      }
-    }
-  }
-}
-
-spec fn spares_held_tables(before: Warehouse, after: Warehouse) -> Bool {
-  every t, was in before.catalog.tables {
-    every u, table in after.catalog.tables {
-      every i, slice in after.slices[u] {
-        if table.name == was.name and was.is_held and slice.is_expired {
-          before.slice_or_new(t, i).is_expired
-        }
-      }
-    }
-  }
-}
-
-spec fn keeps_holds(before: Catalog, after: Catalog) -> Bool {
-  every was in before.tables {
-    every table in after.tables {
-      if table.name == was.name { table.is_held == was.is_held }
-    }
-  }
-}
-
-// What the other claims rely on. It would be slow to test this at each load, so it isn't a claim on
-// the type. Instead, state.stet proves it of whatever the server saves and loads.
-pub spec fn Backfill.is_valid(self) -> Bool {
-  @warehouse.is_valid()
-    and @batches_are_apart()
-    and @batches_match_slices()
-    and @is_at_rest_if_closed()
-}
-
-// **Exclusion.** No two batches share a number or a slice.
-pub spec fn Backfill.batches_are_apart(self) -> Bool {
-  every at, batch in @progress.batches {
-    batch.number <= @progress.last_batch_number and every earlier in 0..at {
-      other = @progress.batches[earlier]
-      other.number < batch.number
-        and (other.table != batch.table
-          or other.span.end <= batch.span.start
-          or batch.span.end <= other.span.start)
-    }
-  }
-}
-
-// Each batch names slices that exist, and a slice is out just when it's in a batch of that kind.
-pub spec fn Backfill.batches_match_slices(self) -> Bool {
-  tables = @warehouse.catalog.tables
-  are_in_range = every batch in @progress.batches {
-    any table in tables {
-      table.name == batch.table and batch.span.start < batch.span.end <= table.timeline.size
-    }
-  }
-
-  are_in_range and every t, row in @warehouse.slices {
-    every i, slice in row {
-      slice.status.is_out() == @has_batch_with(tables[t].name, i, is_refill: false)
-        and (slice.refill is not :idle) == @has_batch_with(tables[t].name, i, is_refill: true)
-    }
-  }
-}
-
-spec fn Backfill.has_batch_with(self, table: Name, position: Int, is_refill: Bool) -> Bool {
-  any batch in @progress.batches { batch.is_refill == is_refill and batch.has(table, position) }
-}
-
-// With no rebuild open, nothing is out, anything that's stale waits to be confirmed, and only one
-// that's remembered has redone slices.
-pub spec fn Backfill.is_at_rest_if_closed(self) -> Bool {
-  @progress.phase.is_open
-    or (@progress.batches.is_empty() and every row in @warehouse.slices {
-      every slice in row {
-        slice.status is :untouched
-          or (slice.status is :stale and @progress.has_unconfirmed_slices)
-          or (slice.status is :redone and @progress.phase is :remembered)
-      }
-    })
 }
 
 pub fn Backfill.new(take warehouse: Warehouse, take progress: Progress) -> Backfill {
@@ -370,23 +107,6 @@ pub fn Backfill.load_through(edit self, day: Day, is_forced: Bool) {
   }
 }
 
-// The same slices are out after new days, so the batches still match them.
-proof fn growth_spares_batches(before: Backfill, after: Backfill) {
-  require before.warehouse.catalog.is_valid() and before.batches_match_slices()
-  require keeps_batches(before, after)
-  require after.warehouse.catalog.keeps_tables_of(before.warehouse.catalog)
-  require after.warehouse.slices.size == before.warehouse.slices.size
-  require every t, row in after.warehouse.slices {
-    before.warehouse.slices[t].size <= row.size and every i, slice in row {
-      was = before.warehouse.slice_or_new(t, i)
-      slice.status.is_out() == was.status.is_out()
-        and (slice.refill is :idle) == (was.refill is :idle)
-    }
-  }
-
-  claim after.batches_match_slices()
-}
-
 // Says that the days after this one don't exist, as when a later one was mistyped.
 pub fn Backfill.go_back(edit self, day: Day) {
   require @catalog().is_loaded_past(day)
@@ -416,18 +136,6 @@ pub fn Backfill.go_back(edit self, day: Day) {
 
   @note_table_sizes(before)
   @note_removal()
-}
-
-// A batch's last slice was out, so it's still there.
-proof fn cut_spares_batch(before: Backfill, after: Warehouse, day: Day, batch: Batch, t: Size) {
-  require is_cut(before.warehouse, after, day)
-  require before.warehouse.catalog.is_valid() and before.batches_match_slices()
-  require before.progress.batches.has(batch)
-  require t < after.slices.size and after.catalog.tables[t].name == batch.table
-  claim batch.span.end <= after.catalog.tables[t].timeline.size
-
-  last = batch.span.end - 1
-  prove before.has_batch_with(batch.table, last, batch.is_refill)
 }
 
 // The batches are as they were, apart from their tables' sizes.
@@ -849,13 +557,4 @@ pub fn Backfill.upgrade(edit self) -> Bool {
 pub fn Backfill.part_of(self, batch: Batch) -> Part {
   table = @catalog().find(batch.table) catch _ { panic("a batch's table is in the catalog") }
   Part { table, span: batch.span }
-}
-
-// This is only here to be proved: the panics in `part_of`, `after_rebuild_report` and
-// `after_refill_report` can't be reached.
-pub fn report_never_panics(edit backfill: Backfill, number: Int, outcome: Outcome) {
-  proved require backfill.is_valid()
-  claim never panics
-
-  _ = backfill.report(number, outcome)
 }

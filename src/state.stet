@@ -8,6 +8,8 @@ import ./catalog { Catalog, max_tables, Table }
 import ./slice { Slice }
 import ./warehouse { Warehouse }
 
+part proofs/state
+
 data Row { table: Table, slices: List<Slice> }
 
 pub type State {
@@ -56,13 +58,6 @@ pub const database = saved_state.Database<State>.new()
 
 // At the quotas, one command can rewrite ten million slices, of nine bytes each.
 pub const options = saved_state.Options { max_change_bytes: 128 << 20 }
-
-// A new store starts from the fields' defaults.
-pub proof fn new_state_is_valid() {
-  claim State {}.is_valid()
-
-  prove State {}.holds(Backfill(Warehouse(Catalog {}, []), Progress {}))
-}
 
 // Makes what an earlier build saved valid, before any request is served.
 pub fn upgrade() {
