@@ -1,4 +1,5 @@
-// The course of a backfill. This file has its stages, from the first mark to CLOSE.
+// The course of a backfill. This file has its stages, from the first mark to CLOSE, and ends with
+// the Backfill type and the claims that cover all of its operations.
 import ./calendar { Day, SliceCount, Span }
 import ./catalog { Catalog, Declaration, Name, Part }
 import ./rejection { Rejection }
@@ -8,7 +9,7 @@ import ./warehouse {
   is_drop, is_hold, is_purge, is_ready, is_resize, is_update, Warehouse, Work,
 }
 
-part backfill/rules    // the Backfill type, and what every operation has to keep
+part backfill/terms    // the terms that the claims on Backfill use
 part backfill/tables   // LOADED, SOURCE, TABLE and DROP
 part backfill/expiry   // HOLD, RELEASE, RESTORE and EXPIRE
 part backfill/batches  // NEXT, DONE and FAILED
@@ -186,3 +187,95 @@ pub fn Backfill.close(edit self) {
   @progress.has_unconfirmed_slices = not is_finished
   @progress.revision += 1
 }
+
+// ## What every operation has to keep
+
+pub type Backfill { pub readonly warehouse: Warehouse, pub readonly progress: Progress }
+  claim every pub method {
+    if (old self).is_valid() { @is_valid() }
+  }
+  claim every pub method {
+    if fails { identical(self, old self) }
+  }
+  // Only a report makes a slice sound, and nothing revives a slice that has been outdated.
+  claim every pub method except [report, go_back] {
+    if (old self).is_valid() { forgets_no_work(old @warehouse, @warehouse) }
+  }
+  // Nor does anything revive a refill that has been outdated.
+  claim every pub method except [report] {
+    if (old self).is_valid() {
+      keeps_true(old @warehouse, @warehouse, slice => slice.refill is :outdated)
+    }
+  }
+  // Nothing lets a rebuild bring back a slice that EXPIRE has named since it was handed out.
+  claim every pub method except [report] {
+    if (old self).is_valid() {
+      keeps_true(old @warehouse, @warehouse, slice => slice.status is :emptied | :outdated)
+    }
+  }
+  // **Backups.** A slice that's out only gets its data back from its own batch. Otherwise its rows
+  // may not be the job's, so it's outdated.
+  claim every pub method except [report] {
+    if (old self).is_valid() {
+      keeps_true(old @warehouse, @warehouse, slice => {
+        slice.status is :outdated or (slice.status.is_out() and slice.is_expired)
+      })
+    }
+  }
+  // **Days.** A table only loses a slice by going back.
+  claim every pub method except [go_back] {
+    if (old self).is_valid() { removes_no_slice(old @warehouse, @warehouse) }
+  }
+  // **Whole periods.** No batch can make a slice sound or bring it back once it has gained a day.
+  claim every pub method {
+    if (old self).is_valid() { adds_no_day_to_work(old @warehouse, @warehouse) }
+  }
+  // **Expiry.** Data that's gone only comes back if it's restored or rebuilt.
+  claim every pub method except [restore, report] {
+    if (old self).is_valid() {
+      keeps_true(old @warehouse, @warehouse, slice => slice.is_expired)
+    }
+  }
+  // **Holds.** Nothing in a held table expires, and it stays held until it's released or dropped.
+  claim every pub method {
+    if (old self).is_valid() { spares_held_tables(old @warehouse, @warehouse) }
+  }
+  claim every pub method except [set_held] {
+    if (old self).is_valid() { keeps_holds(old @warehouse.catalog, @warehouse.catalog) }
+  }
+  // A correction isn't forgotten: a mark stays until it's taken back or confirmed.
+  claim every pub method except [set_marks, confirm] {
+    if (old self).is_valid() { keeps_marks(old @warehouse, @warehouse) }
+  }
+  // **Memory.** Only CLOSE forgets that a slice has been corrected, spoiled or rebuilt.
+  claim every pub method except [close] {
+    if (old self).is_valid() {
+      keeps_true(old @warehouse, @warehouse, slice => slice.status is not :untouched)
+    }
+  }
+  // **Plan numbers.** The number goes up whenever the plan may have grown, and never comes back.
+  claim every pub method except [confirm] {
+    @progress.revision > old @progress.revision
+      or (@progress.revision == old @progress.revision and adds_no_work(old @warehouse, @warehouse))
+  }
+  claim every pub method except [confirm] {
+    if (old self).is_valid() and @progress.revision == old @progress.revision {
+      adds_no_refill(old @warehouse, @warehouse)
+    }
+  }
+  // Only a confirmation adds to the work that counts as confirmed.
+  claim every pub method except [confirm] { confirms_nothing(old self, self) }
+  // Only a confirmation covers a slice, or the report that a confirmed rebuild of it is done.
+  claim every pub method except [confirm, report] { covers_nothing(old @warehouse, @warehouse) }
+  // A batch's number is never used again, so a late report can't be taken for another batch's.
+  claim every pub method {
+    @progress.last_batch_number >= old @progress.last_batch_number
+  }
+  // A batch stays as it was handed out until it's reported.
+  claim every pub method except [next_batch, report, load_through, go_back] {
+    @progress.batches == old @progress.batches
+  }
+  // A pause lasts until RESUME or CLOSE.
+  claim every pub method except [set_paused, close] {
+    if old @progress.phase is :paused { @progress.phase is :paused }
+  }

@@ -1,95 +1,5 @@
-// The Backfill type, with the rules that all of its operations have to keep.
+// The terms in which backfill.stet states the rules that every operation has to keep.
 part of backfill
-
-pub type Backfill { pub readonly warehouse: Warehouse, pub readonly progress: Progress }
-  claim every pub method {
-    if (old self).is_valid() { @is_valid() }
-  }
-  claim every pub method {
-    if fails { identical(self, old self) }
-  }
-  // Only a report makes a slice sound, and nothing revives a slice that has been outdated.
-  claim every pub method except [report, go_back] {
-    if (old self).is_valid() { forgets_no_work(old @warehouse, @warehouse) }
-  }
-  // Nor does anything revive a refill that has been outdated.
-  claim every pub method except [report] {
-    if (old self).is_valid() {
-      keeps_true(old @warehouse, @warehouse, slice => slice.refill is :outdated)
-    }
-  }
-  // Nothing lets a rebuild bring back a slice that EXPIRE has named since it was handed out.
-  claim every pub method except [report] {
-    if (old self).is_valid() {
-      keeps_true(old @warehouse, @warehouse, slice => slice.status is :emptied | :outdated)
-    }
-  }
-  // **Backups.** A slice that's out only gets its data back from its own batch. Otherwise its rows
-  // may not be the job's, so it's outdated.
-  claim every pub method except [report] {
-    if (old self).is_valid() {
-      keeps_true(old @warehouse, @warehouse, slice => {
-        slice.status is :outdated or (slice.status.is_out() and slice.is_expired)
-      })
-    }
-  }
-  // **Days.** A table only loses a slice by going back.
-  claim every pub method except [go_back] {
-    if (old self).is_valid() { removes_no_slice(old @warehouse, @warehouse) }
-  }
-  // **Whole periods.** No batch can make a slice sound or bring it back once it has gained a day.
-  claim every pub method {
-    if (old self).is_valid() { adds_no_day_to_work(old @warehouse, @warehouse) }
-  }
-  // **Expiry.** Data that's gone only comes back if it's restored or rebuilt.
-  claim every pub method except [restore, report] {
-    if (old self).is_valid() {
-      keeps_true(old @warehouse, @warehouse, slice => slice.is_expired)
-    }
-  }
-  // **Holds.** Nothing in a held table expires, and it stays held until it's released or dropped.
-  claim every pub method {
-    if (old self).is_valid() { spares_held_tables(old @warehouse, @warehouse) }
-  }
-  claim every pub method except [set_held] {
-    if (old self).is_valid() { keeps_holds(old @warehouse.catalog, @warehouse.catalog) }
-  }
-  // A correction isn't forgotten: a mark stays until it's taken back or confirmed.
-  claim every pub method except [set_marks, confirm] {
-    if (old self).is_valid() { keeps_marks(old @warehouse, @warehouse) }
-  }
-  // **Memory.** Only CLOSE forgets that a slice has been corrected, spoiled or rebuilt.
-  claim every pub method except [close] {
-    if (old self).is_valid() {
-      keeps_true(old @warehouse, @warehouse, slice => slice.status is not :untouched)
-    }
-  }
-  // **Plan numbers.** The number goes up whenever the plan may have grown, and never comes back.
-  claim every pub method except [confirm] {
-    @progress.revision > old @progress.revision
-      or (@progress.revision == old @progress.revision and adds_no_work(old @warehouse, @warehouse))
-  }
-  claim every pub method except [confirm] {
-    if (old self).is_valid() and @progress.revision == old @progress.revision {
-      adds_no_refill(old @warehouse, @warehouse)
-    }
-  }
-  // Only a confirmation adds to the work that counts as confirmed.
-  claim every pub method except [confirm] { confirms_nothing(old self, self) }
-  // Only a confirmation covers a slice, or the report that a confirmed rebuild of it is done.
-  claim every pub method except [confirm, report] { covers_nothing(old @warehouse, @warehouse) }
-  // A batch's number is never used again, so a late report can't be taken for another batch's.
-  claim every pub method {
-    @progress.last_batch_number >= old @progress.last_batch_number
-  }
-  // A batch stays as it was handed out until it's reported.
-  claim every pub method except [next_batch, report, load_through, go_back] {
-    @progress.batches == old @progress.batches
-  }
-  // A pause lasts until RESUME or CLOSE.
-  claim every pub method except [set_paused, close] {
-    if old @progress.phase is :paused { @progress.phase is :paused }
-  }
 
 // ## Validity
 
