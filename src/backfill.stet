@@ -31,14 +31,11 @@ pub data Batch {
   number: Int,
   table: Name,
   span: Span,
-
-  // Its table has been purged since it was handed out, if that now has more slices than this.
-  // So 0 means that it has, or that an earlier build didn't save its size.
-  table_size: Size = 0,
-  is_refill: Bool = false,
+  is_refill: Bool,
+  was_purged: Bool,  // Its table has been purged since it was handed out.
 }
 
-// What's saved besides the warehouse.
+// All that's known besides the warehouse.
 pub data Progress {
   phase: Phase = :closed,
   revision: Int = 0,  // This goes up whenever a plan that has been shown may be out of date.
@@ -271,8 +268,8 @@ pub type Backfill { pub readonly warehouse: Warehouse, pub readonly progress: Pr
   claim every pub method {
     @progress.last_batch_number >= old @progress.last_batch_number
   }
-  // A batch stays as it was handed out until it's reported.
-  claim every pub method except [next_batch, report, load_through, go_back] {
+  // Apart from a new day's purge, a batch stays as it was handed out until it's reported.
+  claim every pub method except [next_batch, report, load_through] {
     @progress.batches == old @progress.batches
   }
   // A pause lasts until RESUME or CLOSE.

@@ -4,26 +4,26 @@ import server/rules
 import server/scenarios {
   checkpoint, power_loss, send_sigterm, set_disk_fault, start, wait, write_bytes,
 }
-import ./backfill { Backfill }
 import ./console { Session, staged_setup, weekly_setup }
+import ./state { SavedData, write_saved_data }
 
 with scenarios
 
 pub fn with_server(scenario: fn()) { scenarios.run(main, settings: ["--port", "8090"], scenario) }
 
 // Starts the server on a data folder that already has this in it.
-pub fn with_server_on(saved: Backfill, scenario: fn()) {
+pub fn with_server_on(saved: SavedData, scenario: fn()) {
   scenarios.run(() => main_on(saved), settings: ["--port", "8090"], scenario)
 }
 
-fn main_on(saved: Backfill) -> u8 {
+fn main_on(saved: SavedData) -> u8 {
   save_to_data_folder(saved) catch _ { return 1 }
   main()
 }
 
-fn save_to_data_folder(saved: Backfill) {
+fn save_to_data_folder(saved: SavedData) {
   with saved_state.Store = database.open_in("data", saved_state.Options {}) {
-    database.change(rules.no_caller(), (stored, _) => stored.save(saved))
+    database.change(rules.no_caller(), (stored, _) => write_saved_data(edit stored, saved))
     database.close()
   }
 }

@@ -5,6 +5,7 @@ import server/store
 import ./backfill { Backfill, Progress }
 import ./calendar { Day }
 import ./catalog { Catalog, max_tables, Table }
+import ./saved_progress { SavedProgress }
 import ./slice { Slice }
 import ./warehouse { Warehouse }
 
@@ -15,7 +16,7 @@ data Row { table: Table, slices: List<Slice> }
 pub type State {
   tables: store.Table<Int, Row> = store.Table(max_rows: max_tables),  // by place in the catalog
   loaded: Day? = none,
-  progress: Progress = Progress {},
+  progress: SavedProgress = SavedProgress {},
 }
 
 pub State is store.Tables
@@ -31,7 +32,7 @@ pub State is saved_state.Stored {
 pub spec fn State.holds(self, backfill: Backfill) -> Bool {
   warehouse = backfill.warehouse
   @loaded == warehouse.catalog.loaded
-    and @progress == backfill.progress
+    and @progress.holds(backfill.progress, warehouse.catalog)
     and @has_no_gaps()
     and @tables.size() == warehouse.slices.size
     and @has_rows_of(warehouse, warehouse.slices.size)
@@ -92,7 +93,9 @@ pub fn State.load(self) -> Backfill {
     slices.push(row.slices)
   }
 
-  Backfill(Warehouse(Catalog { tables, loaded: @loaded }, slices), @progress)
+  warehouse = Warehouse(Catalog { tables, loaded: @loaded }, slices)
+  progress = @progress.load(warehouse.catalog)
+  Backfill(warehouse, progress)
 }
 
 pub fn State.save(edit self, backfill: Backfill) {
@@ -123,5 +126,5 @@ pub fn State.save(edit self, backfill: Backfill) {
   }
 
   @loaded = warehouse.catalog.loaded
-  @progress = backfill.progress
+  @progress = SavedProgress(backfill.progress)
 }

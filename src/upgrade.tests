@@ -1,28 +1,21 @@
 // What the server makes of data that an earlier build saved.
 import server/scenarios
-import ./backfill { Backfill, Progress }
-import ./catalog { Catalog }
 import ./console { late_orders, Session, staged_orders, weekly_orders }
 import ./main { run, send, with_server_on }
-import ./warehouse { Slices, Warehouse }
+import ./state { read_saved_data, SavedData }
 
 with scenarios
 
-data OldData { catalog: Catalog, slices: Slices, progress: Progress }
-
 // Sends the requests, and then alters the data to what an earlier build would have saved.
-fn on_earlier_build(take session: Session, requests: [Str], alter: fn(edit OldData)) -> Session {
+fn on_earlier_build(
+  take session: Session,
+  requests: [Str],
+  alter: fn(edit SavedData),
+) -> SavedData {
   session.run(requests)
-  now = session.state.load()
-  var saved = OldData {
-    catalog: now.catalog(),
-    slices: now.warehouse.slices,
-    progress: now.progress,
-  }
-
+  var saved = read_saved_data(session.state)
   alter(edit saved)
-  session.state.save(Backfill(Warehouse(saved.catalog, saved.slices), saved.progress))
-  session
+  saved
 }
 
 test "a batch that lost an input under an earlier build can't make that slice trusted" {
@@ -34,7 +27,7 @@ test "a batch that lost an input under an earlier build can't make that slice tr
     }
   })
 
-  with_server_on(earlier.state.load(), () => {
+  with_server_on(earlier, () => {
     run(["RESTORE orders 2026-02-25"])
     expect send("analyst", "DONE 1") == "OK batch 1 done: 6 trusted, 1 stale"
   })
@@ -49,7 +42,7 @@ test "a slice that was expired and restored while it was out under an earlier bu
     }
   })
 
-  with_server_on(earlier.state.load(), () => {
+  with_server_on(earlier, () => {
     expect send("analyst", "DONE 1") == "OK batch 1 done: 1 trusted, 1 stale"
   })
 }
@@ -62,7 +55,7 @@ test "a refill that an earlier build offered from before its input began doesn't
     saved.slices[0].remove_range(0, 31 + 28)
   })
 
-  with_server_on(earlier.state.load(), () => {
+  with_server_on(earlier, () => {
     expect send("analyst", "DONE 1") == "OK batch 1 done: 1 refilled, 1 expired"
     plan = send("analyst", "PLAN")
     expect plan.contains("  restore stg 2026-02-28\n") and plan.contains("OK plan 5: ")
@@ -70,7 +63,7 @@ test "a refill that an earlier build offered from before its input began doesn't
 }
 
 // An earlier build didn't record what a confirmed plan covers.
-fn confirmed_by_earlier_build(day: Str) -> Session {
+fn confirmed_by_earlier_build(day: Str) -> SavedData {
   on_earlier_build(staged_orders(), ["MARK orders {day}", "CONFIRM 5"], saved => {
     for edit row in saved.slices {
       for edit slice in row { slice.is_covered = false }
@@ -79,16 +72,39 @@ fn confirmed_by_earlier_build(day: Str) -> Session {
 }
 
 test "a rebuild that an earlier build saved waits for its refills to be confirmed" {
-  var session = confirmed_by_earlier_build("2026-03-10")
-  expect session.send("NEXT") == "ERR mode"
-  session.confirm()
-  expect session.send("NEXT").ends_with(" refill")
+  with_server_on(confirmed_by_earlier_build("2026-03-10"), () => {
+    expect send("analyst", "NEXT").starts_with("ERR mode ")
+    run(["CONFIRM 5"])
+    expect send("analyst", "NEXT").ends_with(" refill")
+  })
 }
 
 test "what an earlier build's plan had to rebuild can be refilled with no CONFIRM" {
-  var session = confirmed_by_earlier_build("2026-04-03")
-  session.run(["NEXT", "DONE 1", "LOADED 2026-04-13", "RESTORE stg 2026-04-01..2026-04-02"])
-  expect session.send("NEXT") == "OK batch 2 stg 2026-04-03 (1 slice, cost 2) refill"
-  session.run(["DONE 2"])
-  expect session.send("TRUST stg 2026-04-03") == "  2026-04-03 redone\nOK trusted"
+  with_server_on(confirmed_by_earlier_build("2026-04-03"), () => {
+    run(["NEXT", "DONE 1", "LOADED 2026-04-13", "RESTORE stg 2026-04-01..2026-04-02"])
+    expect send("analyst", "NEXT") == "OK batch 2 stg 2026-04-03 (1 slice, cost 2) refill"
+    run(["DONE 2"])
+    expect send("analyst", "TRUST stg 2026-04-03") == "  2026-04-03 redone\nOK trusted"
+  })
+}
+
+test "a batch was purged under an earlier build if its table has outgrown the size that it saved" {
+  (table_size, counts, label) = each(
+    (0, "0 refilled, 2 expired", "redone expired"),
+    (99, "0 refilled, 2 expired", "redone expired"),
+    (100, "2 refilled, 0 expired", "redone"),  // That's how many slices stg has.
+  )
+
+  requests = ["MARK orders 2026-03-10", "CONFIRM 5", "NEXT", "NEXT", "HOLD stg"]
+  earlier = on_earlier_build(staged_orders(), requests, saved => {
+    for edit batch in saved.progress.batches { batch.table_size = table_size }
+  })
+
+  with_server_on(earlier, () => {
+    // Going back undoes no purge, and a held table's new day isn't one.
+    run(each([], ["LOADED 2026-04-08 force"], ["LOADED 2026-04-11"]))
+    expect send("analyst", "DONE 1") == "OK batch 1 done: {counts}"
+    expect send("analyst", "DONE 2") == "OK batch 2 done: 1 trusted, 0 stale"
+    expect send("analyst", "TRUST stg 2026-03-10") == "  2026-03-10 {label}\nOK trusted"
+  })
 }

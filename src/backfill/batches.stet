@@ -39,7 +39,7 @@ pub fn Backfill.next_batch(edit self, only_table: Size?, limit: SliceCount) -> B
       table.name == batch.table
         and (only_table else t) == t
         and batch.span.end <= table.timeline.size
-        and batch.table_size == table.timeline.size
+        and not batch.was_purged
         and every i in batch.span.start..batch.span.end {
           can_offer(old @warehouse, t, i)
             and if batch.is_refill {
@@ -87,13 +87,12 @@ pub fn Backfill.next_batch(edit self, only_table: Size?, limit: SliceCount) -> B
 
   if is_refill { @warehouse.offer_refill(part) } else { @warehouse.offer(part) }
   @progress.last_batch_number += 1
-  table = @catalog().tables[part.table]
   batch = Batch {
     number: @progress.last_batch_number,
-    table: table.name,
+    table: @catalog().tables[part.table].name,
     span: part.span,
-    table_size: table.timeline.size,
     is_refill,
+    was_purged: false,
   }
 
   @progress.batches.push(batch)
@@ -117,15 +116,14 @@ pub fn Backfill.report(edit self, number: Int, outcome: Outcome) -> Work {
   claim if succeeds {
     table = @warehouse.catalog.tables[result.part.table]
     any batch in old @progress.batches {
-      was_purged = table.timeline.size > batch.table_size
       batch.number == number
         and batch.table == table.name
         and batch.span == result.part.span
         and batch.is_refill == result.is_refill
         and is_update(old @warehouse, @warehouse, result.part, slice => if batch.is_refill {
-          slice.refill_reported(outcome, was_purged)
+          slice.refill_reported(outcome, batch.was_purged)
         } else {
-          slice.reported(outcome, was_purged)
+          slice.reported(outcome, batch.was_purged)
         })
     }
   }
@@ -147,11 +145,10 @@ pub fn Backfill.report(edit self, number: Int, outcome: Outcome) -> Work {
     else fail Rejection(:missing, "batch {number} isn't out")
   batch = @progress.batches.remove(at)
   part = @part_of(batch)
-  was_purged = @catalog().tables[part.table].timeline.size > batch.table_size
   if batch.is_refill {
-    @warehouse.report_refill(part, outcome, was_purged)
+    @warehouse.report_refill(part, outcome, batch.was_purged)
   } else {
-    @warehouse.report(part, outcome, was_purged)
+    @warehouse.report(part, outcome, batch.was_purged)
   }
 
   Work { part, is_refill: batch.is_refill }

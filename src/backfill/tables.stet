@@ -40,7 +40,7 @@ pub fn Backfill.load_through(edit self, day: Day, is_forced: Bool) {
   suspects = if @progress.phase.is_open { @warehouse.touched() } else { [] }
   before = copy @catalog()
   @note_growth(@warehouse.load_through(day, suspects))
-  @note_table_sizes(before)
+  @note_purges(before)
   prove if (old self).is_valid() { @batches_match_slices() } by {
     growth_spares_batches(old self, self)
   }
@@ -58,10 +58,6 @@ pub fn Backfill.go_back(edit self, day: Day) {
       == (old @progress.has_unconfirmed_slices and not @warehouse.is_sound())
   }
 
-  claim keeps_batches(old self, self)
-  claim if (old self).is_valid() { notes_purges(old self, self) }
-
-  before = copy @catalog()
   @warehouse.go_back(day)
   prove every batch in @progress.batches {
     every t, table in @warehouse.catalog.tables {
@@ -73,7 +69,6 @@ pub fn Backfill.go_back(edit self, day: Day) {
     cut_spares_batch(old self, @warehouse, day, batch, t)
   }
 
-  @note_table_sizes(before)
   @note_removal()
 }
 
@@ -116,24 +111,23 @@ fn Backfill.note_removal(edit self) {
   @progress.revision += 1
 }
 
-// Going back doesn't undo a purge, and a table that's held or has no `keep` grows without one.
-fn Backfill.note_table_sizes(edit self, before: Catalog) {
+// `before` is the catalog as it was before the new days.
+fn Backfill.note_purges(edit self, before: Catalog) {
   @progress.batches = @progress.batches.map(batch => {
     t = @part_of(batch).table
     table = @catalog().tables[t]
-    (old_size, size) = (before.tables[t].timeline.size, table.timeline.size)
-    was_purged = old_size > batch.table_size or (size > old_size and table.has_purge())
-    Batch { ..batch, table_size: if was_purged { 0 } else { size } }
+    has_grown = table.timeline.size > before.tables[t].timeline.size
+    Batch { ..batch, was_purged: batch.was_purged or (has_grown and table.has_purge()) }
   })
 }
 
 // ## Terms for claims
 
-// The batches are as they were, apart from their tables' sizes.
+// The batches are as they were, apart from whether their tables have been purged.
 spec fn keeps_batches(before: Backfill, after: Backfill) -> Bool {
   after.progress.batches.size == before.progress.batches.size
     and every at, batch in after.progress.batches {
-      batch == Batch { ..before.progress.batches[at], table_size: batch.table_size }
+      batch == Batch { ..before.progress.batches[at], was_purged: batch.was_purged }
     }
 }
 
@@ -142,11 +136,10 @@ spec fn keeps_batches(before: Backfill, after: Backfill) -> Bool {
 spec fn notes_purges(before: Backfill, after: Backfill) -> Bool {
   every at, batch in after.progress.batches {
     every t, table in after.warehouse.catalog.tables {
-      old_size = before.warehouse.slices[t].size
-      has_grown = table.timeline.size > old_size
+      has_grown = table.timeline.size > before.warehouse.slices[t].size
       if table.name == batch.table {
-        (table.timeline.size > batch.table_size)
-          == (old_size > before.progress.batches[at].table_size
+        batch.was_purged
+          == (before.progress.batches[at].was_purged
             or (has_grown and table.settings.keep is not none and not table.is_held))
       }
     }
