@@ -50,13 +50,11 @@ pub fn Warehouse.has_any(self, test: pure fn(Slice) -> Bool) -> Bool {
 
 pub fn Warehouse.is_sound(self) -> Bool { not @has_any(slice => not slice.status.is_sound) }
 
-pub fn Warehouse.flags(self, test: pure fn(Slice) -> Bool) -> Flags { flags_of(@slices, test) }
+pub fn Warehouse.flags(self, test: pure fn(Slice) -> Bool) -> Flags {
+  @slices.map(row => row.map(test))
+}
 
 pub fn Warehouse.expired(self) -> Flags { @flags(slice => slice.is_expired) }
-
-fn flags_of(slices: Slices, test: pure fn(Slice) -> Bool) -> Flags {
-  slices.map(row => row.map(test))
-}
 
 fn update_part(edit slices: Slices, part: Part, update: pure fn(Slice) -> Slice) {
   row = slices[part.table]

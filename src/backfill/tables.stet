@@ -5,7 +5,7 @@ const max_unforced_days = 14  // A day that's further ahead than this may well b
 
 pub fn Backfill.declare(edit self, declaration: Declaration) {
   claim if succeeds {
-    is_resize(old @warehouse, @warehouse, (old @warehouse).reached())
+    is_growth(old @warehouse, @warehouse, (old @warehouse).reached())
   }
 
   claim if succeeds { is_purge(old @warehouse, @warehouse) }
@@ -21,10 +21,10 @@ pub fn Backfill.load_through(edit self, day: Day, is_forced: Bool) {
   }
 
   claim if succeeds and @progress.phase.is_open {
-    is_resize(old @warehouse, @warehouse, (old @warehouse).touched())
+    is_growth(old @warehouse, @warehouse, (old @warehouse).touched())
   }
 
-  claim if succeeds and not @progress.phase.is_open { is_resize(old @warehouse, @warehouse, []) }
+  claim if succeeds and not @progress.phase.is_open { is_growth(old @warehouse, @warehouse, []) }
   claim if succeeds { is_purge(old @warehouse, @warehouse) }
   claim keeps_batches(old self, self)
   claim if (old self).is_valid() { notes_purges(old self, self) }

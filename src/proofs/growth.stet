@@ -9,7 +9,7 @@ pub spec fn Warehouse.is_untouched(self) -> Bool {
 
 // With no rebuild open or remembered, no new day or table makes anything stale.
 pub proof fn growth_needs_a_rebuild(before: Warehouse, after: Warehouse, suspects: Flags) {
-  require before.is_untouched() and is_resize(before, after, suspects)
+  require before.is_untouched() and is_growth(before, after, suspects)
   require suspects.is_empty() or suspects == before.reached()
   claim after.is_untouched()
 
@@ -22,7 +22,7 @@ pub proof fn growth_needs_a_rebuild(before: Warehouse, after: Warehouse, suspect
   prove every t, row in after.slices {
     every i, slice in row { slice.status is :untouched }
   } by {
-    resize_spares(before, after, suspects, t, i)
+    growth_spares_slice(before, after, suspects, t, i)
   }
 }
 
@@ -42,8 +42,14 @@ proof fn nothing_is_reached(warehouse: Warehouse, t: Size, i: Size) {
 
 // Growth can't reach a slice if there's no rebuild, or if its table and those before it are as they
 // were.
-proof fn resize_spares(before: Warehouse, after: Warehouse, suspects: Flags, t: Size, i: Size) {
-  require is_resize(before, after, suspects) and t < after.slices.size and i < after.slices[t].size
+proof fn growth_spares_slice(
+  before: Warehouse,
+  after: Warehouse,
+  suspects: Flags,
+  t: Size,
+  i: Size,
+) {
+  require is_growth(before, after, suspects) and t < after.slices.size and i < after.slices[t].size
   require (before.is_untouched() and every row in suspects { not row.has(true) })
     or (before.is_valid()
       and is_purge(before, after)
@@ -58,7 +64,7 @@ proof fn resize_spares(before: Warehouse, after: Warehouse, suspects: Flags, t: 
       if reads(after.catalog, t, i, u, j) { input.status == before.slice_or_new(u, j).status }
     }
   } by {
-    resize_spares(before, after, suspects, u, j)
+    growth_spares_slice(before, after, suspects, u, j)
   }
 }
 

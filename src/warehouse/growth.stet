@@ -5,7 +5,7 @@ part of warehouse
 // through finished slices. Returns whether the plan grew.
 pub fn Warehouse.declare(edit self, declaration: Declaration) -> Bool {
   claim if succeeds {
-    is_resize(old self, self, (old self).reached()) and result == adds_unsound_slice(old self, self)
+    is_growth(old self, self, (old self).reached()) and result == adds_unsound_slice(old self, self)
   }
 
   claim if succeeds { is_purge(old self, self) }
@@ -17,7 +17,7 @@ pub fn Warehouse.declare(edit self, declaration: Declaration) -> Bool {
   var catalog = copy @catalog
   catalog.declare(declaration)
   suspects = @reached()
-  has_plan_grown = @resize_to(catalog, suspects)
+  has_plan_grown = @grow_to(catalog, suspects)
   prove every t, row in old @slices {
     every i, slice in row { @slices[t][i].is_expired == slice.is_expired }
   }
@@ -33,7 +33,7 @@ pub fn Warehouse.declare(edit self, declaration: Declaration) -> Bool {
       if (old self).is_valid() { @slices[t][i] == slice }
     }
   } by {
-    resize_spares(old self, self, suspects, t, i)
+    growth_spares_slice(old self, self, suspects, t, i)
   }
 
   has_plan_grown
@@ -41,8 +41,9 @@ pub fn Warehouse.declare(edit self, declaration: Declaration) -> Bool {
 
 // A new slice is stale if it reads one of the suspects. Returns whether the plan grew.
 pub fn Warehouse.load_through(edit self, day: Day, suspects: Flags) -> Bool {
+  proved require @slices.is_empty() or not @catalog.is_loaded_past(day)  // That needs `go_back`.
   claim if succeeds {
-    is_resize(old self, self, suspects) and result == adds_unsound_slice(old self, self)
+    is_growth(old self, self, suspects) and result == adds_unsound_slice(old self, self)
   }
 
   claim if succeeds { is_purge(old self, self) }
@@ -53,7 +54,7 @@ pub fn Warehouse.load_through(edit self, day: Day, suspects: Flags) -> Bool {
 
   var catalog = copy @catalog
   catalog.load_through(day)
-  @resize_to(catalog, suspects)
+  @grow_to(catalog, suspects)
 }
 
 // The slices that the rebuild has corrected, spoiled or rebuilt.
@@ -73,88 +74,57 @@ pub fn Warehouse.reached(self) -> Flags {
   combine(touched, affected_by(@catalog, touched), (is_touched, is_hit) => is_touched or is_hit)
 }
 
-fn Warehouse.resize_to(edit self, take catalog: Catalog, suspects: Flags) -> Bool {
+// ## The steps of growth
+
+// Takes on a catalog that has more days or tables. Returns whether the plan grew.
+fn Warehouse.grow_to(edit self, take catalog: Catalog, suspects: Flags) -> Bool {
+  proved require if @catalog.is_valid() {
+    every t, row in @slices {
+      t < catalog.tables.size and row.size <= catalog.tables[t].timeline.size
+    }
+  }
+
   claim @catalog == old catalog
   claim is_consistent(self) and is_supplied(self)
-  claim is_resize(old self, self, suspects)
+  claim is_growth(old self, self, suspects)
   claim result == adds_unsound_slice(old self, self)
   claim is_purge(old self, self)
 
-  // Loading days or declaring a table never makes a slice sound, or takes back a mark.
-  claim every t, row in old @slices {
-    every i, slice in row {
-      if t < @slices.size and i < @slices[t].size {
-        @slices[t][i].is_marked == slice.is_marked
-          and (slice.status.is_sound or not @slices[t][i].status.is_sound)
-      }
-    }
-  }
-
-  resized = List.filled_by(catalog.tables.size, t => {
-    row = resize_row(@slices.get(t) else [], catalog.tables[t])
-
-    // If a month is out, its job may have run without the new days.
-    outdate_from(row, catalog.first_to_gain_day(@catalog, t))
-  })
-
-  flags = padded(catalog, suspects)
-  extended = List.filled_by(resized.size, t => {
-    row = resized[t]
-    old_size = @slices.get(t)?.size else 0
-    if row.size <= old_size { return row }
-    is_reader = reads_flagged(catalog, t, flags)
-    List.filled_by(row.size, i => {
-      if i >= old_size and is_reader[i] { spoil(row[i]) } else { row[i] }
-    })
-  })
-
-  // A finished slice can read a new one, as the summary of a month that's still going on does.
-  undermined = affected_by(catalog, flags_of(extended, slice => not slice.status.is_sound))
-  @slices =
-    combine(extended, undermined, (slice, is_hit) => if is_hit { spoil(slice) } else { slice })
+  grown = @grown_slices(catalog)
+  @slices = spoil_new_readers(catalog, @slices, grown, suspects)
   @catalog = catalog
-  spec spread = self
-  prove every t, row in @slices {
-    every i in 0..row.size { undermined[t][i] == not has_sound_inputs(self, t, i) }
-  }
-
-  prove every t, row in @slices {
-    every i, slice in row {
-      was = resized[t][i]
-      is_new = t >= old @slices.size or i >= (old @slices)[t].size
-      is_hit = undermined[t][i] or (is_new and reads_any(@catalog, t, i, suspects))
-      slice.status == (if is_hit { was.status.spoiled() } else { was.status })
-        and slice.refill == if is_hit and was.refill is :offered { :outdated } else { was.refill }
-    }
-  }
-
+  @spoil_readers_of_unsound()
   @outdate_unsupplied()
-  prove every t, row in @slices {
-    every i, slice in row {
-      slice.is_expired == spread.slices[t][i].is_expired
-        and slice.is_expired == resized[t][i].is_expired
-        and slice.status.is_sound == spread.slices[t][i].status.is_sound
-    }
-  }
-
-  prove every t, row in @slices {
-    every i in 0..row.size { undermined[t][i] == not has_sound_inputs(self, t, i) }
-  }
-
-  prove every t, row in @slices {
-    every i in 0..row.size {
-      has_expired_input(self, t, i) == has_expired_input(spread, t, i)
-    }
-  }
-
   any t, row in @slices {
-    any i, slice in row { resized[t][i].status.is_sound and not slice.status.is_sound }
+    any i, slice in row { grown[t][i].status.is_sound and not slice.status.is_sound }
   }
 }
 
+// Adds the new slices. If a month is out, its job may have run without the new days.
+fn Warehouse.grown_slices(self, catalog: Catalog) -> Slices {
+  claim fits(catalog, result)
+  claim every t, row in result {
+    table = catalog.tables[t]
+    is_purged = (t >= @slices.size or @slices[t].size < row.size) and not table.is_held
+    every i, slice in row {
+      was = @slice_or_new(t, i)
+      is_expired = was.is_expired or (is_purged and table.is_past_retention(i))
+      kept = Slice { ..was, is_expired }
+      slice == if catalog.has_gained_day(@catalog, t, i) { outdate(kept) } else { kept }
+    }
+  }
+
+  List.filled_by(catalog.tables.size, t => {
+    row = grow_and_purge(@slices.get(t) else [], catalog.tables[t])
+    outdate_from(row, catalog.first_to_gain_day(@catalog, t))
+  })
+}
+
 // The warehouse purges a table when it adds to it, and doesn't spare what had been restored.
-fn resize_row(row: [Slice], table: Table) -> List<Slice> {
-  if table.timeline.size <= row.size { return copy row[..table.timeline.size] }
+fn grow_and_purge(row: [Slice], table: Table) -> List<Slice> {
+  require row.size <= table.timeline.size
+
+  if row.size == table.timeline.size { return copy row }
   List.filled_by(table.timeline.size, i => {
     slice = row.get(i) else Slice {}
     is_purged = not table.is_held and table.is_past_retention(i)
@@ -172,12 +142,50 @@ fn outdate_from(take row: List<Slice>, start: Int) -> List<Slice> {
   row
 }
 
+// Spoils each slice that wasn't there before, if it reads a suspect.
+fn spoil_new_readers(catalog: Catalog, before: Slices, grown: Slices, suspects: Flags) -> Slices {
+  require fits(catalog, grown)
+  claim fits(catalog, result)
+  claim every t, row in grown {
+    every i, slice in row {
+      is_new = t >= before.size or i >= before[t].size
+      result[t][i]
+        == if is_new and reads_any(catalog, t, i, suspects) { spoil(slice) } else { slice }
+    }
+  }
+
+  flags = padded(catalog, suspects)
+  List.filled_by(grown.size, t => {
+    row = grown[t]
+    old_size = before.get(t)?.size else 0
+    if row.size <= old_size { return row }
+    is_reader = reads_flagged(catalog, t, flags)
+    List.filled_by(row.size, i => {
+      if i >= old_size and is_reader[i] { spoil(row[i]) } else { row[i] }
+    })
+  })
+}
+
+// A finished slice can read a new one, as the summary of a month that's still going on does.
+fn Warehouse.spoil_readers_of_unsound(edit self) {
+  claim @catalog == old @catalog and is_consistent(self)
+  claim every t, row in old @slices {
+    every i, slice in row {
+      @slices[t][i] == if has_sound_inputs(self, t, i) { slice } else { spoil(slice) }
+    }
+  }
+
+  undermined = affected_by(@catalog, @flags(slice => not slice.status.is_sound))
+  @slices =
+    combine(@slices, undermined, (slice, is_hit) => if is_hit { spoil(slice) } else { slice })
+}
+
 // ## Terms for claims
 
 // **Growth.** New days and tables spoil a slice just when it reads an unsound one, it's new and
 // reads a suspect, or it's out and either reads an expired one or has gained a day. They change no
 // other status, and no mark. They outdate a refill for just the same reasons.
-pub spec fn is_resize(before: Warehouse, after: Warehouse, suspects: Flags) -> Bool {
+pub spec fn is_growth(before: Warehouse, after: Warehouse, suspects: Flags) -> Bool {
   every t, row in after.slices {
     every i, slice in row {
       was = before.slice_or_new(t, i)
