@@ -109,8 +109,8 @@ pub fn Backfill.confirm(edit self, revision: Int) {
         not slice.is_marked
           and slice.is_expired == was.is_expired
           and slice.status.is_sound != (old @warehouse).planned()[t][i]
-          and if (old @warehouse).spoiled()[t][i] {
-            slice.status == was.status.spoiled()
+          and if (old @warehouse).spoiled_by_marks()[t][i] {
+            slice.status == was.status.once_spoiled()
           } else {
             if was.is_marked {
               slice.status is not :untouched

@@ -1,4 +1,5 @@
-// The replies to the requests that only read.
+// Writes the replies to the queries, and the parts of those to NEXT, DONE and FAILED that describe
+// a batch or give advice. Nothing here changes the backfill.
 import ./backfill { Backfill, Batch, Mode }
 import ./calendar { flagged_spans, max_days, runs, Span }
 import ./catalog { Catalog, Input, Selection, Table }
@@ -7,7 +8,7 @@ import ./plan { find_at_risk, Plan, Step, total_cost, total_slices }
 import ./protocol { Query, Verb }
 import ./warehouse { Standing, Warehouse, Work }
 
-// A line of PLAN or HOLDS lists this many ranges of dates. TRUST shows them all.
+// A line of PLAN or HOLDS lists this many ranges of dates, and only counts the rest.
 const max_spans_shown = 20
 
 pub fn answer(backfill: Backfill, query: Query) -> Text {
@@ -171,7 +172,7 @@ fn show_holds(warehouse: Warehouse) -> Text {
   reply(details, "{held} held, {details.size - held} needed")
 }
 
-// ## BATCHES
+// ## BATCHES, NEXT, DONE and FAILED
 
 fn list_batches(backfill: Backfill) -> Text {
   details = backfill.progress.batches.map(batch => describe_batch(backfill, batch))

@@ -134,7 +134,7 @@ pub fn after_close(slice: Slice) -> Slice {
 pub spec fn Status.is_out(self) -> Bool { self is :offered | :emptied | :outdated }
 
 // What a slice's status has to become when something that it's built from changes.
-pub spec fn Status.spoiled(self) -> Status {
+pub spec fn Status.once_spoiled(self) -> Status {
   if @is_out() { :outdated } else { :stale }
 }
 

@@ -110,9 +110,11 @@ pub fn Backfill.report(edit self, number: Int, outcome: Outcome) -> Work {
     }
   }
 
-  // **Reporting.** Only that batch's slices change. They become sound if it's done, unless a
-  // correction has outdated them, and otherwise they're stale. An expired one only comes back if
-  // its table hasn't been purged since the batch was handed out. A refill changes no status.
+  // **Reporting.** Only that batch's slices change. A rebuild's become sound if it's done, unless
+  // they're outdated, and otherwise they're stale. A slice is outdated if, while it was out, it was
+  // spoiled, lost an input, gained a day or was restored. An expired one only comes back if it
+  // isn't outdated, EXPIRE hasn't named it and its table hasn't been purged. A refill changes no
+  // status.
   claim if succeeds {
     table = @warehouse.catalog.tables[result.part.table]
     any batch in old @progress.batches {

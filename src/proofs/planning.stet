@@ -7,10 +7,10 @@ proof fn no_marks_spoil_nothing(warehouse: Warehouse, t: Size, i: Size) {
     every slice in row { not slice.is_marked }
   }
 
-  claim not warehouse.spoiled()[t][i]
+  claim not warehouse.spoiled_by_marks()[t][i]
   decreases (t, i)
 
-  prove every u, row in warehouse.spoiled() {
+  prove every u, row in warehouse.spoiled_by_marks() {
     every j, is_spoiled in row {
       if reads(warehouse.catalog, t, i, u, j) { not is_spoiled }
     }
@@ -24,7 +24,7 @@ proof fn same_marks_spoil_the_same(before: Warehouse, after: Warehouse) {
     every i, slice in row { slice.is_marked == before.slices[t][i].is_marked }
   }
 
-  claim after.spoiled() == before.spoiled()
+  claim after.spoiled_by_marks() == before.spoiled_by_marks()
 
   prove after.flags(slice => slice.is_marked) == before.flags(slice => slice.is_marked)
 }
@@ -51,9 +51,9 @@ pub proof fn plan_does_not_grow(before: Warehouse, after: Warehouse) {
     }
   }
 
-  prove every t, row in after.spoiled() {
+  prove every t, row in after.spoiled_by_marks() {
     every i, is_spoiled in row {
-      if is_spoiled { before.spoiled()[t][i] }
+      if is_spoiled { before.spoiled_by_marks()[t][i] }
     }
   } by {
     fewer_marks_spoil_less(before, after, t, i)
@@ -62,12 +62,12 @@ pub proof fn plan_does_not_grow(before: Warehouse, after: Warehouse) {
 
 proof fn fewer_marks_spoil_less(before: Warehouse, after: Warehouse, t: Size, i: Size) {
   require adds_no_work(before, after) and t < after.slices.size and i < after.slices[t].size
-  claim if after.spoiled()[t][i] { before.spoiled()[t][i] }
+  claim if after.spoiled_by_marks()[t][i] { before.spoiled_by_marks()[t][i] }
   decreases (t, i)
 
-  prove every u, row in after.spoiled() {
+  prove every u, row in after.spoiled_by_marks() {
     every j, is_spoiled in row {
-      if reads(after.catalog, t, i, u, j) and is_spoiled { before.spoiled()[u][j] }
+      if reads(after.catalog, t, i, u, j) and is_spoiled { before.spoiled_by_marks()[u][j] }
     }
   } by {
     fewer_marks_spoil_less(before, after, u, j)

@@ -199,7 +199,7 @@ pub spec fn is_growth(before: Warehouse, after: Warehouse, suspects: Flags) -> B
       slice.is_marked == was.is_marked
         and slice.is_covered == was.is_covered
         and slice.refill == (if is_refill_lost { :outdated } else { was.refill })
-        and slice.status == if is_affected { was.status.spoiled() } else { was.status }
+        and slice.status == if is_affected { was.status.once_spoiled() } else { was.status }
     }
   }
 }

@@ -24,8 +24,8 @@ pub fn Warehouse.set_marks(edit self, part: Part, is_marked: Bool) {
   update_part(edit @slices, part, slice => Slice { ..slice, is_marked })
 }
 
-// The slices that the marks affect.
-pub fn Warehouse.spoiled(self) -> Flags {
+// The slices that the marks affect, which CONFIRM would spoil.
+pub fn Warehouse.spoiled_by_marks(self) -> Flags {
   claim fits(@catalog, result)
   claim every t, row in result {
     every i in 0..row.size {
@@ -54,7 +54,7 @@ pub fn Warehouse.accept_marks(edit self) {
   // A batch that's already out can't make a spoiled slice sound.
   claim every t, row in @slices {
     every i, slice in row {
-      if (old self).spoiled()[t][i] { slice.status is :stale | :outdated }
+      if (old self).spoiled_by_marks()[t][i] { slice.status is :stale | :outdated }
     }
   }
 
@@ -71,7 +71,7 @@ pub fn Warehouse.accept_marks(edit self) {
   claim every t, row in old @slices {
     every i, slice in row {
       @slices[t][i].is_expired == slice.is_expired
-        and (slice.is_marked or (old self).spoiled()[t][i] or @slices[t][i] == slice)
+        and (slice.is_marked or (old self).spoiled_by_marks()[t][i] or @slices[t][i] == slice)
     }
   }
 
@@ -86,9 +86,9 @@ pub fn Warehouse.accept_marks(edit self) {
   claim @planned() == (old self).planned()
   claim @refills() == (old self).refills()
 
-  @slices = combine(@slices, @spoiled(), after_confirm)
+  @slices = combine(@slices, @spoiled_by_marks(), after_confirm)
   prove every t, row in @slices {
-    every i in 0..row.size { not @spoiled()[t][i] }
+    every i in 0..row.size { not @spoiled_by_marks()[t][i] }
   } by {
     no_marks_spoil_nothing(self, t, i)
   }
@@ -99,10 +99,6 @@ pub fn Warehouse.accept_marks(edit self) {
 // Forgets which slices the rebuild has redone.
 pub fn Warehouse.close_rebuild(edit self) {
   // Whatever wasn't rebuilt stays stale.
-  claim every t, row in old @slices {
-    every i, slice in row { @slices[t][i].status.is_sound == slice.status.is_sound }
-  }
-
   claim every t, row in old @slices {
     every i, slice in row {
       @slices[t][i]

@@ -6,11 +6,15 @@ pub fn Warehouse.planned(self) -> Flags {
   claim fits(@catalog, result)
   claim every t, row in @slices {
     every i, slice in row {
-      result[t][i] == (@spoiled()[t][i] or not slice.status.is_sound)
+      result[t][i] == (@spoiled_by_marks()[t][i] or not slice.status.is_sound)
     }
   }
 
-  combine(@slices, @spoiled(), (slice, is_spoiled) => is_spoiled or not slice.status.is_sound)
+  combine(
+    @slices,
+    @spoiled_by_marks(),
+    (slice, is_spoiled) => is_spoiled or not slice.status.is_sound,
+  )
 }
 
 // The expired slices that have to be computed again before those can be rebuilt.

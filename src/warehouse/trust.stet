@@ -33,7 +33,7 @@ pub fn Warehouse.standings(self) -> List<List<Standing>> {
     }
   }
 
-  combine(@slices, @spoiled(), standing_of)
+  combine(@slices, @spoiled_by_marks(), standing_of)
 }
 
 pub fn Warehouse.standings_of(self, part: Part) -> List<Standing> {
