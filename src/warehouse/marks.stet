@@ -58,12 +58,14 @@ pub fn Warehouse.accept_marks(edit self) {
     }
   }
 
-  // A slice that's out stays out, so that it isn't offered twice.
+  // A slice that's out stays out, so that it isn't offered twice, and it can only become outdated.
   claim every t, row in @slices {
     every i, slice in row {
       was = (old @slices)[t][i]
       slice.status.is_out() == was.status.is_out()
         and (slice.refill is :idle) == (was.refill is :idle)
+        and (not was.status.is_out() or slice.status == was.status or slice.status is :outdated)
+        and (was.refill is not :outdated or slice.refill is :outdated)
     }
   }
 

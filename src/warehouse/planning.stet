@@ -47,6 +47,7 @@ pub fn Warehouse.planned_or_refills(self) -> Flags {
 // Records which slices the plan that's being confirmed has.
 pub fn Warehouse.cover_plan(edit self) {
   claim @catalog == old @catalog and not @has_uncovered_refill()
+  claim @refills() == (old self).refills()
   claim every t, row in old @slices {
     every i, slice in row {
       is_covered = (old self).planned()[t][i] or (old self).refills()[t][i]
