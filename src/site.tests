@@ -1,6 +1,6 @@
-// Tests rules 2, 9, 11, 13 and 16 against what a warehouse really holds. The claims and the model
-// only know what the console has been told, but here a job runs at any time between its NEXT and
-// its report.
+// Tests rules 2, 9 and 13 against what a warehouse really holds. The claims and the model only
+// know what the console has been told, but here a job runs at any time between its NEXT and its
+// report.
 import sim
 import ./calendar { Dates, Grain }
 import ./console { Session }
