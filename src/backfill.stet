@@ -6,7 +6,7 @@ import ./rejection { Rejection }
 import ./slice { Outcome, Slice }
 import ./warehouse {
   adds_no_refill, adds_no_work, are_refills_sound, can_offer, is_consistent, is_cut, is_deletion,
-  is_drop, is_hold, is_purge, is_ready, is_growth, is_update, Warehouse, Work,
+  is_drop, is_growth, is_hold, is_purge, is_ready, is_update, Warehouse, Work,
 }
 
 part backfill/terms    // the terms that the claims on Backfill use
